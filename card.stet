@@ -1,0 +1,65 @@
+// The timing card, as the driver sees it: its clock, its row format and its operations.
+//
+// The card has two banks of rows. It plays the active bank's rows in a loop, and one pass is a
+// cycle. Each row sets all the output lines at once, and then waits.
+
+pub module
+
+// The card's clock runs at 100 MHz.
+pub const tick_nanos = 10
+pub const bank_rows = 32
+
+const wait_bits = 27
+pub const max_wait = 1 << wait_bits
+
+// An output line's position in this list is its bit in a row's outputs.
+pub type Line = first_lamp | first_shutter | second_lamp | second_shutter | camera
+
+pub type Outputs = Int where 0 <= it < 32
+pub type Wait = Int where 1 <= it <= max_wait
+pub type RowIndex = Int where 0 <= it < bank_rows
+pub type RowCount = Int where 0 <= it <= bank_rows
+
+// Holds the lines at these levels for this many ticks.
+pub data Row { outputs: Outputs, wait: Wait }
+
+pub fn Line.is_high(self, outputs: Outputs) -> Bool { ((outputs >> Int(self)) & 1) == 1 }
+
+// The top 5 bits are the outputs, and the other 27 are the wait less one. So every word is a
+// valid row, and none can stall the card with a wait of zero.
+pub fn Row.word(self) -> u32 {
+  claim Row.from_word(result) == self
+
+  u32(@outputs * max_wait + @wait - 1)
+}
+
+pub fn Row.from_word(word: u32) -> Row {
+  Row { outputs: Int(word) / max_wait, wait: Int(word) % max_wait + 1 }
+}
+
+pub type Bank = a | b
+
+pub fn Bank.other(self) -> Bank {
+  claim result != self
+
+  if self == :a { :b } else { :a }
+}
+
+pub data Status { active: Bank, is_armed: Bool }
+
+// The card keeps running during and between these calls.
+pub port Card {
+  status() -> Status
+
+  // Cancels the armed swap, if there is one, and returns the status from just before. That's one
+  // step, so the active bank that it reports stays active until the next `arm`.
+  disarm() -> Status
+
+  // Nothing in the card stops a write to the active bank.
+  write_row(bank: Bank, index: RowIndex, word: u32)
+
+  // Arms a swap to the spare bank, which happens when the running cycle ends, or at once if the
+  // card is idle. The card then waits `lead_in` ticks, and loops over the bank's first `rows`
+  // rows. It finishes at least one cycle before it swaps again. With no rows, it goes idle.
+  arm(rows: RowCount, lead_in: u32)
+}
