@@ -1,0 +1,208 @@
+// Works backward from the two wanted flashes to the tick of every trigger edge.
+
+import arrays
+import ./card { bank_rows, max_wait, tick_nanos }
+import ./conflict { Amount, Conflict, Limit }
+import ./rig { Delays, Flash, Request, Rig }
+import ./solver { Bound }
+
+// A cycle has 12 edges, and each may cut a row short. The other rows can all wait their longest.
+pub const max_period_ticks = (bank_rows - 12) * max_wait
+
+// A number of ticks since the cycle began.
+pub type Tick = Int where 0 <= it <= max_period_ticks
+
+// A line is high from `rise` until just before `fall`.
+pub data Pulse { rise: Tick, fall: Tick }
+
+// The triggers for one flash and its exposure.
+pub data Shot { lamp: Pulse, shutter: Pulse, camera: Pulse }
+
+// One cycle's triggers, and the laser delays that they allow for.
+pub data Plan { first: Shot, second: Shot, period_ticks: Tick, delays: Delays }
+
+pub fn Plan.shot(self, flash: Flash) -> Shot {
+  if flash == :first { @first } else { @second }
+}
+
+// When the flash is expected, in nanoseconds since the cycle began.
+pub fn Plan.flash_time(self, flash: Flash) -> Int {
+  @shot(flash).shutter.rise * tick_nanos + @delays.get(flash)
+}
+
+// The spacing and the period that were programmed, in nanoseconds.
+pub fn Plan.spacing(self) -> Int { @flash_time(:second) - @flash_time(:first) }
+pub fn Plan.period(self) -> Int { @period_ticks * tick_nanos }
+
+// The solver's unknowns. A lamp's or a shutter's falling edge just follows its rising edge.
+type Event = start | lamp(Flash) | shutter(Flash) | open(Flash) | close(Flash)
+
+const event_count = 9
+
+fn Event.index(self) -> Size {
+  match self {
+    :start => 0
+    :lamp(flash) => 1 + Int(flash)
+    :shutter(flash) => 3 + Int(flash)
+    :open(flash) => 5 + Int(flash)
+    :close(flash) => 7 + Int(flash)
+  }
+}
+
+// Says that from + needs <= to + allows. A rule that allows the period is about the next cycle's
+// `to`. Both the solver's numbers and a refusal's words come from these.
+data Rule { from: Event, needs: List<Limit>, to: Event, allows: List<Limit> }
+
+fn rule(from: Event, take needs: List<Limit>, to: Event, take allows: List<Limit>) -> Rule {
+  Rule { from, needs, to, allows }
+}
+
+fn shot_rules(f: Flash) -> List<Rule> {
+  [
+    // The shutter is triggered while the laser is pumped.
+    rule(:lamp(f), [:lamp_delay(f), :shortest_pump(f)], :shutter(f), []),
+    rule(:shutter(f), [], :lamp(f), [:lamp_delay(f), :longest_pump(f)]),
+
+    // The flash is inside its exposure.
+    rule(:open(f), [:camera_delay, :margin], :shutter(f), [:shutter_delay(f)]),
+    rule(:shutter(f), [:shutter_delay(f), :margin], :close(f), [:camera_delay]),
+    rule(:open(f), [:shortest_exposure(f)], :close(f), []),
+    rule(:close(f), [], :open(f), [:longest_exposure(f)]),
+
+    // The laser has recovered by the next cycle.
+    rule(:lamp(f), [:lamp_recovery(f)], :lamp(f), [:period]),
+    rule(:shutter(f), [:shutter_recovery(f)], :shutter(f), [:period]),
+
+    // Its pulses are inside the cycle, so a swap can't cut one short or join two together.
+    rule(:start, [], :lamp(f), []),
+    rule(:lamp(f), [:lamp_pulse(f), :last_tick], :start, [:period]),
+    rule(:shutter(f), [:shutter_pulse(f), :last_tick], :start, [:period]),
+  ]
+}
+
+fn cycle_rules() -> List<Rule> {
+  [
+    // The flashes are exactly the spacing apart.
+    rule(:shutter(:first), [:shutter_delay(:first), :spacing], :shutter(:second), [
+      :shutter_delay(:second),
+    ]),
+    rule(:shutter(:second), [:shutter_delay(:second)], :shutter(:first), [
+      :shutter_delay(:first),
+      :spacing,
+    ]),
+
+    // The camera recovers after each exposure.
+    rule(:close(:first), [:interframe], :open(:second), []),
+    rule(:close(:second), [:readout], :open(:first), [:period]),
+
+    // Both exposures, and so both flashes, are inside the cycle.
+    rule(:start, [], :open(:first), []),
+    rule(:close(:second), [:last_tick], :start, [:period]),
+    rule(:close(:second), [:camera_delay], :start, [:period]),
+
+    // The cycle fits in a bank.
+    rule(:start, [:period], :start, [:longest_period]),
+  ]
+}
+
+const rules: List<Rule> = cycle_rules() + shot_rules(:first) + shot_rules(:second)
+const rule_count = 30
+
+// A request with its spacing and period moved to the nearest that whole ticks can make.
+data Problem { rig: Rig, delays: Delays, spacing: Int, period: Int }
+
+fn nearest_tick(nanos: Int) -> Int { (nanos + tick_nanos / 2).floor_div(tick_nanos) }
+
+fn Problem.new(rig: Rig, delays: Delays, request: Request) -> Problem {
+  // It's the shutters' triggers that are whole ticks apart, and not the flashes.
+  skew = delays.second - delays.first
+  spacing = nearest_tick(request.spacing - skew) * tick_nanos + skew
+  Problem { rig, delays, spacing, period: nearest_tick(request.period) * tick_nanos }
+}
+
+// A pulse or an interframe time of zero would make no edge, and a margin of zero would let a flash
+// be on the very end of its exposure. So those are at least 1 ns.
+fn Problem.nanos(self, limit: Limit) -> Int {
+  match limit {
+    :spacing => @spacing
+    :period => @period
+    :margin => max(@rig.margin, 1)
+    :lamp_delay(f) => @rig.laser(f).lamp.delay
+    :lamp_pulse(f) => max(@rig.laser(f).lamp.pulse, 1)
+    :lamp_recovery(f) => @rig.laser(f).lamp.recovery
+    :shutter_delay(f) => @delays.get(f)
+    :shutter_pulse(f) => max(@rig.laser(f).shutter.pulse, 1)
+    :shutter_recovery(f) => @rig.laser(f).shutter.recovery
+    :shortest_pump(f) => @rig.laser(f).pump.min
+    :longest_pump(f) => @rig.laser(f).pump.max
+    :shortest_exposure(f) => @rig.camera.exposure(f).min
+    :longest_exposure(f) => @rig.camera.exposure(f).max
+    :camera_delay => @rig.camera.delay
+    :interframe => max(@rig.camera.interframe, 1)
+    :readout => @rig.camera.readout
+    :last_tick => tick_nanos
+    :longest_period => max_period_ticks * tick_nanos
+    :rounding => panic("no rule names the rounding")
+  }
+}
+
+// Edges are on whole ticks, so rounding the gap up keeps the rule and rules out nothing more.
+fn Problem.bound(self, rule: Rule) -> Bound {
+  nanos = rule.needs.sum(limit => @nanos(limit)) - rule.allows.sum(limit => @nanos(limit))
+  Bound { from: rule.from.index(), to: rule.to.index(), gap: nanos.ceil_div(tick_nanos) }
+}
+
+// Adds up a loop of rules. The events cancel out, and so does a limit that's on both sides.
+fn Problem.conflict(self, broken: [Size]) -> Conflict {
+  var needs = List<Amount>(), allows = broken.flat_map(at => rules[at].allows)
+  for limit in broken.flat_map(at => rules[at].needs) {
+    if allows.find(limit) is some(at) { _ = allows.remove(at) } else { needs.push(@amount(limit)) }
+  }
+
+  var conflict = Conflict { needs, allows: allows.map(limit => @amount(limit)) }
+  rounding = broken.sum(at => @bound(rules[at]).gap) * tick_nanos - conflict.shortfall()
+  if rounding > 0 {
+    conflict.needs.push(Amount { limit: :rounding, nanos: rounding })
+  }
+
+  conflict
+}
+
+fn Problem.amount(self, limit: Limit) -> Amount { Amount { limit, nanos: @nanos(limit) } }
+
+fn Problem.shot(self, flash: Flash, times: [Int; event_count], start: Int) -> Shot {
+  lamp = times[Event.lamp(flash).index()] - start
+  shutter = times[Event.shutter(flash).index()] - start
+  Shot {
+    lamp: Pulse { rise: lamp, fall: lamp + @nanos(:lamp_pulse(flash)).ceil_div(tick_nanos) },
+    shutter: Pulse {
+      rise: shutter,
+      fall: shutter + @nanos(:shutter_pulse(flash)).ceil_div(tick_nanos),
+    },
+    camera: Pulse {
+      rise: times[Event.open(flash).index()] - start,
+      fall: times[Event.close(flash).index()] - start,
+    },
+  }
+}
+
+// Plans one cycle, for lasers whose shutters have these delays.
+pub fn plan(rig: Rig, delays: Delays, request: Request) -> Plan fails Conflict {
+  problem = Problem.new(rig, delays, request)
+  bounds: [Bound; rule_count] = arrays.filled_by(at => problem.bound(rules[at]))
+  times = solver.solve<event_count>(bounds, anchor: Event.shutter(:first).index()) catch e {
+    fail problem.conflict(e.bounds)
+  }
+
+  // The cycle begins at its first edge.
+  start = min(
+    min(times[Event.lamp(:first).index()], times[Event.lamp(:second).index()]),
+    times[Event.open(:first).index()],
+  )
+  Plan {
+    first: problem.shot(:first, times, start),
+    second: problem.shot(:second, times, start),
+    period_ticks: problem.period / tick_nanos,
+    delays,
+  }
+}
