@@ -1,9 +1,8 @@
 // Works backward from the two wanted flashes to the tick of every trigger edge.
 
-import arrays
 import ./card { bank_rows, max_wait, tick_nanos }
 import ./conflict { Amount, Conflict, Limit }
-import ./rig { Delays, Flash, Request, Rig }
+import ./rig { Delays, Flash, Laser, Range, Request, Rig }
 import ./solver { Bound }
 
 // A cycle has 12 edges, and each may cut a row short. The other rows can all wait their longest.
@@ -142,14 +141,47 @@ fn Problem.nanos(self, limit: Limit) -> Int {
     :readout => @rig.camera.readout
     :last_tick => tick_nanos
     :longest_period => max_period_ticks * tick_nanos
-    :rounding => panic("no rule names the rounding")
+    :rounding => 0  // No rule names it. A conflict works out its own.
   }
+}
+
+spec fn Problem.excess(self, rule: Rule) -> Int {
+  rule.needs.sum(limit => @nanos(limit)) - rule.allows.sum(limit => @nanos(limit))
+}
+
+spec fn Problem.keeps(self, rule: Rule, times: [Int; event_count]) -> Bool {
+  (times[rule.to.index()] - times[rule.from.index()]) * tick_nanos >= @excess(rule)
 }
 
 // Edges are on whole ticks, so rounding the gap up keeps the rule and rules out nothing more.
 fn Problem.bound(self, rule: Rule) -> Bound {
+  claim result.from == rule.from.index() and result.to == rule.to.index()
+  claim result.gap * tick_nanos >= @excess(rule)
+
   nanos = rule.needs.sum(limit => @nanos(limit)) - rule.allows.sum(limit => @nanos(limit))
   Bound { from: rule.from.index(), to: rule.to.index(), gap: nanos.ceil_div(tick_nanos) }
+}
+
+// Returns each event's tick, counted from the first shutter's trigger.
+fn Problem.solve(self) -> [Int; event_count] fails Conflict {
+  claim if succeeds {
+    every rule in rules { @keeps(rule, result) }
+  }
+
+  var bounds = [Bound { from: 0, to: 0, gap: 0 }; rule_count]
+  for at, rule in rules {
+    invariant every i in 0..at {
+      bounds[i].from == rules[i].from.index()
+        and bounds[i].to == rules[i].to.index()
+        and bounds[i].gap * tick_nanos >= @excess(rules[i])
+    }
+
+    bounds[at] = @bound(rule)
+  }
+
+  solver.solve<event_count>(bounds, anchor: Event.shutter(:first).index()) catch contradiction {
+    fail @conflict(contradiction.bounds)
+  }
 }
 
 // Adds up a loop of rules. The events cancel out, and so does a limit that's on both sides.
@@ -186,13 +218,73 @@ fn Problem.shot(self, flash: Flash, times: [Int; event_count], start: Int) -> Sh
   }
 }
 
+// When the camera really exposes, in nanoseconds since the cycle began.
+spec fn opens(rig: Rig, shot: Shot) -> Int { shot.camera.rise * tick_nanos + rig.camera.delay }
+spec fn closes(rig: Rig, shot: Shot) -> Int { shot.camera.fall * tick_nanos + rig.camera.delay }
+
+// The flash is well inside its exposure, whose length the camera allows.
+spec fn is_exposed(rig: Rig, shot: Shot, delay: Int, length: Range) -> Bool {
+  flash = shot.shutter.rise * tick_nanos + delay
+  opens(rig, shot) + rig.margin <= flash <= closes(rig, shot) - rig.margin
+    and length.min <= closes(rig, shot) - opens(rig, shot) <= length.max
+}
+
+// The laser is pumped for as long as it needs, and its triggers are long enough and rare enough.
+spec fn suits(laser: Laser, shot: Shot, period: Int) -> Bool {
+  pumped = (shot.shutter.rise - shot.lamp.rise) * tick_nanos - laser.lamp.delay
+  laser.pump.min <= pumped <= laser.pump.max
+    and (shot.lamp.fall - shot.lamp.rise) * tick_nanos >= laser.lamp.pulse
+    and (shot.shutter.fall - shot.shutter.rise) * tick_nanos >= laser.shutter.pulse
+    and period >= laser.lamp.recovery
+    and period >= laser.shutter.recovery
+}
+
+spec fn is_inside(shot: Shot, period_ticks: Int) -> Bool {
+  shot.lamp.rise < shot.lamp.fall < period_ticks
+    and shot.shutter.rise < shot.shutter.fall < period_ticks
+    and shot.camera.rise < shot.camera.fall < period_ticks
+}
+
 // Plans one cycle, for lasers whose shutters have these delays.
 pub fn plan(rig: Rig, delays: Delays, request: Request) -> Plan fails Conflict {
-  problem = Problem.new(rig, delays, request)
-  bounds: [Bound; rule_count] = arrays.filled_by(at => problem.bound(rules[at]))
-  times = solver.solve<event_count>(bounds, anchor: Event.shutter(:first).index()) catch e {
-    fail problem.conflict(e.bounds)
+  claim if succeeds {
+    result.delays == delays
+      and 2 * (result.spacing() - request.spacing).abs() <= tick_nanos
+      and 2 * (result.period() - request.period).abs() <= tick_nanos
   }
+
+  claim if succeeds {
+    is_exposed(rig, result.first, delays.first, rig.camera.first_exposure)
+      and is_exposed(rig, result.second, delays.second, rig.camera.second_exposure)
+  }
+
+  claim if succeeds {
+    suits(rig.first_laser, result.first, result.period())
+      and suits(rig.second_laser, result.second, result.period())
+      and opens(rig, result.second) - closes(rig, result.first) >= rig.camera.interframe
+      and opens(rig, result.first) + result.period() - closes(rig, result.second)
+        >= rig.camera.readout
+  }
+
+  claim if succeeds {
+    is_inside(result.first, result.period_ticks) and is_inside(result.second, result.period_ticks)
+  }
+
+  // The harm: a frame that's dark or has both flashes. So the cycle's events come in this order,
+  // with no ties, even if the margin and the interframe time are zero.
+  claim if succeeds {
+    0
+      <= opens(rig, result.first)
+      < result.flash_time(:first)
+      < closes(rig, result.first)
+      < opens(rig, result.second)
+      < result.flash_time(:second)
+      < closes(rig, result.second)
+      <= result.period()
+  }
+
+  problem = Problem.new(rig, delays, request)
+  times = problem.solve()
 
   // The cycle begins at its first edge.
   start = min(

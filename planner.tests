@@ -1,5 +1,5 @@
 import random { Rng }
-import ./rig { Camera, Device, Laser, Range }
+import ./rig { Camera, Device }
 import ./samples { at_20_hz, lab_rig, ms, small_request, small_rig, us }
 
 fn nominal_plan(rig: Rig, request: Request) -> Plan { plan(rig, rig.nominal_delays(), request) }
