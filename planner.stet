@@ -12,7 +12,7 @@ pub const max_period_ticks = (bank_rows - 12) * max_wait
 pub type Tick = Int where 0 <= it <= max_period_ticks
 
 // A line is high from `rise` until just before `fall`.
-pub data Pulse { rise: Tick, fall: Tick }
+pub data Pulse { rise: Tick, fall: Tick } where rise < fall
 
 // The triggers for one flash and its exposure.
 pub data Shot { lamp: Pulse, shutter: Pulse, camera: Pulse }
