@@ -1,5 +1,7 @@
 // What the researcher tells the driver: the devices on the bench, and the flashes they want.
 
+pub module
+
 // A Duration only counts microseconds, which is too coarse here. The upper limit is about three
 // days, and is only there so that sums can't overflow.
 pub type Nanos = Int where 0 <= it <= 1 << 48

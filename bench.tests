@@ -1,0 +1,94 @@
+// The driver's tests trust the bench to notice harm, so these do that harm by hand.
+
+import ./rig { Camera, Laser, Range }
+
+fn toy_rig() -> Rig {
+  device = Device { delay: 5, pulse: 20, recovery: 150 }
+  laser = Laser { lamp: device, shutter: device, pump: Range { min: 15, max: 25 } }
+  exposure = Range { min: 20, max: 30 }
+  Rig {
+    first_laser: laser,
+    second_laser: laser,
+    camera: Camera {
+      delay: 0,
+      first_exposure: exposure,
+      second_exposure: exposure,
+      interframe: 20,
+      readout: 100,
+    },
+    margin: 0,
+  }
+}
+
+// Pairs of outputs and waits, for a cycle of 20 ticks that suits the toy rig.
+fn good_rows() -> List<(Int, Int)> {
+  [(0b00001, 2), (0b10010, 2), (0b00100, 2), (0b11000, 2), (0, 12)]
+}
+
+fn load(edit bench: Bench, rows: [(Int, Int)], lead_in: u32 = 0) {
+  with Card = edit bench {
+    spare = Card.disarm().active.other()
+    for at, (outputs, wait) in rows { Card.write_row(spare, at, Row { outputs, wait }.word()) }
+    Card.arm(rows.size, lead_in)
+  }
+}
+
+fn faults_of(rows: [(Int, Int)]) -> List<Fault> {
+  var bench = Bench.new(toy_rig())
+  load(edit bench, rows)
+  _ = bench.run_cycles(2)
+  bench.faults
+}
+
+test "a good table puts one flash in each frame, cycle after cycle" {
+  var bench = Bench.new(toy_rig())
+  load(edit bench, good_rows(), lead_in: 3)
+  cycles = bench.run_cycles(2)
+  expect cycles.map(cycle => (cycle.start, cycle.end)) == [(30, 230), (230, 430)]
+  expect cycles[0].flashes
+    == [Light { laser: :first, time: 55 }, Light { laser: :second, time: 95 }]
+  expect cycles[1].frames() == [[Flash.first], [Flash.second]] and cycles[1].spacing() == 40
+  expect bench.faults.is_empty()
+}
+
+test "a late flash lands in the wrong frame" {
+  var bench = Bench.new(toy_rig())
+  load(edit bench, good_rows())
+  bench.delays.first = 41
+  expect bench.run_cycles(1)[0].frames() == [[], [Flash.first, :second]]
+}
+
+test "a swap waits for the cycle to end, and an empty bank stops the card" {
+  var bench = Bench.new(toy_rig())
+  load(edit bench, good_rows())
+  bench.run_ticks(5)
+  load(edit bench, [(0, 7)], lead_in: 1)
+  expect bench.run_cycles(1).map(cycle => cycle.end) == [200]
+  load(edit bench, [])
+  expect bench.run_cycles(9).map(cycle => (cycle.start, cycle.end)) == [(210, 280)]
+  expect bench.is_idle()
+}
+
+test "each abuse of a device is noticed" {
+  expect faults_of([(1, 2), (0, 12)]) == [Fault.too_soon(:first_lamp)]
+  expect faults_of([(4, 1), (0, 19)]).has(:short_pulse(:second_lamp))
+  expect faults_of([(2, 2), (0, 18)]).has(:badly_pumped(:first))
+  expect faults_of([(4, 4), (8, 2), (0, 14)]).has(:badly_pumped(:second))
+  expect faults_of([(16, 4), (0, 16)]).has(:bad_exposure(:first))
+  expect faults_of([(16, 2), (0, 2), (16, 1), (0, 15)]).has(:bad_exposure(:second))
+  expect faults_of([(16, 2), (0, 1), (16, 2), (0, 15)]).has(:too_soon(:camera))
+  expect faults_of([(16, 2), (0, 2), (16, 2), (0, 9)]) == [Fault.too_soon(:camera)]
+}
+
+test "a write to a bank that's playing, or about to, is noticed" {
+  var bench = Bench.new(toy_rig())
+  load(edit bench, good_rows())
+  load(edit bench, good_rows())
+  with Card = edit bench {
+    active = Card.status().active
+    Card.write_row(active, 0, 0)
+    Card.write_row(active.other(), 0, 0)
+  }
+
+  expect bench.faults == [Fault.wrote_active_bank, :wrote_armed_bank]
+}
