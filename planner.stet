@@ -245,6 +245,11 @@ spec fn is_inside(shot: Shot, period_ticks: Int) -> Bool {
     and shot.camera.rise < shot.camera.fall < period_ticks
 }
 
+// Every pulse is over before the cycle is.
+pub spec fn Plan.is_whole(self) -> Bool {
+  is_inside(@first, @period_ticks) and is_inside(@second, @period_ticks)
+}
+
 // Plans one cycle, for lasers whose shutters have these delays.
 pub fn plan(rig: Rig, delays: Delays, request: Request) -> Plan fails Conflict {
   claim if succeeds {
@@ -266,9 +271,7 @@ pub fn plan(rig: Rig, delays: Delays, request: Request) -> Plan fails Conflict {
         >= rig.camera.readout
   }
 
-  claim if succeeds {
-    is_inside(result.first, result.period_ticks) and is_inside(result.second, result.period_ticks)
-  }
+  claim if succeeds { result.is_whole() }
 
   // The harm: a frame that's dark or has both flashes. So the cycle's events come in this order,
   // with no ties, even if the margin and the interframe time are zero.
