@@ -5,7 +5,9 @@
 
 pub module
 
-import ./card { Bank, Card, Line, Outputs, Row, RowCount, RowIndex, Status, bank_rows, tick_nanos }
+import ./card {
+  Bank, Card, Line, Outputs, Reading, Row, RowCount, RowIndex, Status, bank_rows, tick_nanos,
+}
 import ./rig { Delays, Device, Flash, Rig }
 
 // All times here are in nanoseconds since the bench was made.
@@ -35,6 +37,9 @@ pub type Bench {
   // The lasers' true delays. Change them to make the lasers drift.
   pub delays: Delays,
 
+  // If this is set, the sensor reports it in place of what it saw.
+  pub false_reading: Reading? = none,
+
   // How many ticks the card runs during each of the driver's calls.
   pub bus_ticks: Size = 0,
 
@@ -51,6 +56,9 @@ pub type Bench {
   outputs: Outputs = 0,
   rose_at: [Int?; 5] = [none; 5],
   camera_fell_at: Int? = none,
+
+  seen: Reading = Reading { first: none, second: none },  // So far in this cycle.
+  reading: Reading? = none,
 
   current: Cycle = Cycle { start: 0, end: 0 },
   finished: List<Cycle> = [],
@@ -105,6 +113,11 @@ pub Bench is Card {
     @is_armed = true
     if @is_idle() { @swap_banks() }
   }
+
+  fn read_sensor(edit self) -> Reading? {
+    @run_ticks(@bus_ticks)
+    @false_reading else @reading
+  }
 }
 
 fn Bench.swap_banks(edit self) {
@@ -134,6 +147,7 @@ fn Bench.step(edit self, due: Int) {
 fn Bench.end_cycle(edit self) {
   @current.end = @now()
   @finished.push(@current)
+  @reading = replace(edit @seen, Reading { first: none, second: none })
   @next_row = 0
   if @is_armed { @swap_banks() }
 }
@@ -171,7 +185,9 @@ fn Bench.shutter_edge(edit self, line: Line, is_high: Bool, flash: Flash, lamp: 
 
   if @since_rise(lamp) is some(elapsed)
       and laser.pump.min <= elapsed - laser.lamp.delay <= laser.pump.max {
-    @current.flashes.push(Light { laser: flash, time: @now() + @delays.get(flash) })
+    delay = @delays.get(flash)
+    @current.flashes.push(Light { laser: flash, time: @now() + delay })
+    if flash == :first { @seen.first = delay } else { @seen.second = delay }
   } else {
     @faults.push(:badly_pumped(flash))
   }

@@ -4,7 +4,7 @@ import ./rig { Camera, Laser, Range }
 
 fn toy_rig() -> Rig {
   device = Device { delay: 5, pulse: 20, recovery: 150 }
-  laser = Laser { lamp: device, shutter: device, pump: Range { min: 15, max: 25 } }
+  laser = Laser { lamp: device, shutter: device, pump: Range { min: 15, max: 25 }, max_drift: 0 }
   exposure = Range { min: 20, max: 30 }
   Rig {
     first_laser: laser,
@@ -56,6 +56,18 @@ test "a late flash lands in the wrong frame" {
   load(edit bench, good_rows())
   bench.delays.first = 41
   expect bench.run_cycles(1)[0].frames() == [[], [Flash.first, :second]]
+}
+
+test "the sensor reports the last cycle that ended" {
+  var bench = Bench.new(toy_rig())
+  load(edit bench, good_rows())
+  bench.delays.second = 7
+  expect (with Card = edit bench { Card.read_sensor() }) is none
+  _ = bench.run_cycles(1)
+  load(edit bench, [(1, 2), (2, 2), (0, 16)])
+  expect (with Card = edit bench { Card.read_sensor() }) == Reading { first: 5, second: 7 }
+  _ = bench.run_cycles(2)
+  expect (with Card = edit bench { Card.read_sensor() }) == Reading { first: 5, second: none }
 }
 
 test "a swap waits for the cycle to end, and an empty bank stops the card" {

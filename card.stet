@@ -47,6 +47,10 @@ pub fn Bank.other(self) -> Bank {
 
 pub data Status { active: Bank, is_armed: Bool }
 
+// The card times the light sensor from each shutter's trigger, in nanoseconds. So a reading means
+// the same whichever table it came from. A laser that gave no light has none.
+pub data Reading { first: Size?, second: Size? }
+
 // The card keeps running during and between these calls.
 pub port Card {
   status() -> Status
@@ -62,4 +66,7 @@ pub port Card {
   // card is idle. The card then waits `lead_in` ticks, and loops over the bank's first `rows`
   // rows. It finishes at least one cycle before it swaps again. With no rows, it goes idle.
   arm(rows: RowCount, lead_in: u32)
+
+  // What the sensor saw in the last cycle that ended, or none if no cycle has.
+  read_sensor() -> Reading?
 }

@@ -60,7 +60,7 @@ test "the extremes of every number are refused without a panic" {
   extreme = each(0, 1 << 48)
   device = Device { delay: each(0, 1 << 48), pulse: extreme, recovery: extreme }
   range = Range { min: each(0, 1 << 48), max: each(0, 1 << 48) }
-  laser = Laser { lamp: device, shutter: device, pump: range }
+  laser = Laser { lamp: device, shutter: device, pump: range, max_drift: 0 }
   camera = Camera {
     delay: extreme,
     first_exposure: range,
@@ -129,6 +129,7 @@ fn made_up_laser(edit rng: Rng, opens: Int, closes: Int, edit period: Int) -> (L
     lamp: Device { delay: shutter - lamp - pump, pulse: 1 + rng.below(30), recovery: 0 },
     shutter: Device { delay: flash - shutter, pulse: 1 + rng.below(30), recovery: 0 },
     pump: Range { min: pump, max: pump },
+    max_drift: 0,
   }
 
   period = max(period, max(lamp + laser.lamp.pulse, shutter + laser.shutter.pulse) + 10)

@@ -23,6 +23,10 @@ pub data Laser {
   lamp: Device,
   shutter: Device,
   pump: Range,  // From the lamp lighting until the shutter's trigger.
+
+  // How far the shutter's delay can drift, either way. A reading beyond this is taken for stray
+  // light, since following it would move a good flash out of its exposure.
+  max_drift: Nanos,
 }
 
 // The camera exposes for as long as its line is high, but `delay` later.

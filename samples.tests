@@ -11,6 +11,7 @@ fn nd_yag(shutter_delay: Int) -> Laser {
     lamp: Device { delay: 2 * us, pulse: 10 * us, recovery: 50 * ms },
     shutter: Device { delay: shutter_delay, pulse: 5 * us, recovery: 50 * ms },
     pump: Range { min: 170 * us, max: 190 * us },
+    max_drift: 1 * us,
   }
 }
 
@@ -46,6 +47,7 @@ fn small_laser(edit rng: Rng) -> Laser {
     lamp: small_device(edit rng),
     shutter: small_device(edit rng),
     pump: small_range(edit rng),
+    max_drift: 100,
   }
 }
 

@@ -8,6 +8,7 @@ import ./conflict
 import ./event_table { EventTable }
 import ./handover
 import ./planner
+import ./sensor
 import ./rig { Delays, Request, Rig }
 
 pub type Plan = planner.Plan
@@ -17,6 +18,7 @@ pub type Tick = planner.Tick
 pub type Conflict = conflict.Conflict
 pub type Amount = conflict.Amount
 pub type Limit = conflict.Limit
+pub type SensorFault = sensor.SensorFault
 
 // Works out the triggers for a request, or why it's impossible, without touching a card.
 pub fn preview(rig: Rig, request: Request) -> Plan fails Conflict {
@@ -28,8 +30,11 @@ pub fn preview(rig: Rig, request: Request) -> Plan fails Conflict {
 pub unique type Driver {
   pub readonly rig: Rig,
 
-  // The shutters' delays that the next plan will allow for.
+  // The shutters' delays, from the last reading that made sense, or else from the rig.
   pub readonly delays: Delays,
+
+  // The last request that was accepted, or none after a stop.
+  pub readonly wanted: Request? = none,
 
   // The plan in the spare bank, until we've seen the card swap to it.
   armed: Plan? = none,
@@ -48,17 +53,71 @@ pub fn Driver.request(edit self, request: Request) -> Plan fails Conflict uses c
     Card.disarm never called and Card.write_row never called and Card.arm never called
   }
 
-  claim if succeeds { Driver.load(plan: result) returned _ }
+  claim if fails {
+    @wanted == old @wanted and @armed == old @armed and @played == old @played
+  }
 
+  claim if succeeds { Driver.load(plan: result) returned _ and @wanted == request }
+  claim if succeeds { result == planner.plan(@rig, @delays, request) }
+
+  // This swap has to correct drift too. If the sensor is at fault, `poll` will say so.
+  _ = @measure()
   plan = planner.plan(@rig, @delays, request)
   @load(plan)
+  @wanted = request
   plan
+}
+
+// Only `corrected` changes what the card will play.
+pub type Poll =
+  | stopped  // No request is in force.
+  | swap_pending  // The card hasn't yet swapped to the last table that was loaded.
+  | steady  // The running table is still the right one.
+  | corrected(Plan)  // A laser has drifted, and this plan starts when the running cycle ends.
+  | cannot_correct(Conflict)  // A laser has drifted so far that the request is now impossible.
+  | sensor_fault(SensorFault)
+
+// Reads the light sensor, and loads a corrected table if a laser has drifted. Call it about once
+// a cycle, or as often as you like.
+pub fn Driver.poll(edit self) -> Poll uses card.Card {
+  claim if result is :corrected(plan) {
+    Driver.load(plan: plan) returned _
+      and @wanted is some(request)
+      and plan == planner.plan(@rig, @delays, request)
+  } else {
+    Card.disarm never called and Card.write_row never called and Card.arm never called
+  }
+
+  request = @wanted else return :stopped
+
+  // A waiting table was planned from the latest reading. And if it were reloaded for each new one,
+  // a slow bus could keep the card from ever swapping.
+  status = Card.status()
+  if status.is_armed { return :swap_pending }
+
+  @note(status)
+  running = @played else panic("a request was accepted, but no plan was loaded")
+  if @measure() is some(fault) { return :sensor_fault(fault) }
+  if @delays == running.delays { return :steady }
+
+  plan = planner.plan(@rig, @delays, request) catch refusal { return :cannot_correct(refusal) }
+  if plan.first == running.first and plan.second == running.second { return :steady }
+  @load(plan)
+  :corrected(plan)
+}
+
+// Takes the delays from the sensor, unless it's at fault.
+fn Driver.measure(edit self) -> SensorFault? {
+  reading = try Card.read_sensor()
+  @delays = sensor.delays_from(reading, @rig) catch fault { return fault }
+  none
 }
 
 // Stops the card when the running cycle ends, with every line low.
 pub fn Driver.stop(edit self) uses card.Card {
   _ = @take_spare_bank()
   Card.arm(0, 0)
+  @wanted = none
 }
 
 fn Driver.load(edit self, plan: Plan) {
@@ -75,7 +134,7 @@ fn Driver.load(edit self, plan: Plan) {
   }
 
   claim before Card.arm(count, _) { count == rows.size and count == Card.write_row.calls.size }
-  claim Card.arm.calls.size == 1
+  claim Card.arm.calls.size == 1 and @armed == plan
 
   // The devices recover from the last plan that the card swapped to, whether or not we'd seen that.
   claim before Card.arm(_, ticks) {

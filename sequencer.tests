@@ -1,5 +1,6 @@
 import random
 import ./bench { Bench, Cycle }
+import ./card { Reading }
 import ./rig { Flash }
 import ./samples { at_20_hz, lab_rig, ms, small_request, small_rig, us }
 
@@ -10,6 +11,10 @@ fn Lab.new(rig: Rig) -> Lab { Lab { driver: Driver.new(rig), bench: Bench.new(ri
 
 fn Lab.request(edit self, request: Request) -> Plan {
   with Card = edit @bench { @driver.request(request) }
+}
+
+fn Lab.poll(edit self) -> Poll {
+  with Card = edit @bench { @driver.poll() }
 }
 
 fn Lab.stop(edit self) {
@@ -96,6 +101,101 @@ test "the longest period and the longest recovery fit the card" {
   expect lab.bench.faults == []
 }
 
+test "drift that the sensor has seen is corrected at the next swap" {
+  var lab = running_lab(5 * us)
+  expect lab.poll() == :steady
+  lab.bench.delays = Delays { first: 110, second: 230 }
+  expect lab.spacings(1) == [5_100]
+  expect lab.poll() is :corrected(plan) and plan.delays == lab.bench.delays
+  expect lab.poll() == :swap_pending
+
+  // The cycle that had begun is finished from the old table.
+  expect lab.spacings(3) == [5_100, 5_000, 5_000]
+  expect lab.poll() == :steady
+}
+
+test "a request's swap corrects drift too, with no poll" {
+  var lab = running_lab(5 * us)
+  lab.bench.delays.second += 70
+  expect lab.spacings(1) == [5_070]
+  _ = lab.request(at_20_hz(8 * us))
+  expect lab.spacings(2) == [5_070, 8_000]
+}
+
+test "drift that was read during a refusal is still corrected" {
+  var lab = running_lab(5 * us)
+  lab.bench.delays.second += 70
+  expect lab.spacings(1) == [5_070]
+  expect lab.request(at_20_hz(100)) fails Conflict { .. }
+  expect lab.poll() is :corrected(_)
+  expect lab.spacings(2) == [5_070, 5_000]
+}
+
+test "drift that moves no edge causes no swap" {
+  var lab = Lab.new(lab_rig())
+  lab.bench.delays = Delays { first: 143, second: 163 }
+  _ = lab.request(at_20_hz(5 * us))
+  for _ in 0..3 {
+    _ = lab.spacings(1)
+    _ = lab.poll()
+  }
+
+  lab.bench.delays = Delays { first: 144, second: 164 }
+  _ = lab.spacings(1)
+  expect lab.poll() == :steady
+}
+
+test "slow drift that's far larger than the margin never costs a frame" {
+  var lab = running_lab(900)
+  for _ in 0..300 {
+    lab.bench.delays.first += 3
+    lab.bench.delays.second += 1
+    expect (lab.spacings(1)[0] - 900).abs() <= 5 + 2 * 2  // Half a tick, and two cycles' drift.
+    expect lab.poll() is :steady | :corrected(_)
+  }
+}
+
+test "a missing or stray reading is reported, and moves nothing" {
+  var lab = running_lab(5 * us)
+  lab.bench.false_reading = Reading { first: 500, second: none }
+  expect lab.poll() == :sensor_fault(:no_light(:second))
+  lab.bench.false_reading = Reading { first: 1_141, second: 160 }
+  expect lab.poll() == :sensor_fault(:out_of_range(:first, 1_141))
+  _ = lab.request(at_20_hz(8 * us))
+  expect lab.spacings(2) == [5_000, 8_000]
+
+  lab.bench.false_reading = Reading { first: 1_140, second: 160 }
+  expect lab.poll() is :corrected(_)
+}
+
+test "a correction that's impossible is refused, and the sequence runs on" {
+  var lab = running_lab(800)
+  lab.bench.delays.second -= 3
+  expect lab.spacings(1) == [797]
+  expect lab.poll() is :cannot_correct(refusal) and refusal.names(:interframe)
+  expect lab.spacings(2) == [797, 797]
+}
+
+test "a poll never restarts a stopped card" {
+  var lab = running_lab(5 * us)
+  lab.bench.delays.second += 70
+  _ = lab.spacings(1)
+  lab.stop()
+  expect lab.poll() == :stopped
+  _ = lab.spacings(5)
+  expect lab.poll() == :stopped and lab.bench.is_idle()
+}
+
+test "a bus that's slower than a cycle still gets its corrections through" {
+  var lab = running_lab(5 * us)
+  lab.bench.bus_ticks = 4_000_000
+  for _ in 0..20 {
+    lab.bench.delays.second += 10
+    _ = lab.poll()
+    expect lab.spacings(0).all(spacing => (spacing - 5_000).abs() <= 40)
+  }
+}
+
 // What the card was told to play.
 data Loaded { request: Request, words: List<u32> }
 
@@ -146,5 +246,34 @@ test "whenever the card swaps, each cycle is whole and no device is harmed" (see
     if not is_stopped {
       expect accepted[accepted.size - 1].was_played_in(cycles[cycles.size - 1])
     }
+  }
+}
+
+test "corrections race with swaps safely, and settle on the wanted spacing" (seed: u32) {
+  var rng = random.new(seed)
+  for _ in 0..10 {
+    // Each delay wanders within 20 ns, which the margin covers.
+    rig = Rig { ..small_rig(edit rng), margin: 21 }
+    nominal = rig.nominal_delays()
+    var lab = Lab.new(rig)
+    for _ in 0..40 {
+      lab.bench.bus_ticks = rng.below(1 << rng.below(7))
+      lab.bench.run_ticks(rng.below(60))
+      match rng.below(10) {
+        0 => lab.stop()
+        1..=3 => _ = lab.request(small_request(edit rng)) catch _ { continue }
+        4..=6 => lab.bench.delays = Delays {
+          first: nominal.first + rng.below(21),
+          second: nominal.second + rng.below(21),
+        }
+        else => expect lab.poll() is not :sensor_fault(_)
+      }
+    }
+
+    _ = lab.spacings(3)
+    request = lab.driver.wanted else continue
+    if lab.poll() is :cannot_correct(_) { continue }
+    _ = lab.spacings(1)
+    expect (lab.spacings(1)[0] - request.spacing).abs() <= 5
   }
 }
