@@ -1,6 +1,6 @@
 import random { Rng }
-import ./rig { Camera, Device }
-import ./samples { at_20_hz, lab_rig, ms, small_request, small_rig, us }
+import ./rig { Camera, Device, ms, us }
+import ./samples { at_20_hz, lab_rig, small_request, small_rig }
 
 fn nominal_plan(rig: Rig, request: Request) -> Plan { plan(rig, rig.nominal_delays(), request) }
 

@@ -6,6 +6,9 @@ pub module
 // days, and is only there so that sums can't overflow.
 pub type Nanos = Int where 0 <= it <= 1 << 48
 
+pub const us = 1_000
+pub const ms = 1_000_000
+
 // One of a cycle's two flashes, and so also the laser that makes it and the exposure that holds it.
 pub type Flash = first | second
 

@@ -1,10 +1,7 @@
 // Rigs that the tests share.
 
 import random { Rng }
-import ./rig { Camera, Device, Laser, Range, Request, Rig }
-
-pub const us = 1_000
-pub const ms = 1_000_000
+import ./rig { Camera, Device, Laser, Range, Request, Rig, ms, us }
 
 fn nd_yag(shutter_delay: Int) -> Laser {
   Laser {

@@ -1,8 +1,8 @@
 import random
 import ./bench { Bench, Cycle }
 import ./card { Reading }
-import ./rig { Flash }
-import ./samples { at_20_hz, lab_rig, ms, small_request, small_rig, us }
+import ./rig { Flash, ms, us }
+import ./samples { at_20_hz, lab_rig, small_request, small_rig }
 
 // A driver and the bench that it's wired to.
 unique type Lab { driver: Driver, bench: Bench }
