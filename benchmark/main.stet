@@ -1,0 +1,101 @@
+// Times the driver's own work, on a card whose calls cost nothing. Then it runs a million cycles at
+// 10 kHz on the bench, with both lasers drifting, and exits with 1 if any frame was wrong.
+
+import random
+import sequencer { Driver }
+import extra/timing
+import sequencer/bench { Bench }
+import sequencer/card { Bank, Card, Reading, RowCount, RowIndex, Status }
+import sequencer/rig { Camera, Device, Flash, Laser, Range, Request, Rig, us }
+
+const period = 100 * us
+const cycle_count = 1_000_000
+
+fn high_speed_rig() -> Rig {
+  laser = Laser {
+    lamp: Device { delay: 500, pulse: 5 * us, recovery: period },
+    shutter: Device { delay: 700, pulse: 1 * us, recovery: period },
+    pump: Range { min: 30 * us, max: 40 * us },
+    max_drift: 500,
+  }
+
+  exposure = Range { min: 5 * us, max: 30 * us }
+  camera = Camera {
+    delay: 1_250,
+    first_exposure: exposure,
+    second_exposure: exposure,
+    interframe: 300,
+    readout: 40 * us,
+  }
+
+  Rig { first_laser: laser, second_laser: laser, camera, margin: 100 }
+}
+
+// Swaps as soon as it's armed.
+type InstantCard { second_delay: Size = 700, checksum: u32 = 0 }
+
+InstantCard is Card {
+  fn status(self) -> Status { Status { active: :a, is_armed: false } }
+  fn disarm(self) -> Status { Status { active: :a, is_armed: false } }
+  fn write_row(edit self, _bank: Bank, _index: RowIndex, word: u32) { @checksum +%= word }
+  fn arm(edit self, _rows: RowCount, lead_in: u32) { @checksum +%= lead_in }
+  fn read_sensor(self) -> Reading? { Reading { first: 700, second: @second_delay } }
+}
+
+fn time_calls() -> Text {
+  var driver = Driver.new(high_speed_rig()), instant = InstantCard {}
+  steps = timing.inputs(List.filled_by(16, i => i * 20))
+  report = timing.run((edit timer) => {
+    timer.time("request", steps, step => {
+      _ = with Card = edit instant { driver.request(Request { spacing: 2 * us + step, period }) }
+      instant.checksum
+    })
+
+    timer.time("refusal", steps, step => {
+      _ = with Card = edit instant {
+        driver.request(Request { spacing: step, period })
+      } catch conflict {
+        return conflict.shortfall()
+      }
+
+      0
+    })
+
+    timer.time("steady poll", steps, _ => with Card = edit instant { driver.poll() is :steady })
+    timer.time("correcting poll", steps, step => {
+      instant.second_delay = 700 + step
+      _ = with Card = edit instant { driver.poll() }
+      instant.checksum
+    })
+  })
+
+  report.text()
+}
+
+fn main() -> u8 {
+  Console.print(time_calls())
+
+  var driver = Driver.new(high_speed_rig())
+  var bench = Bench.new(high_speed_rig())
+  var rng = random.new(1)
+  var swaps = 0, bad_cycles = 0, worst_error = 0
+  bench.bus_ticks = 100
+  start = Clock.monotonic()
+  _ = with Card = edit bench { driver.request(Request { spacing: 600, period }) }
+  for _ in 0..cycle_count {
+    for cycle in bench.run_cycles(1) {
+      if cycle.frames() != [[Flash.first], [Flash.second]] { bad_cycles += 1 }
+      if cycle.spacing() is some(spacing) { worst_error = max(worst_error, (spacing - 600).abs()) }
+    }
+
+    if (with Card = edit bench { driver.poll() }) is :corrected(_) { swaps += 1 }
+    bench.delays.first = (bench.delays.first + rng.below(3) - 1).clamp(200, 1_200)
+    bench.delays.second = (bench.delays.second + rng.below(3) - 1).clamp(200, 1_200)
+  }
+
+  Console.print("{cycle_count} cycles and {swaps} corrections took {Clock.monotonic() - start}.")
+  Console.print(
+    "{bad_cycles} were bad, with {bench.faults.size} faults. The spacing was within {worst_error} ns."
+  )
+  if bad_cycles == 0 and bench.faults.is_empty() { 0 } else { 1 }
+}
