@@ -107,7 +107,7 @@ fn cycle_rules() -> List<Rule> {
 const rules: List<Rule> = cycle_rules() + shot_rules(:first) + shot_rules(:second)
 const rule_count = 30
 
-// A request with its spacing and period moved to the nearest that whole ticks can make.
+// A request with its spacing and period moved to ones that whole ticks can make.
 data Problem { rig: Rig, delays: Delays, spacing: Int, period: Int }
 
 fn nearest_tick(nanos: Int) -> Int { (nanos + tick_nanos / 2).floor_div(tick_nanos) }
@@ -116,7 +116,9 @@ fn Problem.new(rig: Rig, delays: Delays, request: Request) -> Problem {
   // It's the shutters' triggers that are whole ticks apart, and not the flashes.
   skew = delays.second - delays.first
   spacing = nearest_tick(request.spacing - skew) * tick_nanos + skew
-  Problem { rig, delays, spacing, period: nearest_tick(request.period) * tick_nanos }
+
+  // Rounding the period down would refuse a laser that's asked to run at exactly its top rate.
+  Problem { rig, delays, spacing, period: request.period.round_up(tick_nanos) }
 }
 
 // A pulse or an interframe time of zero would make no edge, and a margin of zero would let a flash
@@ -255,7 +257,7 @@ pub fn plan(rig: Rig, delays: Delays, request: Request) -> Plan fails Conflict {
   claim if succeeds {
     result.delays == delays
       and 2 * (result.spacing() - request.spacing).abs() <= tick_nanos
-      and 2 * (result.period() - request.period).abs() <= tick_nanos
+      and request.period <= result.period() < request.period + tick_nanos
   }
 
   claim if succeeds {

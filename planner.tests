@@ -26,9 +26,18 @@ test "each laser is pumped for the middle of its range, and the frames change be
   expect planned.first.camera.fall == 18_144 and planned.second.camera.rise == 18_184
 }
 
-test "the spacing and the period go to the nearest tick" {
+test "the spacing goes to the nearest tick, and the period to the next" {
   planned = nominal_plan(lab_rig(), Request { spacing: 5_004, period: 66_666_667 })
   expect planned.spacing() == 5_000 and planned.period() == 66_666_670
+}
+
+test "a 30 Hz laser can run at 30 Hz" {
+  var rig = lab_rig()
+  rig.camera.readout = 10 * ms
+  rig.first_laser.lamp.recovery = 33_333_333
+  rig.first_laser.shutter.recovery = 33_333_333
+  rig.second_laser = rig.first_laser
+  expect nominal_plan(rig, Request { spacing: 5 * us, period: 33_333_333 }).period() == 33_333_340
 }
 
 test "a refusal names the limits that conflict, and no others" {

@@ -207,7 +207,7 @@ fn Loaded.was_played_in(self, cycle: Cycle) -> Bool {
   spacing = cycle.spacing() else return false
   cycle.words == @words
     and (spacing - @request.spacing).abs() <= 5
-    and (cycle.end - cycle.start - @request.period).abs() <= 5
+    and 0 <= cycle.end - cycle.start - @request.period < 10
 }
 
 // The bus is slow enough that cycles end, and banks swap, between any two of the driver's calls.
