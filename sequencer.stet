@@ -8,8 +8,8 @@ import ./conflict
 import ./event_table { EventTable }
 import ./handover
 import ./planner
-import ./sensor
 import ./rig { Delays, Request, Rig }
+import ./sensor
 
 pub type Plan = planner.Plan
 pub type Shot = planner.Shot
@@ -59,6 +59,7 @@ pub fn Driver.request(edit self, request: Request) -> Plan fails Conflict uses c
 
   claim if succeeds { Driver.load(plan: result) returned _ and @wanted == request }
   claim if succeeds { result == planner.plan(@rig, @delays, request) }
+  claim never uses Card except [Driver.load, Card.read_sensor]
 
   // This swap has to correct drift too. If the sensor is at fault, `poll` will say so.
   _ = @measure()
@@ -88,6 +89,8 @@ pub fn Driver.poll(edit self) -> Poll uses card.Card {
     Card.disarm never called and Card.write_row never called and Card.arm never called
   }
 
+  claim never uses Card except [Driver.load, Card.read_sensor, Card.status]
+
   request = @wanted else return :stopped
 
   // A waiting table was planned from the latest reading. And if it were reloaded for each new one,
@@ -115,6 +118,9 @@ fn Driver.measure(edit self) -> SensorFault? {
 
 // Stops the card when the running cycle ends, with every line low.
 pub fn Driver.stop(edit self) uses card.Card {
+  claim Card.write_row never called
+  claim before Card.arm(rows, _) { rows == 0 }
+
   _ = @take_spare_bank()
   Card.arm(0, 0)
   @wanted = none

@@ -168,6 +168,11 @@ test "a missing or stray reading is reported, and moves nothing" {
   expect lab.poll() is :corrected(_)
 }
 
+expect "{SensorFault.no_light(:second)}" == "the sensor saw no second flash"
+
+expect "{SensorFault.out_of_range(:first, 1_141)}"
+  == "the first laser can't have drifted to 1,141 ns"
+
 test "a correction that's impossible is refused, and the sequence runs on" {
   var lab = running_lab(800)
   lab.bench.delays.second -= 3

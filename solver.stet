@@ -25,6 +25,7 @@ pub spec fn holds(bound: Bound, times: [Int]) -> Bool {
 // and the latest that the bounds allow, which leaves it the most room for error.
 pub fn solve<n>(bounds: [Bound], anchor: Size) -> [Int; n] fails Contradiction {
   require anchor < n
+  proved require every bound in bounds { bound.from < n and bound.to < n }
   claim if succeeds {
     every bound in bounds { holds(bound, result) }
   }
