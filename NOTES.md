@@ -14,3 +14,15 @@
 5. An impossible request is refused with the limits that conflict, and a possible one is accepted.
 6. A refusal leaves my running sequence alone.
 7. Drift that the sensor has seen is corrected at the next bank swap.
+
+## Other rules
+- Each trigger goes in the middle of the range that its limits leave it, so the frames change halfway between the flashes if they can. A cycle begins at its first edge.
+- Both exposures end inside the cycle, and every line is low for its last tick. Recovery may run on into the next cycle.
+- The longest period is about 26.8 s, which always fits in a bank. A longer one is refused.
+- A margin, a pulse or an interframe time of 0 counts as 1 ns.
+- A refusal names one conflict. There may be another behind it.
+- A new request, or a stop, replaces a request that the card hasn't yet swapped to.
+- A new driver doesn't know what the card last did, so its first table waits out the devices' full recovery times.
+- The driver follows the latest reading, with no averaging, and keeps it across a stop. If either laser's half is missing or beyond `max_drift`, the whole reading is ignored, and `poll` reports it.
+- A reading that comes in while a table is being loaded is corrected at the swap after that table's.
+- If drift makes the request impossible, `poll` names the conflict and the old table keeps running.
