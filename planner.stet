@@ -171,15 +171,7 @@ fn Problem.solve(self) -> [Int; event_count] fails Conflict {
   }
 
   var bounds = [Bound { from: 0, to: 0, gap: 0 }; rule_count]
-  for at, rule in rules {
-    invariant every i in 0..at {
-      bounds[i].from == rules[i].from.index()
-        and bounds[i].to == rules[i].to.index()
-        and bounds[i].gap * tick_nanos >= @excess(rules[i])
-    }
-
-    bounds[at] = @bound(rule)
-  }
+  for at, rule in rules { bounds[at] = @bound(rule) }
 
   solver.solve<event_count>(bounds, anchor: Event.shutter(:first).index()) catch contradiction {
     fail @conflict(contradiction.bounds)

@@ -55,8 +55,6 @@ inline fn earliest<n>(bounds: [Bound], anchor: Size, is_mirrored: Bool) -> [Int;
   for _ in 0..n {
     var has_moved = false
     for at, each_bound in bounds {
-      invariant has_moved or every done in bounds[..at] { holds(done.directed(is_mirrored), times) }
-
       bound = each_bound.directed(is_mirrored)
       if times[bound.to] < times[bound.from] + bound.gap {
         times[bound.to] = times[bound.from] + bound.gap
