@@ -1,8 +1,6 @@
 // Solves difference constraints over a few events, by Bellman-Ford. It knows nothing of lasers,
 // and only allocates to report a contradiction.
 
-import arrays
-
 // Event `to` happens at least `gap` after event `from`. A negative gap allows it to come earlier.
 pub data Bound { from: Size, to: Size, gap: Gap }
 pub type Gap = Int where -(1 << 50) <= it <= 1 << 50
@@ -34,7 +32,12 @@ pub fn solve<n>(bounds: [Bound], anchor: Size) -> [Int; n] fails Contradiction {
   negated_late = earliest<n>(bounds, anchor, is_mirrored: true)
 
   // Both meet the bounds, and so does their mean if it's always rounded the same way.
-  arrays.filled_by(event => (early[event] - negated_late[event]).floor_div(2))
+  var times = [0; n]
+  for event in 0..n {
+    times[event] = (early[event] - negated_late[event]).floor_div(2)
+  }
+
+  times
 }
 
 // Reversing each bound runs time backward, where the earliest time is minus the latest.
