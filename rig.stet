@@ -4,7 +4,8 @@ pub module
 
 // A Duration only counts microseconds, which is too coarse here. The upper limit is about three
 // days, and is only there so that sums can't overflow.
-pub type Nanos = Int where 0 <= it <= 1 << 48
+pub type Nanos = Int where 0 <= it <= max_nanos
+pub const max_nanos = 1 << 48
 
 pub const us = 1_000
 pub const ms = 1_000_000
