@@ -1,6 +1,6 @@
 import random
 import ./bench { Bench, Cycle }
-import ./card { Reading }
+import ./card { Line, Reading, Row, tick_nanos }
 import ./rig { Flash, ms, us }
 import ./samples { at_20_hz, lab_rig, small_request, small_rig }
 
@@ -84,6 +84,21 @@ test "a stop finishes the cycle, and a restart lets the devices recover" {
   expect lab.spacings(2) == [1_000, 1_000]
 }
 
+test "a restart pauses only as long as the devices need" {
+  for (spacing, pause) in [(5 * us, 0), (8 * us, 0), (3 * us, 2 * us)] {
+    var lab = running_lab(5 * us)
+
+    // Neither a table that's never played nor a second stop changes what has to be recovered from.
+    if each(false, true) { _ = lab.request(at_20_hz(900 * us)) }
+    lab.stop()
+    last = lab.bench.run_cycles(9)[0]
+    if each(false, true) { lab.stop() }
+
+    _ = lab.request(at_20_hz(spacing))
+    expect lab.bench.run_cycles(1)[0].start - last.end == pause and lab.bench.faults == []
+  }
+}
+
 test "a new driver takes over a running card safely" {
   var lab = running_lab(900 * us)
   lab.driver = Driver.new(lab_rig())
@@ -92,7 +107,7 @@ test "a new driver takes over a running card safely" {
 }
 
 test "the longest period and the longest recovery fit the card" {
-  longest = planner.max_period_ticks * card.tick_nanos
+  longest = planner.max_period_ticks * tick_nanos
   var rig = lab_rig()
   rig.first_laser.lamp.recovery = longest
   var lab = Lab.new(rig)
@@ -112,6 +127,23 @@ test "drift that the sensor has seen is corrected at the next swap" {
   // The cycle that had begun is finished from the old table.
   expect lab.spacings(3) == [5_100, 5_000, 5_000]
   expect lab.poll() == :steady
+}
+
+test "when both lasers drift alike, the exposures follow them" {
+  var lab = running_lab(900)
+  before = preview(lab_rig(), at_20_hz(900))
+  lab.bench.delays = Delays { first: 290, second: 310 }
+  expect lab.spacings(1) == [900]
+  :corrected(after) = lab.poll() else panic("the drift wasn't corrected")
+  for flash in Flash.all {
+    expect after.shot(flash).shutter == before.shot(flash).shutter
+    expect after.shot(flash).camera.rise == before.shot(flash).camera.rise + 15
+  }
+
+  // As much again is more than the margin, and would cost a frame if they hadn't.
+  _ = lab.spacings(1)
+  lab.bench.delays = Delays { first: 440, second: 460 }
+  expect lab.spacings(2) == [900, 900]
 }
 
 test "a request's swap corrects drift too, with no poll" {
@@ -215,6 +247,54 @@ fn Loaded.was_played_in(self, cycle: Cycle) -> Bool {
     and 0 <= cycle.end - cycle.start - @request.period < 10
 }
 
+// When a line rose or fell in a cycle, going by the words that were played.
+fn edges(cycle: Cycle, line: Line) -> List<Int> {
+  var times = List<Int>(), now = cycle.start, was_high = false
+  for word in cycle.words {
+    row = Row.from_word(word)
+    if line.is_high(row.outputs) != was_high { times.push(now) }
+    was_high = line.is_high(row.outputs)
+    now += row.wait * tick_nanos
+  }
+
+  times
+}
+
+// How much sooner `next` could have begun, before some device wouldn't have recovered.
+fn time_to_spare(rig: Rig, previous: Cycle, next: Cycle) -> Int {
+  var least = edges(next, :camera)[0] - edges(previous, :camera)[3] - rig.camera.readout
+  for (line, device) in [
+    (Line.first_lamp, rig.first_laser.lamp),
+    (Line.first_shutter, rig.first_laser.shutter),
+    (Line.second_lamp, rig.second_laser.lamp),
+    (Line.second_shutter, rig.second_laser.shutter),
+  ] {
+    least = min(least, edges(next, line)[0] - edges(previous, line)[0] - device.recovery)
+  }
+
+  least
+}
+
+test "whenever the card swaps, it pauses no longer than some device needs" (seed: u32) {
+  var rng = random.new(seed)
+  for _ in 0..10 {
+    rig = small_rig(edit rng)
+    var lab = Lab.new(rig)
+    for _ in 0..25 {
+      lab.bench.bus_ticks = rng.below(1 << rng.below(7))
+      lab.bench.run_ticks(rng.below(60))
+      if rng.below(3) == 0 { _ = lab.poll() }
+      _ = lab.request(small_request(edit rng)) catch _ { continue }
+    }
+
+    cycles = lab.bench.run_cycles(2)
+    for at in 1..cycles.size {
+      spare = time_to_spare(rig, cycles[at - 1], cycles[at])
+      expect spare >= 0 and (cycles[at].start == cycles[at - 1].end or spare < tick_nanos)
+    }
+  }
+}
+
 // The bus is slow enough that cycles end, and banks swap, between any two of the driver's calls.
 test "whenever the card swaps, each cycle is whole and no device is harmed" (seed: u32) {
   var rng = random.new(seed)
@@ -277,8 +357,16 @@ test "corrections race with swaps safely, and settle on the wanted spacing" (see
 
     _ = lab.spacings(3)
     request = lab.driver.wanted else continue
-    if lab.poll() is :cannot_correct(_) { continue }
+    if lab.poll() is :cannot_correct(_) {
+      expect planner.plan(rig, lab.bench.delays, request) fails Conflict { .. }
+      continue
+    }
+
     _ = lab.spacings(1)
     expect (lab.spacings(1)[0] - request.spacing).abs() <= 5
+
+    // Every edge is where it would be if the lasers had always had these delays.
+    settled = loaded(request, planner.plan(rig, lab.bench.delays, request))
+    expect settled.was_played_in(lab.bench.run_cycles(1)[0])
   }
 }
