@@ -49,12 +49,25 @@ test "a refusal names the limits that conflict, and no others" {
     == "the second shutter's recovery (50,000,000 ns) is 5,000,000 ns more than the period (45,000,000 ns)"
 }
 
+test "a refusal quotes each limit as it was given" {
+  var slow_camera = lab_rig()
+  slow_camera.camera.readout = 35 * ms
+  expect refusal_text(slow_camera, at_20_hz(5 * us))
+    == "the camera's readout (35,000,000 ns) + the shortest first exposure (20,000 ns) + the camera's interframe time (400 ns) + the shortest second exposure (20,000,000 ns) is 5,020,400 ns more than the period (50,000,000 ns)"
+
+  var crossed = lab_rig()
+  crossed.second_laser.pump = Range { min: 190 * us, max: 170 * us }
+  expect refusal_text(crossed, at_20_hz(5 * us))
+    == "the second laser's shortest pump (190,000 ns) is 20,000 ns more than the second laser's longest pump (170,000 ns)"
+}
+
 test "a range that holds no whole tick is blamed on rounding" {
   var rig = lab_rig()
   rig.first_laser.pump = Range { min: 180_001, max: 180_009 }
   conflict = refusal(rig, at_20_hz(5 * us)) else panic("it was accepted")
   expect conflict.needs.map(amount => amount.limit) == [Limit.shortest_pump(:first), :rounding]
   expect conflict.allows.map(amount => amount.limit) == [Limit.longest_pump(:first)]
+  expect conflict.needs.map(amount => amount.nanos) == [180_001, 18] and conflict.shortfall() == 10
 }
 
 test "the longest period is accepted, and one tick more is refused" {
