@@ -4,7 +4,7 @@
 - **Which card?** SPEC.md names none, so card.stet defines one: a 10 ns tick, five output lines, and two banks of 32 rows.
 - **Which devices?** We assume two lasers, one for each flash. Each has a lamp and a shutter (its Q-switch). The camera exposes while its line is high. One laser fired twice, or a camera that takes both frames from one trigger, isn't supported.
 - **May a swap pause?** A new table can trigger a device earlier in the cycle than the old one did, before the device has recovered. We have the card wait between the two cycles, once and no longer than needed, and don't refuse the request.
-- **What if a spacing or a period isn't a whole number of ticks?** We take the nearest spacing and round the period up. Plans and refusals give the rounded values.
+- **What if a spacing or a period isn't a whole number of ticks?** We take the nearest spacing, or the longer of two that are equally near, and round the period up. Plans and refusals give the rounded values.
 
 ## Rules that must always hold
 1. My first flash falls in the first exposure and my second flash in the second, as far apart as I asked, to the nearest tick.

@@ -5,6 +5,8 @@ import ./conflict { Amount, Conflict, Limit }
 import ./rig { Delays, Flash, Laser, Range, Request, Rig }
 import ./solver { Bound }
 
+part proofs/planner
+
 // A cycle has 12 edges, and each may cut a row short. The other rows can all wait their longest.
 pub const max_period_ticks = (bank_rows - 12) * max_wait
 
@@ -155,10 +157,14 @@ spec fn Problem.keeps(self, rule: Rule, times: [Int; event_count]) -> Bool {
   (times[rule.to.index()] - times[rule.from.index()]) * tick_nanos >= @excess(rule)
 }
 
+spec fn Problem.keeps_all(self, times: [Int; event_count]) -> Bool {
+  every rule in rules { @keeps(rule, times) }
+}
+
 // Edges are on whole ticks, so rounding the gap up keeps the rule and rules out nothing more.
 fn Problem.bound(self, rule: Rule) -> Bound {
   claim result.from == rule.from.index() and result.to == rule.to.index()
-  claim result.gap * tick_nanos >= @excess(rule)
+  claim @excess(rule) <= result.gap * tick_nanos < @excess(rule) + tick_nanos
 
   nanos = rule.needs.sum(limit => @nanos(limit)) - rule.allows.sum(limit => @nanos(limit))
   Bound { from: rule.from.index(), to: rule.to.index(), gap: nanos.ceil_div(tick_nanos) }
@@ -166,14 +172,19 @@ fn Problem.bound(self, rule: Rule) -> Bound {
 
 // Returns each event's tick, counted from the first shutter's trigger.
 fn Problem.solve(self) -> [Int; event_count] fails Conflict {
-  claim if succeeds {
-    every rule in rules { @keeps(rule, result) }
+  claim if succeeds { @keeps_all(result) }
+  claim if fails {
+    every times: [Int; event_count] { not @keeps_all(times) }
   }
 
   var bounds = [Bound { from: 0, to: 0, gap: 0 }; rule_count]
   for at, rule in rules { bounds[at] = @bound(rule) }
 
   solver.solve<event_count>(bounds, anchor: Event.shutter(:first).index()) catch contradiction {
+    prove every times: [Int; event_count] { not @keeps_all(times) } by {
+      solver.nothing_meets(bounds, contradiction.bounds, times)
+    }
+
     fail @conflict(contradiction.bounds)
   }
 }
@@ -244,40 +255,58 @@ pub spec fn Plan.is_whole(self) -> Bool {
   is_inside(@first, @period_ticks) and is_inside(@second, @period_ticks)
 }
 
+// The spacing is to the nearest tick, with a tie going up, and the period is rounded up.
+spec fn Plan.is_as_asked(self, request: Request) -> Bool {
+  -tick_nanos < 2 * (@spacing() - request.spacing) <= tick_nanos
+    and request.period <= @period() < request.period + tick_nanos
+}
+
+spec fn Plan.exposes_both(self, rig: Rig) -> Bool {
+  is_exposed(rig, @first, @delays.first, rig.camera.first_exposure)
+    and is_exposed(rig, @second, @delays.second, rig.camera.second_exposure)
+}
+
+pub spec fn Plan.suits_devices(self, rig: Rig) -> Bool {
+  suits(rig.first_laser, @first, @period())
+    and suits(rig.second_laser, @second, @period())
+    and opens(rig, @second) - closes(rig, @first) >= rig.camera.interframe
+    and opens(rig, @first) + @period() - closes(rig, @second) >= rig.camera.readout
+}
+
+// The harm: a frame that's dark or has both flashes. So the cycle's events come in this order,
+// with no ties, even if the margin and the interframe time are zero.
+spec fn Plan.is_in_order(self, rig: Rig) -> Bool {
+  0
+    <= opens(rig, @first)
+    < @flash_time(:first)
+    < closes(rig, @first)
+    < opens(rig, @second)
+    < @flash_time(:second)
+    < closes(rig, @second)
+    <= @period()
+}
+
+// All that's asked of a plan. A request is possible if any plan at all fulfills it.
+pub spec fn Plan.fulfills(self, rig: Rig, delays: Delays, request: Request) -> Bool {
+  @delays == delays
+    and @is_as_asked(request)
+    and @exposes_both(rig)
+    and @suits_devices(rig)
+    and @is_whole()
+    and @is_in_order(rig)
+}
+
+pub spec fn is_impossible(rig: Rig, delays: Delays, request: Request) -> Bool {
+  every candidate: Plan { not candidate.fulfills(rig, delays, request) }
+}
+
 // Plans one cycle, for lasers whose shutters have these delays.
 pub fn plan(rig: Rig, delays: Delays, request: Request) -> Plan fails Conflict {
-  claim if succeeds {
-    result.delays == delays
-      and 2 * (result.spacing() - request.spacing).abs() <= tick_nanos
-      and request.period <= result.period() < request.period + tick_nanos
-  }
-
-  claim if succeeds {
-    is_exposed(rig, result.first, delays.first, rig.camera.first_exposure)
-      and is_exposed(rig, result.second, delays.second, rig.camera.second_exposure)
-  }
-
-  claim if succeeds {
-    suits(rig.first_laser, result.first, result.period())
-      and suits(rig.second_laser, result.second, result.period())
-      and opens(rig, result.second) - closes(rig, result.first) >= rig.camera.interframe
-      and opens(rig, result.first) + result.period() - closes(rig, result.second)
-        >= rig.camera.readout
-  }
-
-  claim if succeeds { result.is_whole() }
-
-  // The harm: a frame that's dark or has both flashes. So the cycle's events come in this order,
-  // with no ties, even if the margin and the interframe time are zero.
-  claim if succeeds {
-    0
-      <= opens(rig, result.first)
-      < result.flash_time(:first)
-      < closes(rig, result.first)
-      < opens(rig, result.second)
-      < result.flash_time(:second)
-      < closes(rig, result.second)
-      <= result.period()
+  claim if succeeds { result.fulfills(rig, delays, request) }
+  claim if fails { is_impossible(rig, delays, request) } by {
+    prove every candidate: Plan { not candidate.fulfills(rig, delays, request) } by {
+      rules_ask_no_more(candidate, rig, delays, request)
+    }
   }
 
   problem = Problem.new(rig, delays, request)

@@ -29,6 +29,7 @@ test "each laser is pumped for the middle of its range, and the frames change be
 test "the spacing goes to the nearest tick, and the period to the next" {
   planned = nominal_plan(lab_rig(), Request { spacing: 5_004, period: 66_666_667 })
   expect planned.spacing() == 5_000 and planned.period() == 66_666_670
+  expect nominal_plan(lab_rig(), at_20_hz(5_005)).spacing() == 5_010
 }
 
 test "a 30 Hz laser can run at 30 Hz" {

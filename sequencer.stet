@@ -22,6 +22,17 @@ pub type SensorFault = sensor.SensorFault
 
 // Works out the triggers for a request, or why it's impossible, without touching a card.
 pub fn preview(rig: Rig, request: Request) -> Plan fails Conflict {
+  spec delays = Delays {
+    first: rig.first_laser.shutter.delay,
+    second: rig.second_laser.shutter.delay,
+  }
+
+  claim if succeeds {
+    result.fulfills(rig, delays, request)
+  } else {
+    planner.is_impossible(rig, delays, request)
+  }
+
   planner.plan(rig, rig.nominal_delays(), request)
 }
 
@@ -57,6 +68,7 @@ pub fn Driver.request(edit self, request: Request) -> Plan fails Conflict uses c
     @wanted == old @wanted and @armed == old @armed and @played == old @played
   }
 
+  claim if fails { planner.is_impossible(@rig, @delays, request) }
   claim if succeeds { Driver.load(plan: result) returned _ and @wanted == request }
   claim if succeeds { result == planner.plan(@rig, @delays, request) }
   claim never uses Card except [Driver.load, Card.read_sensor]
