@@ -2,7 +2,7 @@
 
 import ./card { bank_rows, max_wait, tick_nanos }
 import ./conflict { Amount, Conflict, Limit }
-import ./rig { Delays, Flash, Laser, Range, Request, Rig }
+import ./rig { Delays, Flash, Laser, Range, Request, Rig, max_nanos }
 import ./solver { Bound }
 
 part proofs/planner
@@ -110,7 +110,8 @@ const rules: List<Rule> = cycle_rules() + shot_rules(:first) + shot_rules(:secon
 const rule_count = 30
 
 // A request with its spacing and period moved to ones that whole ticks can make.
-data Problem { rig: Rig, delays: Delays, spacing: Int, period: Int }
+data Problem { rig: Rig, delays: Delays, spacing: Rounded, period: Rounded }
+type Rounded = Int where -tick_nanos <= it <= max_nanos + tick_nanos
 
 fn nearest_tick(nanos: Int) -> Int { (nanos + tick_nanos / 2).floor_div(tick_nanos) }
 
@@ -162,9 +163,14 @@ spec fn Problem.keeps_all(self, times: [Int; event_count]) -> Bool {
 }
 
 // Edges are on whole ticks, so rounding the gap up keeps the rule and rules out nothing more.
+spec fn Problem.is_bound(self, bound: Bound, rule: Rule) -> Bool {
+  bound.from == rule.from.index()
+    and bound.to == rule.to.index()
+    and @excess(rule) <= bound.gap * tick_nanos < @excess(rule) + tick_nanos
+}
+
 fn Problem.bound(self, rule: Rule) -> Bound {
-  claim result.from == rule.from.index() and result.to == rule.to.index()
-  claim @excess(rule) <= result.gap * tick_nanos < @excess(rule) + tick_nanos
+  claim @is_bound(result, rule)
 
   nanos = rule.needs.sum(limit => @nanos(limit)) - rule.allows.sum(limit => @nanos(limit))
   Bound { from: rule.from.index(), to: rule.to.index(), gap: nanos.ceil_div(tick_nanos) }
@@ -177,6 +183,8 @@ fn Problem.solve(self) -> [Int; event_count] fails Conflict {
     every times: [Int; event_count] { not @keeps_all(times) }
   }
 
+  claim if fails Conflict(conflict) { @is_quoted_in(conflict) and is_binding(conflict) }
+
   var bounds = [Bound { from: 0, to: 0, gap: 0 }; rule_count]
   for at, rule in rules { bounds[at] = @bound(rule) }
 
@@ -185,24 +193,50 @@ fn Problem.solve(self) -> [Int; event_count] fails Conflict {
       solver.nothing_meets(bounds, contradiction.bounds, times)
     }
 
-    fail @conflict(contradiction.bounds)
+    fail @conflict(bounds, contradiction.bounds)
   }
 }
 
-// Adds up a loop of rules. The events cancel out, and so does a limit that's on both sides.
-fn Problem.conflict(self, broken: [Size]) -> Conflict {
-  var needs = List<Amount>(), allows = broken.flat_map(at => rules[at].allows)
-  for limit in broken.flat_map(at => rules[at].needs) {
-    if allows.find(limit) is some(at) { _ = allows.remove(at) } else { needs.push(@amount(limit)) }
-  }
+// Explains a loop of rules. Whatever their own numbers don't account for is down to rounding.
+fn Problem.conflict(self, bounds: [Bound], broken: [Size]) -> Conflict {
+  proved require @has_bounds(bounds) and solver.is_contradiction(bounds, broken)
+  proved require broken.size <= event_count
+  claim @is_quoted_in(result) and is_binding(result)
 
-  var conflict = Conflict { needs, allows: allows.map(limit => @amount(limit)) }
-  rounding = broken.sum(at => @bound(rules[at]).gap) * tick_nanos - conflict.shortfall()
+  var conflict = @add_up(broken)
+  proof @shortfall_is_overrun(conflict)
+  proof @gaps_round_up(bounds, broken)
+  rounding = broken.sum(at => bounds[at].gap) * tick_nanos - conflict.shortfall()
   if rounding > 0 {
     conflict.needs.push(Amount { limit: :rounding, nanos: rounding })
   }
 
+  proof @loop_is_binding(bounds, broken, conflict)
   conflict
+}
+
+// Adds up a loop of rules. The events cancel out, and so does a limit that's on both sides.
+fn Problem.add_up(self, broken: [Size]) -> Conflict {
+  proved require every at in broken { at < rule_count }
+  claim @quotes_all(result.needs) and @quotes_all(result.allows)
+  claim every other: Problem { other.overrun(result) == other.total_excess(broken) } by {
+    other.excess_adds_up(broken)
+  }
+
+  var needs = List<Amount>(), allows = broken.flat_map(at => rules[at].allows)
+  all_needs = broken.flat_map(at => rules[at].needs)
+  spec all_allows = allows
+  for done, limit in all_needs {
+    invariant @quotes_all(needs) and not allows.has(:rounding)
+    invariant every other: Problem {
+      other.worth(needs) - other.total(allows)
+        == other.total(all_needs[..done]) - other.total(all_allows)
+    }
+
+    if allows.find(limit) is some(at) { _ = allows.remove(at) } else { needs.push(@amount(limit)) }
+  }
+
+  Conflict { needs, allows: allows.map(limit => @amount(limit)) }
 }
 
 fn Problem.amount(self, limit: Limit) -> Amount { Amount { limit, nanos: @nanos(limit) } }
@@ -300,6 +334,76 @@ pub spec fn is_impossible(rig: Rig, delays: Delays, request: Request) -> Bool {
   every candidate: Plan { not candidate.fulfills(rig, delays, request) }
 }
 
+// What a limit comes to in nanoseconds, going by what the researcher gave. It's written apart from
+// `Problem.nanos`, which it checks.
+spec fn given(limit: Limit, rig: Rig, delays: Delays, request: Request) -> Int {
+  match limit {
+    :spacing => request.spacing
+      + tick_nanos / 2
+      - (request.spacing + tick_nanos / 2 + delays.first - delays.second).floor_mod(tick_nanos)
+    :period => request.period + (-request.period).floor_mod(tick_nanos)
+    :margin => max(rig.margin, 1)
+    :lamp_delay(:first) => rig.first_laser.lamp.delay
+    :lamp_delay(:second) => rig.second_laser.lamp.delay
+    :lamp_pulse(:first) => max(rig.first_laser.lamp.pulse, 1)
+    :lamp_pulse(:second) => max(rig.second_laser.lamp.pulse, 1)
+    :lamp_recovery(:first) => rig.first_laser.lamp.recovery
+    :lamp_recovery(:second) => rig.second_laser.lamp.recovery
+    :shutter_delay(:first) => delays.first
+    :shutter_delay(:second) => delays.second
+    :shutter_pulse(:first) => max(rig.first_laser.shutter.pulse, 1)
+    :shutter_pulse(:second) => max(rig.second_laser.shutter.pulse, 1)
+    :shutter_recovery(:first) => rig.first_laser.shutter.recovery
+    :shutter_recovery(:second) => rig.second_laser.shutter.recovery
+    :shortest_pump(:first) => rig.first_laser.pump.min
+    :shortest_pump(:second) => rig.second_laser.pump.min
+    :longest_pump(:first) => rig.first_laser.pump.max
+    :longest_pump(:second) => rig.second_laser.pump.max
+    :shortest_exposure(:first) => rig.camera.first_exposure.min
+    :shortest_exposure(:second) => rig.camera.second_exposure.min
+    :longest_exposure(:first) => rig.camera.first_exposure.max
+    :longest_exposure(:second) => rig.camera.second_exposure.max
+    :camera_delay => rig.camera.delay
+    :interframe => max(rig.camera.interframe, 1)
+    :readout => rig.camera.readout
+    :last_tick => tick_nanos
+    :longest_period => max_period_ticks * tick_nanos
+    :rounding => 0
+  }
+}
+
+// The most that a refusal can blame on rounding, which is 81 ns.
+const max_rounding = event_count * (tick_nanos - 1)
+
+// The conflict quotes each limit as it was given, and more is needed than is allowed.
+pub spec fn quotes(conflict: Conflict, rig: Rig, delays: Delays, request: Request) -> Bool {
+  conflict.needs.sum(amount => amount.nanos) > conflict.allows.sum(amount => amount.nanos)
+    and conflict.needs.count(amount => amount.limit == :rounding) <= 1
+    and (every amount in conflict.needs {
+      if amount.limit == :rounding {
+        0 < amount.nanos <= max_rounding
+      } else {
+        amount.nanos == given(amount.limit, rig, delays, request)
+      }
+    })
+    and every amount in conflict.allows {
+      amount.limit != :rounding and amount.nanos == given(amount.limit, rig, delays, request)
+    }
+}
+
+// The limits in `needs` fit in those in `allows`, with these numbers in place of the quoted ones.
+spec fn fits(conflict: Conflict, rig: Rig, delays: Delays, request: Request) -> Bool {
+  conflict.needs.sum(amount => given(amount.limit, rig, delays, request))
+    <= conflict.allows.sum(amount => given(amount.limit, rig, delays, request))
+}
+
+// The limits that it names really do conflict: on any rig at all, no plan works unless they fit.
+pub spec fn is_binding(conflict: Conflict) -> Bool {
+  every rig: Rig, delays: Delays, request: Request, candidate: Plan {
+    if candidate.fulfills(rig, delays, request) { fits(conflict, rig, delays, request) }
+  }
+}
+
 // Plans one cycle, for lasers whose shutters have these delays.
 pub fn plan(rig: Rig, delays: Delays, request: Request) -> Plan fails Conflict {
   claim if succeeds { result.fulfills(rig, delays, request) }
@@ -308,6 +412,12 @@ pub fn plan(rig: Rig, delays: Delays, request: Request) -> Plan fails Conflict {
       rules_ask_no_more(candidate, rig, delays, request)
     }
   }
+
+  claim if fails Conflict(conflict) { quotes(conflict, rig, delays, request) } by {
+    limits_are_as_given(rig, delays, request)
+  }
+
+  claim if fails Conflict(conflict) { is_binding(conflict) }
 
   problem = Problem.new(rig, delays, request)
   times = problem.solve()

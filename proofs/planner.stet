@@ -23,3 +23,110 @@ proof fn rules_ask_no_more(plan: Plan, rig: Rig, delays: Delays, request: Reques
     Problem.new(rig, delays, request).keeps_all(event_times(plan))
   }
 }
+
+proof fn limits_are_as_given(rig: Rig, delays: Delays, request: Request) {
+  claim every limit: Limit {
+    Problem.new(rig, delays, request).nanos(limit) == given(limit, rig, delays, request)
+  }
+}
+
+spec fn Problem.has_bounds(self, bounds: [Bound]) -> Bool {
+  bounds.size == rule_count and every at, rule in rules { @is_bound(bounds[at], rule) }
+}
+
+// These four add up limits by this problem's numbers, whichever problem was refused.
+spec fn Problem.total(self, limits: [Limit]) -> Int { limits.sum(limit => @nanos(limit)) }
+
+spec fn Problem.worth(self, amounts: [Amount]) -> Int {
+  amounts.sum(amount => @nanos(amount.limit))
+}
+
+spec fn Problem.overrun(self, conflict: Conflict) -> Int {
+  @worth(conflict.needs) - @worth(conflict.allows)
+}
+
+spec fn Problem.total_excess(self, broken: [Size]) -> Int {
+  broken.sum(at => if at < rule_count { @excess(rules[at]) } else { 0 })
+}
+
+spec fn Problem.quotes_all(self, amounts: [Amount]) -> Bool {
+  every amount in amounts {
+    amount.limit != :rounding and amount.nanos == @nanos(amount.limit)
+  }
+}
+
+// This is `quotes`, by the problem's own numbers.
+spec fn Problem.is_quoted_in(self, conflict: Conflict) -> Bool {
+  conflict.needs.sum(amount => amount.nanos) > conflict.allows.sum(amount => amount.nanos)
+    and conflict.needs.count(amount => amount.limit == :rounding) <= 1
+    and @quotes_all(conflict.allows)
+    and every amount in conflict.needs {
+      if amount.limit == :rounding {
+        0 < amount.nanos <= max_rounding
+      } else {
+        amount.nanos == @nanos(amount.limit)
+      }
+    }
+}
+
+proof fn Problem.excess_adds_up(self, broken: [Size]) {
+  require every at in broken { at < rule_count }
+  claim @total(broken.flat_map(at => rules[at].needs))
+      - @total(broken.flat_map(at => rules[at].allows))
+    == @total_excess(broken)
+
+  if broken.size > 0 { @excess_adds_up(broken[..broken.size - 1]) }
+}
+
+proof fn Problem.shortfall_is_overrun(self, conflict: Conflict) {
+  require @quotes_all(conflict.needs), @quotes_all(conflict.allows)
+  claim conflict.needs.sum(amount => amount.nanos) - conflict.allows.sum(amount => amount.nanos)
+    == @overrun(conflict)
+
+  sum_same(conflict.needs, amount => amount.nanos, amount => @nanos(amount.limit))
+  sum_same(conflict.allows, amount => amount.nanos, amount => @nanos(amount.limit))
+}
+
+// Rounding adds less than a tick for each rule.
+proof fn Problem.gaps_round_up(self, bounds: [Bound], broken: [Size]) {
+  require @has_bounds(bounds), every at in broken { at < rule_count }
+  claim 0
+    <= solver.total_gap(bounds, broken) * tick_nanos - @total_excess(broken)
+    <= broken.size * (tick_nanos - 1)
+
+  if broken.size > 0 { @gaps_round_up(bounds, broken[..broken.size - 1]) }
+}
+
+// Every problem's rules join the same events, so a chain of this one's is a chain of the other's.
+proof fn Problem.chain_fits(
+  self,
+  bounds: [Bound],
+  chain: [Size],
+  other: Problem,
+  times: [Int; event_count],
+) {
+  require @has_bounds(bounds), chain.size > 0, solver.is_chain(bounds, chain)
+  claim if other.keeps_all(times) {
+    other.total_excess(chain)
+      <= (times[bounds[chain[chain.size - 1]].to] - times[bounds[chain[0]].from]) * tick_nanos
+  }
+
+  if chain.size > 1 { @chain_fits(bounds, chain[..chain.size - 1], other, times) }
+}
+
+// A plan for any rig keeps that rig's rules, and around a loop its times cancel out.
+proof fn Problem.loop_is_binding(self, bounds: [Bound], broken: [Size], conflict: Conflict) {
+  require @has_bounds(bounds), solver.is_contradiction(bounds, broken)
+  require every other: Problem { other.overrun(conflict) == other.total_excess(broken) }
+  claim is_binding(conflict)
+
+  prove every rig: Rig, delays: Delays, request: Request, candidate: Plan {
+    if candidate.fulfills(rig, delays, request) { fits(conflict, rig, delays, request) }
+  } by {
+    other = Problem.new(rig, delays, request)
+    rules_ask_no_more(candidate, rig, delays, request)
+    @chain_fits(bounds, broken, other, event_times(candidate))
+    limits_are_as_given(rig, delays, request)
+    prove other.overrun(conflict) <= 0
+  }
+}
