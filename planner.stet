@@ -170,6 +170,7 @@ spec fn Problem.is_bound(self, bound: Bound, rule: Rule) -> Bool {
 }
 
 fn Problem.bound(self, rule: Rule) -> Bound {
+  proved require rule.needs.size <= 2 and rule.allows.size <= 2
   claim @is_bound(result, rule)
 
   nanos = rule.needs.sum(limit => @nanos(limit)) - rule.allows.sum(limit => @nanos(limit))
@@ -178,6 +179,7 @@ fn Problem.bound(self, rule: Rule) -> Bound {
 
 // Returns each event's tick, counted from the first shutter's trigger.
 fn Problem.solve(self) -> [Int; event_count] fails Conflict {
+  claim never panics
   claim if succeeds { @keeps_all(result) }
   claim if fails {
     every times: [Int; event_count] { not @keeps_all(times) }
@@ -201,10 +203,13 @@ fn Problem.solve(self) -> [Int; event_count] fails Conflict {
 fn Problem.conflict(self, bounds: [Bound], broken: [Size]) -> Conflict {
   proved require @has_bounds(bounds) and solver.is_contradiction(bounds, broken)
   proved require broken.size <= event_count
+  claim never panics
   claim @is_quoted_in(result) and is_binding(result)
 
   var conflict = @add_up(broken)
   proof @shortfall_is_overrun(conflict)
+  proof @amounts_are_small(conflict.needs)
+  proof @amounts_are_small(conflict.allows)
   proof @gaps_round_up(bounds, broken)
   rounding = broken.sum(at => bounds[at].gap) * tick_nanos - conflict.shortfall()
   if rounding > 0 {
@@ -217,16 +222,20 @@ fn Problem.conflict(self, bounds: [Bound], broken: [Size]) -> Conflict {
 
 // Adds up a loop of rules. The events cancel out, and so does a limit that's on both sides.
 fn Problem.add_up(self, broken: [Size]) -> Conflict {
-  proved require every at in broken { at < rule_count }
+  proved require broken.size <= event_count and every at in broken { at < rule_count }
+  claim never panics
+  claim result.needs.size <= 2 * broken.size and result.allows.size <= 2 * broken.size
   claim @quotes_all(result.needs) and @quotes_all(result.allows)
   claim every other: Problem { other.overrun(result) == other.total_excess(broken) } by {
     other.excess_adds_up(broken)
   }
 
+  proof rules_are_simple(broken)
   var needs = List<Amount>(), allows = broken.flat_map(at => rules[at].allows)
   all_needs = broken.flat_map(at => rules[at].needs)
   spec all_allows = allows
   for done, limit in all_needs {
+    invariant needs.size <= done and allows.size <= all_allows.size
     invariant @quotes_all(needs) and not allows.has(:rounding)
     invariant every other: Problem {
       other.worth(needs) - other.total(allows)
@@ -239,9 +248,19 @@ fn Problem.add_up(self, broken: [Size]) -> Conflict {
   Conflict { needs, allows: allows.map(limit => @amount(limit)) }
 }
 
-fn Problem.amount(self, limit: Limit) -> Amount { Amount { limit, nanos: @nanos(limit) } }
+fn Problem.amount(self, limit: Limit) -> Amount {
+  claim result.limit == limit and result.nanos == @nanos(limit)
+
+  Amount { limit, nanos: @nanos(limit) }
+}
 
 fn Problem.shot(self, flash: Flash, times: [Int; event_count], start: Int) -> Shot {
+  proved require @keeps_all(times)
+  proved require times[Event.start.index()] <= start
+  proved require start <= times[Event.lamp(flash).index()]
+    and start <= times[Event.open(:first).index()]
+  claim never panics
+
   lamp = times[Event.lamp(flash).index()] - start
   shutter = times[Event.shutter(flash).index()] - start
   Shot {
@@ -406,6 +425,8 @@ pub spec fn is_binding(conflict: Conflict) -> Bool {
 
 // Plans one cycle, for lasers whose shutters have these delays.
 pub fn plan(rig: Rig, delays: Delays, request: Request) -> Plan fails Conflict {
+  claim never panics
+  claim terminates
   claim if succeeds { result.fulfills(rig, delays, request) }
   claim if fails { is_impossible(rig, delays, request) } by {
     prove every candidate: Plan { not candidate.fulfills(rig, delays, request) } by {

@@ -130,3 +130,25 @@ proof fn Problem.loop_is_binding(self, bounds: [Bound], broken: [Size], conflict
     prove other.overrun(conflict) <= 0
   }
 }
+
+proof fn rules_are_simple(broken: [Size]) {
+  spec needs = broken.flat_map(at => rules[at].needs)
+  spec allows = broken.flat_map(at => rules[at].allows)
+
+  require every at in broken { at < rule_count }
+
+  claim needs.size <= 2 * broken.size and allows.size <= 2 * broken.size
+  claim not needs.has(:rounding) and not allows.has(:rounding)
+
+  if broken.size > 0 { rules_are_simple(broken[..broken.size - 1]) }
+}
+
+// So adding them up can't overflow.
+proof fn Problem.amounts_are_small(self, amounts: [Amount]) {
+  require @quotes_all(amounts)
+  claim every count in 0..=amounts.size {
+    amounts[..count].sum(amount => amount.nanos).abs() <= count * 2 * max_nanos
+  } by {
+    sum_bounds(amounts[..count], amount => amount.nanos, -2 * max_nanos, 2 * max_nanos)
+  }
+}
