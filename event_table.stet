@@ -1,7 +1,7 @@
 // Merges a plan's edges into the rows that the card plays.
 
-import ./card { Outputs, Row, RowCount, bank_rows, max_wait }
-import ./planner { Plan, Pulse }
+import ./card { Line, Outputs, Row, RowCount, bank_rows, max_wait }
+import ./planner { Plan, Pulse, Shot }
 
 // The rows past `size` are filler.
 pub data EventTable { slots: [Row; bank_rows], size: RowCount }
@@ -36,9 +36,35 @@ spec fn wanted(plan: Plan, tick: Int) -> Int {
     })
 }
 
+// Those are the bits that the card gives each line.
+pub proof fn pulses_are_on_their_lines(plan: Plan, tick: Int, outputs: Outputs) {
+  require outputs == wanted(plan, tick)
+  claim Line.first_lamp.is_high(outputs) == is_during(plan.first.lamp, tick)
+    and Line.first_shutter.is_high(outputs) == is_during(plan.first.shutter, tick)
+    and Line.second_lamp.is_high(outputs) == is_during(plan.second.lamp, tick)
+    and Line.second_shutter.is_high(outputs) == is_during(plan.second.shutter, tick)
+    and Line.camera.is_high(outputs)
+      == (is_during(plan.first.camera, tick) or is_during(plan.second.camera, tick))
+}
+
+// How many edges there have been, up to and including this tick.
+spec fn pulse_edges(pulse: Pulse, tick: Int) -> Int {
+  Int(pulse.rise <= tick) + Int(pulse.fall <= tick)
+}
+
+spec fn shot_edges(shot: Shot, tick: Int) -> Int {
+  pulse_edges(shot.lamp, tick) + pulse_edges(shot.shutter, tick) + pulse_edges(shot.camera, tick)
+}
+
+spec fn edges(plan: Plan, tick: Int) -> Int {
+  shot_edges(plan.first, tick) + shot_edges(plan.second, tick)
+}
+
 // Edges on the same tick share a row, and a wait that's too long for one row takes several.
 pub fn EventTable.of(plan: Plan) -> EventTable {
   claim never allocates
+  claim never panics  // So the table fits in a bank.
+  claim terminates
   claim length(result.rows()) == plan.period_ticks
   claim every tick in 0..plan.period_ticks { played(result.rows(), tick) == wanted(plan, tick) }
 
@@ -47,6 +73,9 @@ pub fn EventTable.of(plan: Plan) -> EventTable {
     // The rows so far play the plan up to now.
     invariant now == length(merged.rows()) and 0 <= now <= plan.period_ticks
     invariant every tick in 0..now { played(merged.rows(), tick) == wanted(plan, tick) }
+
+    // Each of them ended at an edge, or waited as long as a row can.
+    invariant now == plan.period_ticks or merged.size <= edges(plan, now) + now / max_wait
     decreases plan.period_ticks - now
 
     row = row_at(plan, now)
@@ -63,6 +92,10 @@ fn row_at(plan: Plan, now: Int) -> Row {
   require 0 <= now < plan.period_ticks
   claim now + result.wait <= plan.period_ticks
   claim every tick in now..now + result.wait { result.outputs == wanted(plan, tick) }
+  claim edges(plan, now + result.wait) >= edges(plan, now)
+  claim now + result.wait == plan.period_ticks
+    or result.wait == max_wait
+    or edges(plan, now + result.wait) > edges(plan, now)
 
   var end = min(now + max_wait, plan.period_ticks)
   outputs: Outputs = level(plan.first.lamp, now, edit end)

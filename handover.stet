@@ -42,7 +42,16 @@ pub spec fn all_recover(rig: Rig, previous: Plan, next: Plan, ticks: Int) -> Boo
 
 // The fewest ticks that the card has to wait between a cycle of `previous` and one of `next`.
 pub fn lead_in(rig: Rig, previous: Plan?, next: Plan) -> Int {
+  claim never panics
   claim result >= 0
+
+  // No recovery is longer than a period, which is less than 2^32 ticks.
+  claim if next.suits_devices(rig)
+      and next.is_whole()
+      and (if previous is some(plan) { plan.is_whole() }) {
+    result <= next.period_ticks
+  }
+
   claim if previous is some(plan) {
     all_recover(rig, plan, next, plan.period_ticks + result)
       and (result == 0 or not all_recover(rig, plan, next, plan.period_ticks + result - 1))
