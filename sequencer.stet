@@ -3,10 +3,9 @@
 
 pub module
 
-import ./card { Card, Status }
+import ./card { Card }
 import ./conflict
-import ./event_table { EventTable }
-import ./handover
+import ./loader { Loader }
 import ./planner
 import ./rig { Delays, Request, Rig }
 import ./sensor
@@ -47,15 +46,17 @@ pub unique type Driver {
   // The last request that was accepted, or none after a stop.
   pub readonly wanted: Request? = none,
 
-  // The plan in the spare bank, until we've seen the card swap to it.
-  armed: Plan? = none,
-
-  // The last plan that we've seen the card swap to. It's kept after a stop, since the devices may
-  // still be recovering from it.
-  played: Plan? = none,
+  loader: Loader,
 }
+  // The last plan that was loaded is the one for the request in force, with the delays of its time.
+  claim if @wanted is some(request) {
+    (@loader.armed else @loader.played) is some(plan)
+      and planner.plan(@rig, plan.delays, request) returns plan
+  }
 
-pub fn Driver.new(rig: Rig) -> Driver { Driver { rig, delays: rig.nominal_delays() } }
+pub fn Driver.new(rig: Rig) -> Driver {
+  Driver { rig, delays: rig.nominal_delays(), loader: Loader.new() }
+}
 
 // Starts these flashes when the running cycle ends, in place of any request that's still waiting
 // for that. A refusal leaves both the running sequence and a waiting request alone.
@@ -64,19 +65,17 @@ pub fn Driver.request(edit self, request: Request) -> Plan fails Conflict uses c
     Card.disarm never called and Card.write_row never called and Card.arm never called
   }
 
-  claim if fails {
-    @wanted == old @wanted and @armed == old @armed and @played == old @played
-  }
+  claim if fails { @wanted == old @wanted and @loader == old @loader }
 
   claim if fails { planner.is_impossible(@rig, @delays, request) }
-  claim if succeeds { Driver.load(plan: result) returned _ and @wanted == request }
+  claim if succeeds { Loader.load(plan: result) returned _ and @wanted == request }
   claim if succeeds { result == planner.plan(@rig, @delays, request) }
-  claim never uses Card except [Driver.load, Card.read_sensor]
+  claim never uses Card except [Loader.load, Card.read_sensor]
 
   // This swap has to correct drift too. If the sensor is at fault, `poll` will say so.
   _ = @measure()
   plan = planner.plan(@rig, @delays, request)
-  @load(plan)
+  @loader.load(@rig, plan)
   @wanted = request
   plan
 }
@@ -94,30 +93,28 @@ pub type Poll =
 // a cycle, or as often as you like.
 pub fn Driver.poll(edit self) -> Poll uses card.Card {
   claim if result is :corrected(plan) {
-    Driver.load(plan: plan) returned _
+    Loader.load(plan: plan) returned _
       and @wanted is some(request)
       and plan == planner.plan(@rig, @delays, request)
   } else {
     Card.disarm never called and Card.write_row never called and Card.arm never called
   }
 
-  claim never uses Card except [Driver.load, Card.read_sensor, Card.status]
+  claim never uses Card except [Loader.load, Card.read_sensor, Card.status]
 
   request = @wanted else return :stopped
 
   // A waiting table was planned from the latest reading. And if it were reloaded for each new one,
   // a slow bus could keep the card from ever swapping.
-  status = Card.status()
-  if status.is_armed { return :swap_pending }
+  if @loader.is_waiting() { return :swap_pending }
 
-  @note(status)
-  running = @played else panic("a request was accepted, but no plan was loaded")
+  running = @loader.played else panic("a request was accepted, but no plan was loaded")
   if @measure() is some(fault) { return :sensor_fault(fault) }
   if @delays == running.delays { return :steady }
 
   plan = planner.plan(@rig, @delays, request) catch refusal { return :cannot_correct(refusal) }
   if plan.first == running.first and plan.second == running.second { return :steady }
-  @load(plan)
+  @loader.load(@rig, plan)
   :corrected(plan)
 }
 
@@ -133,54 +130,6 @@ pub fn Driver.stop(edit self) uses card.Card {
   claim Card.write_row never called
   claim before Card.arm(rows, _) { rows == 0 }
 
-  _ = @take_spare_bank()
-  Card.arm(0, 0)
+  @loader.stop()
   @wanted = none
-}
-
-fn Driver.load(edit self, plan: Plan) {
-  spec rows = EventTable.of(plan).rows()
-
-  // Only a bank that can't be playing is written, and it's only armed once it has the whole table.
-  claim before Card.write_row(bank, index, word) {
-    last Card.disarm returned status
-      and bank != status.active
-      and Card.arm never called
-      and index == Card.write_row.calls.size
-      and index < rows.size
-      and word == rows[index].word()
-  }
-
-  claim before Card.arm(count, _) { count == rows.size and count == Card.write_row.calls.size }
-  claim Card.arm.calls.size == 1 and @armed == plan
-
-  // The devices recover from the last plan that the card swapped to, whether or not we'd seen that.
-  claim before Card.arm(_, ticks) {
-    last Card.disarm returned status
-      and ticks == handover.lead_in(
-        old @rig,
-        if status.is_armed { old @played } else { (old @armed) else (old @played) },
-        plan,
-      )
-  }
-
-  merged = EventTable.of(plan)
-  spare = @take_spare_bank()
-  for index, row in merged.rows() { Card.write_row(spare, index, row.word()) }
-
-  // No recovery is longer than a period, which is less than 2^32 ticks.
-  Card.arm(merged.size, u32(handover.lead_in(@rig, @played, plan)))
-  @armed = plan
-}
-
-// Disarms the card, so that it can't swap to a bank that's half written.
-fn Driver.take_spare_bank(edit self) -> card.Bank {
-  status = Card.disarm()
-  @note(status)
-  @armed = none
-  status.active.other()
-}
-
-fn Driver.note(edit self, status: Status) {
-  if not status.is_armed and @armed.take() is some(plan) { @played = plan }
 }

@@ -1,6 +1,7 @@
 import random
 import ./bench { Bench, Cycle }
 import ./card { Line, Reading, Row, tick_nanos }
+import ./event_table { EventTable }
 import ./rig { Flash, ms, us }
 import ./samples { at_20_hz, lab_rig, small_request, small_rig }
 

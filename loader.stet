@@ -1,0 +1,85 @@
+// Loads plans into the card's spare bank, and keeps track of which one the card last played.
+
+// A guard that failed here would leave the card disarmed, so each has to be proved.
+must only panic explicitly
+
+import ./card { Card, Status }
+import ./event_table { EventTable }
+import ./handover
+import ./planner { Plan }
+import ./rig { Rig }
+
+pub type Loader {
+  // The plan in the spare bank, until we've seen the card swap to it.
+  pub readonly armed: Plan? = none,
+
+  // The last plan that we've seen the card swap to. It's kept after a stop, since the devices may
+  // still be recovering from it.
+  pub readonly played: Plan? = none,
+}
+  claim if @armed is some(plan) { plan.is_whole() }
+  claim if @played is some(plan) { plan.is_whole() }
+
+pub fn Loader.new() -> Loader { Loader {} }
+
+// The plan that the card last swapped to, given what it has just said of itself.
+pub spec fn Loader.last_played(self, status: Status) -> Plan? {
+  if status.is_armed { @played } else { @armed else @played }
+}
+
+// Has the card swap to this plan when the running cycle ends, in place of any that's waiting.
+pub fn Loader.load(edit self, rig: Rig, plan: Plan) {
+  spec rows = EventTable.of(plan).rows()
+
+  proved require plan.is_whole() and plan.suits_devices(rig)
+
+  // Only a bank that can't be playing is written, and it's only armed once it has the whole table.
+  claim before Card.write_row(bank, index, word) {
+    last Card.disarm returned status
+      and bank != status.active
+      and Card.arm never called
+      and index == Card.write_row.calls.size
+      and index < rows.size
+      and word == rows[index].word()
+  }
+
+  claim before Card.arm(count, _) { count == rows.size and count == Card.write_row.calls.size }
+  claim Card.arm.calls.size == 1 and @armed == plan
+
+  // The devices recover from the last plan that the card swapped to, whether or not we'd seen that.
+  claim before Card.arm(_, ticks) {
+    last Card.disarm returned status
+      and ticks == handover.lead_in(rig, (old self).last_played(status), plan)
+  }
+
+  merged = EventTable.of(plan)
+  spare = @take_spare_bank()
+  for index, row in merged.rows() { Card.write_row(spare, index, row.word()) }
+  Card.arm(merged.size, u32(handover.lead_in(rig, @played, plan)))
+  @armed = plan
+}
+
+// Has the card go idle when the running cycle ends.
+pub fn Loader.stop(edit self) {
+  _ = @take_spare_bank()
+  Card.arm(0, 0)
+}
+
+// Asks the card whether it has yet to swap to what was last loaded.
+pub fn Loader.is_waiting(edit self) -> Bool {
+  status = Card.status()
+  @note(status)
+  status.is_armed
+}
+
+// Disarms the card, so that it can't swap to a bank that's half written.
+fn Loader.take_spare_bank(edit self) -> card.Bank {
+  status = Card.disarm()
+  @note(status)
+  @armed = none
+  status.active.other()
+}
+
+fn Loader.note(edit self, status: Status) {
+  if not status.is_armed and @armed.take() is some(plan) { @played = plan }
+}
