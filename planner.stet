@@ -308,6 +308,11 @@ pub spec fn Plan.is_whole(self) -> Bool {
   is_inside(@first, @period_ticks) and is_inside(@second, @period_ticks)
 }
 
+// The card can't tell the two apart.
+pub spec fn Plan.has_edges_of(self, other: Plan) -> Bool {
+  @first == other.first and @second == other.second and @period_ticks == other.period_ticks
+}
+
 // The spacing is to the nearest tick, with a tie going up, and the period is rounded up.
 spec fn Plan.is_as_asked(self, request: Request) -> Bool {
   -tick_nanos < 2 * (@spacing() - request.spacing) <= tick_nanos
@@ -349,7 +354,7 @@ pub spec fn Plan.fulfills(self, rig: Rig, delays: Delays, request: Request) -> B
     and @is_in_order(rig)
 }
 
-pub spec fn is_impossible(rig: Rig, delays: Delays, request: Request) -> Bool {
+spec fn is_impossible(rig: Rig, delays: Delays, request: Request) -> Bool {
   every candidate: Plan { not candidate.fulfills(rig, delays, request) }
 }
 
@@ -395,7 +400,7 @@ spec fn given(limit: Limit, rig: Rig, delays: Delays, request: Request) -> Int {
 const max_rounding = event_count * (tick_nanos - 1)
 
 // The conflict quotes each limit as it was given, and more is needed than is allowed.
-pub spec fn quotes(conflict: Conflict, rig: Rig, delays: Delays, request: Request) -> Bool {
+spec fn quotes(conflict: Conflict, rig: Rig, delays: Delays, request: Request) -> Bool {
   conflict.needs.sum(amount => amount.nanos) > conflict.allows.sum(amount => amount.nanos)
     and conflict.needs.count(amount => amount.limit == :rounding) <= 1
     and (every amount in conflict.needs {
@@ -417,10 +422,17 @@ spec fn fits(conflict: Conflict, rig: Rig, delays: Delays, request: Request) -> 
 }
 
 // The limits that it names really do conflict: on any rig at all, no plan works unless they fit.
-pub spec fn is_binding(conflict: Conflict) -> Bool {
+spec fn is_binding(conflict: Conflict) -> Bool {
   every rig: Rig, delays: Delays, request: Request, candidate: Plan {
     if candidate.fulfills(rig, delays, request) { fits(conflict, rig, delays, request) }
   }
+}
+
+// The request is impossible, and this is why.
+pub spec fn explains(conflict: Conflict, rig: Rig, delays: Delays, request: Request) -> Bool {
+  is_impossible(rig, delays, request)
+    and quotes(conflict, rig, delays, request)
+    and is_binding(conflict)
 }
 
 // Plans one cycle, for lasers whose shutters have these delays.

@@ -26,11 +26,8 @@ pub fn preview(rig: Rig, request: Request) -> Plan fails Conflict {
     second: rig.second_laser.shutter.delay,
   }
 
-  claim if succeeds {
-    result.fulfills(rig, delays, request)
-  } else {
-    planner.is_impossible(rig, delays, request)
-  }
+  claim if succeeds { result.fulfills(rig, delays, request) }
+  claim if fails Conflict(refusal) { planner.explains(refusal, rig, delays, request) }
 
   planner.plan(rig, rig.nominal_delays(), request)
 }
@@ -48,13 +45,36 @@ pub unique type Driver {
 
   loader: Loader,
 }
+  claim every method { @rig == old @rig }
+
+  // The delays only change when the sensor gives a reading that makes sense, and then they're that.
+  claim every method {
+    if Card.read_sensor never called {
+      @delays == old @delays
+    } else {
+      has_followed_sensor(@rig, old @delays, @delays)
+    }
+  }
+
   // The last plan that was loaded is the one for the request in force, with the delays of its time.
   claim if @wanted is some(request) {
     (@loader.armed else @loader.played) is some(plan)
+      and plan.fulfills(@rig, plan.delays, request)
       and planner.plan(@rig, plan.delays, request) returns plan
   }
 
+spec fn has_followed_sensor(rig: Rig, before: Delays, after: Delays) -> Bool {
+  last Card.read_sensor returned answer
+    and if answer is some(reading) and sensor.is_believable(reading, rig) {
+      reading.first == after.first and reading.second == after.second
+    } else {
+      after == before
+    }
+}
+
 pub fn Driver.new(rig: Rig) -> Driver {
+  claim result.rig == rig and result.delays == rig.nominal_delays() and result.wanted is none
+
   Driver { rig, delays: rig.nominal_delays(), loader: Loader.new() }
 }
 
@@ -66,10 +86,13 @@ pub fn Driver.request(edit self, request: Request) -> Plan fails Conflict uses c
   }
 
   claim if fails { @wanted == old @wanted and @loader == old @loader }
+  claim if fails Conflict(refusal) { planner.explains(refusal, @rig, @delays, request) }
+  claim if succeeds {
+    Loader.load(rig: @rig, plan: result) returned _ and @wanted == request
+  }
 
-  claim if fails { planner.is_impossible(@rig, @delays, request) }
-  claim if succeeds { Loader.load(plan: result) returned _ and @wanted == request }
   claim if succeeds { result == planner.plan(@rig, @delays, request) }
+  claim Card.read_sensor.calls.size == 1 and Loader.load.calls.size <= 1
   claim never uses Card except [Loader.load, Card.read_sensor]
 
   // This swap has to correct drift too. If the sensor is at fault, `poll` will say so.
@@ -93,11 +116,42 @@ pub type Poll =
 // a cycle, or as often as you like.
 pub fn Driver.poll(edit self) -> Poll uses card.Card {
   claim if result is :corrected(plan) {
-    Loader.load(plan: plan) returned _
-      and @wanted is some(request)
-      and plan == planner.plan(@rig, @delays, request)
+    Loader.load(rig: @rig, plan: plan) returned _
   } else {
     Card.disarm never called and Card.write_row never called and Card.arm never called
+  }
+
+  claim @wanted == old @wanted and Loader.load.calls.size <= 1
+
+  // It only leaves the sensor unread for one of two reasons, and it reports any bad reading.
+  claim (result is :stopped) == (@wanted is none)
+  claim (result is :swap_pending) == (last Card.status returned status and status.is_armed)
+  claim Card.read_sensor.calls.size == if result is :stopped | :swap_pending { 0 } else { 1 }
+  claim every Card.read_sensor() returned answer {
+    if answer is some(reading) {
+      if result is :sensor_fault(fault) {
+        sensor.describes(fault, reading, @rig)
+      } else {
+        sensor.is_believable(reading, @rig)
+      }
+    } else {
+      result is not :sensor_fault(_)
+    }
+  }
+
+  // The harm: drift that's been seen, and is neither corrected nor reported.
+  claim if @wanted is some(request) {
+    match result {
+      :steady => @loader.armed is none
+        and @loader.played is some(running)
+        and planner.plan(@rig, @delays, request) returns fresh
+        and running.has_edges_of(fresh)
+      :corrected(plan) => plan == planner.plan(@rig, @delays, request)
+        and @loader.played is some(running)
+        and not running.has_edges_of(plan)
+      :cannot_correct(refusal) => planner.explains(refusal, @rig, @delays, request)
+      :stopped | :swap_pending | :sensor_fault(_) => true
+    }
   }
 
   claim never uses Card except [Loader.load, Card.read_sensor, Card.status]
@@ -108,6 +162,8 @@ pub fn Driver.poll(edit self) -> Poll uses card.Card {
   // a slow bus could keep the card from ever swapping.
   if @loader.is_waiting() { return :swap_pending }
 
+  // So this can't panic.
+  prove @loader.played is not none
   running = @loader.played else panic("a request was accepted, but no plan was loaded")
   if @measure() is some(fault) { return :sensor_fault(fault) }
   if @delays == running.delays { return :steady }
@@ -128,7 +184,11 @@ fn Driver.measure(edit self) -> SensorFault? {
 // Stops the card when the running cycle ends, with every line low.
 pub fn Driver.stop(edit self) uses card.Card {
   claim Card.write_row never called
-  claim before Card.arm(rows, _) { rows == 0 }
+  claim before Card.arm(rows, _) { rows == 0 and Card.disarm returned _ }
+  claim Card.arm.calls.size == 1 and @wanted is none
+
+  // A restart will need to know what last played.
+  claim last Card.disarm returned status and @loader.played == (old @loader).last_played(status)
 
   @loader.stop()
   @wanted = none
