@@ -43,7 +43,7 @@ pub unique type Driver {
   // The last request that was accepted, or none after a stop.
   pub readonly wanted: Request? = none,
 
-  loader: Loader,
+  internal readonly loader: Loader,
 }
   claim every method { @rig == old @rig }
 

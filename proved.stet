@@ -1,0 +1,133 @@
+// Proves that the devices recover across every swap, whatever calls the driver gets and whenever
+// the card swaps. It runs the real driver on a model of the card, which is all that it assumes.
+
+import ./card { Bank, Card, Reading, RowCount, RowIndex, Status }
+import ./handover { all_recover }
+import ./rig { Request, Rig }
+import ./sequencer { Driver, Plan }
+
+// The card's swaps, as card.stet describes them. It goes by plans and not by words, since
+// `Loader.load` proves that what's armed is the plan's whole table. A plan is none if this driver
+// didn't load it, so it could be anything.
+pub type ModelCard {
+  active: Bank,
+  is_armed: Bool,
+
+  // What it was last armed with.
+  rows: RowCount,
+  lead_in: u32,
+  spare_plan: Plan? = none,
+
+  last_played: Plan? = none,
+  reading: Reading?,
+
+  // Whether a cycle ends just before each call that could tell. A swap at any other time, such as
+  // an idle card's, looks the same as one of those.
+  cycle_ends: List<Bool>,
+}
+
+fn ModelCard.run(edit self) {
+  if @cycle_ends.pop() == true and @is_armed {
+    @active = @active.other()
+    @is_armed = false
+    if @rows > 0 { @last_played = @spare_plan }
+  }
+}
+
+ModelCard is Card {
+  fn status(edit self) -> Status {
+    @run()
+    Status { active: @active, is_armed: @is_armed }
+  }
+
+  fn disarm(edit self) -> Status {
+    @run()
+    Status { active: @active, is_armed: replace(edit @is_armed, false) }
+  }
+
+  fn write_row(self, _bank: Bank, _index: RowIndex, _word: u32) {}
+
+  fn arm(edit self, rows: RowCount, lead_in: u32) {
+    @run()
+    @is_armed = true
+    @rows = rows
+    @lead_in = lead_in
+    @spare_plan = none
+  }
+
+  fn read_sensor(self) -> Reading? { @reading }
+}
+
+pub type Step = request(Request) | poll | stop | new_driver(Rig) | sense(Reading?) | wait
+
+// The driver's record agrees with the card.
+spec fn is_in_step(driver: Driver, model: ModelCard) -> Bool {
+  driver.loader.last_played(Status { active: model.active, is_armed: model.is_armed })
+      == model.last_played
+    and if model.is_armed {
+      driver.loader.armed == model.spare_plan
+        and if model.spare_plan is not none {
+          model.rows > 0
+        } else {
+          model.rows == 0 or model.last_played is none
+        }
+    }
+}
+
+// The harm: a device that's triggered before it has recovered. The pause that's armed rules that
+// out, and if the card last played one of this driver's plans, no shorter one would.
+spec fn pauses_just_enough(rig: Rig, model: ModelCard) -> Bool {
+  if not model.is_armed { return true }
+  next = model.spare_plan else return true
+  if model.last_played is some(previous) {
+    ticks = previous.period_ticks + model.lead_in
+    all_recover(rig, previous, next, ticks)
+      and (model.lead_in == 0 or not all_recover(rig, previous, next, ticks - 1))
+  } else {
+    every previous: Plan {
+      if previous.is_whole() {
+        all_recover(rig, previous, next, previous.period_ticks + model.lead_in)
+      }
+    }
+  }
+}
+
+fn take_step(edit driver: Driver, edit model: ModelCard, step: Step) {
+  proved require is_in_step(driver, model) and pauses_just_enough(driver.rig, model)
+  claim is_in_step(driver, model)
+  claim pauses_just_enough(driver.rig, model)
+  claim never panics
+
+  match step {
+    :request(request) => {
+      plan = with Card = edit model { driver.request(request) } catch _ { return }
+      model.spare_plan = plan
+    }
+    :poll => if (with Card = edit model { driver.poll() }) is :corrected(plan) {
+      model.spare_plan = plan
+    }
+    :stop => with Card = edit model { driver.stop() }
+    :new_driver(rig) => {
+      driver = Driver.new(rig)
+      model.spare_plan = none
+      model.last_played = none
+    }
+    :sense(reading) => model.reading = reading
+    :wait => model.run()
+  }
+}
+
+// The card may be in any state when the first driver takes it over.
+pub fn every_swap_is_safe(rig: Rig, found: ModelCard, steps: [Step]) -> ProofOnly<Bool> {
+  claim result
+  claim never panics
+
+  var driver = Driver.new(rig), model = ModelCard { ..found, spare_plan: none, last_played: none }
+  for step in steps {
+    invariant is_in_step(driver, model) and pauses_just_enough(driver.rig, model)
+
+    take_step(edit driver, edit model, step)
+  }
+
+  proof_only(is_in_step(driver, model) and pauses_just_enough(driver.rig, model))
+}
