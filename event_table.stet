@@ -70,8 +70,9 @@ pub fn EventTable.of(plan: Plan) -> EventTable {
 
   var merged = EventTable.empty(), now = 0
   while now < plan.period_ticks {
-    // The rows so far play the plan up to now.
     invariant now == length(merged.rows()) and 0 <= now <= plan.period_ticks
+
+    // The rows so far play the plan up to now.
     invariant every tick in 0..now { played(merged.rows(), tick) == wanted(plan, tick) }
 
     // Each of them ended at an edge, or waited as long as a row can.

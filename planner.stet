@@ -446,10 +446,7 @@ pub fn plan(rig: Rig, delays: Delays, request: Request) -> Plan fails Conflict {
     }
   }
 
-  claim if fails Conflict(conflict) { quotes(conflict, rig, delays, request) } by {
-    limits_are_as_given(rig, delays, request)
-  }
-
+  claim if fails Conflict(conflict) { quotes(conflict, rig, delays, request) }
   claim if fails Conflict(conflict) { is_binding(conflict) }
 
   problem = Problem.new(rig, delays, request)

@@ -124,6 +124,7 @@ pub fn every_swap_is_safe(rig: Rig, found: ModelCard, steps: [Step]) -> ProofOnl
 
   var driver = Driver.new(rig), model = ModelCard { ..found, spare_plan: none, last_played: none }
   for step in steps {
+    // Both hold after every step, and not just the last.
     invariant is_in_step(driver, model) and pauses_just_enough(driver.rig, model)
 
     take_step(edit driver, edit model, step)

@@ -162,7 +162,7 @@ pub fn Driver.poll(edit self) -> Poll uses card.Card {
   // a slow bus could keep the card from ever swapping.
   if @loader.is_waiting() { return :swap_pending }
 
-  // So this can't panic.
+  // By the driver's claim, the panic can't be reached.
   prove @loader.played is not none
   running = @loader.played else panic("a request was accepted, but no plan was loaded")
   if @measure() is some(fault) { return :sensor_fault(fault) }

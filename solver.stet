@@ -110,7 +110,6 @@ inline fn earliest<n>(bounds: [Bound], anchor: Size, is_mirrored: Bool) -> [Int;
   // A chain without a loop has fewer than n bounds, so the nth pass only moves an event if there's
   // a contradiction.
   for pass in 0..n {
-    invariant Search { bounds: directed, times, pushed_by, pushed_in }.has_reached(pass, 0)
     invariant last_pushed < n and pushed_in[last_pushed] == pass
 
     var has_moved = false
@@ -144,7 +143,6 @@ inline fn earliest<n>(bounds: [Bound], anchor: Size, is_mirrored: Bool) -> [Int;
     loop_behind(last_pushed, directed, pushed_by, proof_only(search)),
   )
   if is_mirrored { panic("only the mirrored bounds have a contradiction") }
-  prove directed == bounds
   fail Contradiction { bounds: loop_behind(last_pushed, bounds, pushed_by, proof_only(search)) }
 }
 

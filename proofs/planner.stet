@@ -1,4 +1,4 @@
-// Why a request that the planner refuses is impossible.
+// Why a request that the planner refuses is impossible, and why the limits that it names conflict.
 
 part of planner
 
@@ -82,9 +82,6 @@ proof fn Problem.shortfall_is_overrun(self, conflict: Conflict) {
   require @quotes_all(conflict.needs), @quotes_all(conflict.allows)
   claim conflict.needs.sum(amount => amount.nanos) - conflict.allows.sum(amount => amount.nanos)
     == @overrun(conflict)
-
-  sum_same(conflict.needs, amount => amount.nanos, amount => @nanos(amount.limit))
-  sum_same(conflict.allows, amount => amount.nanos, amount => @nanos(amount.limit))
 }
 
 // Rounding adds less than a tick for each rule.
@@ -131,6 +128,7 @@ proof fn Problem.loop_is_binding(self, bounds: [Bound], broken: [Size], conflict
   }
 }
 
+// A rule has at most two limits on each side, and none of them is rounding.
 proof fn rules_are_simple(broken: [Size]) {
   spec needs = broken.flat_map(at => rules[at].needs)
   spec allows = broken.flat_map(at => rules[at].allows)
@@ -148,7 +146,5 @@ proof fn Problem.amounts_are_small(self, amounts: [Amount]) {
   require @quotes_all(amounts)
   claim every count in 0..=amounts.size {
     amounts[..count].sum(amount => amount.nanos).abs() <= count * 2 * max_nanos
-  } by {
-    sum_bounds(amounts[..count], amount => amount.nanos, -2 * max_nanos, 2 * max_nanos)
   }
 }

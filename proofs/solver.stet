@@ -72,8 +72,8 @@ spec fn Search.behind(self, event: Int, steps: Int) -> Int {
   bound.from
 }
 
-// These pushes lead back from `start` to `end`. Either one of them is broken, or each came before
-// the last, which can't be true all the way round a loop.
+// These pushes lead back from `start` to `end`. Unless one of their bounds is broken, `end` was
+// pushed before `start`, which can't be true all the way round a loop.
 spec fn Search.leads_back(self, found: [Size], start: Int, end: Int) -> Bool {
   require @is_sound(), 0 <= start < @times.size, 0 <= end < @times.size
 
