@@ -62,20 +62,37 @@ It prints 5060 ns twice and then 5000 ns, since the second cycle has begun by th
 rig.stet says what each delay and limit means. To drive real hardware, provide the five operations of the `Card` port in card.stet. For a longer tour, which prints the triggers and the table, build the demo with `stet build demo/main.stet -o tmp/demo`, and run tmp/demo.
 
 ## What's proved
-These are about calls that return, and about the delays that the driver was given or last measured. A laser that drifts by more than the margin before it's corrected can still miss its frame.
+The proofs are about the delays that the driver was given or last measured. A laser that drifts by more than the margin before it's corrected can still miss its frame. They assume that the card behaves as card.stet says, that its calls return, and that memory doesn't run out.
 
+**Plans** (planner.stet)
 - In any accepted plan, the first flash is in the first exposure and the second flash in the second, each at least the margin from both ends. The exposures don't touch, and the spacing is within half a tick of the request.
-- Such a plan keeps every pump time, pulse length, exposure length and recovery time as it loops, and its pulses all end inside the cycle.
-- At every tick, the table's outputs are the plan's. Its waits are whole ticks and add up to the period.
-- The driver only writes the spare bank, after disarming the card, and arms it only once the whole table is there. So every cycle runs from one table, if the card behaves as card.stet says.
-- The pause at a swap lets every device recover from the plan that the driver has recorded as the last one played, and is no longer than that needs. Keeping that record from call to call is only tested.
+- Such a plan keeps every pump time, pulse length, exposure length and recovery time as it loops, and its pulses and exposures all end inside the cycle.
+- Planning always ends in a plan or a refusal, and never in a panic.
+
+**Refusals** (planner.stet, solver.stet)
+- A request is only refused if no plan at all could do the above, with its spacing and period rounded to ticks and a period that's no longer than the card's longest. So a possible request is accepted.
+- The limits that a refusal names do conflict: on any rig, a plan only works if those that it needs fit in those that it allows.
+- It quotes each limit as you gave it, except that the spacing and the period are rounded, a shutter's delay is the last one measured, and a margin, a pulse or an interframe time of 0 is 1 ns. What's needed adds up to more than what's allowed, counting up to 81 ns that it may put down to rounding edges to ticks.
 - A refused request doesn't write, arm or disarm the card. Nor does a poll, unless it reports a correction.
 
+**Tables and swaps** (event_table.stet, loader.stet, proved.stet)
+- At every tick, the table's outputs are the plan's, each on its own line. Its waits are whole ticks and add up to the period.
+- The driver only writes the spare bank, after disarming the card, and arms it only once the whole table is there. So every cycle runs from one table.
+- Every table fits in a bank and every pause in a `u32`, so the driver can't panic partway through a load.
+- After any series of requests, polls, stops and new drivers, and whenever the card swaps, the pause at a swap lets every device recover from the plan that really played last. Once one of this driver's own plans has played, no shorter pause would do. That's proved on the model of the card's swaps in proved.stet. It doesn't count the time that a stopped card has sat idle.
+
+**Drift** (sensor.stet, sequencer.stet)
+- A reading is believed exactly when each laser gave light within its own `max_drift`, early or late, and in under about three days. The driver's delays then become that reading, and nothing else changes them.
+- Every request reads the sensor and plans for those delays. So does every poll, unless the driver is stopped or the card says that a swap is waiting.
+- Such a poll reports a bad reading. Otherwise it only answers `:steady` if the running plan has the very edges that a new one would. If not, it loads the new plan, or gives a refusal as above.
+
 ## What's only tested
-- A request is refused only if it's impossible, and the limits that are named are enough to make it so. The tests use rigs built around a known schedule, and compare the solver with a plain one.
-- Drift is corrected at the next swap, and a missing or stray reading moves nothing.
-- The whole driver, on the simulated bench, with cycles ending between any two of its calls to the card. That also checks that each trigger is on the right line.
-- A table fits in a bank. That's also checked at run time, before anything is written.
+- The words in a refusal or a sensor fault, and that a refusal names no limit that it needn't.
+- That each trigger goes in the middle of its range, and that a cycle begins at its first edge. The solver's times are compared with a plain solver's.
+- The whole driver on the simulated bench, which plays the words that were written, with cycles ending between any two of the driver's calls. That's what shows a correction reaching the flashes at the next swap.
+- The bench itself, and the demo.
+
+Nothing has been run on real hardware.
 
 ## Speed
 A request or a correction takes the driver under 2 µs, apart from its calls to the card, and a poll with nothing to correct takes about 12 ns. benchmark/main.stet measures that, and runs a million cycles at 10 kHz with both lasers drifting.
