@@ -201,6 +201,20 @@ test "a missing or stray reading is reported, and moves nothing" {
   expect lab.poll() is :corrected(_)
 }
 
+test "a bad reading is reported even if there's a new request in every cycle" {
+  var lab = running_lab(900)
+  lab.bench.delays.first = 1_640  // That's too far to be believed.
+  for spacing in [910, 920, 930] {
+    expect lab.bench.run_cycles(1)[0].frames() == [[], [Flash.first, :second]]
+    _ = lab.request(at_20_hz(spacing))
+    expect lab.poll() == :sensor_fault(:out_of_range(:first, 1_640))
+  }
+
+  // The fault didn't cancel the request that was waiting.
+  lab.bench.delays.first = 140
+  expect lab.spacings(2) == [920, 930]
+}
+
 expect "{SensorFault.no_light(:second)}" == "the sensor saw no second flash"
 
 expect "{SensorFault.out_of_range(:first, 1_141)}"
