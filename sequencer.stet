@@ -123,10 +123,14 @@ pub fn Driver.poll(edit self) -> Poll uses card.Card {
 
   claim @wanted == old @wanted and Loader.load.calls.size <= 1
 
-  // It only leaves the sensor unread for one of two reasons, and it reports any bad reading.
   claim (result is :stopped) == (@wanted is none)
-  claim (result is :swap_pending) == (last Card.status returned status and status.is_armed)
-  claim Card.read_sensor.calls.size == if result is :stopped | :swap_pending { 0 } else { 1 }
+  claim if result is not :sensor_fault(_) {
+    (result is :swap_pending) == (last Card.status returned status and status.is_armed)
+  }
+
+  // The harm: a bad reading that nobody hears of. While a request is in force, it reads the sensor
+  // whatever the card is doing, and a bad reading comes before any other answer.
+  claim Card.read_sensor.calls.size == if @wanted is none { 0 } else { 1 }
   claim every Card.read_sensor() returned answer {
     if answer is some(reading) {
       if result is :sensor_fault(fault) {
