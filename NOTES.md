@@ -23,6 +23,6 @@
 - A refusal names one conflict. There may be another behind it.
 - A new request, or a stop, replaces a request that the card hasn't yet swapped to.
 - A new driver doesn't know what the card last did, so its first table waits out the devices' full recovery times.
-- The driver follows the latest reading, with no averaging, and keeps it across a stop. If either laser's half is missing or beyond `max_drift`, the whole reading is ignored, and `poll` reports it.
+- The driver follows the latest reading, with no averaging, and keeps it across a stop. If either laser's half is missing or beyond `max_drift`, the whole reading is ignored. `poll` reports it while a request is in force, even if a swap is waiting.
 - A reading that comes in while a table is being loaded is corrected at the swap after that table's.
 - If drift makes the request impossible, `poll` names the conflict and the old table keeps running.

@@ -83,8 +83,9 @@ The proofs are about the delays that the driver was given or last measured. A la
 
 **Drift** (sensor.stet, sequencer.stet)
 - A reading is believed exactly when each laser gave light within its own `max_drift`, early or late, and in under about three days. The driver's delays then become that reading, and nothing else changes them.
-- Every request reads the sensor and plans for those delays. So does every poll, unless the driver is stopped or the card says that a swap is waiting.
-- Such a poll reports a bad reading. Otherwise it only answers `:steady` if the running plan has the very edges that a new one would. If not, it loads the new plan, or gives a refusal as above.
+- Every request reads the sensor and plans for those delays. It doesn't report a bad reading.
+- While a request is in force, every poll reads the sensor and reports a bad reading, even if a swap is waiting.
+- If the reading isn't bad and no swap is waiting, a poll only answers `:steady` if the running plan has the very edges that a new one would. If not, it loads the new plan, or gives a refusal as above.
 
 ## What's only tested
 - The words in a refusal or a sensor fault, and that a refusal names no limit that it needn't.

@@ -110,7 +110,7 @@ pub type Poll =
   | steady  // The running table is still the right one.
   | corrected(Plan)  // A laser has drifted, and this plan starts when the running cycle ends.
   | cannot_correct(Conflict)  // A laser has drifted so far that the request is now impossible.
-  | sensor_fault(SensorFault)
+  | sensor_fault(SensorFault)  // The reading was ignored. A swap may be pending too.
 
 // Reads the light sensor, and loads a corrected table if a laser has drifted. Call it about once
 // a cycle, or as often as you like.
@@ -162,14 +162,16 @@ pub fn Driver.poll(edit self) -> Poll uses card.Card {
 
   request = @wanted else return :stopped
 
-  // A waiting table was planned from the latest reading. And if it were reloaded for each new one,
-  // a slow bus could keep the card from ever swapping.
-  if @loader.is_waiting() { return :swap_pending }
+  is_waiting = @loader.is_waiting()
+  if @measure() is some(fault) { return :sensor_fault(fault) }
+
+  // If a waiting table were reloaded for each new reading, a slow bus could keep the card from ever
+  // swapping.
+  if is_waiting { return :swap_pending }
 
   // By the driver's claim, the panic can't be reached.
   prove @loader.played is not none
   running = @loader.played else panic("a request was accepted, but no plan was loaded")
-  if @measure() is some(fault) { return :sensor_fault(fault) }
   if @delays == running.delays { return :steady }
 
   plan = planner.plan(@rig, @delays, request) catch refusal { return :cannot_correct(refusal) }

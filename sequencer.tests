@@ -215,6 +215,19 @@ test "a bad reading is reported even if there's a new request in every cycle" {
   expect lab.spacings(2) == [920, 930]
 }
 
+test "drift that's read while a table waits is corrected at the swap after that table's" {
+  var lab = running_lab(5 * us)
+  _ = lab.request(at_20_hz(8 * us))
+
+  // This is what the driver sees if a cycle ends while it's loading.
+  lab.bench.delays.second = 230
+  lab.bench.false_reading = Reading { first: 140, second: 230 }
+  expect lab.poll() == :swap_pending and lab.driver.delays == lab.bench.delays
+  expect lab.spacings(1) == [5_070]
+  expect lab.poll() is :corrected(_)
+  expect lab.spacings(2) == [8_070, 8_000]
+}
+
 expect "{SensorFault.no_light(:second)}" == "the sensor saw no second flash"
 
 expect "{SensorFault.out_of_range(:first, 1_141)}"
