@@ -53,10 +53,10 @@ It prints 5060 ns twice and then 5000 ns, since the second cycle has begun by th
 
 | Call | What it does |
 |-|-|
-| `Driver.new(rig)` | Makes a driver. A card has one at a time, and a new one can take over a running card. |
+| `Driver.new(rig)` | Makes a driver. A card has one at a time, and a new one can take over a running card. It prefers the card's last reading to the rig's delays, however old that is. So after you change a laser, keep polling and discard the first two cycles. |
 | `request(request)` | Returns the `Plan` that starts when the running cycle ends, or fails with a `Conflict`. |
 | `poll()` | Reads the sensor, and loads a corrected table if it's needed. Call it about once a cycle. |
-| `stop()` | Stops the card when the running cycle ends, with every line low. |
+| `stop()` | Stops the card when the running cycle ends, with every line low. It returns at once, so the lasers may still fire, even after `poll` says `:stopped`. |
 | `preview(rig, request)` | Plans or refuses a request with no card. |
 
 rig.stet says what each delay and limit means. To drive real hardware, provide the five operations of the `Card` port in card.stet. For a longer tour, which prints the triggers and the table, build the demo with `stet build demo/main.stet -o tmp/demo`, and run tmp/demo.

@@ -241,6 +241,24 @@ test "a correction that's impossible is refused, and the sequence runs on" {
   expect lab.spacings(2) == [797, 797]
 }
 
+test "a new driver plans for the card's last reading, even if the card has stopped" {
+  var lab = running_lab(5 * us)
+  lab.bench.delays.second += 70
+  lab.stop()
+  expect lab.spacings(9) == [5_070]
+  lab.driver = Driver.new(lab_rig())
+  expect lab.request(at_20_hz(5 * us)).delays == lab.bench.delays
+  expect lab.spacings(1) == [5_000]
+}
+
+test "a stop during the pause before a table still lets that table play once" {
+  var lab = Lab.new(lab_rig())
+  _ = lab.request(at_20_hz(5 * us))
+  lab.stop()
+  expect lab.poll() == :stopped and not lab.bench.is_idle()
+  expect lab.spacings(9) == [5_000] and lab.bench.is_idle()
+}
+
 test "a poll never restarts a stopped card" {
   var lab = running_lab(5 * us)
   lab.bench.delays.second += 70
