@@ -62,7 +62,7 @@ It prints 5060 ns twice and then 5000 ns, since the second cycle has begun by th
 rig.stet says what each delay and limit means. To drive real hardware, provide the five operations of the `Card` port in card.stet. For a longer tour, which prints the triggers and the table, build the demo with `stet build demo/main.stet -o tmp/demo`, and run tmp/demo.
 
 ## What's proved
-The proofs are about the delays that the driver was given or last measured. A laser that drifts by more than the margin before it's corrected can still miss its frame. They assume that the card behaves as card.stet says, that its calls return, and that memory doesn't run out.
+The proofs are about the delays that the driver was given or last measured. A flash can still miss its frame if its laser's true delay is further from that than the margin, as it may be after a sudden drift, a stray or old reading, or a correction that was refused. The proofs assume that the card behaves as card.stet says, that its calls return, and that memory doesn't run out.
 
 **Plans** (planner.stet)
 - In any accepted plan, the first flash is in the first exposure and the second flash in the second, each at least the margin from both ends. The exposures don't touch, and the spacing is within half a tick of the request.
@@ -70,7 +70,7 @@ The proofs are about the delays that the driver was given or last measured. A la
 - Planning always ends in a plan or a refusal, and never in a panic.
 
 **Refusals** (planner.stet, solver.stet)
-- A request is only refused if no plan at all could do the above, with its spacing and period rounded to ticks and a period that's no longer than the card's longest. So a possible request is accepted.
+- A request is only refused if no plan at all could do the above, for the delays last measured, with its spacing and period rounded to ticks. A period over the driver's limit of about 26.8 s counts as impossible. Close to a limit, rounding alone can rule out a request or a correction.
 - The limits that a refusal names do conflict: on any rig, a plan only works if those that it needs fit in those that it allows.
 - It quotes each limit as you gave it, except that the spacing and the period are rounded, a shutter's delay is the last one measured, and a margin, a pulse or an interframe time of 0 is 1 ns. What's needed adds up to more than what's allowed, counting up to 81 ns that it may put down to rounding edges to ticks.
 - A refused request doesn't write, arm or disarm the card. Nor does a poll, unless it reports a correction.
@@ -88,7 +88,7 @@ The proofs are about the delays that the driver was given or last measured. A la
 - If the reading isn't bad and no swap is waiting, a poll only answers `:steady` if the running plan has the very edges that a new one would. If not, it loads the new plan, or gives a refusal as above.
 
 ## What's only tested
-- The words in a refusal or a sensor fault, and that a refusal names no limit that it needn't.
+- The words in a refusal or a sensor fault, and which conflict a refusal picks. It needn't be the shortest.
 - That each trigger goes in the middle of its range, and that a cycle begins at its first edge. The solver's times are compared with a plain solver's.
 - The whole driver on the simulated bench, which plays the words that were written, with cycles ending between any two of the driver's calls. That's what shows a correction reaching the flashes at the next swap.
 - The bench itself, and the demo.
@@ -96,4 +96,4 @@ The proofs are about the delays that the driver was given or last measured. A la
 Nothing has been run on real hardware.
 
 ## Speed
-A request or a correction takes the driver under 2 µs, apart from its calls to the card, and a poll with nothing to correct takes about 12 ns. benchmark/main.stet measures that, and runs a million cycles at 10 kHz with both lasers drifting.
+A request, or a poll that finds any drift, takes the driver under 2 µs, apart from its calls to the card. A poll that finds none takes about 12 ns. benchmark/main.stet measures that, and runs a million cycles at 10 kHz with both lasers drifting.
