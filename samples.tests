@@ -28,6 +28,9 @@ pub fn lab_rig() -> Rig {
   }
 }
 
+// The README's rig, whose lasers are alike.
+pub fn readme_rig() -> Rig { Rig { ..lab_rig(), second_laser: nd_yag(140) } }
+
 pub fn at_20_hz(spacing: Int) -> Request { Request { spacing, period: 50 * ms } }
 
 fn small_device(edit rng: Rng) -> Device {

@@ -3,7 +3,7 @@ import ./bench { Bench, Cycle }
 import ./card { Line, Reading, Row, tick_nanos }
 import ./event_table { EventTable }
 import ./rig { Flash, ms, us }
-import ./samples { at_20_hz, lab_rig, small_request, small_rig }
+import ./samples { at_20_hz, lab_rig, readme_rig, small_request, small_rig }
 
 // A driver and the bench that it's wired to.
 unique type Lab { driver: Driver, bench: Bench }
@@ -31,8 +31,8 @@ fn Lab.spacings(edit self, count: Size) -> List<Int> {
 }
 
 // A lab that's a little way into a cycle at 20 Hz.
-fn running_lab(spacing: Int) -> Lab {
-  var lab = Lab.new(lab_rig())
+fn running_lab(spacing: Int, rig: Rig = lab_rig()) -> Lab {
+  var lab = Lab.new(rig)
   _ = lab.request(at_20_hz(spacing))
   expect lab.spacings(2) == [spacing, spacing]
   lab.bench.run_ticks(100)
@@ -257,6 +257,28 @@ test "a stop during the pause before a table still lets that table play once" {
   lab.stop()
   expect lab.poll() == :stopped and not lab.bench.is_idle()
   expect lab.spacings(9) == [5_000] and lab.bench.is_idle()
+}
+
+test "after a stop, a poll only says stopped once the last cycle has played" {
+  var lab = running_lab(5 * us, readme_rig())
+  lab.stop()
+  expect lab.poll() != :stopped
+  expect lab.spacings(9) == [5_000]
+  expect lab.poll() == :stopped
+}
+
+test "a new driver only says stopped of a card that's idle" {
+  var lab = Lab.new(readme_rig())
+  expect lab.poll() == :stopped
+  _ = lab.request(at_20_hz(5 * us))
+  _ = lab.spacings(2)
+  lab.driver = Driver.new(readme_rig())
+  expect lab.poll() != :stopped
+  expect lab.spacings(3) == [5_000, 5_000, 5_000]
+  expect lab.poll() != :stopped
+  lab.stop()
+  expect lab.spacings(1) == [5_000]
+  expect lab.poll() == :stopped
 }
 
 test "a poll never restarts a stopped card" {
