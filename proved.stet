@@ -1,5 +1,5 @@
-// Proves that the devices recover across every swap, whatever calls the driver gets and whenever
-// the card swaps. It runs the real driver on a model of the card, which is all that it assumes.
+// Proves the rules that span several calls, whatever calls the driver gets and whenever the card
+// swaps. It runs the real driver on a model of the card, which is all that it assumes.
 
 import ./card { Bank, Card, Reading, RowCount, RowIndex, Status }
 import ./handover { all_recover }
@@ -12,6 +12,7 @@ import ./sequencer { Driver, Plan }
 pub type ModelCard {
   active: Bank,
   is_armed: Bool,
+  is_playing: Bool,  // The active bank has rows, which it's playing or pausing before.
 
   // What it was last armed with.
   rows: RowCount,
@@ -30,9 +31,13 @@ fn ModelCard.run(edit self) {
   if @cycle_ends.pop() == true and @is_armed {
     @active = @active.other()
     @is_armed = false
-    if @rows > 0 { @last_played = @spare_plan }
+    @is_playing = @rows > 0
+    if @is_playing { @last_played = @spare_plan }
   }
 }
+
+// Whether it would trigger a laser, if it were left alone.
+fn ModelCard.will_fire(self) -> Bool { @is_playing or (@is_armed and @rows > 0) }
 
 ModelCard is Card {
   fn status(edit self) -> Status {
@@ -59,6 +64,12 @@ ModelCard is Card {
 }
 
 pub type Step = request(Request) | poll | stop | new_driver(Rig) | sense(Reading?) | wait
+
+// What the researcher has seen of the driver, whatever its own record says.
+type History {
+  // A poll has said `stopped`, and no request has been accepted since.
+  was_told_stopped: Bool = false,
+}
 
 // The driver's record agrees with the card.
 spec fn is_in_step(driver: Driver, model: ModelCard) -> Bool {
@@ -92,19 +103,34 @@ spec fn pauses_just_enough(rig: Rig, model: ModelCard) -> Bool {
   }
 }
 
-fn take_step(edit driver: Driver, edit model: ModelCard, step: Step) {
-  proved require is_in_step(driver, model) and pauses_just_enough(driver.rig, model)
+// The harm: a laser that fires while someone has a hand in the beam.
+spec fn stays_stopped(driver: Driver, model: ModelCard, history: History) -> Bool {
+  if history.was_told_stopped { not model.will_fire() and driver.wanted is none }
+}
+
+spec fn is_safe(driver: Driver, model: ModelCard, history: History) -> Bool {
+  is_in_step(driver, model)
+    and pauses_just_enough(driver.rig, model)
+    and stays_stopped(driver, model, history)
+}
+
+fn take_step(edit driver: Driver, edit model: ModelCard, edit history: History, step: Step) {
+  proved require is_safe(driver, model, history)
   claim is_in_step(driver, model)
   claim pauses_just_enough(driver.rig, model)
+  claim stays_stopped(driver, model, history)
   claim never panics
 
   match step {
     :request(request) => {
       plan = with Card = edit model { driver.request(request) } catch _ { return }
       model.spare_plan = plan
+      history.was_told_stopped = false
     }
-    :poll => if (with Card = edit model { driver.poll() }) is :corrected(plan) {
-      model.spare_plan = plan
+    :poll => {
+      answer = with Card = edit model { driver.poll() }
+      if answer is :corrected(plan) { model.spare_plan = plan }
+      if answer is :stopped { history.was_told_stopped = true }
     }
     :stop => with Card = edit model { driver.stop() }
     :new_driver(rig) => {
@@ -118,17 +144,18 @@ fn take_step(edit driver: Driver, edit model: ModelCard, step: Step) {
 }
 
 // The card may be in any state when the first driver takes it over.
-pub fn every_swap_is_safe(rig: Rig, found: ModelCard, steps: [Step]) -> ProofOnly<Bool> {
+pub fn every_run_is_safe(rig: Rig, found: ModelCard, steps: [Step]) -> ProofOnly<Bool> {
   claim result
   claim never panics
 
   var driver = Driver.new(rig), model = ModelCard { ..found, spare_plan: none, last_played: none }
+  var history = History {}
   for step in steps {
-    // Both hold after every step, and not just the last.
-    invariant is_in_step(driver, model) and pauses_just_enough(driver.rig, model)
+    // It holds after every step, and not just the last.
+    invariant is_safe(driver, model, history)
 
-    take_step(edit driver, edit model, step)
+    take_step(edit driver, edit model, edit history, step)
   }
 
-  proof_only(is_in_step(driver, model) and pauses_just_enough(driver.rig, model))
+  proof_only(is_safe(driver, model, history))
 }
