@@ -4,7 +4,6 @@
 - **Should a correction ever give up some margin?** We keep every limit, or else leave the old table running and have `poll` say `:cannot_correct`. But close to a limit, rounding to ticks is enough to rule out a correction. On the README's rig that's spacings of 800 to 812 ns: at 800 ns, if both lasers drift 301 ns later, the first frame stays dark. We could instead load a table that's a tick short of the margin, or refuse such tight requests from the start.
 - **How old may a reading be?** Any age, since the card doesn't date them. Even a new driver prefers a stopped card's last reading to the rig's delays, which is right for lasers that are still warm. If a laser has cooled or been replaced, two cycles run with its old delay and can miss their frames, and a tight request can be refused until some other one has run. We could instead start from the rig's delays whenever the card was idle, but the card would have to tell us that.
 - **Should one reading be trusted?** We follow any that's within `max_drift`. If that's more than the margin, one stray reading can put both flashes of a cycle in the same frame. We could instead wait for two readings to agree, which would delay each correction by a cycle.
-- **Does a caller need to know when the lasers have stopped?** `poll` says `:stopped` as soon as no request is in force, which can be while the card is still firing, and then it doesn't read the sensor. So a bad reading from the last cycle isn't reported until there's a new request. To wait for the end, the card would have to say when it's idle.
 - **May cycles overlap?** We keep every pulse and exposure inside its cycle, so that it runs from one table. That refuses a period in which a lamp would have to fire during the previous cycle's second exposure, though the devices could do it.
 - **Which card?** SPEC.md names none, so card.stet defines one: a 10 ns tick, five output lines, and two banks of 32 rows.
 - **Which devices?** We assume two lasers, one for each flash. Each has a lamp and a shutter (its Q-switch). The camera exposes while its line is high. One laser fired twice, or a camera that takes both frames from one trigger, isn't supported.
@@ -19,6 +18,7 @@
 5. An impossible request is refused with the limits that conflict, and a possible one is accepted.
 6. A refusal leaves my running sequence alone.
 7. Drift that the sensor has seen is corrected at the next bank swap.
+8. Once `poll` has said `:stopped`, no laser is triggered until another request is accepted.
 
 ## Other rules
 - Each trigger goes in the middle of the range that its limits leave it, so the frames change halfway between the flashes unless another limit, such as an exposure's longest length, narrows that range. A cycle begins at its first edge.
@@ -27,6 +27,7 @@
 - A margin, a pulse or an interframe time of 0 counts as 1 ns.
 - A refusal names one conflict, with every limit that adds to it, even if fewer would be too much already. There may be another conflict behind it.
 - A new request, or a stop, replaces a request that the card hasn't yet swapped to. Once it has swapped, that table plays at least one cycle, even if it's still in its pause.
+- With no request in force, `poll` says `:still_firing` until the card is idle, during a table's pause too. So does a new driver's, of a sequence that it found running.
 - A new driver doesn't know what the card last did, so its first table waits out the devices' full recovery times.
 - The driver follows the latest reading, with no averaging, and keeps it across a stop. If either laser's half is missing or beyond `max_drift`, the whole reading is ignored. `poll` reports it while a request is in force, even if a swap is waiting.
 - A reading that comes in while a table is being loaded is corrected at the swap after that table's.

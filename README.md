@@ -41,7 +41,7 @@ fn main() {
     match (with Card = edit bench { driver.poll() }) {
       :cannot_correct(conflict) => Console.print("{conflict}")
       :sensor_fault(fault) => Console.print("{fault}")
-      :corrected(_) | :swap_pending | :steady | :stopped => {}
+      :corrected(_) | :swap_pending | :steady | :still_firing | :stopped => {}
     }
   }
 }
@@ -56,7 +56,7 @@ It prints 5060 ns twice and then 5000 ns, since the second cycle has begun by th
 | `Driver.new(rig)` | Makes a driver. A card has one at a time, and a new one can take over a running card. It prefers the card's last reading to the rig's delays, however old that is. So after you change a laser, keep polling and discard the first two cycles. |
 | `request(request)` | Returns the `Plan` that starts when the running cycle ends, or fails with a `Conflict`. |
 | `poll()` | Reads the sensor, and loads a corrected table if it's needed. Call it about once a cycle. |
-| `stop()` | Stops the card when the running cycle ends, with every line low. It returns at once, so the lasers may still fire, even after `poll` says `:stopped`. |
+| `stop()` | Stops the card when the running cycle ends, with every line low. It returns at once, and `poll` says `:still_firing` until the card is idle. The lasers may fire until `poll` says `:stopped`. |
 | `preview(rig, request)` | Plans or refuses a request with no card. |
 
 rig.stet says what each delay and limit means. To drive real hardware, provide the five operations of the `Card` port in card.stet. For a longer tour, which prints the triggers and the table, build the demo with `stet build demo/main.stet -o tmp/demo`, and run tmp/demo.
@@ -80,6 +80,10 @@ The proofs are about the delays that the driver was given or last measured. A fl
 - The driver only writes the spare bank, after disarming the card, and arms it only once the whole table is there. So every cycle runs from one table.
 - Every table fits in a bank and every pause in a `u32`, so the driver can't panic partway through a load.
 - After any series of requests, polls, stops and new drivers, and whenever the card swaps, the pause at a swap lets every device recover from the plan that really played last. Once one of this driver's own plans has played, no shorter pause would do. That's proved on the model of the card's swaps in proved.stet. It doesn't count the time that a stopped card has sat idle.
+
+**Stopping** (sequencer.stet, proved.stet)
+- With no request in force, a poll says `:stopped` if the card is idle and `:still_firing` if it isn't.
+- Once a poll has said `:stopped`, the card plays nothing until another request is accepted, whatever polls, stops, refusals and new drivers come between. That's proved on the model of the card.
 
 **Drift** (sensor.stet, sequencer.stet)
 - A reading is believed exactly when each laser gave light within its own `max_drift`, early or late, and in under about three days. The driver's delays then become that reading, and nothing else changes them.

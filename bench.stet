@@ -86,12 +86,12 @@ pub fn Bench.run_cycles(edit self, count: Size) -> List<Cycle> {
 pub Bench is Card {
   fn status(edit self) -> Status {
     @run_ticks(@bus_ticks)
-    Status { active: @active, is_armed: @is_armed }
+    Status { active: @active, is_armed: @is_armed, is_idle: @is_idle() }
   }
 
   fn disarm(edit self) -> Status {
     @run_ticks(@bus_ticks)
-    Status { active: @active, is_armed: replace(edit @is_armed, false) }
+    Status { active: @active, is_armed: replace(edit @is_armed, false), is_idle: @is_idle() }
   }
 
   fn write_row(edit self, bank: Bank, index: RowIndex, word: u32) {

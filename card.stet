@@ -45,7 +45,9 @@ pub fn Bank.other(self) -> Bank {
   if self == :a { :b } else { :a }
 }
 
-pub data Status { active: Bank, is_armed: Bool }
+// An idle card has every line low, and fires nothing until it's armed with some rows. A card isn't
+// idle while a table is waiting for its swap, or for its `lead_in` to pass.
+pub data Status { active: Bank, is_armed: Bool, is_idle: Bool }
 
 // The card times the light sensor from each shutter's trigger, in nanoseconds. So a reading means
 // the same whichever table it came from. A laser that gave no light has none.

@@ -39,15 +39,21 @@ fn ModelCard.run(edit self) {
 // Whether it would trigger a laser, if it were left alone.
 fn ModelCard.will_fire(self) -> Bool { @is_playing or (@is_armed and @rows > 0) }
 
+fn ModelCard.current_status(self) -> Status {
+  Status { active: @active, is_armed: @is_armed, is_idle: not @will_fire() }
+}
+
 ModelCard is Card {
   fn status(edit self) -> Status {
     @run()
-    Status { active: @active, is_armed: @is_armed }
+    @current_status()
   }
 
   fn disarm(edit self) -> Status {
     @run()
-    Status { active: @active, is_armed: replace(edit @is_armed, false) }
+    status = @current_status()
+    @is_armed = false
+    status
   }
 
   fn write_row(self, _bank: Bank, _index: RowIndex, _word: u32) {}
@@ -73,8 +79,7 @@ type History {
 
 // The driver's record agrees with the card.
 spec fn is_in_step(driver: Driver, model: ModelCard) -> Bool {
-  driver.loader.last_played(Status { active: model.active, is_armed: model.is_armed })
-      == model.last_played
+  driver.loader.last_played(model.current_status()) == model.last_played
     and if model.is_armed {
       driver.loader.armed == model.spare_plan
         and if model.spare_plan is not none {

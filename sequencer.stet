@@ -105,7 +105,8 @@ pub fn Driver.request(edit self, request: Request) -> Plan fails Conflict uses c
 
 // Only `corrected` changes what the card will play.
 pub type Poll =
-  | stopped  // No request is in force.
+  | stopped  // The card is idle, and will fire nothing until a request is accepted.
+  | still_firing  // No request is in force, but the card isn't idle yet.
   | swap_pending  // The card hasn't yet swapped to the last table that was loaded.
   | steady  // The running table is still the right one.
   | corrected(Plan)  // A laser has drifted, and this plan starts when the running cycle ends.
@@ -123,9 +124,11 @@ pub fn Driver.poll(edit self) -> Poll uses card.Card {
 
   claim @wanted == old @wanted and Loader.load.calls.size <= 1
 
-  claim (result is :stopped) == (@wanted is none)
   claim if result is not :sensor_fault(_) {
-    (result is :swap_pending) == (last Card.status returned status and status.is_armed)
+    last Card.status returned status
+      and (result is :stopped) == (@wanted is none and status.is_idle)
+      and (result is :still_firing) == (@wanted is none and not status.is_idle)
+      and (result is :swap_pending) == (@wanted is not none and status.is_armed)
   }
 
   // The harm: a bad reading that nobody hears of. While a request is in force, it reads the sensor
@@ -154,13 +157,13 @@ pub fn Driver.poll(edit self) -> Poll uses card.Card {
         and @loader.played is some(running)
         and not running.has_edges_of(plan)
       :cannot_correct(refusal) => planner.explains(refusal, @rig, @delays, request)
-      :stopped | :swap_pending | :sensor_fault(_) => true
+      :stopped | :still_firing | :swap_pending | :sensor_fault(_) => true
     }
   }
 
   claim never uses Card except [Loader.load, Card.read_sensor, Card.status]
 
-  request = @wanted else return :stopped
+  request = @wanted else return if Card.status().is_idle { :stopped } else { :still_firing }
 
   is_waiting = @loader.is_waiting()
   if @measure() is some(fault) { return :sensor_fault(fault) }
@@ -187,7 +190,8 @@ fn Driver.measure(edit self) -> SensorFault? {
   none
 }
 
-// Stops the card when the running cycle ends, with every line low.
+// Stops the card when the running cycle ends, with every line low. It returns at once, and the
+// lasers may fire until `poll` says `stopped`.
 pub fn Driver.stop(edit self) uses card.Card {
   claim Card.write_row never called
   claim before Card.arm(rows, _) { rows == 0 and Card.disarm returned _ }

@@ -255,14 +255,14 @@ test "a stop during the pause before a table still lets that table play once" {
   var lab = Lab.new(lab_rig())
   _ = lab.request(at_20_hz(5 * us))
   lab.stop()
-  expect lab.poll() == :stopped and not lab.bench.is_idle()
+  expect lab.poll() == :still_firing and not lab.bench.is_idle()
   expect lab.spacings(9) == [5_000] and lab.bench.is_idle()
 }
 
 test "after a stop, a poll only says stopped once the last cycle has played" {
   var lab = running_lab(5 * us, readme_rig())
   lab.stop()
-  expect lab.poll() != :stopped
+  expect lab.poll() == :still_firing
   expect lab.spacings(9) == [5_000]
   expect lab.poll() == :stopped
 }
@@ -273,9 +273,9 @@ test "a new driver only says stopped of a card that's idle" {
   _ = lab.request(at_20_hz(5 * us))
   _ = lab.spacings(2)
   lab.driver = Driver.new(readme_rig())
-  expect lab.poll() != :stopped
+  expect lab.poll() == :still_firing
   expect lab.spacings(3) == [5_000, 5_000, 5_000]
-  expect lab.poll() != :stopped
+  expect lab.poll() == :still_firing
   lab.stop()
   expect lab.spacings(1) == [5_000]
   expect lab.poll() == :stopped
@@ -286,7 +286,7 @@ test "a poll never restarts a stopped card" {
   lab.bench.delays.second += 70
   _ = lab.spacings(1)
   lab.stop()
-  expect lab.poll() == :stopped
+  expect lab.poll() == :still_firing
   _ = lab.spacings(5)
   expect lab.poll() == :stopped and lab.bench.is_idle()
 }

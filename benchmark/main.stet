@@ -35,8 +35,8 @@ fn high_speed_rig() -> Rig {
 type InstantCard { second_delay: Size = 700, checksum: u32 = 0 }
 
 InstantCard is Card {
-  fn status(self) -> Status { Status { active: :a, is_armed: false } }
-  fn disarm(self) -> Status { Status { active: :a, is_armed: false } }
+  fn status(self) -> Status { Status { active: :a, is_armed: false, is_idle: false } }
+  fn disarm(self) -> Status { Status { active: :a, is_armed: false, is_idle: false } }
   fn write_row(edit self, _bank: Bank, _index: RowIndex, word: u32) { @checksum +%= word }
   fn arm(edit self, _rows: RowCount, lead_in: u32) { @checksum +%= lead_in }
   fn read_sensor(self) -> Reading? { Reading { first: 700, second: @second_delay } }

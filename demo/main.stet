@@ -71,6 +71,7 @@ fn watch_cycle(edit driver: Driver, edit bench: Bench) {
     :sensor_fault(fault) => "{fault}"
     :swap_pending => "waiting to swap"
     :steady => "steady"
+    :still_firing => "still firing"
     :stopped => "stopped"
   }
 
