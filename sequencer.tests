@@ -281,6 +281,18 @@ test "a new driver only says stopped of a card that's idle" {
   expect lab.poll() == :stopped
 }
 
+test "a spoiled single shot is reported, once" {
+  var lab = Lab.new(readme_rig())
+  lab.bench.delays.first = 1_640
+  _ = lab.request(at_20_hz(900))
+  lab.stop()
+  expect lab.poll() == :still_firing
+  expect lab.bench.run_cycles(9).map(cycle => cycle.frames()) == [[[], [Flash.first, :second]]]
+  expect lab.poll() == :sensor_fault(:out_of_range(:first, 1_640))
+  expect lab.poll() == :stopped
+  expect lab.poll() == :stopped
+}
+
 test "a poll never restarts a stopped card" {
   var lab = running_lab(5 * us)
   lab.bench.delays.second += 70
