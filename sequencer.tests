@@ -450,3 +450,45 @@ test "corrections race with swaps safely, and settle on the wanted spacing" (see
     expect settled.was_played_in(lab.bench.run_cycles(1)[0])
   }
 }
+
+// What a poll should say of a cycle's reading, if only the first laser has drifted.
+fn fault_in(cycle: Cycle, rig: Rig) -> SensorFault? {
+  light = cycle.flashes.first_where(each_light => each_light.laser == :first)
+    else return :no_light(:first)
+  delay = light.time - edges(cycle, :first_shutter)[0]
+  if delay <= rig.first_laser.shutter.delay + rig.first_laser.max_drift { return none }
+  :out_of_range(:first, delay)
+}
+
+test "however a run ends, its last cycle is judged before a poll says stopped" (seed: u32) {
+  var rng = random.new(seed)
+  for _ in 0..30 {
+    rig = small_rig(edit rng)
+    var lab = Lab.new(rig), last_fault: SensorFault? = none
+    _ = lab.request(small_request(edit rng)) catch _ { continue }
+    loop {
+      lab.bench.bus_ticks = rng.below(1 << rng.below(7))
+      lab.bench.delays.first = rig.first_laser.shutter.delay + rng.below(200)
+      lab.bench.run_ticks(rng.below(30))
+      match rng.below(8) {
+        0 | 1 => lab.stop()
+        2 => _ = lab.request(small_request(edit rng)) catch _ { continue }
+        else => match lab.poll() {
+          :sensor_fault(fault) => last_fault = fault
+          :stopped => break
+          else => {}
+        }
+      }
+    }
+
+    expect lab.bench.is_idle()
+    cycles = lab.bench.run_cycles(0)
+    if fault_in(cycles[cycles.size - 1], rig) is some(fault) { expect last_fault == fault }
+
+    // That's the end of the run, and another stop doesn't bring it up again.
+    lab.bench.false_reading = Reading { first: none, second: none }
+    expect lab.poll() == :stopped
+    lab.stop()
+    expect lab.poll() == :stopped
+  }
+}
