@@ -30,5 +30,6 @@
 - With no request in force, `poll` says `:still_firing` until the card is idle, during a table's pause too. So does a new driver's, of a sequence that it found running.
 - A new driver doesn't know what the card last did, so its first table waits out the devices' full recovery times.
 - The driver follows the latest reading, with no averaging, and keeps it across a stop. If either laser's half is missing or beyond `max_drift`, the whole reading is ignored. `poll` reports it while a request is in force, even if a swap is waiting.
+- After a stop ends a request, polls go on reading the sensor, up to and including the first that finds the card idle. A bad reading gives `:sensor_fault` in place of `:still_firing` or `:stopped`. A driver that has had no request accepted has none to end, so its polls don't read the sensor, even after its stop.
 - A reading that comes in while a table is being loaded is corrected at the swap after that table's.
 - If drift makes the request impossible, `poll` names the conflict and the old table keeps running.

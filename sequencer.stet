@@ -43,9 +43,14 @@ pub unique type Driver {
   // The last request that was accepted, or none after a stop.
   pub readonly wanted: Request? = none,
 
+  // Whether polls read the sensor. They do from an accepted request until, after a stop, one of
+  // them has found the card idle.
+  internal readonly is_watching: Bool = false,
+
   internal readonly loader: Loader,
 }
   claim every method { @rig == old @rig }
+  claim if @wanted is not none { @is_watching }
 
   // The delays only change when the sensor gives a reading that makes sense, and then they're that.
   claim every method {
@@ -74,6 +79,7 @@ spec fn has_followed_sensor(rig: Rig, before: Delays, after: Delays) -> Bool {
 
 pub fn Driver.new(rig: Rig) -> Driver {
   claim result.rig == rig and result.delays == rig.nominal_delays() and result.wanted is none
+  claim not result.is_watching
 
   Driver { rig, delays: rig.nominal_delays(), loader: Loader.new() }
 }
@@ -85,7 +91,10 @@ pub fn Driver.request(edit self, request: Request) -> Plan fails Conflict uses c
     Card.disarm never called and Card.write_row never called and Card.arm never called
   }
 
-  claim if fails { @wanted == old @wanted and @loader == old @loader }
+  claim if fails {
+    @wanted == old @wanted and @is_watching == old @is_watching and @loader == old @loader
+  }
+
   claim if fails Conflict(refusal) { planner.explains(refusal, @rig, @delays, request) }
   claim if succeeds {
     Loader.load(rig: @rig, plan: result) returned _ and @wanted == request
@@ -100,6 +109,7 @@ pub fn Driver.request(edit self, request: Request) -> Plan fails Conflict uses c
   plan = planner.plan(@rig, @delays, request)
   @loader.load(@rig, plan)
   @wanted = request
+  @is_watching = true
   plan
 }
 
@@ -111,7 +121,7 @@ pub type Poll =
   | steady  // The running table is still the right one.
   | corrected(Plan)  // A laser has drifted, and this plan starts when the running cycle ends.
   | cannot_correct(Conflict)  // A laser has drifted so far that the request is now impossible.
-  | sensor_fault(SensorFault)  // The reading was ignored. A swap may be pending too.
+  | sensor_fault(SensorFault)  // The reading was ignored. This hides any other answer.
 
 // Reads the light sensor, and loads a corrected table if a laser has drifted. Call it about once
 // a cycle, or as often as you like.
@@ -131,9 +141,12 @@ pub fn Driver.poll(edit self) -> Poll uses card.Card {
       and (result is :swap_pending) == (@wanted is not none and status.is_armed)
   }
 
-  // The harm: a bad reading that nobody hears of. While a request is in force, it reads the sensor
-  // whatever the card is doing, and a bad reading comes before any other answer.
-  claim Card.read_sensor.calls.size == if @wanted is none { 0 } else { 1 }
+  // The harm: a bad reading that nobody hears of. Polls read the sensor until one has done so after
+  // finding the stopped card idle, and a bad reading comes before any other answer.
+  claim Card.read_sensor.calls.size == if old @is_watching { 1 } else { 0 }
+  claim before Card.status() { Card.read_sensor never called }
+  claim last Card.status returned status
+    and @is_watching == (old @is_watching and not (@wanted is none and status.is_idle))
   claim every Card.read_sensor() returned answer {
     if answer is some(reading) {
       if result is :sensor_fault(fault) {
@@ -163,7 +176,7 @@ pub fn Driver.poll(edit self) -> Poll uses card.Card {
 
   claim never uses Card except [Loader.load, Card.read_sensor, Card.status]
 
-  request = @wanted else return if Card.status().is_idle { :stopped } else { :still_firing }
+  request = @wanted else return @poll_without_request()
 
   is_waiting = @loader.is_waiting()
   if @measure() is some(fault) { return :sensor_fault(fault) }
@@ -183,6 +196,19 @@ pub fn Driver.poll(edit self) -> Poll uses card.Card {
   :corrected(plan)
 }
 
+fn Driver.poll_without_request(edit self) -> Poll {
+  proved require @wanted is none
+
+  // This comes first, so that if the card is idle, the reading is its last cycle's.
+  is_idle = Card.status().is_idle
+  if @is_watching {
+    @is_watching = not is_idle
+    if @measure() is some(fault) { return :sensor_fault(fault) }
+  }
+
+  if is_idle { :stopped } else { :still_firing }
+}
+
 // Takes the delays from the sensor, unless it's at fault.
 fn Driver.measure(edit self) -> SensorFault? {
   reading = try Card.read_sensor()
@@ -195,7 +221,7 @@ fn Driver.measure(edit self) -> SensorFault? {
 pub fn Driver.stop(edit self) uses card.Card {
   claim Card.write_row never called
   claim before Card.arm(rows, _) { rows == 0 and Card.disarm returned _ }
-  claim Card.arm.calls.size == 1 and @wanted is none
+  claim Card.arm.calls.size == 1 and @wanted is none and @is_watching == old @is_watching
 
   // A restart will need to know what last played.
   claim last Card.disarm returned status and @loader.played == (old @loader).last_played(status)
