@@ -39,6 +39,18 @@ fn running_lab(spacing: Int, rig: Rig = lab_rig()) -> Lab {
   lab
 }
 
+// A lab whose card has run two cycles on the README's rig, been stopped, and gone idle.
+fn idle_lab(spacing: Int, delays: Delays) -> Lab {
+  var lab = Lab.new(readme_rig())
+  lab.bench.delays = delays
+  _ = lab.request(at_20_hz(spacing))
+  _ = lab.bench.run_cycles(2)
+  lab.stop()
+  _ = lab.bench.run_cycles(9)
+  expect lab.bench.is_idle()
+  lab
+}
+
 test "a preview is the plan that a request gets" {
   var lab = Lab.new(lab_rig())
   expect preview(lab_rig(), at_20_hz(5 * us)) == lab.request(at_20_hz(5 * us))
@@ -249,6 +261,41 @@ test "a new driver plans for the card's last reading, even if the card has stopp
   lab.driver = Driver.new(lab_rig())
   expect lab.request(at_20_hz(5 * us)).delays == lab.bench.delays
   expect lab.spacings(1) == [5_000]
+}
+
+test "a new driver plans for a laser that was replaced while the card was idle" {
+  var lab = idle_lab(1 * us, Delays { first: 140, second: 140 }), rig = readme_rig()
+  rig.first_laser.shutter.delay = 600
+  lab.bench.delays.first = 600
+  lab.driver = Driver.new(rig)
+  expect lab.request(at_20_hz(1 * us)).delays == Delays { first: 600, second: 140 }
+  expect lab.poll() == :steady
+  for _ in 0..3 {
+    expect lab.spacings(1) == [1_000]
+    expect lab.poll() == :steady
+  }
+}
+
+test "an idle card's reading doesn't get a new driver's tight request refused" {
+  var lab = idle_lab(5 * us, Delays { first: 143, second: 143 })
+  lab.driver = Driver.new(readme_rig())
+  expect lab.request(at_20_hz(800)).delays == Delays { first: 140, second: 140 }
+}
+
+test "a driver that restarts after its own stop plans for the latest reading" {
+  var lab = idle_lab(5 * us, Delays { first: 143, second: 143 })
+  expect lab.request(at_20_hz(5 * us)).delays == Delays { first: 143, second: 143 }
+}
+
+test "a new driver doesn't report a bad reading that it found on an idle card" {
+  var lab = idle_lab(5 * us, Delays { first: 1_640, second: 140 })
+  lab.bench.delays.first = 140
+  lab.driver = Driver.new(readme_rig())
+  expect lab.poll() == :stopped
+  _ = lab.request(at_20_hz(5 * us))
+  expect lab.poll() == :steady
+  lab.stop()
+  expect lab.poll() == :still_firing
 }
 
 test "a stop during the pause before a table still lets that table play once" {
