@@ -75,6 +75,16 @@ pub type Step = request(Request) | poll | stop | new_driver(Rig) | sense(Reading
 type History {
   // A poll has said `stopped`, and no request has been accepted since.
   was_told_stopped: Bool = false,
+
+  // This driver has had a request accepted.
+  has_started: Bool = false,
+
+  // Before that, a request found the card idle, and no cycle has ended since. So any reading is
+  // left over from lasers that may be gone.
+  has_only_leftovers: Bool = false,
+
+  // A poll has reported a fault in a reading that was left over.
+  was_told_of_leftover: Bool = false,
 }
 
 // The driver's record agrees with the card.
@@ -113,10 +123,17 @@ spec fn stays_stopped(driver: Driver, model: ModelCard, history: History) -> Boo
   if history.was_told_stopped { not model.will_fire() and driver.wanted is none }
 }
 
+// The harm: a plan or a warning for a laser that has been replaced. Plans are for `driver.delays`.
+spec fn ignores_leftovers(driver: Driver, history: History) -> Bool {
+  not history.was_told_of_leftover
+    and if history.has_only_leftovers { driver.delays == driver.rig.nominal_delays() }
+}
+
 spec fn is_safe(driver: Driver, model: ModelCard, history: History) -> Bool {
   is_in_step(driver, model)
     and pauses_just_enough(driver.rig, model)
     and stays_stopped(driver, model, history)
+    and ignores_leftovers(driver, history)
 }
 
 fn take_step(edit driver: Driver, edit model: ModelCard, edit history: History, step: Step) {
@@ -124,26 +141,37 @@ fn take_step(edit driver: Driver, edit model: ModelCard, edit history: History, 
   claim is_in_step(driver, model)
   claim pauses_just_enough(driver.rig, model)
   claim stays_stopped(driver, model, history)
+  claim ignores_leftovers(driver, history)
   claim never panics
 
   match step {
     :request(request) => {
+      if not history.has_started and not model.will_fire() { history.has_only_leftovers = true }
       plan = with Card = edit model { driver.request(request) } catch _ { return }
       model.spare_plan = plan
       history.was_told_stopped = false
+      history.has_started = true
     }
     :poll => {
       answer = with Card = edit model { driver.poll() }
       if answer is :corrected(plan) { model.spare_plan = plan }
       if answer is :stopped { history.was_told_stopped = true }
+      if answer is :sensor_fault(_) and (history.has_only_leftovers or not history.has_started) {
+        history.was_told_of_leftover = true
+      }
     }
     :stop => with Card = edit model { driver.stop() }
     :new_driver(rig) => {
       driver = Driver.new(rig)
       model.spare_plan = none
       model.last_played = none
+      history.has_started = false
+      history.has_only_leftovers = false
     }
-    :sense(reading) => model.reading = reading
+    :sense(reading) => {
+      model.reading = reading
+      if history.has_started { history.has_only_leftovers = false }
+    }
     :wait => model.run()
   }
 }
