@@ -59,6 +59,7 @@ pub type Bench {
 
   seen: Reading = Reading { first: none, second: none },  // So far in this cycle.
   reading: Reading? = none,
+  cleared: Reading? = none,  // A false reading that was cleared, until the next cycle ends.
 
   current: Cycle = Cycle { start: 0, end: 0 },
   finished: List<Cycle> = [],
@@ -116,7 +117,13 @@ pub Bench is Card {
 
   fn read_sensor(edit self) -> Reading? {
     @run_ticks(@bus_ticks)
-    @false_reading else @reading
+    if @false_reading == @cleared { @reading } else { @false_reading else @reading }
+  }
+
+  fn clear_sensor(edit self) {
+    @run_ticks(@bus_ticks)
+    @reading = none
+    @cleared = @false_reading
   }
 }
 
@@ -148,6 +155,7 @@ fn Bench.end_cycle(edit self) {
   @current.end = @now()
   @finished.push(@current)
   @reading = replace(edit @seen, Reading { first: none, second: none })
+  @cleared = none
   @next_row = 0
   if @is_armed { @swap_banks() }
 }

@@ -70,6 +70,18 @@ test "the sensor reports the last cycle that ended" {
   expect (with Card = edit bench { Card.read_sensor() }) == Reading { first: 5, second: none }
 }
 
+test "a cleared sensor has no reading, true or false, until another cycle ends" {
+  var bench = Bench.new(toy_rig())
+  bench.false_reading = each(none, Reading { first: none, second: 9 })
+  load(edit bench, good_rows())
+  _ = bench.run_cycles(1)
+  before = with Card = edit bench { Card.read_sensor() }
+  with Card = edit bench { Card.clear_sensor() }
+  expect before is not none and (with Card = edit bench { Card.read_sensor() }) is none
+  _ = bench.run_cycles(1)
+  expect (with Card = edit bench { Card.read_sensor() }) == before
+}
+
 test "a swap waits for the cycle to end, and an empty bank stops the card" {
   var bench = Bench.new(toy_rig())
   load(edit bench, good_rows())

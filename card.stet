@@ -71,4 +71,7 @@ pub port Card {
 
   // What the sensor saw in the last cycle that ended, or none if no cycle has.
   read_sensor() -> Reading?
+
+  // Forgets the reading, so that there's none until another cycle has ended.
+  clear_sensor()
 }

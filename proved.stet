@@ -67,6 +67,7 @@ ModelCard is Card {
   }
 
   fn read_sensor(self) -> Reading? { @reading }
+  fn clear_sensor(edit self) { @reading = none }
 }
 
 pub type Step = request(Request) | poll | stop | new_driver(Rig) | sense(Reading?) | wait
@@ -124,16 +125,20 @@ spec fn stays_stopped(driver: Driver, model: ModelCard, history: History) -> Boo
 }
 
 // The harm: a plan or a warning for a laser that has been replaced. Plans are for `driver.delays`.
-spec fn ignores_leftovers(driver: Driver, history: History) -> Bool {
+spec fn ignores_leftovers(driver: Driver, model: ModelCard, history: History) -> Bool {
   not history.was_told_of_leftover
-    and if history.has_only_leftovers { driver.delays == driver.rig.nominal_delays() }
+    and driver.has_started == history.has_started
+    and if history.has_only_leftovers {
+      driver.delays == driver.rig.nominal_delays()
+        and if history.has_started { model.reading is none } else { not model.will_fire() }
+    }
 }
 
 spec fn is_safe(driver: Driver, model: ModelCard, history: History) -> Bool {
   is_in_step(driver, model)
     and pauses_just_enough(driver.rig, model)
     and stays_stopped(driver, model, history)
-    and ignores_leftovers(driver, history)
+    and ignores_leftovers(driver, model, history)
 }
 
 fn take_step(edit driver: Driver, edit model: ModelCard, edit history: History, step: Step) {
@@ -141,7 +146,7 @@ fn take_step(edit driver: Driver, edit model: ModelCard, edit history: History, 
   claim is_in_step(driver, model)
   claim pauses_just_enough(driver.rig, model)
   claim stays_stopped(driver, model, history)
-  claim ignores_leftovers(driver, history)
+  claim ignores_leftovers(driver, model, history)
   claim never panics
 
   match step {

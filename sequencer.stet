@@ -37,11 +37,14 @@ pub fn preview(rig: Rig, request: Request) -> Plan fails Conflict {
 pub unique type Driver {
   pub readonly rig: Rig,
 
-  // The shutters' delays, from the last reading that made sense, or else from the rig.
+  // The shutters' delays, from the last reading that was followed, or else from the rig.
   pub readonly delays: Delays,
 
   // The last request that was accepted, or none after a stop.
   pub readonly wanted: Request? = none,
+
+  // Whether a request has ever been accepted.
+  internal readonly has_started: Bool = false,
 
   // Whether polls read the sensor. They do from an accepted request until, after a stop, one of
   // them has found the card idle.
@@ -51,11 +54,15 @@ pub unique type Driver {
 }
   claim every method { @rig == old @rig }
   claim if @wanted is not none { @is_watching }
+  claim if @is_watching { @has_started }
 
-  // The delays only change when the sensor gives a reading that makes sense, and then they're that.
+  // The delays only change when the sensor is read. They become the rig's if the reading is left
+  // over, or else the reading if it makes sense.
   claim every method {
     if Card.read_sensor never called {
       @delays == old @delays
+    } else if has_found_leftover(old @has_started) {
+      @delays == @rig.nominal_delays()
     } else {
       has_followed_sensor(@rig, old @delays, @delays)
     }
@@ -68,6 +75,10 @@ pub unique type Driver {
       and planner.plan(@rig, plan.delays, request) returns plan
   }
 
+spec fn has_found_leftover(had_started: Bool) -> Bool {
+  not had_started and last Card.status returned status and status.is_idle
+}
+
 spec fn has_followed_sensor(rig: Rig, before: Delays, after: Delays) -> Bool {
   last Card.read_sensor returned answer
     and if answer is some(reading) and sensor.is_believable(reading, rig) {
@@ -79,7 +90,7 @@ spec fn has_followed_sensor(rig: Rig, before: Delays, after: Delays) -> Bool {
 
 pub fn Driver.new(rig: Rig) -> Driver {
   claim result.rig == rig and result.delays == rig.nominal_delays() and result.wanted is none
-  claim not result.is_watching
+  claim not result.has_started
 
   Driver { rig, delays: rig.nominal_delays(), loader: Loader.new() }
 }
@@ -102,13 +113,26 @@ pub fn Driver.request(edit self, request: Request) -> Plan fails Conflict uses c
 
   claim if succeeds { result == planner.plan(@rig, @delays, request) }
   claim Card.read_sensor.calls.size == 1 and Loader.load.calls.size <= 1
-  claim never uses Card except [Loader.load, Card.read_sensor]
+  claim never uses Card except [Loader.load, Card.read_sensor, Card.status, Card.clear_sensor]
+
+  // Only a leftover is cleared, and while the card is still idle, so no cycle's reading is lost.
+  claim (Card.clear_sensor called) == (succeeds and has_found_leftover(old @has_started))
+  claim before Card.clear_sensor() { Loader.load never called }
+  claim before Card.status() { Card.read_sensor called }
 
   // This swap has to correct drift too. If the sensor is at fault, `poll` will say so.
   _ = @measure()
+
+  // A reading that's left on an idle card may be of a laser that has since been replaced. The card
+  // is asked last, so that if it's running, it was when the sensor was read.
+  is_leftover = not @has_started and Card.status().is_idle
+  if is_leftover { @delays = @rig.nominal_delays() }
+
   plan = planner.plan(@rig, @delays, request)
+  if is_leftover { Card.clear_sensor() }
   @loader.load(@rig, plan)
   @wanted = request
+  @has_started = true
   @is_watching = true
   plan
 }

@@ -253,14 +253,29 @@ test "a correction that's impossible is refused, and the sequence runs on" {
   expect lab.spacings(2) == [797, 797]
 }
 
-test "a new driver plans for the card's last reading, even if the card has stopped" {
+test "a new driver plans for a running card's last reading" {
   var lab = running_lab(5 * us)
   lab.bench.delays.second += 70
-  lab.stop()
-  expect lab.spacings(9) == [5_070]
+  expect lab.spacings(1) == [5_070]
   lab.driver = Driver.new(lab_rig())
   expect lab.request(at_20_hz(5 * us)).delays == lab.bench.delays
-  expect lab.spacings(1) == [5_000]
+  expect lab.spacings(2) == [5_070, 5_000]
+}
+
+test "a new driver goes back to its rig's delays if the card goes idle before it starts" {
+  var lab = running_lab(5 * us)
+  lab.bench.delays.second += 70
+  expect lab.spacings(1) == [5_070]
+  lab.driver = Driver.new(lab_rig())
+  expect lab.request(at_20_hz(100)) fails Conflict { .. }
+  lab.stop()
+  expect lab.spacings(9) == [5_070]
+  expect lab.request(at_20_hz(5 * us)).delays == lab_rig().nominal_delays()
+
+  // The next cycle's reading is followed, though it's the same as the one that was ignored.
+  expect lab.poll() == :steady
+  expect lab.spacings(1) == [5_070]
+  expect lab.poll() is :corrected(plan) and plan.delays == lab.bench.delays
 }
 
 test "a new driver plans for a laser that was replaced while the card was idle" {

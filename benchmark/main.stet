@@ -40,6 +40,7 @@ InstantCard is Card {
   fn write_row(edit self, _bank: Bank, _index: RowIndex, word: u32) { @checksum +%= word }
   fn arm(edit self, _rows: RowCount, lead_in: u32) { @checksum +%= lead_in }
   fn read_sensor(self) -> Reading? { Reading { first: 700, second: @second_delay } }
+  fn clear_sensor(self) {}  // It's never idle, so this isn't called.
 }
 
 fn time_calls() -> Text {
