@@ -245,6 +245,49 @@ expect "{SensorFault.no_light(:second)}" == "the sensor saw no second flash"
 expect "{SensorFault.out_of_range(:first, 1_141)}"
   == "the first laser can't have drifted to 1,141 ns"
 
+// How near either flash came to an end of its own exposure.
+fn least_margin(cycle: Cycle) -> Int {
+  expect cycle.frames() == [[Flash.first], [Flash.second]]
+  var least = Int.max_value()
+  for at, light in cycle.flashes {
+    exposure = cycle.exposures[at]
+    least = min(least, min(light.time - exposure.opened, exposure.closed - light.time))
+  }
+
+  least
+}
+
+test "a correction gives up a tick of margin if it must, and takes it back when it can" {
+  var lab = running_lab(800, readme_rig())
+  lab.bench.delays = Delays { first: 441, second: 441 }
+  _ = lab.bench.run_cycles(1)
+  expect lab.poll() is :corrected(_)
+  _ = lab.bench.run_cycles(1)
+  short = lab.bench.run_cycles(1)[0]
+  expect short.spacing() == 800 and least_margin(short) >= 190
+  expect lab.poll() == :steady
+
+  // A request still needs the full margin.
+  expect lab.request(at_20_hz(800)) fails Conflict { .. }
+
+  lab.bench.delays = Delays { first: 450, second: 450 }
+  _ = lab.spacings(1)
+  _ = lab.poll()
+  _ = lab.spacings(1)
+  expect least_margin(lab.bench.run_cycles(1)[0]) == 200 and lab.bench.faults == []
+}
+
+test "a correction never puts a flash on the very end of its exposure" {
+  var rig = Rig { ..readme_rig(), margin: 0 }
+  rig.first_laser.shutter.delay = 145
+  rig.second_laser.shutter.delay = 145
+  var lab = running_lab(410, rig)
+  lab.bench.delays = Delays { first: 150, second: 150 }
+  before = lab.bench.run_cycles(1)[0]
+  expect lab.poll() is :cannot_correct(_)
+  expect lab.bench.run_cycles(2).map(cycle => cycle.words) == [before.words, before.words]
+}
+
 test "a correction that's impossible is refused, and the sequence runs on" {
   var lab = running_lab(800)
   lab.bench.delays.second -= 3
