@@ -358,6 +358,21 @@ spec fn is_impossible(rig: Rig, delays: Delays, request: Request) -> Bool {
   every candidate: Plan { not candidate.fulfills(rig, delays, request) }
 }
 
+spec fn with_a_tick_less_margin(rig: Rig) -> Rig {
+  Rig { ..rig, margin: if rig.margin < tick_nanos { 0 } else { rig.margin - tick_nanos } }
+}
+
+// All that's asked of a correction. It's at most a tick short of the margin, and only if every plan
+// would be short.
+pub spec fn Plan.corrects(self, rig: Rig, delays: Delays, request: Request) -> Bool {
+  @fulfills(with_a_tick_less_margin(rig), delays, request)
+    and (@fulfills(rig, delays, request) or is_impossible(rig, delays, request))
+}
+
+pub spec fn is_beyond_correction(rig: Rig, delays: Delays, request: Request) -> Bool {
+  is_impossible(with_a_tick_less_margin(rig), delays, request)
+}
+
 // What a limit comes to in nanoseconds, going by what the researcher gave. It's written apart from
 // `Problem.nanos`, which it checks.
 spec fn given(limit: Limit, rig: Rig, delays: Delays, request: Request) -> Int {

@@ -198,6 +198,15 @@ pub fn Driver.poll(edit self) -> Poll uses card.Card {
     }
   }
 
+  // The harms: a frame that's lost for want of a tick, and margin that's given up needlessly.
+  claim if @wanted is some(request) {
+    match result {
+      :corrected(plan) => plan.corrects(@rig, @delays, request)
+      :cannot_correct(_) => planner.is_beyond_correction(@rig, @delays, request)
+      else => true
+    }
+  }
+
   claim never uses Card except [Loader.load, Card.read_sensor, Card.status]
 
   request = @wanted else return @poll_without_request()
