@@ -1,7 +1,6 @@
 # Notes
 
 ## Open questions about the spec
-- **Should a correction ever give up some margin?** We keep every limit, or else leave the old table running and have `poll` say `:cannot_correct`. But close to a limit, rounding to ticks is enough to rule out a correction. On the README's rig that's spacings of 800 to 812 ns: at 800 ns, if both lasers drift 301 ns later, the first frame stays dark. We could instead load a table that's a tick short of the margin, or refuse such tight requests from the start.
 - **Should one reading be trusted?** We follow any that's within `max_drift`. If that's more than the margin, one stray reading can put both flashes of a cycle in the same frame. We could instead wait for two readings to agree, which would delay each correction by a cycle.
 - **May cycles overlap?** We keep every pulse and exposure inside its cycle, so that it runs from one table. That refuses a period in which a lamp would have to fire during the previous cycle's second exposure, though the devices could do it.
 - **Which card?** SPEC.md names none, so card.stet defines one: a 10 ns tick, five output lines, and two banks of 32 rows.
@@ -19,6 +18,7 @@
 7. Drift that the sensor has seen is corrected at the next bank swap.
 8. Once `poll` has said `:stopped`, no laser is triggered until another request is accepted.
 9. A new driver never plans for, or reports, a reading that it found on an idle card.
+10. A correction keeps my full margin whenever it can, and never gives up more than a tick of it.
 
 ## Other rules
 - Each trigger goes in the middle of the range that its limits leave it, so the frames change halfway between the flashes unless another limit, such as an exposure's longest length, narrows that range. A cycle begins at its first edge.
@@ -33,4 +33,5 @@
 - The driver follows the latest reading, with no averaging, and keeps it across a stop. If either laser's half is missing or beyond `max_drift`, the whole reading is ignored. `poll` reports it while a request is in force, even if a swap is waiting.
 - After a stop ends a request, polls go on reading the sensor, up to and including the first that finds the card idle. A bad reading gives `:sensor_fault` in place of `:still_firing` or `:stopped`. A driver that has had no request accepted has none to end, so its polls don't read the sensor, even after its stop.
 - A reading that comes in while a table is being loaded is corrected at the swap after that table's.
-- If drift makes the request impossible, `poll` names the conflict and the old table keeps running.
+- When no plan keeps the full margin, a correction is planned for a tick less, and at least 1 ns. It may use the whole tick where a few nanoseconds would do. Every other limit holds. Requests and previews need the full margin.
+- If that's impossible too, `poll` names a conflict at the full margin, and the old table keeps running.

@@ -55,22 +55,24 @@ It prints 5060 ns twice and then 5000 ns, since the second cycle has begun by th
 |-|-|
 | `Driver.new(rig)` | Makes a driver. A card has one at a time, and a new one can take over a running card. If it starts on an idle card it plans for the rig's delays, and on a running one for the latest reading. So to change a laser, stop, poll until `:stopped`, and make a new driver. |
 | `request(request)` | Returns the `Plan` that starts when the running cycle ends, or fails with a `Conflict`. |
-| `poll()` | Reads the sensor, and loads a corrected table if it's needed. Call it about once a cycle. |
+| `poll()` | Reads the sensor, and loads a corrected table if it's needed. If no table keeps the full margin, that one may be up to a tick (10 ns) short of it. Call it about once a cycle. |
 | `stop()` | Stops the card when the running cycle ends, with every line low. It returns at once, and `poll` says `:still_firing` until the card is idle. The lasers may fire until `poll` says `:stopped`. |
 | `preview(rig, request)` | Plans or refuses a request with no card. |
 
 rig.stet says what each delay and limit means. To drive real hardware, provide the six operations of the `Card` port in card.stet. For a longer tour, which prints the triggers and the table, build the demo with `stet build demo/main.stet -o tmp/demo`, and run tmp/demo.
 
 ## What's proved
-The proofs are about the delays that the driver was given or last measured. A flash can still miss its frame if its laser's true delay is further from that than the margin, as it may be after a sudden drift, a stray reading, a restart after the lasers have cooled, or a correction that was refused. The proofs assume that the card behaves as card.stet says, that its calls return, and that memory doesn't run out.
+The proofs are about the delays that the driver was given or last measured. A flash can still miss its frame if its laser's true delay is further from that than the plan's margin, as it may be after a sudden drift, a stray reading, a restart after the lasers have cooled, or a correction that was refused. The proofs assume that the card behaves as card.stet says, that its calls return, and that memory doesn't run out.
 
 **Plans** (planner.stet)
-- In any accepted plan, the first flash is in the first exposure and the second flash in the second, each at least the margin from both ends. The exposures don't touch, and the spacing is within half a tick of the request.
+- In the plan for a request or a preview, the first flash is in the first exposure and the second flash in the second, each at least the margin from both ends. The exposures don't touch, and the spacing is within half a tick of the request.
 - Such a plan keeps every pump time, pulse length, exposure length and recovery time as it loops, and its pulses and exposures all end inside the cycle.
+- A correction does all of that whenever any plan could. Otherwise it's at most a tick short of the margin, each flash is still at least 1 ns from its exposure's ends, and every other limit holds.
 - Planning always ends in a plan or a refusal, and never in a panic.
 
 **Refusals** (planner.stet, solver.stet)
-- A request is only refused if no plan at all could do the above, for the delays last measured, with its spacing and period rounded to ticks. A period over the driver's limit of about 26.8 s counts as impossible. Close to a limit, rounding alone can rule out a request or a correction.
+- A request is only refused if no plan at all could do the above, for the delays last measured, with its spacing and period rounded to ticks. A period over the driver's limit of about 26.8 s counts as impossible. Close to a limit, rounding alone can rule out a request.
+- A correction is only refused if no plan would do even a tick short of the margin. The refusal is the one for the full margin.
 - The limits that a refusal names do conflict: on any rig, a plan only works if those that it needs fit in those that it allows.
 - It quotes each limit as you gave it, except that the spacing and the period are rounded, a shutter's delay is the last one measured, and a margin, a pulse or an interframe time of 0 is 1 ns. What's needed adds up to more than what's allowed, counting up to 81 ns that it may put down to rounding edges to ticks.
 - A refused request doesn't write, arm or disarm the card, or clear its sensor. Nor does a poll, unless it reports a correction.
@@ -91,7 +93,7 @@ The proofs are about the delays that the driver was given or last measured. A fl
 - The exception is a request that finds the card idle before the driver has had one accepted. That sets the delays to the rig's, and nothing else changes them. On the model of the card, they stay the rig's and no poll reports a fault until a cycle has ended.
 - Every request reads the sensor and plans for the driver's delays. It doesn't report a bad reading.
 - While a request is in force, every poll reads the sensor and reports a bad reading, even if a swap is waiting.
-- If the reading isn't bad and no swap is waiting, a poll only answers `:steady` if the running plan has the very edges that a new one would. If not, it loads the new plan, or gives a refusal as above.
+- If the reading isn't bad and no swap is waiting, a poll only answers `:steady` if the running plan has the very edges that a new correction would. If not, it loads that correction, or gives a refusal as above.
 
 ## What's only tested
 - The words in a refusal or a sensor fault, and which conflict a refusal picks. It needn't be the shortest.

@@ -479,3 +479,19 @@ pub fn plan(rig: Rig, delays: Delays, request: Request) -> Plan fails Conflict {
     delays,
   }
 }
+
+// Plans for a request that's already running, whose lasers have drifted. The alternative is to
+// leave the old table playing, so this gives up a tick of margin if it has to. A refusal is the one
+// for the full margin, so that it quotes the rig as it was given.
+pub fn correction(rig: Rig, delays: Delays, request: Request) -> Plan fails Conflict {
+  claim never panics
+  claim terminates
+  claim if succeeds { result.corrects(rig, delays, request) }
+  claim if fails { is_beyond_correction(rig, delays, request) }
+  claim if fails Conflict(conflict) { explains(conflict, rig, delays, request) }
+
+  plan(rig, delays, request) catch conflict {
+    lenient = Rig { ..rig, margin: max(rig.margin - tick_nanos, 0) }
+    plan(lenient, delays, request) catch _ { fail conflict }
+  }
+}

@@ -71,8 +71,8 @@ pub unique type Driver {
   // The last plan that was loaded is the one for the request in force, with the delays of its time.
   claim if @wanted is some(request) {
     (@loader.armed else @loader.played) is some(plan)
-      and plan.fulfills(@rig, plan.delays, request)
-      and planner.plan(@rig, plan.delays, request) returns plan
+      and plan.corrects(@rig, plan.delays, request)
+      and planner.correction(@rig, plan.delays, request) returns plan
   }
 
 spec fn has_found_leftover(had_started: Bool) -> Bool {
@@ -144,11 +144,11 @@ pub type Poll =
   | swap_pending  // The card hasn't yet swapped to the last table that was loaded.
   | steady  // The running table is still the right one.
   | corrected(Plan)  // A laser has drifted, and this plan starts when the running cycle ends.
-  | cannot_correct(Conflict)  // A laser has drifted so far that the request is now impossible.
+  | cannot_correct(Conflict)  // The request is now impossible, even a tick short of the margin.
   | sensor_fault(SensorFault)  // The reading was ignored. This hides any other answer.
 
-// Reads the light sensor, and loads a corrected table if a laser has drifted. Call it about once
-// a cycle, or as often as you like.
+// Reads the light sensor, and loads a corrected table if a laser has drifted. If no table keeps the
+// full margin, that may be up to a tick short. Call it about once a cycle, or as often as you like.
 pub fn Driver.poll(edit self) -> Poll uses card.Card {
   claim if result is :corrected(plan) {
     Loader.load(rig: @rig, plan: plan) returned _
@@ -188,9 +188,9 @@ pub fn Driver.poll(edit self) -> Poll uses card.Card {
     match result {
       :steady => @loader.armed is none
         and @loader.played is some(running)
-        and planner.plan(@rig, @delays, request) returns fresh
+        and planner.correction(@rig, @delays, request) returns fresh
         and running.has_edges_of(fresh)
-      :corrected(plan) => plan == planner.plan(@rig, @delays, request)
+      :corrected(plan) => plan == planner.correction(@rig, @delays, request)
         and @loader.played is some(running)
         and not running.has_edges_of(plan)
       :cannot_correct(refusal) => planner.explains(refusal, @rig, @delays, request)
@@ -223,7 +223,10 @@ pub fn Driver.poll(edit self) -> Poll uses card.Card {
   running = @loader.played else panic("a request was accepted, but no plan was loaded")
   if @delays == running.delays { return :steady }
 
-  plan = planner.plan(@rig, @delays, request) catch refusal { return :cannot_correct(refusal) }
+  plan = planner.correction(@rig, @delays, request) catch refusal {
+    return :cannot_correct(refusal)
+  }
+
   if plan.first == running.first and plan.second == running.second { return :steady }
   @loader.load(@rig, plan)
   :corrected(plan)

@@ -2,7 +2,7 @@ import random
 import ./bench { Bench, Cycle }
 import ./card { Line, Reading, Row, tick_nanos }
 import ./event_table { EventTable }
-import ./rig { Flash, ms, us }
+import ./rig { Flash, Range, ms, us }
 import ./samples { at_20_hz, lab_rig, readme_rig, small_request, small_rig }
 
 // A driver and the bench that it's wired to.
@@ -249,8 +249,8 @@ expect "{SensorFault.out_of_range(:first, 1_141)}"
 fn least_margin(cycle: Cycle) -> Int {
   expect cycle.frames() == [[Flash.first], [Flash.second]]
   var least = Int.max_value()
-  for at, light in cycle.flashes {
-    exposure = cycle.exposures[at]
+  for light in cycle.flashes {
+    exposure = cycle.exposures[Int(light.laser)]
     least = min(least, min(light.time - exposure.opened, exposure.closed - light.time))
   }
 
@@ -289,11 +289,27 @@ test "a correction never puts a flash on the very end of its exposure" {
 }
 
 test "a correction that's impossible is refused, and the sequence runs on" {
+  // The first pump time is fixed, and the second exposure ends with the cycle. So the first flash
+  // can't be any later.
+  var rig = lab_rig()
+  rig.first_laser.pump = Range { min: 180 * us, max: 180 * us }
+  rig.camera.second_exposure = Range { min: 49_817_260, max: 49_817_260 }
+  rig.camera.readout = 0
+  var lab = running_lab(800, rig)
+  lab.bench.delays = Delays { first: 170, second: 190 }
+  expect lab.spacings(1) == [800]
+  :cannot_correct(refusal) = lab.poll() else panic("it wasn't refused")
+  expect refusal.names(:interframe) and refusal.needs.has(Amount { limit: :margin, nanos: 200 })
+  expect lab.spacings(2) == [800, 800]
+}
+
+test "a few nanoseconds of drift at the tightest spacing don't block a correction" {
   var lab = running_lab(800)
   lab.bench.delays.second -= 3
   expect lab.spacings(1) == [797]
-  expect lab.poll() is :cannot_correct(refusal) and refusal.names(:interframe)
+  expect lab.poll() is :corrected(_)
   expect lab.spacings(2) == [797, 797]
+  expect least_margin(lab.bench.run_cycles(1)[0]) >= 190 and lab.poll() == :steady
 }
 
 test "a new driver plans for a running card's last reading" {
@@ -522,8 +538,8 @@ test "whenever the card swaps, each cycle is whole and no device is harmed" (see
 test "corrections race with swaps safely, and settle on the wanted spacing" (seed: u32) {
   var rng = random.new(seed)
   for _ in 0..10 {
-    // Each delay wanders within 20 ns, which the margin covers.
-    rig = Rig { ..small_rig(edit rng), margin: 21 }
+    // Each delay wanders within 20 ns, which the margin covers even if it's a tick short.
+    rig = Rig { ..small_rig(edit rng), margin: 21 + tick_nanos }
     nominal = rig.nominal_delays()
     var lab = Lab.new(rig)
     for _ in 0..40 {
@@ -542,16 +558,15 @@ test "corrections race with swaps safely, and settle on the wanted spacing" (see
 
     _ = lab.spacings(3)
     request = lab.driver.wanted else continue
-    if lab.poll() is :cannot_correct(_) {
-      expect planner.plan(rig, lab.bench.delays, request) fails Conflict { .. }
-      continue
-    }
+    is_refused = lab.poll() is :cannot_correct(_)
+    expect is_refused == (planner.correction(rig, lab.bench.delays, request) fails Conflict { .. })
+    if is_refused { continue }
 
     _ = lab.spacings(1)
     expect (lab.spacings(1)[0] - request.spacing).abs() <= 5
 
     // Every edge is where it would be if the lasers had always had these delays.
-    settled = loaded(request, planner.plan(rig, lab.bench.delays, request))
+    settled = loaded(request, planner.correction(rig, lab.bench.delays, request))
     expect settled.was_played_in(lab.bench.run_cycles(1)[0])
   }
 }
@@ -595,5 +610,27 @@ test "however a run ends, its last cycle is judged before a poll says stopped" (
     expect lab.poll() == :stopped
     lab.stop()
     expect lab.poll() == :stopped
+  }
+}
+
+test "after any believable drift, the flashes keep the margin or all but a tick of it" (seed: u32) {
+  var rng = random.new(seed)
+  for _ in 0..50 {
+    rig = small_rig(edit rng)
+    request = small_request(edit rng)
+    var lab = Lab.new(rig)
+    _ = lab.request(request) catch _ { continue }
+    lab.bench.delays = Delays { first: rng.below(100), second: rng.below(100) }
+    before = lab.bench.run_cycles(1)[0]
+    answer = lab.poll()
+    after = lab.bench.run_cycles(2)[1]
+    expect lab.bench.faults == []
+
+    has_full_plan = not (planner.plan(rig, lab.bench.delays, request) fails Conflict { .. })
+    if answer is :cannot_correct(_) {
+      expect not has_full_plan and after.words == before.words
+    } else {
+      expect least_margin(after) >= max(rig.margin - (if has_full_plan { 0 } else { 10 }), 1)
+    }
   }
 }
