@@ -256,7 +256,7 @@ fn Driver.measure(edit self) -> SensorFault? {
 // lasers may fire until `poll` says `stopped`.
 pub fn Driver.stop(edit self) uses card.Card {
   claim Card.write_row never called
-  claim before Card.arm(rows, _) { rows == 0 and Card.disarm returned _ }
+  claim before Card.arm(rows, lead_in) { rows == 0 and lead_in == 0 and Card.disarm returned _ }
   claim Card.arm.calls.size == 1 and @wanted is none and @is_watching == old @is_watching
 
   // A restart will need to know what last played.

@@ -97,6 +97,14 @@ test "a stop finishes the cycle, and a restart lets the devices recover" {
   expect lab.spacings(2) == [1_000, 1_000]
 }
 
+test "a stop arms the card with no rows and no pause" with Card = Bench.new(readme_rig()) {
+  var driver = Driver.new(readme_rig())
+  _ = driver.request(at_20_hz(5 * us))
+  _ = Card.run_cycles(2)
+  driver.stop()
+  expect last Card.arm(rows, lead_in) returned _ and rows == 0 and lead_in == 0
+}
+
 test "a restart pauses only as long as the devices need" {
   for (spacing, pause) in [(5 * us, 0), (8 * us, 0), (3 * us, 2 * us)] {
     var lab = running_lab(5 * us)
