@@ -248,10 +248,18 @@ test "drift that's read while a table waits is corrected at the swap after that 
   expect lab.spacings(2) == [8_070, 8_000]
 }
 
-expect "{SensorFault.no_light(:second)}" == "the sensor saw no second flash"
-
-expect "{SensorFault.out_of_range(:first, 1_141)}"
-  == "the first laser can't have drifted to 1,141 ns"
+test "a sensor fault's words name the laser that's at fault" {
+  for (first, second, words) in [
+    (none, some(140), "the sensor saw no first flash"),
+    (some(140), none, "the sensor saw no second flash"),
+    (some(1_141), some(140), "the first laser can't have drifted to 1,141 ns"),
+    (some(140), some(1_142), "the second laser can't have drifted to 1,142 ns"),
+  ] {
+    var lab = running_lab(5 * us, readme_rig())
+    lab.bench.false_reading = Reading { first, second }
+    expect lab.poll() is :sensor_fault(fault) and "{fault}" == words
+  }
+}
 
 // How near either flash came to an end of its own exposure.
 fn least_margin(cycle: Cycle) -> Int {
