@@ -1,12 +1,7 @@
 # Notes
 
 ## Open questions about the spec
-- **Should one reading be trusted?** We follow any that's within `max_drift`. If that's more than the margin, one stray reading can put both flashes of a cycle in the same frame. We could instead wait for two readings to agree, which would delay each correction by a cycle.
-- **May cycles overlap?** We keep every pulse and exposure inside its cycle, so that it runs from one table. That refuses a period in which a lamp would have to fire during the previous cycle's second exposure, though the devices could do it.
-- **Which card?** SPEC.md names none, so card.stet defines one: a 10 ns tick, five output lines, and two banks of 32 rows.
-- **Which devices?** We assume two lasers, one for each flash. Each has a lamp and a shutter (its Q-switch). The camera exposes while its line is high. One laser fired twice, or a camera that takes both frames from one trigger, isn't supported.
-- **May a swap pause?** A new table can trigger a device earlier in the cycle than the old one did, before the device has recovered. We have the card wait between the two cycles, once and no longer than needed, and don't refuse the request. A restart pauses as if the card had only just stopped, since the driver has no clock.
-- **What if a spacing or a period isn't a whole number of ticks?** We take the nearest spacing, or the longer of two that are equally near, and round the period up. Plans and refusals give the rounded values.
+None.
 
 ## Rules that must always hold
 1. My first flash falls in the first exposure and my second flash in the second, as far apart as I asked, to the nearest tick.
@@ -21,16 +16,20 @@
 10. A correction keeps my full margin whenever it can, and never gives up more than a tick of it.
 
 ## Other rules
+- The card is the one that card.stet defines: a 10 ns tick, five output lines, and two banks of 32 rows.
+- There are two lasers, one for each flash. Each has a lamp and a shutter (its Q-switch). The camera exposes while its line is high. One laser fired twice, or a camera that takes both frames from one trigger, isn't supported.
+- A spacing goes to the nearest that whole ticks can make, or the longer of two that are equally near, and a period is rounded up. Plans and refusals give the rounded values.
 - Each trigger goes in the middle of the range that its limits leave it, so the frames change halfway between the flashes unless another limit, such as an exposure's longest length, narrows that range. A cycle begins at its first edge.
-- Both exposures end inside the cycle, and every line is low for its last tick. Recovery may run on into the next cycle.
+- Cycles don't overlap. Every pulse and exposure ends inside its cycle, and every line is low for its last tick, though recovery may run on into the next. So a period is refused if a lamp would have to fire during the previous cycle's second exposure.
 - The longest period is about 26.8 s, which always fits in a bank. A longer one is refused.
 - A margin, a pulse or an interframe time of 0 counts as 1 ns.
 - A refusal names one conflict, with every limit that adds to it, even if fewer would be too much already. There may be another conflict behind it.
 - A new request, or a stop, replaces a request that the card hasn't yet swapped to. Once it has swapped, that table plays at least one cycle, even if it's still in its pause.
 - With no request in force, `poll` says `:still_firing` until the card is idle, during a table's pause too. So does a new driver's, of a sequence that it found running.
+- If a new table would trigger a device before it has recovered, the card pauses between the two cycles, once and no longer than needed. A restart pauses as if the card had only just stopped, since the driver has no clock. A stop adds no pause.
 - A new driver doesn't know what the card last did, so its first table waits out the devices' full recovery times.
 - Until a driver has had a request accepted, it ignores the reading on an idle card and plans for its rig's delays, even if a refused request read the sensor while the card still ran. It clears that reading when a request is accepted, and follows those of the cycles that end afterward. A driver that takes over a running card, or restarts after stopping its own request, uses the latest reading, however old.
-- The driver follows the latest reading, with no averaging, and keeps it across a stop. If either laser's half is missing or beyond `max_drift`, the whole reading is ignored. `poll` reports it while a request is in force, even if a swap is waiting.
+- The driver follows one believable reading, with no averaging or second opinion, and keeps it across a stop. So if `max_drift` is more than the margin, a stray reading can spoil a cycle. If either laser's half is missing or beyond `max_drift`, the whole reading is ignored. `poll` reports it while a request is in force, even if a swap is waiting.
 - After a stop ends a request, polls go on reading the sensor, up to and including the first that finds the card idle. A bad reading gives `:sensor_fault` in place of `:still_firing` or `:stopped`. A driver that has had no request accepted has none to end, so its polls don't read the sensor, even after its stop.
 - A reading that comes in while a table is being loaded is corrected at the swap after that table's.
 - When no plan keeps the full margin, a correction is planned for a tick less, and at least 1 ns. It may use the whole tick where a few nanoseconds would do. Every other limit holds. Requests and previews need the full margin.
