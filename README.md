@@ -84,6 +84,7 @@ The proofs are about the delays that the driver was given or last measured. A fl
 - After any series of requests, polls, stops and new drivers, and whenever the card swaps, the pause at a swap lets every device recover from the plan that really played last. Once one of this driver's own plans has played, no shorter pause would do. That's proved on the model of the card's swaps in proved.stet. It doesn't count the time that a stopped card has sat idle.
 
 **Stopping** (sequencer.stet, proved.stet)
+- A stop arms the card with no rows and no pause, and leaves the sensor's reading alone.
 - With no request in force, a poll says `:stopped` if the card is idle and `:still_firing` if it isn't, unless it reports a bad reading.
 - After a stop ends a request, polls go on reading the sensor and reporting a bad reading, up to and including the first that finds the card idle. That one reads it after asking the card, so it gets the last cycle's. Later polls don't read it.
 - Once a poll has said `:stopped`, the card plays nothing until another request is accepted, whatever polls, stops, refusals and new drivers come between. That's proved on the model of the card.

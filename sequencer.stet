@@ -255,7 +255,7 @@ fn Driver.measure(edit self) -> SensorFault? {
 // Stops the card when the running cycle ends, with every line low. It returns at once, and the
 // lasers may fire until `poll` says `stopped`.
 pub fn Driver.stop(edit self) uses card.Card {
-  claim Card.write_row never called
+  claim Card.write_row never called and Card.clear_sensor never called
   claim before Card.arm(rows, lead_in) { rows == 0 and lead_in == 0 and Card.disarm returned _ }
   claim Card.arm.calls.size == 1 and @wanted is none and @is_watching == old @is_watching
 
