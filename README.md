@@ -99,10 +99,10 @@ The proofs are about the delays that the driver was given or last measured. A fl
 ## What's only tested
 - The words in a refusal or a sensor fault, and which conflict a refusal picks. It needn't be the shortest.
 - That each trigger goes in the middle of its range, and that a cycle begins at its first edge. The solver's times are compared with a plain solver's.
-- The whole driver on the simulated bench, which plays the words that were written, with cycles ending between any two of the driver's calls. That's what shows a correction reaching the flashes at the next swap.
+- The whole driver on the simulated bench, which plays the words that were written, with cycles ending between any two of the driver's calls. That's what shows a correction reaching the flashes at the next swap, and the last cycle's bad reading being reported when the card goes idle during a poll.
 - The bench itself, and the demo.
 
 Nothing has been run on real hardware.
 
 ## Speed
-A request, or a poll that finds any drift, takes the driver under 2 µs, apart from its calls to the card. A poll that finds none takes about 12 ns. benchmark/main.stet measures that, and runs a million cycles at 10 kHz with both lasers drifting.
+A request, or a poll that finds any drift, takes the driver under 2 µs, apart from its calls to the card. If no plan keeps the full margin, the poll plans twice and takes about twice as long. A poll that finds no drift takes about 12 ns. benchmark/main.stet measures that, and runs a million cycles at 10 kHz with both lasers drifting.

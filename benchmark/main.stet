@@ -45,6 +45,8 @@ InstantCard is Card {
 
 fn time_calls() -> Text {
   var driver = Driver.new(high_speed_rig()), instant = InstantCard {}
+  var tight = Driver.new(high_speed_rig())
+  _ = with Card = edit instant { tight.request(Request { spacing: 500, period }) }
   steps = timing.inputs(List.filled_by(16, i => i * 20))
   report = timing.run((edit timer) => {
     timer.time("request", steps, step => {
@@ -66,6 +68,13 @@ fn time_calls() -> Text {
     timer.time("correcting poll", steps, step => {
       instant.second_delay = 700 + step
       _ = with Card = edit instant { driver.poll() }
+      instant.checksum
+    })
+
+    // At the tightest spacing, these delays leave no plan with the full margin.
+    timer.time("short poll", steps, step => {
+      instant.second_delay = 699 + step
+      _ = with Card = edit instant { tight.poll() }
       instant.checksum
     })
   })
