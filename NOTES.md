@@ -14,8 +14,12 @@ None.
 8. Once `poll` has said `:stopped`, no laser is triggered until another request is accepted.
 9. A new driver never plans for, or reports, a reading that it found on an idle card.
 10. A correction keeps my full margin whenever it can, and never gives up more than a tick of it.
+11. A run never plays more pairs than its count, and plays fewer only if I end it early.
+12. Each pair that my driver's run played is logged once, in order, and no other cycle is.
+13. An entry never has another cycle's reading or table.
 
 ## Other rules
+- What's said here of a request goes for a `record` too.
 - The card is the one that card.stet defines: a 10 ns tick, five output lines, and two banks of 32 rows.
 - There are two lasers, one for each flash. Each has a lamp and a shutter (its Q-switch). The camera exposes while its line is high. One laser fired twice, or a camera that takes both frames from one trigger, isn't supported.
 - A spacing goes to the nearest that whole ticks can make, or the longer of two that are equally near, and a period is rounded up. Plans and refusals give the rounded values.
@@ -34,3 +38,10 @@ None.
 - A reading that comes in while a table is being loaded is corrected at the swap after that table's.
 - When no plan keeps the full margin, a correction is planned for a tick less, and at least 1 ns. It may use the whole tick where a few nanoseconds would do. Every other limit holds. Requests and previews need the full margin.
 - If that's impossible too, `poll` names a conflict at the full margin, and the old table keeps running.
+- A run is over, as if it had been stopped, once a poll finds that the card has swapped to it and at most one pair is left to end. The poll goes by the moment when it reads the sensor.
+- A correction never adds or drops a pair. If the last pair begins while one is being loaded, that poll still says `:corrected`, but the table never plays, and the next pause is worked out from the table that did.
+- A stop, or an accepted request, ends a run with the cycle that's running when the card is armed. So on a slow bus, the pairs that play during the load are still the run's, up to its count.
+- A run that's replaced before its swap has no pairs, but uses up its number. A refused one doesn't.
+- Only polls add to the log. A request reads the sensor too, but that gives no pair its result, and a later poll never changes one.
+- The log has no limit, and keeps its entries until they're taken. Those of a driver that's dropped go with it.
+- A count outside 1 to 1,000,000 is the caller's mistake, and not a `Conflict`. `PairCount` rules it out.
