@@ -6,7 +6,8 @@
 pub module
 
 import ./card {
-  Bank, Card, Line, Outputs, Reading, Row, RowCount, RowIndex, Status, bank_rows, tick_nanos,
+  Bank, Card, Length, Line, Outputs, Reading, Row, RowCount, RowIndex, Sample, Status, bank_rows,
+  tick_nanos,
 }
 import ./rig { Delays, Device, Flash, Rig }
 
@@ -31,7 +32,12 @@ pub type Fault =
   | badly_pumped(Flash)
   | bad_exposure(Flash)
 
-type Memory { words: [u32; bank_rows] = [0; bank_rows], rows: RowCount = 0, lead_in: u32 = 0 }
+type Memory {
+  words: [u32; bank_rows] = [0; bank_rows],
+  rows: RowCount = 0,
+  lead_in: u32 = 0,
+  last_cycle: Int? = none,
+}
 
 pub type Bench {
   // The lasers' true delays. Change them to make the lasers drift.
@@ -52,6 +58,7 @@ pub type Bench {
 
   tick: Int = 0,
   step_at: Int? = none,  // The tick when the current wait ends, or none if the card is idle.
+  ended: Size = 0,       // How many cycles have.
   next_row: Size = 0,
   outputs: Outputs = 0,
   rose_at: [Int?; 5] = [none; 5],
@@ -106,18 +113,30 @@ pub Bench is Card {
     @banks[Int(bank)].words[index] = word
   }
 
-  fn arm(edit self, rows: RowCount, lead_in: u32) {
+  fn arm(edit self, rows: RowCount, lead_in: u32, length: Length) -> Size {
     @run_ticks(@bus_ticks)
+    first_cycle = @ended + if @is_idle() { 1 } else { 2 }
+    last_cycle: Int? = match length {
+      :endless => none
+      :cycles(count) => first_cycle + count - 1
+      :until(cycle) => cycle
+    }
+
+    if last_cycle is some(cycle) and cycle < first_cycle { return first_cycle }
+
     edit spare = @banks[Int(@active.other())]
     spare.rows = rows
     spare.lead_in = lead_in
+    spare.last_cycle = last_cycle
     @is_armed = true
     if @is_idle() { @swap_banks() }
+    first_cycle
   }
 
-  fn read_sensor(edit self) -> Reading? {
+  fn read_sensor(edit self) -> Sample {
     @run_ticks(@bus_ticks)
-    if @false_reading == @cleared { @reading } else { @false_reading else @reading }
+    reading = if @false_reading == @cleared { @reading } else { @false_reading else @reading }
+    Sample { ended: @ended, reading }
   }
 
   fn clear_sensor(edit self) {
@@ -157,7 +176,12 @@ fn Bench.end_cycle(edit self) {
   @reading = replace(edit @seen, Reading { first: none, second: none })
   @cleared = none
   @next_row = 0
-  if @is_armed { @swap_banks() }
+  @ended += 1
+  if @is_armed {
+    @swap_banks()
+  } else if @banks[Int(@active)].last_cycle == @ended {
+    @step_at = none
+  }
 }
 
 // A lamp comes before its shutter in Line.all, so the two may rise on one tick.

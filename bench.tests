@@ -25,11 +25,11 @@ fn good_rows() -> List<(Int, Int)> {
   [(0b00001, 2), (0b10010, 2), (0b00100, 2), (0b11000, 2), (0, 12)]
 }
 
-fn load(edit bench: Bench, rows: [(Int, Int)], lead_in: u32 = 0) {
+fn load(edit bench: Bench, rows: [(Int, Int)], lead_in: u32 = 0, length: Length = :endless) {
   with Card = edit bench {
     spare = Card.disarm().active.other()
     for at, (outputs, wait) in rows { Card.write_row(spare, at, Row { outputs, wait }.word()) }
-    Card.arm(rows.size, lead_in)
+    _ = Card.arm(rows.size, lead_in, length)
   }
 }
 
@@ -62,12 +62,13 @@ test "the sensor reports the last cycle that ended" {
   var bench = Bench.new(toy_rig())
   load(edit bench, good_rows())
   bench.delays.second = 7
-  expect (with Card = edit bench { Card.read_sensor() }) is none
+  expect (with Card = edit bench { Card.read_sensor().reading }) is none
   _ = bench.run_cycles(1)
   load(edit bench, [(1, 2), (2, 2), (0, 16)])
-  expect (with Card = edit bench { Card.read_sensor() }) == Reading { first: 5, second: 7 }
+  expect (with Card = edit bench { Card.read_sensor().reading }) == Reading { first: 5, second: 7 }
   _ = bench.run_cycles(2)
-  expect (with Card = edit bench { Card.read_sensor() }) == Reading { first: 5, second: none }
+  expect (with Card = edit bench { Card.read_sensor().reading })
+    == Reading { first: 5, second: none }
 }
 
 test "a cleared sensor has no reading, true or false, until another cycle ends" {
@@ -75,11 +76,11 @@ test "a cleared sensor has no reading, true or false, until another cycle ends" 
   bench.false_reading = each(none, Reading { first: none, second: 9 })
   load(edit bench, good_rows())
   _ = bench.run_cycles(1)
-  before = with Card = edit bench { Card.read_sensor() }
+  before = with Card = edit bench { Card.read_sensor().reading }
   with Card = edit bench { Card.clear_sensor() }
-  expect before is not none and (with Card = edit bench { Card.read_sensor() }) is none
+  expect before is not none and (with Card = edit bench { Card.read_sensor().reading }) is none
   _ = bench.run_cycles(1)
-  expect (with Card = edit bench { Card.read_sensor() }) == before
+  expect (with Card = edit bench { Card.read_sensor().reading }) == before
 }
 
 test "a swap waits for the cycle to end, and an empty bank stops the card" {
@@ -91,6 +92,54 @@ test "a swap waits for the cycle to end, and an empty bank stops the card" {
   load(edit bench, [])
   expect bench.run_cycles(9).map(cycle => (cycle.start, cycle.end)) == [(210, 280)]
   expect bench.is_idle()
+}
+
+test "a reading comes with its cycle's number, which no swap, stop or clearing resets" {
+  var bench = Bench.new(toy_rig())
+  expect (with Card = edit bench { Card.read_sensor() }) == Sample { ended: 0, reading: none }
+  load(edit bench, good_rows())
+  _ = bench.run_cycles(2)
+  load(edit bench, [])
+  _ = bench.run_cycles(9)
+  with Card = edit bench { Card.clear_sensor() }
+  expect (with Card = edit bench { Card.read_sensor() }) == Sample { ended: 3, reading: none }
+  load(edit bench, good_rows())
+  _ = bench.run_cycles(1)
+  expect (with Card = edit bench { Card.read_sensor() })
+    == Sample { ended: 4, reading: Reading { first: 5, second: 5 } }
+}
+
+test "arming gives the number of the first cycle after the swap" with Card = Bench.new(toy_rig()) {
+  expect Card.arm(1, 5, :endless) == 1
+
+  // The first table is still in its pause, and will play once.
+  expect Card.arm(1, 0, :cycles(2)) == 2
+  expect Card.run_cycles(9).size == 3
+  expect Card.arm(1, 0, :endless) == 4
+}
+
+test "the card goes idle when a table has played its length" {
+  var bench = Bench.new(toy_rig())
+  load(edit bench, good_rows())
+  _ = bench.run_cycles(1)
+  load(edit bench, [(0, 7)], length: each(Length.cycles(3), :until(5)))
+  expect bench.run_cycles(9).map(cycle => cycle.end) == [400, 470, 540, 610] and bench.is_idle()
+}
+
+test "a table that's armed during the last cycle follows it, unless it's too late" {
+  for (length, ends) in [(Length.until(2), [200, 270]), (:cycles(1), [200, 270])] {
+    var bench = Bench.new(toy_rig())
+    load(edit bench, good_rows(), length: :cycles(1))
+    load(edit bench, [(0, 7)], length: length)
+    expect bench.run_cycles(9).map(cycle => cycle.end) == ends
+  }
+
+  var bench = Bench.new(toy_rig())
+  load(edit bench, good_rows(), length: :cycles(1))
+  bench.run_ticks(each(5, 500))
+  load(edit bench, [(0, 7)], length: :until(1))
+  expect not (with Card = edit bench { Card.status() }).is_armed
+  expect bench.run_cycles(9).map(cycle => cycle.end) == [200] and bench.is_idle()
 }
 
 test "each abuse of a device is noticed" {

@@ -1,7 +1,8 @@
 // The timing card, as the driver sees it: its clock, its row format and its operations.
 //
 // The card has two banks of rows. It plays the active bank's rows in a loop, and one pass is a
-// cycle. Each row sets all the output lines at once, and then waits.
+// cycle. Each row sets all the output lines at once, and then waits. The card numbers its cycles
+// from 1, and nothing resets that.
 
 pub module
 
@@ -53,6 +54,18 @@ pub data Status { active: Bank, is_armed: Bool, is_idle: Bool }
 // the same whichever table it came from. A laser that gave no light has none.
 pub data Reading { first: Size?, second: Size? }
 
+// `ended` is how many cycles have ended, so it's also the number of the one that was read. There's
+// no reading until a cycle has ended.
+pub data Sample { ended: Size, reading: Reading? }
+
+pub type CycleCount = Int where 1 <= it <= 1_000_000
+
+// How long a table plays before the card goes idle, unless it swaps to another.
+pub type Length =
+  | endless
+  | cycles(CycleCount)
+  | until(Int)  // Up to and including the cycle with this number.
+
 // The card keeps running during and between these calls.
 pub port Card {
   status() -> Status
@@ -67,10 +80,13 @@ pub port Card {
   // Arms a swap to the spare bank, which happens when the running cycle ends, or at once if the
   // card is idle. The card then waits `lead_in` ticks, and loops over the bank's first `rows`
   // rows. It finishes at least one cycle before it swaps again. With no rows, it goes idle.
-  arm(rows: RowCount, lead_in: u32)
+  //
+  // Returns the number of the first cycle after the swap. If `length` ends before that cycle, the
+  // call has come too late, and does nothing.
+  arm(rows: RowCount, lead_in: u32, length: Length) -> Size
 
-  // What the sensor saw in the last cycle that ended, or none if no cycle has.
-  read_sensor() -> Reading?
+  // What the sensor saw in the last cycle that ended, and which cycle that was. That's one step.
+  read_sensor() -> Sample
 
   // Forgets the reading, so that there's none until another cycle has ended.
   clear_sensor()

@@ -43,11 +43,11 @@ pub fn Loader.load(edit self, rig: Rig, plan: Plan) {
       and word == rows[index].word()
   }
 
-  claim before Card.arm(count, _) { count == rows.size and count == Card.write_row.calls.size }
+  claim before Card.arm(count, _, _) { count == rows.size and count == Card.write_row.calls.size }
   claim Card.arm.calls.size == 1 and @armed == plan
 
   // The devices recover from the last plan that the card swapped to, whether or not we'd seen that.
-  claim before Card.arm(_, ticks) {
+  claim before Card.arm(_, ticks, _) {
     last Card.disarm returned status
       and ticks == handover.lead_in(rig, (old self).last_played(status), plan)
   }
@@ -55,14 +55,14 @@ pub fn Loader.load(edit self, rig: Rig, plan: Plan) {
   merged = EventTable.of(plan)
   spare = @take_spare_bank()
   for index, row in merged.rows() { Card.write_row(spare, index, row.word()) }
-  Card.arm(merged.size, u32(handover.lead_in(rig, @played, plan)))
+  _ = Card.arm(merged.size, u32(handover.lead_in(rig, @played, plan)), :endless)
   @armed = plan
 }
 
 // Has the card go idle when the running cycle ends.
 pub fn Loader.stop(edit self) {
   _ = @take_spare_bank()
-  Card.arm(0, 0)
+  _ = Card.arm(0, 0, :endless)
 }
 
 // Asks the card whether it has yet to swap to what was last loaded.

@@ -1,7 +1,7 @@
 // Proves the rules that span several calls, whatever calls the driver gets and whenever the card
 // swaps. It runs the real driver on a model of the card, which is all that it assumes.
 
-import ./card { Bank, Card, Reading, RowCount, RowIndex, Status }
+import ./card { Bank, Card, Length, Reading, RowCount, RowIndex, Sample, Status }
 import ./handover { all_recover }
 import ./rig { Request, Rig }
 import ./sequencer { Driver, Plan }
@@ -13,26 +13,47 @@ pub type ModelCard {
   active: Bank,
   is_armed: Bool,
   is_playing: Bool,  // The active bank has rows, which it's playing or pausing before.
+  ended: Ended,
+  last_cycle: Int?,  // It goes idle after the cycle with this number.
 
   // What it was last armed with.
   rows: RowCount,
   lead_in: u32,
+  spare_last_cycle: Int?,
   spare_plan: Plan? = none,
 
   last_played: Plan? = none,
   reading: Reading?,
 
-  // Whether a cycle ends just before each call that could tell. A swap at any other time, such as
-  // an idle card's, looks the same as one of those.
-  cycle_ends: List<Bool>,
+  // How many cycles can end just before each call that could tell. A swap at any other time, such
+  // as an idle card's, looks the same as one of those.
+  cycle_ends: List<Size>,
 }
 
+// The model's time stops here, which is over ten years on even if every cycle is one tick.
+const max_ended = 1 << 55
+type Ended = Int where 0 <= it <= max_ended
+
 fn ModelCard.run(edit self) {
-  if @cycle_ends.pop() == true and @is_armed {
+  count = @cycle_ends.pop() else return
+  until = @ended + count
+  if count == 0 or until > max_ended { return }
+
+  if @is_armed {
+    if @is_playing { @ended += 1 }
     @active = @active.other()
     @is_armed = false
     @is_playing = @rows > 0
+    @last_cycle = @spare_last_cycle
     if @is_playing { @last_played = @spare_plan }
+  }
+
+  if not @is_playing { return }
+  if @last_cycle is some(cycle) and @ended < cycle <= until {
+    @ended = cycle
+    @is_playing = false
+  } else {
+    @ended = until
   }
 }
 
@@ -58,15 +79,29 @@ ModelCard is Card {
 
   fn write_row(self, _bank: Bank, _index: RowIndex, _word: u32) {}
 
-  fn arm(edit self, rows: RowCount, lead_in: u32) {
+  fn arm(edit self, rows: RowCount, lead_in: u32, length: Length) -> Size {
     @run()
+    first_cycle = @ended + if @is_playing { 2 } else { 1 }
+    if length is :until(cycle) and cycle < first_cycle { return first_cycle }
+
     @is_armed = true
     @rows = rows
     @lead_in = lead_in
+    @spare_last_cycle = match length {
+      :endless => none
+      :cycles(count) => first_cycle + count - 1
+      :until(cycle) => cycle
+    }
+
     @spare_plan = none
+    first_cycle
   }
 
-  fn read_sensor(self) -> Reading? { @reading }
+  fn read_sensor(edit self) -> Sample {
+    @run()
+    Sample { ended: @ended, reading: @reading }
+  }
+
   fn clear_sensor(edit self) { @reading = none }
 }
 

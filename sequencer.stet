@@ -81,7 +81,7 @@ spec fn has_found_leftover(had_started: Bool) -> Bool {
 
 spec fn has_followed_sensor(rig: Rig, before: Delays, after: Delays) -> Bool {
   last Card.read_sensor returned answer
-    and if answer is some(reading) and sensor.is_believable(reading, rig) {
+    and if answer.reading is some(reading) and sensor.is_believable(reading, rig) {
       reading.first == after.first and reading.second == after.second
     } else {
       after == before
@@ -172,7 +172,7 @@ pub fn Driver.poll(edit self) -> Poll uses card.Card {
   claim last Card.status returned status
     and @is_watching == (old @is_watching and not (@wanted is none and status.is_idle))
   claim every Card.read_sensor() returned answer {
-    if answer is some(reading) {
+    if answer.reading is some(reading) {
       if result is :sensor_fault(fault) {
         sensor.describes(fault, reading, @rig)
       } else {
@@ -247,7 +247,7 @@ fn Driver.poll_without_request(edit self) -> Poll {
 
 // Takes the delays from the sensor, unless it's at fault.
 fn Driver.measure(edit self) -> SensorFault? {
-  reading = try Card.read_sensor()
+  reading = try Card.read_sensor().reading
   @delays = sensor.delays_from(reading, @rig) catch fault { return fault }
   none
 }
@@ -256,7 +256,7 @@ fn Driver.measure(edit self) -> SensorFault? {
 // lasers may fire until `poll` says `stopped`.
 pub fn Driver.stop(edit self) uses card.Card {
   claim Card.write_row never called and Card.clear_sensor never called
-  claim before Card.arm(rows, lead_in) { rows == 0 and lead_in == 0 and Card.disarm returned _ }
+  claim before Card.arm(rows, lead_in, _) { rows == 0 and lead_in == 0 and Card.disarm returned _ }
   claim Card.arm.calls.size == 1 and @wanted is none and @is_watching == old @is_watching
 
   // A restart will need to know what last played.

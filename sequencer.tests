@@ -102,7 +102,7 @@ test "a stop arms the card with no rows and no pause" with Card = Bench.new(read
   _ = driver.request(at_20_hz(5 * us))
   _ = Card.run_cycles(2)
   driver.stop()
-  expect last Card.arm(rows, lead_in) returned _ and rows == 0 and lead_in == 0
+  expect last Card.arm(rows, lead_in, _) returned _ and rows == 0 and lead_in == 0
 }
 
 test "a restart pauses only as long as the devices need" {

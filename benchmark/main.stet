@@ -5,7 +5,7 @@ import random
 import sequencer { Driver }
 import extra/timing
 import sequencer/bench { Bench }
-import sequencer/card { Bank, Card, Reading, RowCount, RowIndex, Status }
+import sequencer/card { Bank, Card, Length, Reading, RowCount, RowIndex, Sample, Status }
 import sequencer/rig { Camera, Device, Flash, Laser, Range, Request, Rig, us }
 
 const period = 100 * us
@@ -32,14 +32,22 @@ fn high_speed_rig() -> Rig {
 }
 
 // Swaps as soon as it's armed.
-type InstantCard { second_delay: Size = 700, checksum: u32 = 0 }
+type InstantCard { second_delay: Size = 700, ended: Size = 0, checksum: u32 = 0 }
 
 InstantCard is Card {
   fn status(self) -> Status { Status { active: :a, is_armed: false, is_idle: false } }
   fn disarm(self) -> Status { Status { active: :a, is_armed: false, is_idle: false } }
   fn write_row(edit self, _bank: Bank, _index: RowIndex, word: u32) { @checksum +%= word }
-  fn arm(edit self, _rows: RowCount, lead_in: u32) { @checksum +%= lead_in }
-  fn read_sensor(self) -> Reading? { Reading { first: 700, second: @second_delay } }
+
+  fn arm(edit self, _rows: RowCount, lead_in: u32, _length: Length) -> Size {
+    @checksum +%= lead_in
+    @ended + 1
+  }
+
+  fn read_sensor(self) -> Sample {
+    Sample { ended: @ended, reading: Reading { first: 700, second: @second_delay } }
+  }
+
   fn clear_sensor(self) {}  // It's never idle, so this isn't called.
 }
 
