@@ -3,7 +3,7 @@
 // A guard that failed here would leave the card disarmed, so each has to be proved.
 must only panic explicitly
 
-import ./card { Card, Status }
+import ./card { Card, Length, Status }
 import ./event_table { EventTable }
 import ./handover
 import ./planner { Plan }
@@ -28,7 +28,8 @@ pub spec fn Loader.last_played(self, status: Status) -> Plan? {
 }
 
 // Has the card swap to this plan when the running cycle ends, in place of any that's waiting.
-pub fn Loader.load(edit self, rig: Rig, plan: Plan) {
+// Returns the number of the first cycle after the swap.
+pub fn Loader.load(edit self, rig: Rig, plan: Plan, length: Length) -> Size {
   spec rows = EventTable.of(plan).rows()
 
   proved require plan.is_whole() and plan.suits_devices(rig)
@@ -44,7 +45,9 @@ pub fn Loader.load(edit self, rig: Rig, plan: Plan) {
   }
 
   claim before Card.arm(count, _, _) { count == rows.size and count == Card.write_row.calls.size }
-  claim Card.arm.calls.size == 1 and @armed == plan
+  claim before Card.arm(_, _, given) { given == length }
+  claim Card.arm.calls.size == 1 and last Card.arm returned first_cycle and result == first_cycle
+  claim if length is :until(last) and last < result { @armed is none } else { @armed == plan }
 
   // The devices recover from the last plan that the card swapped to, whether or not we'd seen that.
   claim before Card.arm(_, ticks, _) {
@@ -55,8 +58,12 @@ pub fn Loader.load(edit self, rig: Rig, plan: Plan) {
   merged = EventTable.of(plan)
   spare = @take_spare_bank()
   for index, row in merged.rows() { Card.write_row(spare, index, row.word()) }
-  _ = Card.arm(merged.size, u32(handover.lead_in(rig, @played, plan)), :endless)
-  @armed = plan
+  first_cycle = Card.arm(merged.size, u32(handover.lead_in(rig, @played, plan)), length)
+
+  // A table that came too late never plays, so no later pause may be worked out from it.
+  is_too_late = length is :until(last) and last < first_cycle
+  if not is_too_late { @armed = plan }
+  first_cycle
 }
 
 // Has the card go idle when the running cycle ends.
@@ -65,11 +72,11 @@ pub fn Loader.stop(edit self) {
   _ = Card.arm(0, 0, :endless)
 }
 
-// Asks the card whether it has yet to swap to what was last loaded.
-pub fn Loader.is_waiting(edit self) -> Bool {
+// Asks the card for its status, and notes whether it has swapped to what was last loaded.
+pub fn Loader.status(edit self) -> Status {
   status = Card.status()
   @note(status)
-  status.is_armed
+  status
 }
 
 // Disarms the card, so that it can't swap to a bank that's half written.

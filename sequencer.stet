@@ -3,9 +3,10 @@
 
 pub module
 
-import ./card { Card }
+import ./card { Card, Sample }
 import ./conflict
 import ./loader { Loader }
+import ./pairs { Run }
 import ./planner
 import ./rig { Delays, Request, Rig }
 import ./sensor
@@ -18,6 +19,7 @@ pub type Conflict = conflict.Conflict
 pub type Amount = conflict.Amount
 pub type Limit = conflict.Limit
 pub type SensorFault = sensor.SensorFault
+pub type PairCount = pairs.PairCount
 
 // Works out the triggers for a request, or why it's impossible, without touching a card.
 pub fn preview(rig: Rig, request: Request) -> Plan fails Conflict {
@@ -40,8 +42,12 @@ pub unique type Driver {
   // The shutters' delays, from the last reading that was followed, or else from the rig.
   pub readonly delays: Delays,
 
-  // The last request that was accepted, or none after a stop.
+  // The last request that was accepted, or none after a stop. It's also none once a poll has found
+  // that its run has at most one pair left to end.
   pub readonly wanted: Request? = none,
+
+  // The run that `wanted` is for, or none if it's a plain request.
+  internal readonly run: Run? = none,
 
   // Whether a request has ever been accepted.
   internal readonly has_started: Bool = false,
@@ -53,6 +59,7 @@ pub unique type Driver {
   internal readonly loader: Loader,
 }
   claim every method { @rig == old @rig }
+  claim if @run is not none { @wanted is not none }
   claim if @wanted is not none { @is_watching }
   claim if @is_watching { @has_started }
 
@@ -98,12 +105,25 @@ pub fn Driver.new(rig: Rig) -> Driver {
 // Starts these flashes when the running cycle ends, in place of any request that's still waiting
 // for that. A refusal leaves both the running sequence and a waiting request alone.
 pub fn Driver.request(edit self, request: Request) -> Plan fails Conflict uses card.Card {
+  @start(request, count: none)
+}
+
+// Does what `request` does, but the card goes idle by itself after this many cycles.
+pub fn Driver.record(edit self, request: Request, count: PairCount) -> Plan fails Conflict
+    uses card.Card {
+  @start(request, count)
+}
+
+fn Driver.start(edit self, request: Request, count: PairCount?) -> Plan fails Conflict {
   claim if fails {
     Card.disarm never called and Card.write_row never called and Card.arm never called
   }
 
   claim if fails {
-    @wanted == old @wanted and @is_watching == old @is_watching and @loader == old @loader
+    @wanted == old @wanted
+      and @is_watching == old @is_watching
+      and @loader == old @loader
+      and @run == old @run
   }
 
   claim if fails Conflict(refusal) { planner.explains(refusal, @rig, @delays, request) }
@@ -121,7 +141,7 @@ pub fn Driver.request(edit self, request: Request) -> Plan fails Conflict uses c
   claim before Card.status() { Card.read_sensor called }
 
   // This swap has to correct drift too. If the sensor is at fault, `poll` will say so.
-  _ = @measure()
+  _ = @follow(Card.read_sensor())
 
   // A reading that's left on an idle card may be of a laser that has since been replaced. The card
   // is asked last, so that if it's running, it was when the sensor was read.
@@ -130,8 +150,9 @@ pub fn Driver.request(edit self, request: Request) -> Plan fails Conflict uses c
 
   plan = planner.plan(@rig, @delays, request)
   if is_leftover { Card.clear_sensor() }
-  @loader.load(@rig, plan)
+  first_cycle = @loader.load(@rig, plan, if count is some(n) { :cycles(n) } else { :endless })
   @wanted = request
+  @run = count.map(n => Run { first_cycle, count: n })
   @has_started = true
   @is_watching = true
   plan
@@ -140,10 +161,10 @@ pub fn Driver.request(edit self, request: Request) -> Plan fails Conflict uses c
 // Only `corrected` changes what the card will play.
 pub type Poll =
   | stopped  // The card is idle, and will fire nothing until a request is accepted.
-  | still_firing  // No request is in force, but the card isn't idle yet.
+  | still_firing  // No request is in force, or a run is at its last pair. The card isn't idle yet.
   | swap_pending  // The card hasn't yet swapped to the last table that was loaded.
   | steady  // The running table is still the right one.
-  | corrected(Plan)  // A laser has drifted, and this plan starts when the running cycle ends.
+  | corrected(Plan)  // A laser has drifted, and this plan plays the next cycle, if any.
   | cannot_correct(Conflict)  // The request is now impossible, even a tick short of the margin.
   | sensor_fault(SensorFault)  // The reading was ignored. This hides any other answer.
 
@@ -156,7 +177,16 @@ pub fn Driver.poll(edit self) -> Poll uses card.Card {
     Card.disarm never called and Card.write_row never called and Card.arm never called
   }
 
-  claim @wanted == old @wanted and Loader.load.calls.size <= 1
+  claim Loader.load.calls.size <= 1
+
+  // A poll only ends a run, and only when at most one of its pairs is left to end.
+  claim if old @run is some(run)
+      and last Card.read_sensor returned sample
+      and sample.ended >= run.first_cycle + run.count - 2 {
+    @wanted is none
+  } else {
+    @wanted == old @wanted and @run == old @run
+  }
 
   claim if result is not :sensor_fault(_) {
     last Card.status returned status
@@ -209,14 +239,26 @@ pub fn Driver.poll(edit self) -> Poll uses card.Card {
 
   claim never uses Card except [Loader.load, Card.read_sensor, Card.status]
 
-  request = @wanted else return @poll_without_request()
+  // This comes first, so that if the card is idle, the reading is its last cycle's.
+  status = @loader.status()
+  if @is_watching {
+    sample = Card.read_sensor()
 
-  is_waiting = @loader.is_waiting()
-  if @measure() is some(fault) { return :sensor_fault(fault) }
+    // The last pair has begun, so it's too late to correct anything.
+    if @run is some(run) and sample.ended + 1 >= run.last_cycle() {
+      @run = none
+      @wanted = none
+    }
+
+    @is_watching = @wanted is not none or not status.is_idle
+    if @follow(sample) is some(fault) { return :sensor_fault(fault) }
+  }
+
+  request = @wanted else return if status.is_idle { :stopped } else { :still_firing }
 
   // If a waiting table were reloaded for each new reading, a slow bus could keep the card from ever
   // swapping.
-  if is_waiting { return :swap_pending }
+  if status.is_armed { return :swap_pending }
 
   // By the driver's claim, the panic can't be reached.
   prove @loader.played is not none
@@ -228,26 +270,15 @@ pub fn Driver.poll(edit self) -> Poll uses card.Card {
   }
 
   if plan.first == running.first and plan.second == running.second { return :steady }
-  @loader.load(@rig, plan)
+
+  // The table is given the run's last cycle and not a count, since pairs end while it's loaded.
+  _ = @loader.load(@rig, plan, if @run is some(run) { :until(run.last_cycle()) } else { :endless })
   :corrected(plan)
 }
 
-fn Driver.poll_without_request(edit self) -> Poll {
-  proved require @wanted is none
-
-  // This comes first, so that if the card is idle, the reading is its last cycle's.
-  is_idle = Card.status().is_idle
-  if @is_watching {
-    @is_watching = not is_idle
-    if @measure() is some(fault) { return :sensor_fault(fault) }
-  }
-
-  if is_idle { :stopped } else { :still_firing }
-}
-
 // Takes the delays from the sensor, unless it's at fault.
-fn Driver.measure(edit self) -> SensorFault? {
-  reading = try Card.read_sensor().reading
+fn Driver.follow(edit self, sample: Sample) -> SensorFault? {
+  reading = try sample.reading
   @delays = sensor.delays_from(reading, @rig) catch fault { return fault }
   none
 }
@@ -263,5 +294,6 @@ pub fn Driver.stop(edit self) uses card.Card {
   claim last Card.disarm returned status and @loader.played == (old @loader).last_played(status)
 
   @loader.stop()
+  @run = none
   @wanted = none
 }

@@ -14,6 +14,10 @@ fn Lab.request(edit self, request: Request) -> Plan {
   with Card = edit @bench { @driver.request(request) }
 }
 
+fn Lab.record(edit self, request: Request, count: PairCount) -> Plan {
+  with Card = edit @bench { @driver.record(request, count) }
+}
+
 fn Lab.poll(edit self) -> Poll {
   with Card = edit @bench { @driver.poll() }
 }
@@ -649,4 +653,121 @@ test "after any believable drift, the flashes keep the margin or all but a tick 
       expect least_margin(after) >= max(rig.margin - (if has_full_plan { 0 } else { 10 }), 1)
     }
   }
+}
+
+fn word_for(answer: Poll) -> Text {
+  match answer {
+    :corrected(_) => "corrected"
+    :sensor_fault(fault) => "{fault}"
+    else => "{answer}"
+  }
+}
+
+// Plays this many cycles, and returns what a poll says after each.
+fn Lab.watch(edit self, count: Size) -> List<Text> {
+  var words = List<Text>()
+  for _ in 0..count {
+    expect @bench.run_cycles(1).size == 1 and @bench.faults == []
+    words.push(word_for(@poll()))
+  }
+
+  words
+}
+
+// A lab on the README's rig, whose first laser has this delay, and which has just begun a run.
+fn recording_lab(spacing: Int, count: PairCount, first_delay: Int = 140) -> Lab {
+  var lab = Lab.new(readme_rig())
+  lab.bench.delays.first = first_delay
+  expect lab.record(at_20_hz(spacing), count) == preview(readme_rig(), at_20_hz(spacing))
+  lab
+}
+
+test "a run plays its count, and then the card is idle" {
+  var lab = recording_lab(5 * us, 3)
+  expect lab.watch(3) == ["steady", "still_firing", "stopped"] and lab.bench.is_idle()
+}
+
+test "a run ends at its count with no polls" {
+  var lab = recording_lab(5 * us, 1_000)
+  expect lab.spacings(2_000).size == 1_000 and lab.bench.is_idle()
+  expect lab.poll() == :stopped
+}
+
+test "a run that a new driver finds still ends at its count" {
+  var lab = recording_lab(5 * us, 1_000)
+  expect lab.watch(2) == ["steady", "steady"]
+  lab.driver = Driver.new(readme_rig())
+  expect lab.spacings(2_000).size == 998
+  expect lab.poll() == :stopped
+}
+
+test "a correction adds no pair to a run" {
+  var lab = recording_lab(1 * us, 3, first_delay: 600)
+  expect lab.watch(3) == ["corrected", "still_firing", "stopped"] and lab.bench.is_idle()
+}
+
+test "nothing is loaded once a run's last pair has begun" with Card = Bench.new(readme_rig()) {
+  var driver = Driver.new(readme_rig())
+  Card.delays.first = 600
+  _ = driver.record(at_20_hz(1 * us), 2)
+  written = Card.write_row.calls.size
+  for answer in [Poll.still_firing, :stopped] {
+    _ = Card.run_cycles(1)
+    expect driver.poll() == answer
+  }
+
+  expect Card.disarm.calls.size == 1 and Card.arm.calls.size == 1
+  expect Card.write_row.calls.size == written
+}
+
+test "a run of one pair is pending until its swap, and then answers as after a stop" {
+  var lab = running_lab(5 * us, readme_rig())
+  _ = lab.record(at_20_hz(6 * us), 1)
+  expect lab.poll() == :swap_pending
+  expect lab.watch(2) == ["still_firing", "stopped"]
+  _ = lab.record(at_20_hz(6 * us), 1)
+  expect lab.poll() == :still_firing
+}
+
+test "a last pair's bad reading is reported before a poll says stopped" {
+  var lab = recording_lab(1 * us, 1, first_delay: 1_640)
+  expect lab.watch(1) == ["the first laser can't have drifted to 1,640 ns"]
+  expect lab.poll() == :stopped
+}
+
+test "a correction that's too late never plays, and the next pause doesn't count on it" {
+  var lab = recording_lab(1 * us, 3, first_delay: 600)
+  _ = lab.bench.run_cycles(1)
+
+  // The load ends during the last pair. Its table would trigger the second laser 460 ns later.
+  lab.bench.bus_ticks = 400_000
+  expect lab.poll() is :corrected(_)
+  lab.bench.bus_ticks = 0
+  expect lab.poll() == :still_firing
+  if each(false, true) { lab.stop() }
+  _ = lab.request(at_20_hz(1 * us))
+  cycles = lab.bench.run_cycles(2)
+  expect cycles.map(cycle => cycle.spacing() else 0) == [540, 540, 1_000]
+  expect time_to_spare(readme_rig(), cycles[1], cycles[2]) == 0 and lab.bench.faults == []
+}
+
+test "a run replaces a request or another run, and a refusal leaves it alone" {
+  var lab = Lab.new(readme_rig())
+  _ = lab.request(at_20_hz(5 * us))
+  expect lab.watch(2) == ["steady", "steady"]
+  _ = lab.record(at_20_hz(6 * us), 10)
+  expect lab.poll() == :swap_pending
+  expect lab.watch(3) == ["steady", "steady", "steady"]
+  expect lab.record(at_20_hz(500), 2) fails Conflict { .. }
+  _ = lab.record(at_20_hz(7 * us), 2)
+  expect lab.watch(3) == ["steady", "still_firing", "stopped"] and lab.bench.is_idle()
+}
+
+test "a stop ends a run early, and its count doesn't outlive it" {
+  var lab = recording_lab(5 * us, 10)
+  expect lab.watch(2) == ["steady", "steady"]
+  lab.stop()
+  expect lab.watch(1) == ["stopped"]
+  _ = lab.request(at_20_hz(5 * us))
+  expect lab.watch(20) == List.filled(20, "steady") and not lab.bench.is_idle()
 }
