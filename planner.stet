@@ -277,8 +277,8 @@ fn Problem.shot(self, flash: Flash, times: [Int; event_count], start: Int) -> Sh
 }
 
 // When the camera really exposes, in nanoseconds since the cycle began.
-spec fn opens(rig: Rig, shot: Shot) -> Int { shot.camera.rise * tick_nanos + rig.camera.delay }
-spec fn closes(rig: Rig, shot: Shot) -> Int { shot.camera.fall * tick_nanos + rig.camera.delay }
+pub spec fn opens(rig: Rig, shot: Shot) -> Int { shot.camera.rise * tick_nanos + rig.camera.delay }
+pub spec fn closes(rig: Rig, shot: Shot) -> Int { shot.camera.fall * tick_nanos + rig.camera.delay }
 
 // The flash is well inside its exposure, whose length the camera allows.
 spec fn is_exposed(rig: Rig, shot: Shot, delay: Int, length: Range) -> Bool {
