@@ -20,6 +20,12 @@ pub type Loader {
   claim if @armed is some(plan) { plan.is_whole() }
   claim if @played is some(plan) { plan.is_whole() }
 
+// A swap that the card was armed for.
+pub data Swap {
+  first_cycle: Size,       // The number of the first cycle after it.
+  cancels_previous: Bool,  // The swap that was armed before it hadn't happened, and now won't.
+}
+
 pub fn Loader.new() -> Loader { Loader {} }
 
 // The plan that the card last swapped to, given what it has just said of itself.
@@ -28,8 +34,7 @@ pub spec fn Loader.last_played(self, status: Status) -> Plan? {
 }
 
 // Has the card swap to this plan when the running cycle ends, in place of any that's waiting.
-// Returns the number of the first cycle after the swap.
-pub fn Loader.load(edit self, rig: Rig, plan: Plan, length: Length) -> Size {
+pub fn Loader.load(edit self, rig: Rig, plan: Plan, length: Length) -> Swap {
   spec rows = EventTable.of(plan).rows()
 
   proved require plan.is_whole() and plan.suits_devices(rig)
@@ -46,8 +51,13 @@ pub fn Loader.load(edit self, rig: Rig, plan: Plan, length: Length) -> Size {
 
   claim before Card.arm(count, _, _) { count == rows.size and count == Card.write_row.calls.size }
   claim before Card.arm(_, _, given) { given == length }
-  claim Card.arm.calls.size == 1 and last Card.arm returned first_cycle and result == first_cycle
-  claim if length is :until(last) and last < result { @armed is none } else { @armed == plan }
+  claim Card.arm.calls.size == 1 and last Card.arm returned cycle and result.first_cycle == cycle
+  claim last Card.disarm returned status and result.cancels_previous == status.is_armed
+  claim if length is :until(last) and last < result.first_cycle {
+    @armed is none
+  } else {
+    @armed == plan
+  }
 
   // The devices recover from the last plan that the card swapped to, whether or not we'd seen that.
   claim before Card.arm(_, ticks, _) {
@@ -56,20 +66,20 @@ pub fn Loader.load(edit self, rig: Rig, plan: Plan, length: Length) -> Size {
   }
 
   merged = EventTable.of(plan)
-  spare = @take_spare_bank()
-  for index, row in merged.rows() { Card.write_row(spare, index, row.word()) }
+  before = @disarm()
+  for index, row in merged.rows() { Card.write_row(before.active.other(), index, row.word()) }
   first_cycle = Card.arm(merged.size, u32(handover.lead_in(rig, @played, plan)), length)
 
   // A table that came too late never plays, so no later pause may be worked out from it.
   is_too_late = length is :until(last) and last < first_cycle
   if not is_too_late { @armed = plan }
-  first_cycle
+  Swap { first_cycle, cancels_previous: before.is_armed }
 }
 
 // Has the card go idle when the running cycle ends.
-pub fn Loader.stop(edit self) {
-  _ = @take_spare_bank()
-  _ = Card.arm(0, 0, :endless)
+pub fn Loader.stop(edit self) -> Swap {
+  before = @disarm()
+  Swap { first_cycle: Card.arm(0, 0, :endless), cancels_previous: before.is_armed }
 }
 
 // Asks the card for its status, and notes whether it has swapped to what was last loaded.
@@ -80,11 +90,11 @@ pub fn Loader.status(edit self) -> Status {
 }
 
 // Disarms the card, so that it can't swap to a bank that's half written.
-fn Loader.take_spare_bank(edit self) -> card.Bank {
+fn Loader.disarm(edit self) -> Status {
   status = Card.disarm()
   @note(status)
   @armed = none
-  status.active.other()
+  status
 }
 
 fn Loader.note(edit self, status: Status) {

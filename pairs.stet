@@ -1,15 +1,17 @@
 // A run of a set number of image pairs, and what the sensor saw of each.
 
-import ./card { Reading, tick_nanos }
+import ./card { Reading, Sample, tick_nanos }
+import ./loader { Swap }
 import ./planner { Plan }
 import ./rig { Flash, Rig }
 import ./sensor { SensorFault }
 
 pub type PairCount = card.CycleCount
 
-// The card's numbers for a run's first cycle, and for its last if nothing ends it early.
-pub data Run { first_cycle: Size, count: PairCount }
+// `number` is the driver's number for the run, and `first_cycle` is the card's for its first pair.
+pub data Run { number: Size, first_cycle: Size, count: PairCount }
 
+// The card's number for its last pair, if nothing ends it early.
 pub fn Run.last_cycle(self) -> Int { @first_cycle + @count - 1 }
 
 // A spacing is the nanoseconds from the first flash to the second, and may be negative.
@@ -18,6 +20,9 @@ pub type PairResult =
   | out_of_frame(Int)
   | sensor_fault(SensorFault)
   | unmeasured  // No poll read the sensor before the next cycle ended.
+
+// A driver numbers its runs from 1, and each run's pairs from 1.
+pub data Pair { run: Size, number: Size, result: PairResult }
 
 // This is the result of a cycle that played this plan, and of which the sensor gave this reading.
 pub spec fn is_result_of(judged: PairResult, rig: Rig, plan: Plan, reading: Reading) -> Bool {
@@ -52,3 +57,60 @@ fn is_in_frame(rig: Rig, plan: Plan, flash: Flash) -> Bool {
   line = plan.shot(flash).camera
   line.rise * tick_nanos < plan.flash_time(flash) - rig.camera.delay < line.fall * tick_nanos
 }
+
+// The cycles of a run that play one table, and haven't been logged. Both ends are included.
+data Span { run: Run, plan: Plan, from: Int, to: Int }
+
+// A swap that may yet be canceled. It has no span if it's to a plain request or a stop.
+data Armed { first_cycle: Size, span: Span? }
+
+// Works out each cycle's run and table from its number, however many swaps come between two polls.
+pub type PairLog {
+  entries: List<Pair> = [],
+  spans: List<Span> = [],  // Those that the card has swapped to, oldest first.
+  armed: Armed? = none,
+}
+
+pub fn PairLog.new() -> PairLog { PairLog {} }
+
+// Notes a table that was loaded. It has no run if it's for a plain request.
+pub fn PairLog.note_load(edit self, swap: Swap, run: Run?, plan: Plan) {
+  @note_swap(swap, run.map(r => Span { run: r, plan, from: swap.first_cycle, to: r.last_cycle() }))
+}
+
+pub fn PairLog.note_stop(edit self, swap: Swap) { @note_swap(swap, none) }
+
+fn PairLog.note_swap(edit self, swap: Swap, span: Span?) {
+  if not swap.cancels_previous { @finish_swap() }
+  @armed = Armed { first_cycle: swap.first_cycle, span }
+}
+
+// The armed swap has happened, so the table before it plays no more.
+fn PairLog.finish_swap(edit self) {
+  armed = @armed.take() else return
+  if edit @spans.last() is some(span) { span.to = min(span.to, armed.first_cycle - 1) }
+  if armed.span is some(span) { @spans.push(span) }
+}
+
+// Logs each pair that has ended since the last sample. Only the last cycle has a reading.
+pub fn PairLog.note_sample(edit self, rig: Rig, sample: Sample) {
+  if @armed is some(armed) and sample.ended + 1 >= armed.first_cycle { @finish_swap() }
+
+  for edit span in @spans {
+    while span.from <= min(span.to, sample.ended) {
+      judged: PairResult = if span.from == sample.ended and sample.reading is some(reading) {
+        judge(rig, span.plan, reading)
+      } else {
+        :unmeasured
+      }
+
+      number = span.from - span.run.first_cycle + 1
+      @entries.push(Pair { run: span.run.number, number, result: judged })
+      span.from += 1
+    }
+  }
+
+  @spans.retain(span => span.from <= span.to)
+}
+
+pub fn PairLog.take_entries(edit self) -> List<Pair> { replace(edit @entries, []) }

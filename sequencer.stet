@@ -3,10 +3,10 @@
 
 pub module
 
-import ./card { Card, Sample }
+import ./card { Card, Length, Sample }
 import ./conflict
 import ./loader { Loader }
-import ./pairs { Run }
+import ./pairs { PairLog, Run }
 import ./planner
 import ./rig { Delays, Request, Rig }
 import ./sensor
@@ -19,7 +19,9 @@ pub type Conflict = conflict.Conflict
 pub type Amount = conflict.Amount
 pub type Limit = conflict.Limit
 pub type SensorFault = sensor.SensorFault
+pub type Pair = pairs.Pair
 pub type PairCount = pairs.PairCount
+pub type PairResult = pairs.PairResult
 
 // Works out the triggers for a request, or why it's impossible, without touching a card.
 pub fn preview(rig: Rig, request: Request) -> Plan fails Conflict {
@@ -49,6 +51,9 @@ pub unique type Driver {
   // The run that `wanted` is for, or none if it's a plain request.
   internal readonly run: Run? = none,
 
+  // How many runs have been accepted.
+  internal readonly run_count: Size = 0,
+
   // Whether a request has ever been accepted.
   internal readonly has_started: Bool = false,
 
@@ -57,6 +62,7 @@ pub unique type Driver {
   internal readonly is_watching: Bool = false,
 
   internal readonly loader: Loader,
+  internal readonly log: PairLog,
 }
   claim every method { @rig == old @rig }
   claim if @run is not none { @wanted is not none }
@@ -99,7 +105,7 @@ pub fn Driver.new(rig: Rig) -> Driver {
   claim result.rig == rig and result.delays == rig.nominal_delays() and result.wanted is none
   claim not result.has_started
 
-  Driver { rig, delays: rig.nominal_delays(), loader: Loader.new() }
+  Driver { rig, delays: rig.nominal_delays(), loader: Loader.new(), log: PairLog.new() }
 }
 
 // Starts these flashes when the running cycle ends, in place of any request that's still waiting
@@ -108,7 +114,8 @@ pub fn Driver.request(edit self, request: Request) -> Plan fails Conflict uses c
   @start(request, count: none)
 }
 
-// Does what `request` does, but the card goes idle by itself after this many cycles.
+// Does what `request` does, but the card goes idle by itself after this many cycles. Polls
+// log each of them as a pair.
 pub fn Driver.record(edit self, request: Request, count: PairCount) -> Plan fails Conflict
     uses card.Card {
   @start(request, count)
@@ -124,6 +131,8 @@ fn Driver.start(edit self, request: Request, count: PairCount?) -> Plan fails Co
       and @is_watching == old @is_watching
       and @loader == old @loader
       and @run == old @run
+      and @run_count == old @run_count
+      and @log == old @log
   }
 
   claim if fails Conflict(refusal) { planner.explains(refusal, @rig, @delays, request) }
@@ -150,9 +159,15 @@ fn Driver.start(edit self, request: Request, count: PairCount?) -> Plan fails Co
 
   plan = planner.plan(@rig, @delays, request)
   if is_leftover { Card.clear_sensor() }
-  first_cycle = @loader.load(@rig, plan, if count is some(n) { :cycles(n) } else { :endless })
+  swap = @loader.load(@rig, plan, if count is some(n) { :cycles(n) } else { :endless })
   @wanted = request
-  @run = count.map(n => Run { first_cycle, count: n })
+  @run = none
+  if count is some(n) {
+    @run_count += 1
+    @run = Run { number: @run_count, first_cycle: swap.first_cycle, count: n }
+  }
+
+  @log.note_load(swap, @run, plan)
   @has_started = true
   @is_watching = true
   plan
@@ -243,6 +258,7 @@ pub fn Driver.poll(edit self) -> Poll uses card.Card {
   status = @loader.status()
   if @is_watching {
     sample = Card.read_sensor()
+    @log.note_sample(@rig, sample)
 
     // The last pair has begun, so it's too late to correct anything.
     if @run is some(run) and sample.ended + 1 >= run.last_cycle() {
@@ -272,7 +288,9 @@ pub fn Driver.poll(edit self) -> Poll uses card.Card {
   if plan.first == running.first and plan.second == running.second { return :steady }
 
   // The table is given the run's last cycle and not a count, since pairs end while it's loaded.
-  _ = @loader.load(@rig, plan, if @run is some(run) { :until(run.last_cycle()) } else { :endless })
+  length: Length = if @run is some(run) { :until(run.last_cycle()) } else { :endless }
+  swap = @loader.load(@rig, plan, length)
+  @log.note_load(swap, @run, plan)
   :corrected(plan)
 }
 
@@ -293,7 +311,12 @@ pub fn Driver.stop(edit self) uses card.Card {
   // A restart will need to know what last played.
   claim last Card.disarm returned status and @loader.played == (old @loader).last_played(status)
 
-  @loader.stop()
+  swap = @loader.stop()
+  @log.note_stop(swap)
   @run = none
   @wanted = none
 }
+
+// Gives the log's entries that haven't yet been taken, oldest first. When a poll returns, every
+// pair that ended before it began has its entry.
+pub fn Driver.take_pairs(edit self) -> List<Pair> uses nothing { @log.take_entries() }

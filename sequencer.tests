@@ -682,15 +682,28 @@ fn recording_lab(spacing: Int, count: PairCount, first_delay: Int = 140) -> Lab 
   lab
 }
 
-test "a run plays its count, and then the card is idle" {
+// The log of a run whose pairs had these results.
+fn entries(run: Size, results: [PairResult]) -> List<Pair> {
+  List.filled_by(results.size, at => Pair { run, number: at + 1, result: results[at] })
+}
+
+fn good_entries(run: Size, count: Size, spacing: Int) -> List<Pair> {
+  entries(run, List.filled(count, PairResult.good(spacing)))
+}
+
+test "a run plays its count, and each pair is taken from the log once" {
   var lab = recording_lab(5 * us, 3)
   expect lab.watch(3) == ["steady", "still_firing", "stopped"] and lab.bench.is_idle()
+  expect lab.driver.take_pairs() == good_entries(1, 3, 5_000)
+  expect lab.driver.take_pairs() == []
 }
 
 test "a run ends at its count with no polls" {
   var lab = recording_lab(5 * us, 1_000)
   expect lab.spacings(2_000).size == 1_000 and lab.bench.is_idle()
   expect lab.poll() == :stopped
+  expect lab.driver.take_pairs()
+    == entries(1, List.filled(999, PairResult.unmeasured) + [PairResult.good(5_000)])
 }
 
 test "a run that a new driver finds still ends at its count" {
@@ -699,11 +712,49 @@ test "a run that a new driver finds still ends at its count" {
   lab.driver = Driver.new(readme_rig())
   expect lab.spacings(2_000).size == 998
   expect lab.poll() == :stopped
+  expect lab.driver.take_pairs() == []
 }
 
 test "a correction adds no pair to a run" {
   var lab = recording_lab(1 * us, 3, first_delay: 600)
   expect lab.watch(3) == ["corrected", "still_firing", "stopped"] and lab.bench.is_idle()
+  expect lab.driver.take_pairs()
+    == entries(1, [:out_of_frame(540), :out_of_frame(540), :good(1_000)])
+}
+
+test "a pair goes by the table that it played, whatever has been loaded since" {
+  var lab = recording_lab(1 * us, 5)
+  expect lab.watch(1) == ["steady"]
+  lab.bench.false_reading = Reading { first: 900, second: 140 }
+  expect lab.watch(1) == ["corrected"]
+  lab.bench.false_reading = none
+  expect lab.watch(3) == ["corrected", "still_firing", "stopped"]
+  expect lab.driver.take_pairs()
+    == entries(1, [:good(1_000), :out_of_frame(240), :good(1_000), :good(1_760), :good(1_000)])
+}
+
+test "a pair is out of frame from the very end of its exposure" {
+  for (first_delay, judged) in [(439, PairResult.good(701)), (440, :out_of_frame(700))] {
+    var lab = recording_lab(1 * us, 1, first_delay)
+    expect lab.watch(1) == ["stopped"]
+    expect lab.driver.take_pairs() == entries(1, [judged])
+  }
+}
+
+test "a pair's result comes from the first poll to read it, and never from a request" {
+  var lab = recording_lab(5 * us, 9)
+  _ = lab.bench.run_cycles(1)
+  lab.bench.false_reading = Reading { first: none, second: 140 }
+  _ = lab.request(at_20_hz(6 * us))
+  lab.bench.false_reading = Reading { first: 150, second: 140 }
+  expect lab.poll() == :swap_pending
+  lab.bench.false_reading = none
+  expect lab.poll() == :swap_pending
+  expect lab.driver.take_pairs() == entries(1, [:good(4_990)])
+
+  // The cycle that was running is still a pair, though a plain request is in force by its end.
+  expect lab.watch(3) == ["steady", "steady", "steady"]
+  expect lab.driver.take_pairs() == [Pair { run: 1, number: 2, result: :good(5_000) }]
 }
 
 test "nothing is loaded once a run's last pair has begun" with Card = Bench.new(readme_rig()) {
@@ -718,6 +769,7 @@ test "nothing is loaded once a run's last pair has begun" with Card = Bench.new(
 
   expect Card.disarm.calls.size == 1 and Card.arm.calls.size == 1
   expect Card.write_row.calls.size == written
+  expect driver.take_pairs() == entries(1, [:out_of_frame(540), :out_of_frame(540)])
 }
 
 test "a run of one pair is pending until its swap, and then answers as after a stop" {
@@ -733,6 +785,7 @@ test "a last pair's bad reading is reported before a poll says stopped" {
   var lab = recording_lab(1 * us, 1, first_delay: 1_640)
   expect lab.watch(1) == ["the first laser can't have drifted to 1,640 ns"]
   expect lab.poll() == :stopped
+  expect lab.driver.take_pairs() == entries(1, [:sensor_fault(:out_of_range(:first, 1_640))])
 }
 
 test "a correction that's too late never plays, and the next pause doesn't count on it" {
@@ -761,6 +814,25 @@ test "a run replaces a request or another run, and a refusal leaves it alone" {
   expect lab.record(at_20_hz(500), 2) fails Conflict { .. }
   _ = lab.record(at_20_hz(7 * us), 2)
   expect lab.watch(3) == ["steady", "still_firing", "stopped"] and lab.bench.is_idle()
+  expect lab.driver.take_pairs() == good_entries(1, 3, 6_000) + good_entries(2, 2, 7_000)
+}
+
+test "runs that come and go between two polls are all logged, and one that never played isn't" {
+  var lab = recording_lab(5 * us, 2)
+  _ = lab.bench.run_cycles(9)
+  _ = lab.record(at_20_hz(6 * us), 9)
+  _ = lab.record(at_20_hz(7 * us), 9)
+  _ = lab.record(at_20_hz(8 * us), 1)
+  expect lab.spacings(9) == [6_000, 8_000]
+  _ = lab.request(at_20_hz(9 * us))
+  _ = lab.record(at_20_hz(5 * us), 9)
+  lab.stop()
+  expect lab.poll() == :still_firing
+  expect lab.watch(1) == ["stopped"]
+  expect lab.driver.take_pairs()
+    == entries(1, [:unmeasured, :unmeasured])
+      + entries(2, [:unmeasured])
+      + good_entries(4, 1, 8_000)
 }
 
 test "a stop ends a run early, and its count doesn't outlive it" {
@@ -768,6 +840,29 @@ test "a stop ends a run early, and its count doesn't outlive it" {
   expect lab.watch(2) == ["steady", "steady"]
   lab.stop()
   expect lab.watch(1) == ["stopped"]
+  expect lab.driver.take_pairs() == good_entries(1, 3, 5_000)
   _ = lab.request(at_20_hz(5 * us))
   expect lab.watch(20) == List.filled(20, "steady") and not lab.bench.is_idle()
+  expect lab.driver.take_pairs() == []
+}
+
+test "however slow the bus is, a run plays its count and each spacing is its own cycle's" {
+  var lab = Lab.new(readme_rig())
+  lab.bench.bus_ticks = each(1, 4, 20, 70) * ms / tick_nanos
+  _ = lab.record(at_20_hz(5 * us), 6)
+  loop {
+    lab.bench.delays.second = if lab.bench.delays.second == 140 { 200 } else { 140 }
+    if lab.poll() == :stopped { break }
+  }
+
+  cycles = lab.bench.run_cycles(9)
+  logged = lab.driver.take_pairs()
+  expect cycles.size == 6 and logged.size == 6 and lab.bench.faults == []
+  for at, pair in logged {
+    expect pair.run == 1 and pair.number == at + 1
+    expect pair.result is :unmeasured
+      or (pair.result is :good(spacing) and spacing == cycles[at].spacing())
+  }
+
+  expect logged[5].result is :good(_)
 }
