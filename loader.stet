@@ -22,8 +22,9 @@ pub type Loader {
 
 // A swap that the card was armed for.
 pub data Swap {
-  first_cycle: Size,       // The number of the first cycle after it.
-  cancels_previous: Bool,  // The swap that was armed before it hadn't happened, and now won't.
+  first_cycle: Size,          // The number of the first cycle after it.
+  cancels_previous: Bool,     // The swap that was armed before it hadn't happened, and now won't.
+  is_too_late: Bool = false,  // Its length had run out, so the card wasn't armed after all.
 }
 
 pub fn Loader.new() -> Loader { Loader {} }
@@ -53,11 +54,8 @@ pub fn Loader.load(edit self, rig: Rig, plan: Plan, length: Length) -> Swap {
   claim before Card.arm(_, _, given) { given == length }
   claim Card.arm.calls.size == 1 and last Card.arm returned cycle and result.first_cycle == cycle
   claim last Card.disarm returned status and result.cancels_previous == status.is_armed
-  claim if length is :until(last) and last < result.first_cycle {
-    @armed is none
-  } else {
-    @armed == plan
-  }
+  claim result.is_too_late == (length is :until(last) and last < result.first_cycle)
+  claim if result.is_too_late { @armed is none } else { @armed == plan }
 
   // The devices recover from the last plan that the card swapped to, whether or not we'd seen that.
   claim before Card.arm(_, ticks, _) {
@@ -73,7 +71,7 @@ pub fn Loader.load(edit self, rig: Rig, plan: Plan, length: Length) -> Swap {
   // A table that came too late never plays, so no later pause may be worked out from it.
   is_too_late = length is :until(last) and last < first_cycle
   if not is_too_late { @armed = plan }
-  Swap { first_cycle, cancels_previous: before.is_armed }
+  Swap { first_cycle, cancels_previous: before.is_armed, is_too_late }
 }
 
 // Has the card go idle when the running cycle ends.

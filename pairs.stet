@@ -22,7 +22,7 @@ pub type PairResult =
   | unmeasured  // No poll read the sensor before the next cycle ended.
 
 // A driver numbers its runs from 1, and each run's pairs from 1.
-pub data Pair { run: Size, number: Size, result: PairResult }
+pub data Pair { run: Int, number: Int, result: PairResult }
 
 // This is the result of a cycle that played this plan, and of which the sensor gave this reading.
 pub spec fn is_result_of(judged: PairResult, rig: Rig, plan: Plan, reading: Reading) -> Bool {
@@ -59,16 +59,17 @@ fn is_in_frame(rig: Rig, plan: Plan, flash: Flash) -> Bool {
 }
 
 // The cycles of a run that play one table, and haven't been logged. Both ends are included.
-data Span { run: Run, plan: Plan, from: Int, to: Int }
+pub data Span { run: Run, plan: Plan, from: Size, to: Int }
 
 // A swap that may yet be canceled. It has no span if it's to a plain request or a stop.
-data Armed { first_cycle: Size, span: Span? }
+pub data Armed { first_cycle: Size, span: Span? }
 
 // Works out each cycle's run and table from its number, however many swaps come between two polls.
 pub type PairLog {
-  entries: List<Pair> = [],
-  spans: List<Span> = [],  // Those that the card has swapped to, oldest first.
-  armed: Armed? = none,
+  pub readonly entries: List<Pair> = [],
+  pub readonly past: List<Span> = [],  // Those that the card has swapped away from, oldest first.
+  pub readonly playing: Span? = none,
+  pub readonly armed: Armed? = none,
 }
 
 pub fn PairLog.new() -> PairLog { PairLog {} }
@@ -82,35 +83,44 @@ pub fn PairLog.note_stop(edit self, swap: Swap) { @note_swap(swap, none) }
 
 fn PairLog.note_swap(edit self, swap: Swap, span: Span?) {
   if not swap.cancels_previous { @finish_swap() }
-  @armed = Armed { first_cycle: swap.first_cycle, span }
+  @armed = if swap.is_too_late { none } else { Armed { first_cycle: swap.first_cycle, span } }
 }
 
 // The armed swap has happened, so the table before it plays no more.
 fn PairLog.finish_swap(edit self) {
   armed = @armed.take() else return
-  if edit @spans.last() is some(span) { span.to = min(span.to, armed.first_cycle - 1) }
-  if armed.span is some(span) { @spans.push(span) }
+  if replace(edit @playing, armed.span) is some(span) {
+    @past.push(Span { ..span, to: min(span.to, armed.first_cycle - 1) })
+  }
 }
 
-// Logs each pair that has ended since the last sample. Only the last cycle has a reading.
+// Logs each pair that has ended since the last sample.
 pub fn PairLog.note_sample(edit self, rig: Rig, sample: Sample) {
   if @armed is some(armed) and sample.ended + 1 >= armed.first_cycle { @finish_swap() }
 
-  for edit span in @spans {
-    while span.from <= min(span.to, sample.ended) {
-      judged: PairResult = if span.from == sample.ended and sample.reading is some(reading) {
-        judge(rig, span.plan, reading)
-      } else {
-        :unmeasured
-      }
-
-      number = span.from - span.run.first_cycle + 1
-      @entries.push(Pair { run: span.run.number, number, result: judged })
-      span.from += 1
-    }
+  if not @past.is_empty() {
+    for span in @past { add_entries(edit @entries, rig, span, sample) }
+    @past.clear()
   }
 
-  @spans.retain(span => span.from <= span.to)
+  if edit @playing is some(span) {
+    add_entries(edit @entries, rig, span, sample)
+    span.from = max(span.from, sample.ended + 1)
+  }
+}
+
+// Only the last cycle that ended has a reading.
+fn add_entries(edit entries: List<Pair>, rig: Rig, span: Span, sample: Sample) {
+  for cycle in span.from..min(span.to, sample.ended) + 1 {
+    judged: PairResult = if cycle == sample.ended and sample.reading is some(reading) {
+      judge(rig, span.plan, reading)
+    } else {
+      :unmeasured
+    }
+
+    number = cycle - span.run.first_cycle + 1
+    entries.push(Pair { run: span.run.number, number, result: judged })
+  }
 }
 
 pub fn PairLog.take_entries(edit self) -> List<Pair> { replace(edit @entries, []) }

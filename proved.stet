@@ -4,7 +4,7 @@
 import ./card { Bank, Card, Length, Reading, RowCount, RowIndex, Sample, Status }
 import ./handover { all_recover }
 import ./rig { Request, Rig }
-import ./sequencer { Driver, Plan }
+import ./sequencer { Driver, PairCount, Plan }
 
 // The card's swaps, as card.stet describes them. It goes by plans and not by words, since
 // `Loader.load` proves that what's armed is the plan's whole table. A plan is none if this driver
@@ -105,7 +105,15 @@ ModelCard is Card {
   fn clear_sensor(edit self) { @reading = none }
 }
 
-pub type Step = request(Request) | poll | stop | new_driver(Rig) | sense(Reading?) | wait
+// A request with a count is a `record`.
+pub type Step =
+  | request(Request, PairCount?)
+  | poll
+  | take_pairs
+  | stop
+  | new_driver(Rig)
+  | sense(Reading?)
+  | wait
 
 // What the researcher has seen of the driver, whatever its own record says.
 type History {
@@ -177,7 +185,8 @@ spec fn is_safe(driver: Driver, model: ModelCard, history: History) -> Bool {
 }
 
 fn take_step(edit driver: Driver, edit model: ModelCard, edit history: History, step: Step) {
-  proved require is_safe(driver, model, history)
+  proved require is_safe(driver, model, history) and driver.run_count < 1 << 56
+  claim driver.run_count <= (old driver).run_count + 1
   claim is_in_step(driver, model)
   claim pauses_just_enough(driver.rig, model)
   claim stays_stopped(driver, model, history)
@@ -185,9 +194,14 @@ fn take_step(edit driver: Driver, edit model: ModelCard, edit history: History, 
   claim never panics
 
   match step {
-    :request(request) => {
+    :request(request, count) => {
       if not history.has_started and not model.will_fire() { history.has_only_leftovers = true }
-      plan = with Card = edit model { driver.request(request) } catch _ { return }
+      plan = with Card = edit model {
+        if count is some(n) { driver.record(request, n) } else { driver.request(request) }
+      } catch _ {
+        return
+      }
+
       model.spare_plan = plan
       history.was_told_stopped = false
       history.has_started = true
@@ -200,6 +214,7 @@ fn take_step(edit driver: Driver, edit model: ModelCard, edit history: History, 
         history.was_told_of_leftover = true
       }
     }
+    :take_pairs => _ = driver.take_pairs()
     :stop => with Card = edit model { driver.stop() }
     :new_driver(rig) => {
       driver = Driver.new(rig)
@@ -223,9 +238,10 @@ pub fn every_run_is_safe(rig: Rig, found: ModelCard, steps: [Step]) -> ProofOnly
 
   var driver = Driver.new(rig), model = ModelCard { ..found, spare_plan: none, last_played: none }
   var history = History {}
-  for step in steps {
+  for done, step in steps {
     // It holds after every step, and not just the last.
     invariant is_safe(driver, model, history)
+    invariant driver.run_count <= done
 
     take_step(edit driver, edit model, edit history, step)
   }

@@ -150,7 +150,7 @@ fn Driver.start(edit self, request: Request, count: PairCount?) -> Plan fails Co
   claim before Card.status() { Card.read_sensor called }
 
   // This swap has to correct drift too. If the sensor is at fault, `poll` will say so.
-  _ = @follow(Card.read_sensor())
+  _ = follow(@rig, Card.read_sensor(), edit @delays)
 
   // A reading that's left on an idle card may be of a laser that has since been replaced. The card
   // is asked last, so that if it's running, it was when the sensor was read.
@@ -267,7 +267,7 @@ pub fn Driver.poll(edit self) -> Poll uses card.Card {
     }
 
     @is_watching = @wanted is not none or not status.is_idle
-    if @follow(sample) is some(fault) { return :sensor_fault(fault) }
+    if follow(@rig, sample, edit @delays) is some(fault) { return :sensor_fault(fault) }
   }
 
   request = @wanted else return if status.is_idle { :stopped } else { :still_firing }
@@ -295,9 +295,9 @@ pub fn Driver.poll(edit self) -> Poll uses card.Card {
 }
 
 // Takes the delays from the sensor, unless it's at fault.
-fn Driver.follow(edit self, sample: Sample) -> SensorFault? {
+fn follow(rig: Rig, sample: Sample, edit delays: Delays) -> SensorFault? {
   reading = try sample.reading
-  @delays = sensor.delays_from(reading, @rig) catch fault { return fault }
+  delays = sensor.delays_from(reading, rig) catch fault { return fault }
   none
 }
 

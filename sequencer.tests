@@ -799,9 +799,13 @@ test "a correction that's too late never plays, and the next pause doesn't count
   expect lab.poll() == :still_firing
   if each(false, true) { lab.stop() }
   _ = lab.request(at_20_hz(1 * us))
+  expect lab.poll() == :swap_pending
   cycles = lab.bench.run_cycles(2)
   expect cycles.map(cycle => cycle.spacing() else 0) == [540, 540, 1_000]
   expect time_to_spare(readme_rig(), cycles[1], cycles[2]) == 0 and lab.bench.faults == []
+  _ = lab.poll()
+  expect lab.driver.take_pairs()
+    == entries(1, [:out_of_frame(540), :out_of_frame(540), :unmeasured])
 }
 
 test "a run replaces a request or another run, and a refusal leaves it alone" {
