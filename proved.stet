@@ -3,8 +3,11 @@
 
 import ./card { Bank, Card, Length, Reading, RowCount, RowIndex, Sample, Status }
 import ./handover { all_recover }
+import ./pairs
 import ./rig { Request, Rig }
 import ./sequencer { Driver, PairCount, Plan }
+
+part proofs/runs
 
 // The card's swaps, as card.stet describes them. It goes by plans and not by words, since
 // `Loader.load` proves that what's armed is the plan's whole table. A plan is none if this driver
@@ -21,8 +24,10 @@ pub type ModelCard {
   lead_in: u32,
   spare_last_cycle: Int?,
   spare_plan: Plan? = none,
+  spare_run: Recording? = none,
 
   last_played: Plan? = none,
+  tally: Tally = Tally {},
   reading: Reading?,
 
   // How many cycles can end just before each call that could tell. A swap at any other time, such
@@ -40,21 +45,31 @@ fn ModelCard.run(edit self) {
   if count == 0 or until > max_ended { return }
 
   if @is_armed {
-    if @is_playing { @ended += 1 }
-    @active = @active.other()
-    @is_armed = false
-    @is_playing = @rows > 0
-    @last_cycle = @spare_last_cycle
-    if @is_playing { @last_played = @spare_plan }
+    if @is_playing { @play_until(@ended + 1) }
+    @swap_banks()
   }
 
   if not @is_playing { return }
   if @last_cycle is some(cycle) and @ended < cycle <= until {
-    @ended = cycle
+    @play_until(cycle)
     @is_playing = false
   } else {
-    @ended = until
+    @play_until(until)
   }
+}
+
+fn ModelCard.play_until(edit self, cycle: Ended) {
+  @tally.count_until(cycle)
+  @ended = cycle
+}
+
+fn ModelCard.swap_banks(edit self) {
+  @active = @active.other()
+  @is_armed = false
+  @is_playing = @rows > 0
+  @last_cycle = @spare_last_cycle
+  @tally.swap_to(@spare_run, @ended)
+  if @is_playing { @last_played = @spare_plan }
 }
 
 // Whether it would trigger a laser, if it were left alone.
@@ -94,6 +109,7 @@ ModelCard is Card {
     }
 
     @spare_plan = none
+    @spare_run = none
     first_cycle
   }
 
