@@ -26,6 +26,7 @@ pub data Pair { run: Int, number: Int, result: PairResult }
 
 // This is the result of a cycle that played this plan, and of which the sensor gave this reading.
 pub spec fn is_result_of(judged: PairResult, rig: Rig, plan: Plan, reading: Reading) -> Bool {
+  opaque
   if not sensor.is_believable(reading, rig) {
     return judged is :sensor_fault(fault) and sensor.describes(fault, reading, rig)
   }
@@ -59,7 +60,12 @@ fn is_in_frame(rig: Rig, plan: Plan, flash: Flash) -> Bool {
 }
 
 // The cycles of a run that play one table, and haven't been logged. Both ends are included.
-pub data Span { run: Run, plan: Plan, from: Size, to: Int }
+pub data Span { run: Run, plan: Plan, from: Size, to: LastCycle }
+
+// It may be one before a span's first, or beyond all that the card can count.
+type LastCycle = Int where -1 <= it <= 1 << 57
+
+pub fn Span.until(self, cycle: LastCycle) -> Span { Span { ..self, to: min(@to, cycle) } }
 
 // A swap that may yet be canceled. It has no span if it's to a plain request or a stop.
 pub data Armed { first_cycle: Size, span: Span? }
@@ -90,28 +96,101 @@ fn PairLog.note_swap(edit self, swap: Swap, span: Span?) {
 fn PairLog.finish_swap(edit self) {
   armed = @armed.take() else return
   if replace(edit @playing, armed.span) is some(span) {
-    @past.push(Span { ..span, to: min(span.to, armed.first_cycle - 1) })
+    @past.push(span.until(armed.first_cycle - 1))
   }
 }
 
-// Logs each pair that has ended since the last sample.
-pub fn PairLog.note_sample(edit self, rig: Rig, sample: Sample) {
+// Logs each pair that has ended since the last sample. It's inline so that a plain request's
+// polls, which have nothing to log, don't pay for a call.
+pub inline fn PairLog.note_sample(edit self, rig: Rig, sample: Sample) {
   if @armed is some(armed) and sample.ended + 1 >= armed.first_cycle { @finish_swap() }
 
   if not @past.is_empty() {
-    for span in @past { add_entries(edit @entries, rig, span, sample) }
+    log_spans(edit @entries, rig, @past, sample)
     @past.clear()
   }
 
   if edit @playing is some(span) {
-    add_entries(edit @entries, rig, span, sample)
+    log_span(edit @entries, rig, span.until(sample.ended), sample)
     span.from = max(span.from, sample.ended + 1)
   }
 }
 
+pub fn PairLog.take_entries(edit self) -> List<Pair> { replace(edit @entries, []) }
+
+pub spec fn Span.size(self) -> Int { max(@to - @from + 1, 0) }
+
+pub spec fn total_size(spans: [Span]) -> Int {
+  claim result >= 0
+
+  last = spans.last() else return 0
+  total_size(spans[..spans.size - 1]) + last.size()
+}
+
+// A cycle, and the span that it's in.
+pub spec data Place { span: Span, cycle: Int }
+
+// The cycle at this position, when the spans are laid end to end.
+pub spec fn place_at(spans: [Span], at: Int) -> Place? {
+  last = spans.last() else return none
+  earlier = spans[..spans.size - 1]
+  if at < total_size(earlier) { return place_at(earlier, at) }
+  Place { span: last, cycle: last.from + at - total_size(earlier) }
+}
+
 // Only the last cycle that ended has a reading.
-fn add_entries(edit entries: List<Pair>, rig: Rig, span: Span, sample: Sample) {
-  for cycle in span.from..min(span.to, sample.ended) + 1 {
+spec fn is_entry_of(entry: Pair, span: Span, cycle: Int, rig: Rig, sample: Sample) -> Bool {
+  entry.run == span.run.number
+    and entry.number == cycle - span.run.first_cycle + 1
+    and if cycle == sample.ended and sample.reading is some(reading) {
+      is_result_of(entry.result, rig, span.plan, reading)
+    } else {
+      entry.result is :unmeasured
+    }
+}
+
+// The entries are the earlier ones, and then one for each cycle of these spans.
+spec fn adds_spans(
+  entries: [Pair],
+  earlier: [Pair],
+  spans: [Span],
+  rig: Rig,
+  sample: Sample,
+) -> Bool {
+  entries.size == earlier.size + total_size(spans)
+    and (every at in 0..earlier.size { entries[at] == earlier[at] })
+    and every at in earlier.size..entries.size {
+      place_at(spans, at - earlier.size) is some(place)
+        and is_entry_of(entries[at], place.span, place.cycle, rig, sample)
+    }
+}
+
+fn log_spans(edit entries: List<Pair>, rig: Rig, spans: [Span], sample: Sample) {
+  claim adds_spans(entries, old entries, spans, rig, sample)
+
+  for done, span in spans {
+    invariant adds_spans(entries, old entries, spans[..done], rig, sample)
+
+    log_span(edit entries, rig, span, sample)
+  }
+}
+
+fn log_span(edit entries: List<Pair>, rig: Rig, span: Span, sample: Sample) {
+  spec earlier = old entries
+
+  claim entries.size == earlier.size + span.size()
+  claim every at in 0..earlier.size { entries[at] == earlier[at] }
+  claim every at in earlier.size..entries.size {
+    is_entry_of(entries[at], span, span.from + at - earlier.size, rig, sample)
+  }
+
+  for cycle in span.from..span.to + 1 {
+    invariant entries.size == earlier.size + cycle - span.from
+    invariant every at in 0..earlier.size { entries[at] == earlier[at] }
+    invariant every at in earlier.size..entries.size {
+      is_entry_of(entries[at], span, span.from + at - earlier.size, rig, sample)
+    }
+
     judged: PairResult = if cycle == sample.ended and sample.reading is some(reading) {
       judge(rig, span.plan, reading)
     } else {
@@ -122,5 +201,3 @@ fn add_entries(edit entries: List<Pair>, rig: Rig, span: Span, sample: Sample) {
     entries.push(Pair { run: span.run.number, number, result: judged })
   }
 }
-
-pub fn PairLog.take_entries(edit self) -> List<Pair> { replace(edit @entries, []) }

@@ -3,7 +3,7 @@
 
 import ./card { Bank, Card, Length, Reading, RowCount, RowIndex, Sample, Status }
 import ./handover { all_recover }
-import ./pairs
+import ./pairs { Span }
 import ./rig { Request, Rig }
 import ./sequencer { Driver, PairCount, Plan }
 
@@ -29,6 +29,7 @@ pub type ModelCard {
   last_played: Plan? = none,
   tally: Tally = Tally {},
   reading: Reading?,
+  last_sample: Sample? = none,
 
   // How many cycles can end just before each call that could tell. A swap at any other time, such
   // as an idle card's, looks the same as one of those.
@@ -45,22 +46,17 @@ fn ModelCard.run(edit self) {
   if count == 0 or until > max_ended { return }
 
   if @is_armed {
-    if @is_playing { @play_until(@ended + 1) }
+    if @is_playing { @ended += 1 }
     @swap_banks()
   }
 
   if not @is_playing { return }
   if @last_cycle is some(cycle) and @ended < cycle <= until {
-    @play_until(cycle)
+    @ended = cycle
     @is_playing = false
   } else {
-    @play_until(until)
+    @ended = until
   }
-}
-
-fn ModelCard.play_until(edit self, cycle: Ended) {
-  @tally.count_until(cycle)
-  @ended = cycle
 }
 
 fn ModelCard.swap_banks(edit self) {
@@ -68,7 +64,7 @@ fn ModelCard.swap_banks(edit self) {
   @is_armed = false
   @is_playing = @rows > 0
   @last_cycle = @spare_last_cycle
-  @tally.swap_to(@spare_run, @ended)
+  @tally_swap()
   if @is_playing { @last_played = @spare_plan }
 }
 
@@ -115,7 +111,9 @@ ModelCard is Card {
 
   fn read_sensor(edit self) -> Sample {
     @run()
-    Sample { ended: @ended, reading: @reading }
+    sample = Sample { ended: @ended, reading: @reading }
+    @last_sample = sample
+    sample
   }
 
   fn clear_sensor(edit self) { @reading = none }
@@ -194,7 +192,10 @@ spec fn ignores_leftovers(driver: Driver, model: ModelCard, history: History) ->
 }
 
 spec fn is_safe(driver: Driver, model: ModelCard, history: History) -> Bool {
-  is_in_step(driver, model)
+  // This proof doesn't tally runs. proofs/runs.stet does.
+  model.tally.run is none
+    and model.spare_run is none
+    and is_in_step(driver, model)
     and pauses_just_enough(driver.rig, model)
     and stays_stopped(driver, model, history)
     and ignores_leftovers(driver, model, history)
@@ -207,6 +208,7 @@ fn take_step(edit driver: Driver, edit model: ModelCard, edit history: History, 
   claim pauses_just_enough(driver.rig, model)
   claim stays_stopped(driver, model, history)
   claim ignores_leftovers(driver, model, history)
+  claim model.tally.run is none and model.spare_run is none
   claim never panics
 
   match step {
@@ -252,8 +254,15 @@ pub fn every_run_is_safe(rig: Rig, found: ModelCard, steps: [Step]) -> ProofOnly
   claim result
   claim never panics
 
-  var driver = Driver.new(rig), model = ModelCard { ..found, spare_plan: none, last_played: none }
-  var history = History {}
+  var driver = Driver.new(rig), history = History {}
+  var model = ModelCard {
+    ..found,
+    spare_plan: none,
+    spare_run: none,
+    last_played: none,
+    tally: Tally {},
+  }
+
   for done, step in steps {
     // It holds after every step, and not just the last.
     invariant is_safe(driver, model, history)

@@ -111,6 +111,15 @@ pub fn Driver.new(rig: Rig) -> Driver {
 // Starts these flashes when the running cycle ends, in place of any request that's still waiting
 // for that. A refusal leaves both the running sequence and a waiting request alone.
 pub fn Driver.request(edit self, request: Request) -> Plan fails Conflict uses card.Card {
+  claim Driver.start.calls.size == 1 and Driver.start(request: request, count: none) called
+  claim if succeeds {
+    last Driver.start returned plan and result == plan
+  } else {
+    Driver.start failed _
+  }
+
+  claim never uses Card except [Driver.start]
+
   @start(request, count: none)
 }
 
@@ -118,6 +127,15 @@ pub fn Driver.request(edit self, request: Request) -> Plan fails Conflict uses c
 // log each of them as a pair.
 pub fn Driver.record(edit self, request: Request, count: PairCount) -> Plan fails Conflict
     uses card.Card {
+  claim Driver.start.calls.size == 1 and Driver.start(request: request, count: count) called
+  claim if succeeds {
+    last Driver.start returned plan and result == plan
+  } else {
+    Driver.start failed _
+  }
+
+  claim never uses Card except [Driver.start]
+
   @start(request, count)
 }
 
@@ -319,4 +337,8 @@ pub fn Driver.stop(edit self) uses card.Card {
 
 // Gives the log's entries that haven't yet been taken, oldest first. When a poll returns, every
 // pair that ended before it began has its entry.
-pub fn Driver.take_pairs(edit self) -> List<Pair> uses nothing { @log.take_entries() }
+pub fn Driver.take_pairs(edit self) -> List<Pair> uses nothing {
+  claim result == (old @log).entries and @log.entries.is_empty()
+
+  @log.take_entries()
+}

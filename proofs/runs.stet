@@ -6,40 +6,107 @@ part of proved
 data Recording { id: Size, count: PairCount }
 
 // Follows the cycles that really played. It knows nothing of lengths, or of the driver's record.
+// It's brought up to date at each swap, and the model's methods below add the cycles since then.
 type Tally {
-  run: Recording? = none,  // The one that the active table was loaded for.
-  began_after: Ended = 0,  // How many cycles had ended when that run began.
+  run: Recording? = none,    // The one that the active table was loaded for.
+  began_after: Ended = 0,    // How many cycles had ended when that run began.
+  swapped_after: Ended = 0,  // How many had when its table did.
+  earlier_runs: Size = 0,    // How many runs were accepted before this driver was made.
+
   has_overrun: Bool = false,
+  pairs: Size = 0,
 
-  // How many runs were accepted before this driver was made.
-  earlier_runs: Size = 0,
+  // The proof follows the pair at this position among this driver's. It can be any, so that covers
+  // them all.
+  watched: Size = 0,
+  watched_pair: Played? = none,
 }
 
-fn Tally.swap_to(edit self, run: Recording?, ended: Ended) {
-  if run != @run { @began_after = ended }
-  @run = run
+data Played { run: Int, number: Int, cycle: Int, plan: Plan? }
+
+fn ModelCard.has_overrun(self) -> Bool {
+  @tally.has_overrun or (@tally.run is some(run) and @ended - @tally.began_after > run.count)
 }
 
-fn Tally.count_until(edit self, cycle: Ended) {
-  run = @run else return
-  if cycle - @began_after > run.count { @has_overrun = true }
+fn ModelCard.is_ours(self, run: Recording?) -> Bool {
+  run is some(known) and known.id > @tally.earlier_runs
 }
 
-// What the researcher has asked for, whatever the driver's own record says.
+// How many pairs of this driver's runs have ended.
+fn ModelCard.pairs(self) -> Int {
+  if @is_ours(@tally.run) { @tally.pairs + @ended - @tally.swapped_after } else { @tally.pairs }
+}
+
+// It's none until it has ended.
+fn ModelCard.watched_pair(self) -> Played? {
+  if @tally.run is some(run) and @tally.pairs <= @tally.watched < @pairs() {
+    cycle = @tally.swapped_after + 1 + @tally.watched - @tally.pairs
+    Played {
+      run: run.id - @tally.earlier_runs,
+      number: cycle - @tally.began_after,
+      cycle,
+      plan: @last_played,
+    }
+  } else {
+    @tally.watched_pair
+  }
+}
+
+fn ModelCard.tally_swap(edit self) {
+  @tally = Tally {
+    ..@tally,
+    run: @spare_run,
+    began_after: if @spare_run == @tally.run { @tally.began_after } else { @ended },
+    swapped_after: @ended,
+    has_overrun: @has_overrun(),
+    pairs: @pairs(),
+    watched_pair: @watched_pair(),
+  }
+}
+
+// What the researcher has asked for and been given, whatever the driver's own record says.
 type Diary {
   runs: Size = 0,  // How many have been accepted, by any driver.
 
   // The last of them, unless a stop or a plain request has been accepted since.
   unended_run: Recording? = none,
+
+  taken: Size = 0,  // How many entries have been taken from this driver.
+
+  // A poll has returned with no entry for a pair that ended before it began.
+  was_late: Bool = false,
+
+  // What the first poll read, of those that read the sensor after the watched pair ended and before
+  // another cycle did.
+  first_sample: Sample? = none,
 }
 
 // The harms: a pair that the camera has no room for, and a measurement that's short of pairs.
 spec fn keeps_count(model: ModelCard, diary: Diary) -> Bool {
-  not model.tally.has_overrun
+  not model.has_overrun()
     and if diary.unended_run is some(run) and not model.will_fire() {
       model.tally.run == run and model.ended - model.tally.began_after == run.count
     }
 }
+
+// The harms: a pair that's missing, doubled or out of order, and one with another cycle's reading
+// or table. The log's nth entry is of the nth pair that played, so no other cycle has one.
+spec fn logs_truly(driver: Driver, model: ModelCard, diary: Diary) -> Bool {
+  diary.taken + driver.log.entries.size <= model.pairs()
+    and not diary.was_late
+    and if driver.log.entries.get(model.tally.watched - diary.taken) is some(entry) {
+      model.watched_pair() is some(pair)
+        and entry.run == pair.run
+        and entry.number == pair.number
+        and if diary.first_sample is some(sample) and sample.reading is some(reading) {
+          pair.plan is some(plan) and pairs.is_result_of(entry.result, driver.rig, plan, reading)
+        } else {
+          entry.result is :unmeasured
+        }
+    }
+}
+
+// The terms that end in `in_step` say why those rules go on holding.
 
 // The card's number for the first cycle of the run that's playing, or else is armed.
 spec fn first_cycle_of(run: Recording, model: ModelCard) -> Int {
@@ -86,6 +153,137 @@ spec fn runs_are_in_step(driver: Driver, model: ModelCard, diary: Diary) -> Bool
     }
 }
 
+// The span is for this table, and goes on to its run's last cycle.
+spec fn is_span_of(span: Span, run: Recording?, plan: Plan?, model: ModelCard) -> Bool {
+  run is some(known)
+    and is_record_of(span.run, known, model)
+    and span.plan == plan
+    and span.to == last_cycle_of(known, model)
+}
+
+// The log has the spans of the tables on the card.
+spec fn spans_are_in_step(driver: Driver, model: ModelCard) -> Bool {
+  log = driver.log
+  active = if log.armed is some(armed) and not model.is_armed { armed.span } else { log.playing }
+  (if model.is_playing and model.is_ours(model.tally.run) {
+    driver.is_watching
+      and active is some(span)
+      and is_span_of(span, model.tally.run, model.last_played, model)
+      and span.from <= model.ended + 1
+  } else {
+    if active is some(span) { span.to <= model.ended }
+  })
+    and if log.armed is some(armed) {
+      (if armed.span is some(span) { span.from == armed.first_cycle })
+        and if not model.is_armed {
+          armed.first_cycle <= model.ended + 1
+        } else {
+          armed.first_cycle == model.ended + 2
+            and if model.is_ours(model.spare_run) {
+              driver.is_watching
+                and armed.span is some(span)
+                and is_span_of(span, model.spare_run, model.spare_plan, model)
+            } else {
+              armed.span is none
+            }
+        }
+    } else {
+      if model.is_armed {
+        not model.is_ours(model.spare_run) and not model.is_ours(model.tally.run)
+      }
+    }
+}
+
+spec fn size_until(span: Span?, cycle: Int) -> Int {
+  known = span else return 0
+  max(min(known.to, cycle) - known.from + 1, 0)
+}
+
+spec fn is_watched(span: Span, cycle: Int, model: ModelCard) -> Bool {
+  model.watched_pair() is some(pair)
+    and pair.run == span.run.number
+    and pair.number == cycle - span.run.first_cycle + 1
+    and pair.cycle == cycle
+    and pair.plan == span.plan
+}
+
+// The pairs that have ended are those that were logged, and then those of each span in turn. These
+// say how many there are up to the end of each part.
+spec fn logged(driver: Driver, diary: Diary) -> Int { diary.taken + driver.log.entries.size }
+
+spec fn through_past(driver: Driver, diary: Diary) -> Int {
+  logged(driver, diary) + pairs.total_size(driver.log.past)
+}
+
+spec fn through_playing(driver: Driver, model: ModelCard, diary: Diary) -> Int {
+  until = if driver.log.armed is some(armed) and not model.is_armed {
+    armed.first_cycle - 1
+  } else {
+    model.ended
+  }
+
+  through_past(driver, diary) + size_until(driver.log.playing, until)
+}
+
+spec fn armed_span(driver: Driver) -> Span? {
+  if driver.log.armed is some(armed) { armed.span } else { none }
+}
+
+spec fn totals_are_in_step(driver: Driver, model: ModelCard, diary: Diary) -> Bool {
+  model.tally.swapped_after <= model.ended
+    and model.pairs()
+      == through_playing(driver, model, diary) + size_until(armed_span(driver), model.ended)
+    and (driver.is_watching or model.pairs() == logged(driver, diary))
+}
+
+// The watched pair gets its entry from the first poll after it ends, and no poll reads it in time
+// if that one didn't.
+spec fn sample_is_in_step(driver: Driver, model: ModelCard, diary: Diary) -> Bool {
+  (model.tally.watched_pair is not none) == (model.tally.watched < model.tally.pairs)
+    and (if model.tally.watched_pair is some(pair) { pair.cycle <= model.ended })
+    and if model.tally.watched < logged(driver, diary) {
+      diary.first_sample is not none
+        or (model.watched_pair() is some(pair) and pair.cycle < model.ended)
+    } else {
+      diary.first_sample is none
+    }
+}
+
+// Until then, its place is in one of the spans.
+spec fn past_is_in_step(driver: Driver, model: ModelCard, diary: Diary) -> Bool {
+  if logged(driver, diary) <= model.tally.watched < through_past(driver, diary) {
+    pairs.place_at(driver.log.past, model.tally.watched - logged(driver, diary)) is some(place)
+      and is_watched(place.span, place.cycle, model)
+  }
+}
+
+spec fn playing_is_in_step(driver: Driver, model: ModelCard, diary: Diary) -> Bool {
+  before = through_past(driver, diary)
+  if before <= model.tally.watched < through_playing(driver, model, diary) {
+    driver.log.playing is some(span)
+      and is_watched(span, span.from + model.tally.watched - before, model)
+  }
+}
+
+spec fn armed_is_in_step(driver: Driver, model: ModelCard, diary: Diary) -> Bool {
+  before = through_playing(driver, model, diary)
+  if before <= model.tally.watched < model.pairs() {
+    armed_span(driver) is some(span)
+      and is_watched(span, span.from + model.tally.watched - before, model)
+  }
+}
+
+spec fn is_recording_right(driver: Driver, model: ModelCard, diary: Diary) -> Bool {
+  logs_truly(driver, model, diary)
+    and runs_are_in_step(driver, model, diary)
+    and spans_are_in_step(driver, model)
+    and totals_are_in_step(driver, model, diary)
+    and sample_is_in_step(driver, model, diary)
+    and past_is_in_step(driver, model, diary)
+    and playing_is_in_step(driver, model, diary)
+    and armed_is_in_step(driver, model, diary)
+}
+
 // Says what the driver has just loaded. An idle card swaps to it at once.
 fn ModelCard.label(edit self, plan: Plan?, run: Recording?) {
   @spare_plan = plan
@@ -100,8 +298,15 @@ fn ask(
   request: Request,
   count: PairCount?,
 ) {
-  proved require runs_are_in_step(driver, model, diary)
+  proved require is_recording_right(driver, model, diary)
   claim runs_are_in_step(driver, model, diary)
+  claim spans_are_in_step(driver, model)
+  claim totals_are_in_step(driver, model, diary)
+  claim sample_is_in_step(driver, model, diary)
+  claim past_is_in_step(driver, model, diary)
+  claim playing_is_in_step(driver, model, diary)
+  claim armed_is_in_step(driver, model, diary)
+  claim logs_truly(driver, model, diary)
 
   plan = with Card = edit model {
     if count is some(n) { driver.record(request, n) } else { driver.request(request) }
@@ -115,16 +320,40 @@ fn ask(
 }
 
 fn poll(edit driver: Driver, edit model: ModelCard, edit diary: Diary) {
-  proved require runs_are_in_step(driver, model, diary)
+  proved require is_recording_right(driver, model, diary)
   claim runs_are_in_step(driver, model, diary)
+  claim spans_are_in_step(driver, model)
+  claim totals_are_in_step(driver, model, diary)
+  claim sample_is_in_step(driver, model, diary)
+  claim past_is_in_step(driver, model, diary)
+  claim playing_is_in_step(driver, model, diary)
+  claim armed_is_in_step(driver, model, diary)
+  claim logs_truly(driver, model, diary)
 
+  due = model.pairs()
+  model.last_sample = none
   answer = with Card = edit model { driver.poll() }
   if answer is :corrected(plan) { model.label(plan, diary.unended_run) }
+
+  if diary.taken + driver.log.entries.size < due { diary.was_late = true }
+  if diary.first_sample is none
+      and model.last_sample is some(sample)
+      and model.watched_pair() is some(pair)
+      and pair.cycle == sample.ended {
+    diary.first_sample = sample
+  }
 }
 
 fn stop(edit driver: Driver, edit model: ModelCard, edit diary: Diary) {
-  proved require runs_are_in_step(driver, model, diary)
+  proved require is_recording_right(driver, model, diary)
   claim runs_are_in_step(driver, model, diary)
+  claim spans_are_in_step(driver, model)
+  claim totals_are_in_step(driver, model, diary)
+  claim sample_is_in_step(driver, model, diary)
+  claim past_is_in_step(driver, model, diary)
+  claim playing_is_in_step(driver, model, diary)
+  claim armed_is_in_step(driver, model, diary)
+  claim logs_truly(driver, model, diary)
 
   with Card = edit model { driver.stop() }
   diary.unended_run = none
@@ -132,29 +361,44 @@ fn stop(edit driver: Driver, edit model: ModelCard, edit diary: Diary) {
 }
 
 // The card may be in any state when the first driver takes it over.
-pub fn every_recording_is_right(rig: Rig, found: ModelCard, steps: [Step]) -> ProofOnly<Bool> {
+pub fn every_recording_is_right(
+  rig: Rig,
+  found: ModelCard,
+  steps: [Step],
+  watched: Size,
+) -> ProofOnly<Bool> {
   claim result
 
-  var driver = Driver.new(rig), model = ModelCard { ..found, tally: Tally {} }, diary = Diary {}
+  var driver = Driver.new(rig)
+  var model = ModelCard { ..found, tally: Tally { watched } }
+  var diary = Diary {}
   model.label(none, none)
   for step in steps {
     // It holds after every step, and not just the last.
     invariant keeps_count(model, diary)
-    invariant runs_are_in_step(driver, model, diary)
+    invariant is_recording_right(driver, model, diary)
 
     match step {
       :request(request, count) => ask(edit driver, edit model, edit diary, request, count)
       :poll => poll(edit driver, edit model, edit diary)
-      :take_pairs => _ = driver.take_pairs()
+      :take_pairs => diary.taken += driver.take_pairs().size
       :stop => stop(edit driver, edit model, edit diary)
       :new_driver(other) => {
         driver = Driver.new(other)
-        model.tally.earlier_runs = diary.runs
+        model.tally = Tally {
+          ..model.tally,
+          earlier_runs: diary.runs,
+          pairs: 0,
+          watched_pair: none,
+        }
+
+        diary.taken = 0
+        diary.first_sample = none
       }
       :sense(reading) => model.reading = reading
       :wait => model.run()
     }
   }
 
-  proof_only(keeps_count(model, diary))
+  proof_only(keeps_count(model, diary) and logs_truly(driver, model, diary))
 }
