@@ -85,6 +85,22 @@ fn time_calls() -> Text {
       _ = with Card = edit instant { tight.poll() }
       instant.checksum
     })
+
+    // Each of these polls logs a pair, which is then taken. A new run starts when one is over.
+    var recorder = Driver.new(high_speed_rig())
+    timer.time("recording poll", steps, _ => {
+      instant.second_delay = 700
+      instant.ended += 1
+      with Card = edit instant {
+        if recorder.wanted is none {
+          _ = recorder.record(Request { spacing: 2 * us, period }, 1_000_000)
+        }
+
+        _ = recorder.poll()
+      }
+
+      recorder.take_pairs().size
+    })
   })
 
   report.text()
