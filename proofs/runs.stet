@@ -317,6 +317,14 @@ fn ask(
   if count is not none { diary.runs += 1 }
   diary.unended_run = count.map(n => Recording { id: diary.runs, count: n })
   model.label(plan, diary.unended_run)
+
+  // Without this step, only the longer search finds the proof.
+  prove if driver.log.playing is some(span)
+      and model.tally.watched >= through_past(driver, diary)
+      and model.tally.watched < through_playing(driver, model, diary) {
+    model.watched_pair() is some(pair)
+      and pair.cycle == span.from + model.tally.watched - through_past(driver, diary)
+  }
 }
 
 fn poll(edit driver: Driver, edit model: ModelCard, edit diary: Diary) {
@@ -341,6 +349,12 @@ fn poll(edit driver: Driver, edit model: ModelCard, edit diary: Diary) {
       and model.watched_pair() is some(pair)
       and pair.cycle == sample.ended {
     diary.first_sample = sample
+  }
+
+  // The log's rule follows from these two, which shorten the search.
+  prove totals_are_in_step(driver, model, diary)
+  prove if driver.log.entries.get(model.tally.watched - diary.taken) is some(entry) {
+    model.watched_pair() is some(pair) and entry.run == pair.run and entry.number == pair.number
   }
 }
 
