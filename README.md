@@ -1,5 +1,5 @@
 # sequencer
-A driver for a timing card that fires two lasers and a camera, to photograph a flow twice, microseconds apart. You give it the flash spacing and your devices' delays and recovery times. It works backward to the lamp, shutter and camera triggers, merges their edges into a short looping table, and loads the card's spare bank while the card runs. When the light sensor shows that a laser has drifted, it corrects that at the next bank swap.
+A driver for a timing card that fires two lasers and a camera, to photograph a flow twice, microseconds apart. You give it the flash spacing and your devices' delays and recovery times. It works backward to the lamp, shutter and camera triggers, merges their edges into a short looping table, and loads the card's spare bank while the card runs. When the light sensor shows that a laser has drifted, it corrects that at the next bank swap. It can also record a set number of image pairs, and log the spacing that each really had.
 
 A simulated card and devices come with it, so it needs no hardware.
 
@@ -55,14 +55,56 @@ It prints 5060 ns twice and then 5000 ns, since the second cycle has begun by th
 |-|-|
 | `Driver.new(rig)` | Makes a driver. A card has one at a time, and a new one can take over a running card. If it starts on an idle card it plans for the rig's delays, and on a running one for the latest reading. So to change a laser, stop, poll until `:stopped`, and make a new driver. |
 | `request(request)` | Returns the `Plan` that starts when the running cycle ends, or fails with a `Conflict`. |
-| `poll()` | Reads the sensor, and loads a corrected table if it's needed. If no table keeps the full margin, that one may be up to a tick (10 ns) short of it. Call it about once a cycle. |
+| `record(request, count)` | Does the same, and the card goes idle by itself after `count` pairs, from 1 to 1,000,000. A stop or another accepted request ends the run early. |
+| `take_pairs()` | Gives the log's entries that you haven't yet taken, oldest first. It doesn't touch the card. |
+| `poll()` | Reads the sensor, logs the pairs that have ended, and loads a corrected table if it's needed. If no table keeps the full margin, that one may be up to a tick (10 ns) short of it. Call it about once a cycle. |
 | `stop()` | Stops the card when the running cycle ends, with every line low. It returns at once, and `poll` says `:still_firing` until the card is idle. The lasers may fire until `poll` says `:stopped`. |
 | `preview(rig, request)` | Plans or refuses a request with no card. |
 
 rig.stet says what each delay and limit means. To drive real hardware, provide the six operations of the `Card` port in card.stet. For a longer tour, which prints the triggers and the table, build the demo with `stet build demo/main.stet -o tmp/demo`, and run tmp/demo.
 
+## Recording a run
+With the same rig, this records three pairs while the first laser is 460 ns late.
+
+```stet
+var driver = Driver.new(rig), bench = Bench.new(rig)
+bench.delays.first = 600
+_ = with Card = edit bench { driver.record(Request { spacing: 1 * us, period: 50 * ms }, 3) }
+
+// A real card plays by itself, so you'd only poll.
+while (with Card = edit bench { driver.poll() }) != :stopped { _ = bench.run_cycles(1) }
+
+for pair in driver.take_pairs() {
+  outcome: Text = match pair.result {
+    :good(spacing) => "{spacing} ns"
+    :out_of_frame(spacing) => "{spacing} ns, but out of frame"
+    :sensor_fault(fault) => "{fault}"
+    :unmeasured => "not measured"
+  }
+
+  Console.print("Run {pair.run}, pair {pair.number}: {outcome}")
+}
+```
+
+```
+Run 1, pair 1: 540 ns, but out of frame
+Run 1, pair 2: 540 ns, but out of frame
+Run 1, pair 3: 1000 ns
+```
+
+The card counts the pairs, so a late program can't overshoot. But it only keeps its latest reading, so poll at least once a cycle if every pair is to be measured. The log is complete by `:stopped`. Once the last pair has begun, polls correct nothing, and answer as they do after a stop.
+
+| Result | When |
+|-|-|
+| `:good(spacing)` | Each flash was inside its own exposure, at least 1 ns from both ends. The margin isn't needed. |
+| `:out_of_frame(spacing)` | The reading was believable, but put a flash outside that. |
+| `:sensor_fault(fault)` | The reading was bad, as the poll said. |
+| `:unmeasured` | No poll read the sensor before the next cycle ended. |
+
+A spacing is from the first flash to the second, unrounded, and may be negative. It goes by the table that the pair really played. If the count comes from outside your program, check it with `PairCount.of(count)`, since one that's out of range is a panic and not a refusal.
+
 ## What's proved
-The proofs are about the delays that the driver was given or last measured. A flash can still miss its frame if its laser's true delay is further from that than the plan's margin, as it may be after a sudden drift, a stray reading, a restart after the lasers have cooled, or a correction that was refused. The proofs assume that the card behaves as card.stet says, that its calls return, and that memory doesn't run out.
+The proofs are about the delays that the driver was given or last measured. A flash can still miss its frame if its laser's true delay is further from that than the plan's margin, as it may be after a sudden drift, a stray reading, a restart after the lasers have cooled, or a correction that was refused. The proofs assume that the card behaves as card.stet says, that its calls return, and that memory doesn't run out. What they say of a request goes for `record` too.
 
 **Plans** (planner.stet)
 - In the plan for a request or a preview, the first flash is in the first exposure and the second flash in the second, each at least the margin from both ends. The exposures don't touch, and the spacing is within half a tick of the request.
@@ -85,8 +127,8 @@ The proofs are about the delays that the driver was given or last measured. A fl
 
 **Stopping** (sequencer.stet, proved.stet)
 - A stop arms the card with no rows and no pause, and leaves the sensor's reading alone.
-- With no request in force, a poll says `:stopped` if the card is idle and `:still_firing` if it isn't, unless it reports a bad reading.
-- After a stop ends a request, polls go on reading the sensor and reporting a bad reading, up to and including the first that finds the card idle. That one reads it after asking the card, so it gets the last cycle's. Later polls don't read it.
+- With no request in force, a poll says `:stopped` if the card is idle and `:still_firing` if it isn't, unless it reports a bad reading. A run stops being in force when a poll's reading shows that at most one pair is left to end, and that poll loads nothing.
+- After a stop ends a request, or a run is at its last pair, polls go on reading the sensor and reporting a bad reading, up to and including the first that finds the card idle. That one reads it after asking the card, so it gets the last cycle's. Later polls don't read it.
 - Once a poll has said `:stopped`, the card plays nothing until another request is accepted, whatever polls, stops, refusals and new drivers come between. That's proved on the model of the card.
 
 **Drift** (sensor.stet, sequencer.stet, proved.stet)
@@ -96,13 +138,21 @@ The proofs are about the delays that the driver was given or last measured. A fl
 - While a request is in force, every poll reads the sensor and reports a bad reading, even if a swap is waiting.
 - If the reading isn't bad and no swap is waiting, a poll only answers `:steady` if the running plan has the very edges that a new correction would. If not, it loads that correction, or gives a refusal as above.
 
+**Runs** (pairs.stet, proofs/runs.stet)
+
+These hold on the model of the card, after any series of calls and new drivers, however many cycles end between two calls to the card. They rely on the card giving each reading with its own cycle's number.
+- A run never plays more pairs than its count. If no stop or accepted request has ended it, the card only goes idle once it has played them all.
+- The log's nth entry has the run's and the pair's number of the nth pair that this driver's runs played. So each is logged once and in order, and no other cycle is. When a poll returns, every pair that ended before it began has its entry.
+- An entry's result is as in the table above, for the plan that its pair played, and for what the first poll read between that pair's end and the next cycle's. It's `:unmeasured` only if no poll got such a reading.
+
 ## What's only tested
 - The words in a refusal or a sensor fault, and which conflict a refusal picks. It needn't be the shortest.
 - That each trigger goes in the middle of its range, and that a cycle begins at its first edge. The solver's times are compared with a plain solver's.
 - The whole driver on the simulated bench, which plays the words that were written, with cycles ending between any two of the driver's calls. That's what shows a correction reaching the flashes at the next swap, and the last cycle's bad reading being reported when the card goes idle during a poll.
+- That a run which is ended early ends with the running cycle, and that a pair's fault is the same one that the poll gave. recording.tests also races runs on the bench, and compares the whole log with the flashes and exposures that the bench saw.
 - The bench itself, and the demo.
 
 Nothing has been run on real hardware.
 
 ## Speed
-A request, or a poll that finds any drift, takes the driver under 2 µs, apart from its calls to the card. If no plan keeps the full margin, the poll plans twice and takes about twice as long. A poll that finds no drift takes about 12 ns. benchmark/main.stet measures that, and runs a million cycles at 10 kHz with both lasers drifting.
+A request, or a poll that finds any drift, takes the driver under 2 µs, apart from its calls to the card. If no plan keeps the full margin, the poll plans twice and takes about twice as long. A poll that finds no drift takes about 12 ns, or about 30 ns if it logs a pair that's then taken. benchmark/main.stet measures that, and runs a million cycles at 10 kHz with both lasers drifting. One poll logs a million unpolled pairs in about 10 ms, and they take 32 MB until they're taken. test/longest_run.stet runs that.
