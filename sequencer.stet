@@ -57,8 +57,8 @@ pub unique type Driver {
   // Whether a request has ever been accepted.
   internal readonly has_started: Bool = false,
 
-  // Whether polls read the sensor. They do from an accepted request until, after a stop, one of
-  // them has found the card idle.
+  // Whether polls read the sensor. They do from an accepted request until, after a stop or a run,
+  // one of them has found the card idle.
   internal readonly is_watching: Bool = false,
 
   internal readonly loader: Loader,
@@ -123,8 +123,8 @@ pub fn Driver.request(edit self, request: Request) -> Plan fails Conflict uses c
   @start(request, count: none)
 }
 
-// Does what `request` does, but the card goes idle by itself after this many cycles. Polls
-// log each of them as a pair.
+// Does what `request` does, but the card goes idle by itself after this many cycles. Polls log
+// each of them as a pair.
 pub fn Driver.record(edit self, request: Request, count: PairCount) -> Plan fails Conflict
     uses card.Card {
   claim Driver.start.calls.size == 1 and Driver.start(request: request, count: count) called
