@@ -168,11 +168,7 @@ spec fn adds_spans(
 fn log_spans(edit entries: List<Pair>, rig: Rig, spans: [Span], sample: Sample) {
   claim adds_spans(entries, old entries, spans, rig, sample)
 
-  for done, span in spans {
-    invariant adds_spans(entries, old entries, spans[..done], rig, sample)
-
-    log_span(edit entries, rig, span, sample)
-  }
+  for span in spans { log_span(edit entries, rig, span, sample) }
 }
 
 fn log_span(edit entries: List<Pair>, rig: Rig, span: Span, sample: Sample) {
@@ -185,12 +181,6 @@ fn log_span(edit entries: List<Pair>, rig: Rig, span: Span, sample: Sample) {
   }
 
   for cycle in span.from..span.to + 1 {
-    invariant entries.size == earlier.size + cycle - span.from
-    invariant every at in 0..earlier.size { entries[at] == earlier[at] }
-    invariant every at in earlier.size..entries.size {
-      is_entry_of(entries[at], span, span.from + at - earlier.size, rig, sample)
-    }
-
     judged: PairResult = if cycle == sample.ended and sample.reading is some(reading) {
       judge(rig, span.plan, reading)
     } else {

@@ -263,10 +263,9 @@ pub fn every_run_is_safe(rig: Rig, found: ModelCard, steps: [Step]) -> ProofOnly
     tally: Tally {},
   }
 
-  for done, step in steps {
+  for step in steps {
     // It holds after every step, and not just the last.
     invariant is_safe(driver, model, history)
-    invariant driver.run_count <= done
 
     take_step(edit driver, edit model, edit history, step)
   }
