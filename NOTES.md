@@ -1,22 +1,23 @@
 # Notes
 
 ## Open questions about the spec
-None.
+- **Should a tolerance be allowed to use up the margin?** The ticket for `tolerance` says that a spacing within it gives `:steady`. But if both lasers drift alike, the spacing stays right while the flashes leave their exposures, which breaks rule 1. So a tolerance only counts while each flash keeps the rig's margin. Waiting until a flash is outside would lose two pairs each time, even to slow drift. The cost is that a tolerance saves few loads where a plan has little more than the margin, as at the tightest spacing.
 
 ## Rules that must always hold
-1. My first flash falls in the first exposure and my second flash in the second, as far apart as I asked, to the nearest tick.
+1. My first flash falls in the first exposure and my second flash in the second, whatever my tolerance. They're as far apart as I asked, to the nearest tick or within my tolerance.
 2. No device is triggered before it has recovered, even across a bank swap.
 3. Every cycle runs wholly from one table.
 4. The table plays exactly the planned edges, and each wait is a whole number of ticks.
 5. An impossible request is refused with the limits that conflict, and a possible one is accepted.
 6. A refusal leaves my running sequence alone.
-7. Drift that the sensor has seen is corrected at the next bank swap.
+7. Drift that the sensor has seen is corrected at the next bank swap, unless my tolerance covers it. A spacing that's beyond my tolerance is corrected, however slowly it crept there.
 8. Once `poll` has said `:stopped`, no laser is triggered until another request is accepted.
 9. A new driver never plans for, or reports, a reading that it found on an idle card.
 10. A correction keeps my full margin whenever it can, and never gives up more than a tick of it.
 11. A run never plays more pairs than its count, and plays fewer only if I end it early.
 12. Each pair that my driver's run played is logged once, in order, and no other cycle is.
 13. An entry never has another cycle's reading or table.
+14. With no tolerance, every answer and every table is as it was before requests had one.
 
 ## Other rules
 - What's said here of a request goes for a `record` too.
@@ -36,6 +37,8 @@ None.
 - The driver follows one believable reading, with no averaging or second opinion, and keeps it across a stop. So if `max_drift` is more than the margin, a stray reading can spoil a cycle. If either laser's half is missing or beyond `max_drift`, the whole reading is ignored. `poll` reports it while a request is in force, even if a swap is waiting.
 - After a stop ends a request, polls go on reading the sensor, up to and including the first that finds the card idle. A bad reading gives `:sensor_fault` in place of `:still_firing` or `:stopped`. A driver that has had no request accepted has none to end, so its polls don't read the sensor, even after its stop.
 - A reading that comes in while a table is being loaded is corrected at the swap after that table's.
+- A tolerance above 0 covers a reading if, with that reading, the running table's unrounded spacing is within the tolerance of the one that was asked for, and each flash is at least the full margin from both ends of its exposure. The poll then says `:steady`, even if no correction would be possible. Otherwise it does what it would with no tolerance.
+- A tolerance belongs to its request, and lasts through its corrections. It changes no plan and no refusal, so a request still plans for the latest reading, even one that the last request's tolerance covered.
 - When no plan keeps the full margin, a correction is planned for a tick less, and at least 1 ns. It may use the whole tick where a few nanoseconds would do. Every other limit holds. Requests and previews need the full margin.
 - If that's impossible too, `poll` names a conflict at the full margin, and the old table keeps running.
 - A run is over, as if it had been stopped, once a poll finds that the card has swapped to it and at most one pair is left to end. The poll goes by the moment when it reads the sensor.
