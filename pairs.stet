@@ -3,7 +3,7 @@
 import ./card { Reading, Sample, tick_nanos }
 import ./loader { Swap }
 import ./planner { Plan }
-import ./rig { Flash, Rig }
+import ./rig { Rig }
 import ./sensor { SensorFault }
 
 pub type PairCount = card.CycleCount
@@ -47,16 +47,11 @@ fn judge(rig: Rig, plan: Plan, reading: Reading) -> PairResult {
 
   delays = sensor.delays_from(reading, rig) catch fault { return :sensor_fault(fault) }
   measured = Plan { ..plan, delays }
-  if is_in_frame(rig, measured, :first) and is_in_frame(rig, measured, :second) {
+  if planner.is_framed(rig, measured, margin: 1) {
     :good(measured.spacing())
   } else {
     :out_of_frame(measured.spacing())
   }
-}
-
-fn is_in_frame(rig: Rig, plan: Plan, flash: Flash) -> Bool {
-  line = plan.shot(flash).camera
-  line.rise * tick_nanos < plan.flash_time(flash) - rig.camera.delay < line.fall * tick_nanos
 }
 
 // The cycles of a run that play one table, and haven't been logged. Both ends are included.

@@ -2,7 +2,7 @@
 
 import ./card { bank_rows, max_wait, tick_nanos }
 import ./conflict { Amount, Conflict, Limit }
-import ./rig { Delays, Flash, Laser, Range, Request, Rig, max_nanos }
+import ./rig { Delays, Flash, Laser, Nanos, Range, Request, Rig, max_nanos }
 import ./solver { Bound }
 
 part proofs/planner
@@ -34,6 +34,18 @@ pub fn Plan.flash_time(self, flash: Flash) -> Int {
 // The spacing and the period that were programmed, in nanoseconds.
 pub fn Plan.spacing(self) -> Int { @flash_time(:second) - @flash_time(:first) }
 pub fn Plan.period(self) -> Int { @period_ticks * tick_nanos }
+
+// Whether each flash is at least this far from both ends of its own exposure.
+pub fn is_framed(rig: Rig, plan: Plan, margin: Nanos) -> Bool {
+  clearance(rig, plan, :first) >= margin and clearance(rig, plan, :second) >= margin
+}
+
+// From the flash to the nearer end of its exposure. It's negative if the flash is outside.
+fn clearance(rig: Rig, plan: Plan, flash: Flash) -> Int {
+  line = plan.shot(flash).camera
+  time = plan.flash_time(flash) - rig.camera.delay
+  min(time - line.rise * tick_nanos, line.fall * tick_nanos - time)
+}
 
 // The solver's unknowns. A lamp's or a shutter's falling edge just follows its rising edge.
 type Event = start | lamp(Flash) | shutter(Flash) | open(Flash) | close(Flash)
