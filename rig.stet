@@ -54,7 +54,14 @@ pub data Rig {
 }
 
 // Two flashes `spacing` apart, once in each `period`.
-pub data Request { spacing: Nanos, period: Nanos }
+pub data Request {
+  spacing: Nanos,
+  period: Nanos,
+
+  // How far the spacing may be off, either way, before a poll corrects it. It only counts while
+  // each flash keeps the rig's margin. With 0, polls correct any drift that moves an edge.
+  tolerance: Nanos = 0,
+}
 
 // The time from each shutter's trigger to its flash, which drifts as a laser warms up.
 pub data Delays { first: Nanos, second: Nanos }

@@ -31,7 +31,9 @@ pub fn lab_rig() -> Rig {
 // The README's rig, whose lasers are alike.
 pub fn readme_rig() -> Rig { Rig { ..lab_rig(), second_laser: nd_yag(140) } }
 
-pub fn at_20_hz(spacing: Int) -> Request { Request { spacing, period: 50 * ms } }
+pub fn at_20_hz(spacing: Int, tolerance: Int = 0) -> Request {
+  Request { spacing, period: 50 * ms, tolerance }
+}
 
 fn small_device(edit rng: Rng) -> Device {
   Device { delay: rng.below(80), pulse: rng.below(40), recovery: rng.below(450) }

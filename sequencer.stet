@@ -196,13 +196,14 @@ pub type Poll =
   | stopped  // The card is idle, and will fire nothing until a request is accepted.
   | still_firing  // No request is in force, or a run is at its last pair. The card isn't idle yet.
   | swap_pending  // The card hasn't yet swapped to the last table that was loaded.
-  | steady  // The running table is still the right one.
+  | steady  // The running table is still the right one, or is within the request's tolerance.
   | corrected(Plan)  // A laser has drifted, and this plan plays the next cycle, if any.
   | cannot_correct(Conflict)  // The request is now impossible, even a tick short of the margin.
   | sensor_fault(SensorFault)  // The reading was ignored. This hides any other answer.
 
-// Reads the light sensor, and loads a corrected table if a laser has drifted. If no table keeps the
-// full margin, that may be up to a tick short. Call it about once a cycle, or as often as you like.
+// Reads the light sensor, and loads a corrected table if a laser has drifted, unless the request's
+// tolerance covers that. If no table keeps the full margin, the new one may be up to a tick short.
+// Call it about once a cycle, or as often as you like.
 pub fn Driver.poll(edit self) -> Poll uses card.Card {
   claim if result is :corrected(plan) {
     Loader.load(rig: @rig, plan: plan) returned _
@@ -298,6 +299,7 @@ pub fn Driver.poll(edit self) -> Poll uses card.Card {
   prove @loader.played is not none
   running = @loader.played else panic("a request was accepted, but no plan was loaded")
   if @delays == running.delays { return :steady }
+  if is_tolerated(@rig, Plan { ..running, delays: @delays }, request) { return :steady }
 
   plan = planner.correction(@rig, @delays, request) catch refusal {
     return :cannot_correct(refusal)
@@ -310,6 +312,13 @@ pub fn Driver.poll(edit self) -> Poll uses card.Card {
   swap = @loader.load(@rig, plan, length)
   @log.note_load(swap, @run, plan)
   :corrected(plan)
+}
+
+// The spacing alone won't do, since lasers that drift alike keep it as they leave their exposures.
+fn is_tolerated(rig: Rig, measured: Plan, request: Request) -> Bool {
+  request.tolerance > 0
+    and (measured.spacing() - request.spacing).abs() <= request.tolerance
+    and planner.is_framed(rig, measured, margin: max(rig.margin, 1))
 }
 
 // Takes the delays from the sensor, unless it's at fault.

@@ -2,7 +2,7 @@ import random
 import ./bench { Bench, Cycle }
 import ./card { Line, Reading, Row, tick_nanos }
 import ./event_table { EventTable }
-import ./rig { Flash, Range, ms, us }
+import ./rig { Flash, Range, max_nanos, ms, us }
 import ./samples { at_20_hz, lab_rig, readme_rig, small_request, small_rig }
 
 // A driver and the bench that it's wired to.
@@ -869,4 +869,155 @@ test "however slow the bus is, a run plays its count and each spacing is its own
   }
 
   expect logged[5].result is :good(_)
+}
+
+// A lab that has just had a request accepted, and has yet to play a cycle.
+fn tolerant_lab(spacing: Int, tolerance: Int, rig: Rig = readme_rig()) -> Lab {
+  var lab = Lab.new(rig)
+  _ = lab.request(at_20_hz(spacing, tolerance))
+  lab
+}
+
+// Plays a cycle with these true delays, and then polls.
+fn Lab.drift_to(edit self, first: Int, second: Int) -> Poll {
+  @bench.delays = Delays { first, second }
+  expect @bench.run_cycles(1).size == 1 and @bench.faults == []
+  @poll()
+}
+
+test "a spacing that's off by at most the tolerance loads nothing"
+    with Card = Bench.new(readme_rig()) {
+  var driver = Driver.new(readme_rig())
+  _ = driver.request(at_20_hz(5 * us, tolerance: 30))
+  written = Card.write_row.calls.size
+  for delay in [170, 110] {
+    Card.delays.second = delay
+    _ = Card.run_cycles(1)
+    expect driver.poll() == :steady
+  }
+
+  expect Card.disarm.calls.size == 1 and Card.arm.calls.size == 1
+  expect Card.write_row.calls.size == written
+
+  Card.delays.second = 171
+  _ = Card.run_cycles(1)
+  expect driver.poll() is :corrected(_) and Card.arm.calls.size == 2
+  expect Card.run_cycles(2).filter_map(cycle => cycle.spacing()) == [5_031, 5_001]
+}
+
+test "a spacing that creeps beyond the tolerance is corrected, each time" {
+  var lab = tolerant_lab(5 * us, 30)
+  for delay in 150..=220 by 10 {
+    expect word_for(lab.drift_to(140, delay))
+      == if delay is 180 | 220 { "corrected" } else { "steady" }
+  }
+}
+
+test "a run with a tolerance doesn't chase jitter, and its log has the true spacings" {
+  var lab = Lab.new(readme_rig()), cycles = List<Cycle>(), results = List<PairResult>()
+  _ = lab.record(at_20_hz(5 * us, tolerance: 20), 1_000)
+  for number in 1..=1_000 {
+    is_odd = number % 2 == 1
+    lab.bench.delays.second = if is_odd { 130 } else { 150 }
+    results.push(:good(if is_odd { 4_990 } else { 5_010 }))
+    cycles.append(lab.bench.run_cycles(1))
+    expect lab.poll() is not :corrected(_)
+  }
+
+  for at in 1..1_000 { expect cycles[at].start == cycles[at - 1].end }
+  expect lab.driver.take_pairs() == entries(1, results)
+
+  var chasing = recording_lab(5 * us, 1_000)
+  expect chasing.drift_to(140, 130) is :corrected(_)
+}
+
+test "a tolerance is of the spacing and not of each laser, and it hides no fault" {
+  for (first, second, words) in [
+    (180, 200, "steady"),
+    (120, 160, "corrected"),
+    (1_640, 1_640, "the first laser can't have drifted to 1,640 ns"),
+  ] {
+    var lab = tolerant_lab(5 * us, 30)
+    expect word_for(lab.drift_to(first, second)) == words
+  }
+}
+
+test "a tolerance is measured from the spacing that was asked for, before rounding" {
+  var lab = Lab.new(readme_rig())
+  expect lab.request(at_20_hz(5_004, tolerance: 10)).spacing() == 5_000
+  expect lab.drift_to(140, 154) == :steady
+  expect lab.drift_to(140, 133) is :corrected(plan) and plan.spacing() == 5_003
+
+  // No table would do better.
+  var strict = tolerant_lab(5_004, 2)
+  expect strict.drift_to(140, 140) == :steady
+}
+
+test "an accepted request brings its own tolerance, and a refused one doesn't" {
+  var lab = tolerant_lab(5 * us, 100)
+  expect lab.drift_to(140, 200) == :steady
+  expect lab.request(at_20_hz(500)) fails Conflict { .. }
+  expect lab.poll() == :steady
+  expect lab.request(at_20_hz(5 * us)).delays == Delays { first: 140, second: 200 }
+  expect lab.poll() == :swap_pending
+  expect lab.drift_to(140, 210) is :corrected(_)
+}
+
+test "a tolerance changes no plan and no refusal" {
+  rig = readme_rig()
+  expect preview(rig, at_20_hz(5 * us, tolerance: 1_000)) == preview(rig, at_20_hz(5 * us))
+  expect preview(rig, at_20_hz(790)) fails Conflict { needs, allows }
+    and preview(rig, at_20_hz(790, tolerance: 1_000)) fails Conflict {
+      needs: same_needs,
+      allows: same_allows,
+    }
+    and same_needs == needs
+    and same_allows == allows
+}
+
+test "with no tolerance, drift that leaves the spacing exact is still corrected" {
+  var lab = tolerant_lab(5 * us, 0)
+  expect lab.drift_to(180, 180) is :corrected(_)
+}
+
+test "a tolerance only counts while each flash keeps the margin" {
+  // At this spacing, each flash is planned 300 ns from the change of frames.
+  for (first, second, words) in [
+    (240, 240, "steady"),
+    (241, 241, "corrected"),
+    (600, 600, "corrected"),
+    (40, 40, "steady"),
+    (39, 39, "corrected"),
+    (140, 39, "corrected"),
+  ] {
+    var lab = tolerant_lab(1 * us, each(101, max_nanos))
+    expect word_for(lab.drift_to(first, second)) == words
+    _ = lab.bench.run_cycles(1)
+    expect least_margin(lab.bench.run_cycles(1)[0]) >= 200
+  }
+}
+
+test "with a margin of 0, a tolerance never leaves a flash on the very end of its exposure" {
+  var lab = tolerant_lab(1 * us, 30, Rig { ..readme_rig(), margin: 0 })
+  expect lab.drift_to(439, 439) == :steady
+  expect lab.drift_to(440, 440) is :corrected(_)
+}
+
+test "with a tolerance, lasers that creep alike never cost a frame" {
+  var lab = tolerant_lab(1 * us, 30)
+  for delay in 140..1_140 by 5 {
+    lab.bench.delays = Delays { first: delay, second: delay }
+    expect lab.spacings(1) == [1_000]
+    expect lab.poll() is :steady | :corrected(_)
+  }
+}
+
+test "drift that can't be corrected is only reported beyond the tolerance" {
+  // The second shutter's pulse ends with the cycle, so it can't be triggered any later.
+  var rig = readme_rig()
+  rig.first_laser.pump = Range { min: 180 * us, max: 180 * us }
+  rig.second_laser.shutter.pulse = 50 * ms - 187_010
+  var lab = tolerant_lab(5 * us, 30, rig)
+  expect lab.drift_to(140, 110) == :steady
+  expect lab.drift_to(140, 109) is :cannot_correct(_)
 }
