@@ -88,7 +88,8 @@ test "whatever races with a run, it keeps to its count and its log is what happe
       trial.bench.bus_ticks = rng.below(1 << rng.below(8))
       trial.bench.delays = drifted(rig, edit rng)
       trial.bench.run_ticks(rng.below(100))
-      request = Request { spacing: rng.below(250), period: 450 + 10 * step }
+      tolerance = if rng.below(2) == 0 { 0 } else { rng.below(100) }
+      request = Request { spacing: rng.below(250), period: 450 + 10 * step, tolerance }
       match rng.below(20) {
         0 => {
           with Card = edit trial.bench { trial.driver.stop() }

@@ -1021,3 +1021,47 @@ test "drift that can't be corrected is only reported beyond the tolerance" {
   expect lab.drift_to(140, 110) == :steady
   expect lab.drift_to(140, 109) is :cannot_correct(_)
 }
+
+// The cycle after a poll plays the table that the poll judged. So if the lasers hold still, the
+// bench shows whether that table was good enough.
+test "a poll is steady if the bench sees a good enough cycle, or else corrects as ever" (
+  seed: u32,
+) {
+  var rng = random.new(seed)
+  for _ in 0..30 {
+    rig = small_rig(edit rng)
+    request = Request { ..small_request(edit rng), tolerance: rng.below(1 << rng.below(8)) }
+    var lab = Lab.new(rig)
+    _ = lab.request(request) catch _ { continue }
+    for _ in 0..20 {
+      nominal = rig.nominal_delays()
+      most = 1 << rng.below(6)
+      answer = lab.drift_to(
+        max(nominal.first + rng.between(-most, most), 0),
+        max(nominal.second + rng.between(-most, most), 0),
+      )
+
+      judged = lab.bench.run_cycles(1)[0]
+      if is_good_enough(judged, rig, request) {
+        expect answer == :steady
+        continue
+      }
+
+      fresh = planner.correction(rig, lab.bench.delays, request) catch refusal {
+        expect answer == :cannot_correct(refusal)
+        continue
+      }
+
+      is_same = loaded(request, fresh).words == judged.words
+      expect answer == if is_same { Poll.steady } else { :corrected(fresh) }
+    }
+  }
+}
+
+fn is_good_enough(cycle: Cycle, rig: Rig, request: Request) -> Bool {
+  spacing = cycle.spacing() else panic("a laser didn't fire")
+  request.tolerance > 0
+    and request.spacing - request.tolerance <= spacing <= request.spacing + request.tolerance
+    and cycle.frames() == [[Flash.first], [Flash.second]]
+    and least_margin(cycle) >= max(rig.margin, 1)
+}
