@@ -385,6 +385,28 @@ pub spec fn is_beyond_correction(rig: Rig, delays: Delays, request: Request) -> 
   is_impossible(with_a_tick_less_margin(rig), delays, request)
 }
 
+// With these delays, the plan's spacing is off by no more than this, either way.
+pub spec fn Plan.is_spaced_within(self, delays: Delays, request: Request, most: Int) -> Bool {
+  spacing = (@second.shutter.rise - @first.shutter.rise) * tick_nanos + delays.second - delays.first
+  request.spacing - most <= spacing <= request.spacing + most
+}
+
+// With these delays, each flash is at least this far inside its own exposure, and at least 1 ns.
+pub spec fn Plan.keeps_margin(self, rig: Rig, delays: Delays, margin: Int) -> Bool {
+  first = @first.shutter.rise * tick_nanos + delays.first
+  second = @second.shutter.rise * tick_nanos + delays.second
+  least = max(margin, 1)
+  opens(rig, @first) + least <= first <= closes(rig, @first) - least
+    and opens(rig, @second) + least <= second <= closes(rig, @second) - least
+}
+
+// The request's tolerance lets this plan play on, though the lasers now have these delays.
+pub spec fn Plan.is_good_enough(self, rig: Rig, delays: Delays, request: Request) -> Bool {
+  request.tolerance > 0
+    and @is_spaced_within(delays, request, request.tolerance)
+    and @keeps_margin(rig, delays, rig.margin)
+}
+
 // What a limit comes to in nanoseconds, going by what the researcher gave. It's written apart from
 // `Problem.nanos`, which it checks.
 spec fn given(limit: Limit, rig: Rig, delays: Delays, request: Request) -> Int {
@@ -505,5 +527,23 @@ pub fn correction(rig: Rig, delays: Delays, request: Request) -> Plan fails Conf
   plan(rig, delays, request) catch conflict {
     lenient = Rig { ..rig, margin: max(rig.margin - tick_nanos, 0) }
     plan(lenient, delays, request) catch _ { fail conflict }
+  }
+}
+
+// A tolerance changes no plan and no refusal.
+pub proof fn tolerance_is_ignored(rig: Rig, delays: Delays, request: Request) {
+  spec strict = Request { ..request, tolerance: 0 }
+
+  claim if plan(rig, delays, strict) returns planned { plan(rig, delays, request) returns planned }
+  claim if plan(rig, delays, strict) fails Conflict(refusal) {
+    plan(rig, delays, request) fails Conflict(same) and same == refusal
+  }
+
+  claim if correction(rig, delays, strict) returns planned {
+    correction(rig, delays, request) returns planned
+  }
+
+  claim if correction(rig, delays, strict) fails Conflict(refusal) {
+    correction(rig, delays, request) fails Conflict(same) and same == refusal
   }
 }

@@ -247,19 +247,33 @@ pub fn Driver.poll(edit self) -> Poll uses card.Card {
     }
   }
 
-  // The harm: drift that's been seen, and is neither corrected nor reported.
+  // The harm: drift that's been seen, and is neither tolerated, corrected nor reported.
   claim if @wanted is some(request) {
     match result {
       :steady => @loader.armed is none
         and @loader.played is some(running)
-        and planner.correction(@rig, @delays, request) returns fresh
-        and running.has_edges_of(fresh)
+        and (running.is_good_enough(@rig, @delays, request)
+          or (planner.correction(@rig, @delays, request) returns fresh
+            and running.has_edges_of(fresh)))
       :corrected(plan) => plan == planner.correction(@rig, @delays, request)
         and @loader.played is some(running)
         and not running.has_edges_of(plan)
       :cannot_correct(refusal) => planner.explains(refusal, @rig, @delays, request)
       :stopped | :still_firing | :swap_pending | :sensor_fault(_) => true
     }
+  }
+
+  // The harm: a load or an alarm for jitter that the researcher can live with.
+  claim if @wanted is some(request) and result is :corrected(_) | :cannot_correct(_) {
+    @loader.played is some(running) and not running.is_good_enough(@rig, @delays, request)
+  }
+
+  // The harms: an error that creeps up unnoticed, and a flash that leaves its frame while polls say
+  // that all is well.
+  claim if @wanted is some(request) and result is :steady {
+    @loader.played is some(running)
+      and running.is_spaced_within(@delays, request, max(request.tolerance, card.tick_nanos / 2))
+      and running.keeps_margin(@rig, @delays, @rig.margin - card.tick_nanos)
   }
 
   // The harms: a frame that's lost for want of a tick, and margin that's given up needlessly.
