@@ -1,12 +1,13 @@
-// Times the driver's own work, on a card whose calls cost nothing. Then it runs a million cycles at
-// 10 kHz on the bench, with both lasers drifting, and exits with 1 if any frame was wrong.
+// Times the driver's own work, on a card whose calls cost nothing, and shows what some tolerances
+// make of jitter. Then it runs a million cycles at 10 kHz on the bench, with both lasers drifting,
+// and exits with 1 if any frame was wrong.
 
 import random
 import sequencer { Driver }
 import extra/timing
 import sequencer/bench { Bench }
 import sequencer/card { Bank, Card, Length, Reading, RowCount, RowIndex, Sample, Status }
-import sequencer/rig { Camera, Device, Flash, Laser, Range, Request, Rig, us }
+import sequencer/rig { Camera, Delays, Device, Flash, Laser, Range, Request, Rig, us }
 
 const period = 100 * us
 const cycle_count = 1_000_000
@@ -55,6 +56,11 @@ fn time_calls() -> Text {
   var driver = Driver.new(high_speed_rig()), instant = InstantCard {}
   var tight = Driver.new(high_speed_rig())
   _ = with Card = edit instant { tight.request(Request { spacing: 500, period }) }
+  var tolerant = Driver.new(high_speed_rig())
+  _ = with Card = edit instant {
+    tolerant.request(Request { spacing: 2 * us, period, tolerance: 400 })
+  }
+
   steps = timing.inputs(List.filled_by(16, i => i * 20))
   report = timing.run((edit timer) => {
     timer.time("request", steps, step => {
@@ -77,6 +83,11 @@ fn time_calls() -> Text {
       instant.second_delay = 700 + step
       _ = with Card = edit instant { driver.poll() }
       instant.checksum
+    })
+
+    timer.time("tolerant poll", steps, step => {
+      instant.second_delay = 701 + step
+      with Card = edit instant { tolerant.poll() is :steady }
     })
 
     // At the tightest spacing, these delays leave no plan with the full margin.
@@ -106,8 +117,37 @@ fn time_calls() -> Text {
   report.text()
 }
 
+// A shutter's delay, with 5 ns rms of jitter.
+fn jittered(edit rng: random.Rng) -> Int {
+  700 + ((5.0 * rng.normal()).round().to_int() else panic("the jitter wasn't finite"))
+}
+
+// Records the longest run, with lasers that jitter and don't drift.
+fn try_tolerance(tolerance: Int) -> Text {
+  var driver = Driver.new(high_speed_rig()), bench = Bench.new(high_speed_rig())
+  var rng = random.new(1)
+  var loads = 0, pauses = 0, squared_error = 0, last_end: Int? = none
+  request = Request { spacing: 2 * us, period, tolerance }
+  _ = with Card = edit bench { driver.record(request, cycle_count) }
+  for _ in 0..cycle_count {
+    bench.delays = Delays { first: jittered(edit rng), second: jittered(edit rng) }
+    cycle = bench.run_cycles(1)[0]
+    spacing = cycle.spacing() else panic("a laser didn't fire")
+    squared_error += (spacing - request.spacing).pow(2)
+    if last_end is some(end) and cycle.start > end { pauses += 1 }
+    last_end = cycle.end
+    if (with Card = edit bench { driver.poll() }) is :corrected(_) { loads += 1 }
+  }
+
+  rms = (F64(squared_error) / F64(cycle_count)).sqrt().to_fixed(1)
+  "Tolerance {tolerance} ns: {share(loads)} loads, {share(pauses)} pauses, {rms} ns rms error."
+}
+
+fn share(cycles: Int) -> Text { "{(100.0 * F64(cycles) / F64(cycle_count)).to_fixed(2)}%" }
+
 fn main() -> u8 {
   Console.print(time_calls())
+  for tolerance in 0..=40 by 10 { Console.print(try_tolerance(tolerance)) }
 
   var driver = Driver.new(high_speed_rig())
   var bench = Bench.new(high_speed_rig())
