@@ -1,5 +1,5 @@
 # sequencer
-A driver for a timing card that fires two lasers and a camera, to photograph a flow twice, microseconds apart. You give it the flash spacing and your devices' delays and recovery times. It works backward to the lamp, shutter and camera triggers, merges their edges into a short looping table, and loads the card's spare bank while the card runs. When the light sensor shows that a laser has drifted, it corrects that at the next bank swap. It can also record a set number of image pairs, and log the spacing that each really had.
+A driver for a timing card that fires two lasers and a camera, to photograph a flow twice, microseconds apart. You give it the flash spacing and your devices' delays and recovery times. It works backward to the lamp, shutter and camera triggers, merges their edges into a short looping table, and loads the card's spare bank while the card runs. When the light sensor shows that a laser has drifted, it corrects that at the next bank swap, unless it's within a tolerance that you gave. It can also record a set number of image pairs, and log the spacing that each really had.
 
 A simulated card and devices come with it, so it needs no hardware.
 
@@ -54,7 +54,7 @@ It prints 5060 ns twice and then 5000 ns, since the second cycle has begun by th
 | Call | What it does |
 |-|-|
 | `Driver.new(rig)` | Makes a driver. A card has one at a time, and a new one can take over a running card. If it starts on an idle card it plans for the rig's delays, and on a running one for the latest reading. So to change a laser, stop, poll until `:stopped`, and make a new driver. |
-| `request(request)` | Returns the `Plan` that starts when the running cycle ends, or fails with a `Conflict`. |
+| `request(request)` | Returns the `Plan` that starts when the running cycle ends, or fails with a `Conflict`. A request has a `spacing`, a `period` and, if you like, a `tolerance`. |
 | `record(request, count)` | Does the same, and the card goes idle by itself after `count` pairs, from 1 to 1,000,000. A stop or another accepted request ends the run early. |
 | `take_pairs()` | Gives the log's entries that you haven't yet taken, oldest first. It doesn't touch the card. |
 | `poll()` | Reads the sensor, logs the pairs that have ended, and loads a corrected table if it's needed. If no table keeps the full margin, that one may be up to a tick (10 ns) short of it. Call it about once a cycle. |
@@ -62,6 +62,29 @@ It prints 5060 ns twice and then 5000 ns, since the second cycle has begun by th
 | `preview(rig, request)` | Plans or refuses a request with no card. |
 
 rig.stet says what each delay and limit means. To drive real hardware, provide the six operations of the `Card` port in card.stet. For a longer tour, which prints the triggers and the table, build the demo with `stet build demo/main.stet -o tmp/demo`, and run tmp/demo.
+
+## Choosing a tolerance
+Lasers jitter from shot to shot, and by default the driver takes each wobble for drift. To stop that, give `request` or `record` a tolerance.
+
+```stet
+Request { spacing: 5 * us, period: 50 * ms, tolerance: 40 }
+```
+
+A poll then works out the spacing that the running table gives with the latest believable reading. If that's within the tolerance of the spacing that you asked for, either way and with neither rounded, it says `:steady`. Otherwise it corrects all the way back to the nearest tick. The tolerance lasts until another request is accepted, and changes no plan or refusal. The default of 0 corrects any drift that moves an edge.
+
+**Start with five or six times the spacing's rms jitter, if you can accept an error that large.** That jitter is about 1.4 times one laser's, if the two are alike and independent. To measure it, record a short run with a very large tolerance, and take the standard deviation of the log's spacings. A smaller tolerance lets stray shots set off corrections, which add to the error. A larger one lets real drift go further before it's corrected, though the log still has each measured pair's own spacing.
+
+This is a million simulated pairs with no drift, and 5 ns rms on each laser, which is 7.1 ns on the spacing. benchmark/main.stet prints it.
+
+| Tolerance | Cycles with a load | Cycles with a pause | The spacing's rms error |
+|-|-|-|-|
+| 0 | 79% | 31% | 10.4 ns |
+| 10 ns | 27% | 14% | 9.7 ns |
+| 20 ns | 2% | 1% | 8.4 ns |
+| 30 ns | 0.03% | 0.01% | 7.5 ns |
+| 40 ns | under 0.01% | under 0.01% | 7.1 ns |
+
+**A tolerance only counts while each flash keeps the rig's margin.** Lasers that drift alike keep their spacing as they leave their exposures. So if a reading puts a flash nearer than the margin to an end of its exposure, the poll does what it would with no tolerance. Leave room for the jitter on top of the margin. On the rig above, a spacing of 800 ns leaves none, so a tolerance saves few loads there, and 900 ns leaves 50 ns.
 
 ## Recording a run
 With the same rig, this records three pairs while the first laser is 460 ns late.
@@ -136,7 +159,10 @@ The proofs are about the delays that the driver was given or last measured. A fl
 - The exception is a request that finds the card idle before the driver has had one accepted. That sets the delays to the rig's, and nothing else changes them. On the model of the card, they stay the rig's and no poll reports a fault until a cycle has ended.
 - Every request reads the sensor and plans for the driver's delays. It doesn't report a bad reading.
 - While a request is in force, every poll reads the sensor and reports a bad reading, even if a swap is waiting.
-- If the reading isn't bad and no swap is waiting, a poll only answers `:steady` if the running plan has the very edges that a new correction would. If not, it loads that correction, or gives a refusal as above.
+- If the reading isn't bad and no swap is waiting, a poll answers `:steady` if the tolerance covers the driver's delays. That takes a tolerance above 0, a running plan whose spacing with those delays is within it, and the full margin for each flash.
+- Otherwise, and so always with no tolerance, it only answers `:steady` if the running plan has the very edges that a new correction would. If not, it loads that correction, or gives a refusal as above.
+- So whenever a poll says `:steady`, the running plan's spacing with the driver's delays is within the tolerance or half a tick of the request, however slowly it drifted. Each flash is then inside its exposure, and at most a tick short of the margin.
+- A tolerance changes no plan, correction or refusal that the planner gives. An accepted request brings its own, and neither a refusal nor a correction changes it.
 
 **Runs** (pairs.stet, proofs/runs.stet)
 
@@ -150,9 +176,9 @@ These hold on the model of the card, after any series of calls and new drivers, 
 - That each trigger goes in the middle of its range, and that a cycle begins at its first edge. The solver's times are compared with a plain solver's.
 - The whole driver on the simulated bench, which plays the words that were written, with cycles ending between any two of the driver's calls. That's what shows a correction reaching the flashes at the next swap, and the last cycle's bad reading being reported when the card goes idle during a poll.
 - That a run which is ended early ends with the running cycle, and that a pair's fault is the same one that the poll gave. recording.tests also races runs on the bench, and compares the whole log with the flashes and exposures that the bench saw.
-- The bench itself, and the demo.
+- The bench itself, and the demo. The advice on choosing a tolerance comes from a simulation with Gaussian jitter.
 
 Nothing has been run on real hardware.
 
 ## Speed
-A request, or a poll that finds any drift, takes the driver under 2 µs, apart from its calls to the card. If no plan keeps the full margin, the poll plans twice and takes about twice as long. A poll that finds no drift takes about 12 ns, or about 30 ns if it logs a pair that's then taken. benchmark/main.stet measures that, and runs a million cycles at 10 kHz with both lasers drifting. One poll logs a million unpolled pairs in about 10 ms, and they take 32 MB until they're taken. test/longest_run.stet runs that.
+A request, or a poll that has to plan for drift, takes the driver under 2 µs, apart from its calls to the card. If no plan keeps the full margin, the poll plans twice and takes about twice as long. A poll that finds no drift, or only what its tolerance covers, takes about 12 ns, or about 30 ns if it logs a pair that's then taken. benchmark/main.stet measures that, and runs a million cycles at 10 kHz with both lasers drifting. One poll logs a million unpolled pairs in about 10 ms, and they take 32 MB until they're taken. test/longest_run.stet runs that.
