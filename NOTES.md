@@ -1,7 +1,7 @@
 # Notes
 
 ## Open questions about the spec
-- **Should a tolerance be allowed to use up the margin?** The ticket for `tolerance` says that a spacing within it gives `:steady`. But if both lasers drift alike, the spacing stays right while the flashes leave their exposures, which breaks rule 1. So a tolerance only counts while each flash keeps the rig's margin. Waiting until a flash is outside would lose two pairs each time, even to slow drift. The cost is that a tolerance saves few loads where a plan has little more than the margin, as at the tightest spacing.
+- **Should a tolerance be allowed to use up the margin?** The ticket for `tolerance` says that a spacing within it gives `:steady`. But if both lasers drift alike, the spacing stays right while the flashes leave their exposures, which breaks rule 1. So a tolerance only counts while each flash keeps the rig's margin. Waiting until a flash is outside would lose two pairs each time, even to slow drift. The cost is that jitter still causes loads where a plan has little more than the margin, as at the tightest spacing.
 
 ## Rules that must always hold
 1. My first flash falls in the first exposure and my second flash in the second, whatever my tolerance. They're as far apart as I asked, to the nearest tick or within my tolerance.

@@ -84,7 +84,7 @@ This is a million simulated pairs with no drift, and 5 ns rms on each laser, whi
 | 30 ns | 0.03% | 0.01% | 7.5 ns |
 | 40 ns | under 0.01% | under 0.01% | 7.1 ns |
 
-**A tolerance only counts while each flash keeps the rig's margin.** Lasers that drift alike keep their spacing as they leave their exposures. So if a reading puts a flash nearer than the margin to an end of its exposure, the poll does what it would with no tolerance. Leave room for the jitter on top of the margin. On the rig above, a spacing of 800 ns leaves none, so a tolerance saves few loads there, and 900 ns leaves 50 ns.
+**A tolerance only counts while each flash keeps the rig's margin.** Lasers that drift alike keep their spacing as they leave their exposures. So if a reading puts a flash nearer than the margin to an end of its exposure, the poll does what it would with no tolerance. Leave room for the jitter on top of the margin. On the rig above, a spacing of 800 ns leaves none, so with this jitter about a third of cycles still have a load at a tolerance of 40 ns. A spacing of 900 ns leaves 50 ns, which is enough.
 
 ## Recording a run
 With the same rig, this records three pairs while the first laser is 460 ns late.
