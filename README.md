@@ -127,7 +127,9 @@ The card counts the pairs, so a late program can't overshoot. But it only keeps 
 A spacing is from the first flash to the second, unrounded, and may be negative. It goes by the table that the pair really played. If the count comes from outside your program, check it with `PairCount.of(count)`, since one that's out of range is a panic and not a refusal.
 
 ## What's proved
-The proofs are about the delays that the driver was given or last measured. A flash can still miss its frame if its laser's true delay is further from that than the plan's margin, as it may be after a sudden drift, a stray reading, a restart after the lasers have cooled, or a correction that was refused. The proofs assume that the card behaves as card.stet says, that its calls return, and that memory doesn't run out. What they say of a request goes for `record` too.
+The proofs go by *the driver's delays*, which are the lasers' delays as the rig gave them or as the sensor last measured them. The true ones may differ, after jitter, a sudden drift, a stray or ignored reading, or a restart with lasers that have cooled. The real spacing can then be off, and a flash can miss its frame if the difference is more than its margin. The same goes for a table that plays on while its correction is waiting, or after one was refused. The log trusts the sensor too, so a believable stray reading can give its pair a wrong result.
+
+The proofs assume that the card behaves as card.stet says, that its calls return, and that memory doesn't run out. "On the model" means that the real driver is proved against proved.stet's model of such a card. What's said of a request goes for `record` too.
 
 **Plans** (planner.stet)
 - In the plan for a request or a preview, the first flash is in the first exposure and the second flash in the second, each at least the margin from both ends. The exposures don't touch, and the spacing is within half a tick of the request.
@@ -136,46 +138,46 @@ The proofs are about the delays that the driver was given or last measured. A fl
 - Planning always ends in a plan or a refusal, and never in a panic.
 
 **Refusals** (planner.stet, solver.stet)
-- A request is only refused if no plan at all could do the above, for the delays last measured, with its spacing and period rounded to ticks. A period over the driver's limit of about 26.8 s counts as impossible. Close to a limit, rounding alone can rule out a request.
+- A request is only refused if no plan at all could do the above, for the driver's delays, with its spacing and period rounded to ticks. A period over the driver's limit of about 26.8 s counts as impossible. Close to a limit, rounding alone can rule out a request, so 1 ns of jitter can get one refused that was accepted before.
 - A correction is only refused if no plan would do even a tick short of the margin. The refusal is the one for the full margin.
-- The limits that a refusal names do conflict: on any rig, a plan only works if those that it needs fit in those that it allows.
-- It quotes each limit as you gave it, except that the spacing and the period are rounded, a shutter's delay is the last one measured, and a margin, a pulse or an interframe time of 0 is 1 ns. What's needed adds up to more than what's allowed, counting up to 81 ns that it may put down to rounding edges to ticks.
+- A refusal names some limits that have to fit inside others, on any rig, and don't on yours. It may put up to 81 ns of the excess down to rounding edges to ticks.
+- It quotes each limit as you gave it, except that the spacing and the period are rounded, the shutters have the driver's delays, and a margin, a pulse or an interframe time of 0 is 1 ns.
 - A refused request doesn't write, arm or disarm the card, or clear its sensor. Nor does a poll, unless it reports a correction.
 
 **Tables and swaps** (event_table.stet, loader.stet, proved.stet)
 - At every tick, the table's outputs are the plan's, each on its own line. Its waits are whole ticks and add up to the period.
 - The driver only writes the spare bank, after disarming the card, and arms it only once the whole table is there. So every cycle runs from one table.
 - Every table fits in a bank and every pause in a `u32`, so the driver can't panic partway through a load.
-- After any series of requests, polls, stops and new drivers, and whenever the card swaps, the pause at a swap lets every device recover from the plan that really played last. Once one of this driver's own plans has played, no shorter pause would do. That's proved on the model of the card's swaps in proved.stet. It doesn't count the time that a stopped card has sat idle.
+- On the model, the pause at a swap lets every device recover from the plan that really played last, after any series of requests, polls, stops and new drivers. Once one of this driver's own plans has played, no shorter pause would do, leaving aside any time that the card has sat idle.
 
 **Stopping** (sequencer.stet, proved.stet)
-- A stop arms the card with no rows and no pause, and leaves the sensor's reading alone.
-- With no request in force, a poll says `:stopped` if the card is idle and `:still_firing` if it isn't, unless it reports a bad reading. A run stops being in force when a poll's reading shows that at most one pair is left to end, and that poll loads nothing.
-- After a stop ends a request, or a run is at its last pair, polls go on reading the sensor and reporting a bad reading, up to and including the first that finds the card idle. That one reads it after asking the card, so it gets the last cycle's. Later polls don't read it.
-- Once a poll has said `:stopped`, the card plays nothing until another request is accepted, whatever polls, stops, refusals and new drivers come between. That's proved on the model of the card.
+- On the model, once a poll has said `:stopped`, the card plays nothing until another request is accepted, whatever polls, stops, refusals and new drivers come between.
+- A stop tells the card to go idle, with no pause, and leaves the sensor's reading alone. How soon the card stops is only tested. Calling `stop` again before then can keep it firing (see REVIEWS.md), so stop once, and then poll.
+- A request is in force until it's stopped or replaced, or a poll finds that its run has at most one pair left to end. With none in force, a poll loads nothing. It says `:stopped` if the card is idle and `:still_firing` if it isn't, unless it reports a bad reading.
+- After a stop ends a request, or a run reaches its last pair, polls go on reporting bad readings, up to and including the first poll that finds the card idle. That one gets the last cycle's reading. Later polls don't read the sensor.
 
 **Drift** (sensor.stet, sequencer.stet, proved.stet)
 - A reading is believed exactly when each laser gave light within its own `max_drift`, early or late, and in under about three days. The driver's delays then become that reading.
-- The exception is a request that finds the card idle before the driver has had one accepted. That sets the delays to the rig's, and nothing else changes them. On the model of the card, they stay the rig's and no poll reports a fault until a cycle has ended.
+- Until a driver has had a request accepted, a request that finds the card idle ignores the old reading, and goes back to the rig's delays. On the model, the driver keeps those, and no poll reports a fault, until a cycle has ended. The driver's delays change in no other way.
 - Every request reads the sensor and plans for the driver's delays. It doesn't report a bad reading.
-- While a request is in force, every poll reads the sensor and reports a bad reading, even if a swap is waiting.
-- If the reading isn't bad and no swap is waiting, a poll answers `:steady` if the tolerance covers the driver's delays. That takes a tolerance above 0, a running plan whose spacing with those delays is within it, and the full margin for each flash.
-- Otherwise, and so always with no tolerance, it only answers `:steady` if the running plan has the very edges that a new correction would. If not, it loads that correction, or gives a refusal as above.
-- So whenever a poll says `:steady`, the running plan's spacing with the driver's delays is within the tolerance or half a tick of the request, however slowly it drifted. Each flash is then inside its exposure, and at most a tick short of the margin.
+- While a request is in force, every poll reads the sensor and reports a bad reading, even if a swap is waiting. The card only keeps its latest reading, so a bad one that no poll reads in time is never reported.
+- If the reading isn't bad and no swap is waiting, that poll says `:steady` when your tolerance covers the drift. That takes a tolerance above 0, a spacing within it, and the full margin for each flash.
+- If your tolerance doesn't cover it, the poll loads a correction or gives a refusal. It only says `:steady` if the correction would move no edge.
+- So whenever a poll says `:steady`, the spacing is within your tolerance or half a tick of the request, however slowly it drifted. Each flash is then inside its exposure, and at most a tick short of the margin.
 - A tolerance changes no plan, correction or refusal that the planner gives. An accepted request brings its own, and neither a refusal nor a correction changes it.
 
 **Runs** (pairs.stet, proofs/runs.stet)
 
-These hold on the model of the card, after any series of calls and new drivers, however many cycles end between two calls to the card. They rely on the card giving each reading with its own cycle's number.
+These hold on the model, after any series of calls and new drivers, however many cycles end between two calls to the card. They rely on the card giving each reading with its own cycle's number.
 - A run never plays more pairs than its count. If no stop or accepted request has ended it, the card only goes idle once it has played them all.
-- The log's nth entry has the run's and the pair's number of the nth pair that this driver's runs played. So each is logged once and in order, and no other cycle is. When a poll returns, every pair that ended before it began has its entry.
-- An entry's result is as in the table above, for the plan that its pair played, and for what the first poll read between that pair's end and the next cycle's. It's `:unmeasured` only if no poll got such a reading.
+- Each pair that this driver's runs played is logged once, in order, with the right run and pair numbers. No other cycle is logged. When a poll returns, every pair that ended before it began has its entry.
+- An entry's result is as in the table above. It goes by the plan that its pair played, and by what the first poll read after that pair ended and before the next cycle did. It's `:unmeasured` only if no poll got such a reading.
 
 ## What's only tested
 - The words in a refusal or a sensor fault, and which conflict a refusal picks. It needn't be the shortest.
 - That each trigger goes in the middle of its range, and that a cycle begins at its first edge. The solver's times are compared with a plain solver's.
 - The whole driver on the simulated bench, which plays the words that were written, with cycles ending between any two of the driver's calls. That's what shows a correction reaching the flashes at the next swap, and the last cycle's bad reading being reported when the card goes idle during a poll.
-- That a run which is ended early ends with the running cycle, and that a pair's fault is the same one that the poll gave. recording.tests also races runs on the bench, and compares the whole log with the flashes and exposures that the bench saw.
+- That a stop, or a request that ends a run early, takes effect when the running cycle ends, and that a pair's fault is the same one that the poll gave. recording.tests also races runs on the bench, and compares the whole log with the flashes and exposures that the bench saw.
 - The bench itself, and the demo. The advice on choosing a tolerance comes from a simulation with Gaussian jitter.
 
 Nothing has been run on real hardware.
