@@ -1065,3 +1065,55 @@ fn is_good_enough(cycle: Cycle, rig: Rig, request: Request) -> Bool {
     and cycle.frames() == [[Flash.first], [Flash.second]]
     and least_margin(cycle) >= max(rig.margin, 1)
 }
+
+// A lab that has played one pair of a hundred and been stopped, this many ticks ago. Each call to
+// its card now takes 1 us.
+fn stopping_lab(ticks: Size) -> Lab {
+  var lab = recording_lab(5 * us, 100)
+  expect lab.spacings(1) == [5_000]
+  lab.stop()
+  lab.bench.run_ticks(ticks)
+  lab.bench.bus_ticks = 100
+  lab
+}
+
+test "a second stop doesn't undo the first, whichever driver makes it" {
+  for ticks in 4_999_000..=5_000_000 by 50 {
+    var lab = stopping_lab(ticks)
+    lab.stop()
+    expect lab.spacings(9) == [5_000] and lab.bench.is_idle()
+    expect lab.poll() == :stopped and lab.driver.take_pairs().size == 2
+
+    var other = stopping_lab(ticks)
+    other.driver = Driver.new(readme_rig())
+    other.stop()
+    expect other.spacings(9) == [5_000] and other.bench.is_idle()
+  }
+}
+
+test "a loop of stops and polls ends with the cycle that was running" {
+  for ticks in 0..=800 by 50 {
+    var lab = Lab.new(readme_rig()), played = 0
+    _ = lab.request(at_20_hz(5 * us))
+    _ = lab.spacings(1)
+    lab.bench.bus_ticks = 100
+    lab.bench.run_ticks(ticks)
+    loop {
+      lab.stop()
+      answer = lab.poll()
+      played += lab.spacings(0).size
+      if answer == :stopped or played > 1 { break }
+    }
+
+    expect played == 1
+  }
+}
+
+test "a run that's asked for just after a stop gives the stopped run no more pairs" {
+  var lab = stopping_lab(4_999_500)
+  _ = lab.record(at_20_hz(6 * us), 2)
+  expect lab.spacings(9) == [5_000, 6_000, 6_000]
+  expect lab.poll() == :stopped
+  expect lab.driver.take_pairs().map(pair => (pair.run, pair.number))
+    == [(1, 1), (1, 2), (2, 1), (2, 2)]
+}
