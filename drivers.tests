@@ -1,0 +1,84 @@
+// Several drivers share a card on a slow bus, and call it at random. Every request has a longer
+// period than the one before, so a cycle's length says which one it played.
+
+import random { Rng }
+import ./bench { Bench, Cycle }
+import ./card { Card }
+import ./rig { Delays, Request, Rig }
+import ./samples { small_rig }
+import ./sequencer { Driver, PairCount, Poll }
+
+type Call = request(Request, PairCount?) | poll | stop
+type Answer = accepted(sequencer.Plan) | refused(sequencer.Conflict) | polled(Poll) | none_given
+
+fn answer_to(call: Call, edit driver: Driver) -> Answer {
+  match call {
+    :request(request, count) => {
+      plan = (if count is some(n) {
+        driver.record(request, n)
+      } else {
+        driver.request(request)
+      }) catch conflict {
+        return :refused(conflict)
+      }
+
+      :accepted(plan)
+    }
+    :poll => :polled(driver.poll())
+    :stop => {
+      driver.stop()
+      :none_given
+    }
+  }
+}
+
+fn period_at(step: Int) -> Int { 450 + 10 * step }
+
+fn random_call(edit rng: Rng, step: Int) -> Call {
+  request = Request { spacing: rng.below(250), period: period_at(step) }
+  match rng.below(10) {
+    0 => :request(request, none)
+    1 => :request(request, 1 + rng.below(6))
+    2 | 3 => :stop
+    else => :poll
+  }
+}
+
+// The lasers drift by up to this much, the bus changes its speed, and some time passes.
+fn disturb(edit bench: Bench, rig: Rig, edit rng: Rng, drift: Int) {
+  bench.delays = Delays {
+    first: rig.first_laser.shutter.delay + rng.below(drift + 1),
+    second: rig.second_laser.shutter.delay + rng.below(drift + 1),
+  }
+
+  bench.bus_ticks = rng.below(1 << rng.below(7))
+  bench.run_ticks(rng.below(80))
+}
+
+fn new_drivers(rig: Rig) -> List<Driver> { List.filled_by(3, _ => Driver.new(rig)) }
+
+test "nothing that's called after a stop makes the stopped sequence play longer" (seed: u32) {
+  var rng = random.new(seed)
+  for _ in 0..10 {
+    rig = small_rig(edit rng)
+    var bench = Bench.new(rig), drivers = new_drivers(rig), cycles = List<Cycle>()
+
+    // For each stop, its step and how many cycles had ended or begun when it returned.
+    var stops = List<(Int, Int)>()
+    for step in 0..60 {
+      disturb(edit bench, rig, edit rng, drift: 0)
+      call = random_call(edit rng, step)
+      _ = with Card = edit bench { answer_to(call, edit drivers[rng.below(drivers.size)]) }
+      cycles.append(bench.run_cycles(0))
+      if call is :stop {
+        stops.push((step, cycles.size + if bench.is_idle() { 0 } else { 1 }))
+      }
+    }
+
+    cycles.append(bench.run_cycles(3))
+    for (step, begun) in stops {
+      expect cycles.size >= begun
+      expect cycles[begun..].all(cycle => cycle.end - cycle.start > period_at(step))
+    }
+  }
+}
