@@ -18,6 +18,7 @@
 12. Each pair that my driver's run played is logged once, in order, and no other cycle is.
 13. An entry never has another cycle's reading or table.
 14. With no tolerance, every answer and every table is as it was before requests had one.
+15. Nothing that I call after a stop, on any driver, makes the stopped sequence play longer. It ends with the cycle that's running, or waiting out its pause, when the first `stop` returns.
 
 ## Other rules
 - What's said here of a request goes for a `record` too.
@@ -43,7 +44,7 @@
 - If that's impossible too, `poll` names a conflict at the full margin, and the old table keeps running.
 - A run is over, as if it had been stopped, once a poll finds that the card has swapped to it and at most one pair is left to end. The poll goes by the moment when it reads the sensor.
 - A correction never adds or drops a pair. If the last pair begins while one is being loaded, that poll still says `:corrected`, but the table never plays, and the next pause is worked out from the table that did.
-- A stop, or an accepted request, ends a run with the cycle that's running when the card is armed. So on a slow bus, the pairs that play during the load are still the run's, up to its count.
+- An accepted request ends a run with the cycle that's running when the card is armed. So on a slow bus, the pairs that play during the load are still the run's, up to its count, unless it was stopped.
 - A run that's replaced before its swap has no pairs, but uses up its number. A refused one doesn't.
 - Only polls add to the log. A request reads the sensor too, but that gives no pair its result, and a later poll never changes one.
 - The log has no limit, and keeps its entries until they're taken. Those of a driver that's dropped go with it.

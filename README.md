@@ -58,10 +58,10 @@ It prints 5060 ns twice and then 5000 ns, since the second cycle has begun by th
 | `record(request, count)` | Does the same, and the card goes idle by itself after `count` pairs, from 1 to 1,000,000. A stop or another accepted request ends the run early. |
 | `take_pairs()` | Gives the log's entries that you haven't yet taken, oldest first. It doesn't touch the card. |
 | `poll()` | Reads the sensor, logs the pairs that have ended, and loads a corrected table if it's needed. If no table keeps the full margin, that one may be up to a tick (10 ns) short of it. Call it about once a cycle. |
-| `stop()` | Stops the card when the running cycle ends, with every line low. It returns at once, and `poll` says `:still_firing` until the card is idle. The lasers may fire until `poll` says `:stopped`. |
+| `stop()` | Stops the card when the running cycle ends, with every line low. It returns at once, and `poll` says `:still_firing` until the card is idle. The lasers may fire until `poll` says `:stopped`. No later call makes the stopped sequence play longer, so it's safe to stop again, or to make a request at once. |
 | `preview(rig, request)` | Plans or refuses a request with no card. |
 
-rig.stet says what each delay and limit means. To drive real hardware, provide the six operations of the `Card` port in card.stet. For a longer tour, which prints the triggers and the table, build the demo with `stet build demo/main.stet -o tmp/demo`, and run tmp/demo.
+rig.stet says what each delay and limit means. To drive real hardware, provide the seven operations of the `Card` port in card.stet. For a longer tour, which prints the triggers and the table, build the demo with `stet build demo/main.stet -o tmp/demo`, and run tmp/demo.
 
 ## Choosing a tolerance
 Lasers jitter from shot to shot, and by default the driver takes each wobble for drift. To stop that, give `request` or `record` a tolerance.
@@ -152,7 +152,7 @@ The proofs assume that the card behaves as card.stet says, that its calls return
 
 **Stopping** (sequencer.stet, proved.stet)
 - On the model, once a poll has said `:stopped`, the card plays nothing until another request is accepted, whatever polls, stops, refusals and new drivers come between.
-- A stop tells the card to go idle, with no pause, and leaves the sensor's reading alone. How soon the card stops is only tested. Calling `stop` again before then can keep it firing (see REVIEWS.md), so stop once, and then poll.
+- A stop tells the card to go idle, with no pause, and leaves the sensor's reading alone. How soon the card stops is only tested.
 - A request is in force until it's stopped or replaced, or a poll finds that its run has at most one pair left to end. With none in force, a poll loads nothing. It says `:stopped` if the card is idle and `:still_firing` if it isn't, unless it reports a bad reading.
 - After a stop ends a request, or a run reaches its last pair, polls go on reporting bad readings, up to and including the first poll that finds the card idle. That one gets the last cycle's reading. Later polls don't read the sensor.
 

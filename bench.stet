@@ -94,12 +94,12 @@ pub fn Bench.run_cycles(edit self, count: Size) -> List<Cycle> {
 pub Bench is Card {
   fn status(edit self) -> Status {
     @run_ticks(@bus_ticks)
-    Status { active: @active, is_armed: @is_armed, is_idle: @is_idle() }
+    @current_status()
   }
 
   fn disarm(edit self) -> Status {
     @run_ticks(@bus_ticks)
-    Status { active: @active, is_armed: replace(edit @is_armed, false), is_idle: @is_idle() }
+    @cancel_swap()
   }
 
   fn write_row(edit self, bank: Bank, index: RowIndex, word: u32) {
@@ -133,6 +133,12 @@ pub Bench is Card {
     first_cycle
   }
 
+  fn stop(edit self) -> Status {
+    @run_ticks(@bus_ticks)
+    @banks[Int(@active)].last_cycle = @ended + 1
+    @cancel_swap()
+  }
+
   fn read_sensor(edit self) -> Sample {
     @run_ticks(@bus_ticks)
     reading = if @false_reading == @cleared { @reading } else { @false_reading else @reading }
@@ -144,6 +150,17 @@ pub Bench is Card {
     @reading = none
     @cleared = @false_reading
   }
+}
+
+fn Bench.current_status(self) -> Status {
+  Status { active: @active, is_armed: @is_armed, is_idle: @is_idle(), ended: @ended }
+}
+
+// Returns the status from just before.
+fn Bench.cancel_swap(edit self) -> Status {
+  before = @current_status()
+  @is_armed = false
+  before
 }
 
 fn Bench.swap_banks(edit self) {

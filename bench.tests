@@ -94,6 +94,19 @@ test "a swap waits for the cycle to end, and an empty bank stops the card" {
   expect bench.is_idle()
 }
 
+test "a stop cancels a swap, and neither a disarm nor another stop undoes it" {
+  var bench = Bench.new(toy_rig())
+  load(edit bench, good_rows(), lead_in: 3)
+  load(edit bench, [(0, 7)])
+  bench.run_ticks(each(0, 5))
+  with Card = edit bench {
+    expect Card.stop().is_armed
+    expect not (if each(false, true) { Card.disarm() } else { Card.stop() }).is_armed
+  }
+
+  expect bench.run_cycles(9).map(cycle => cycle.end) == [230] and bench.is_idle()
+}
+
 test "a reading comes with its cycle's number, which no swap, stop or clearing resets" {
   var bench = Bench.new(toy_rig())
   expect (with Card = edit bench { Card.read_sensor() }) == Sample { ended: 0, reading: none }

@@ -48,7 +48,12 @@ pub fn Bank.other(self) -> Bank {
 
 // An idle card has every line low, and fires nothing until it's armed with some rows. A card isn't
 // idle while a table is waiting for its swap, or for its `lead_in` to pass.
-pub data Status { active: Bank, is_armed: Bool, is_idle: Bool }
+pub data Status {
+  active: Bank,
+  is_armed: Bool,
+  is_idle: Bool,
+  ended: Size,  // How many cycles have.
+}
 
 // The card times the light sensor from each shutter's trigger, in nanoseconds. So a reading means
 // the same whichever table it came from. A laser that gave no light has none.
@@ -84,6 +89,11 @@ pub port Card {
   // Returns the number of the first cycle after the swap. If `length` ends before that cycle, the
   // call has come too late, and does nothing.
   arm(rows: RowCount, lead_in: u32, length: Length) -> Size
+
+  // Does what `disarm` does, and in the same step makes the cycle that's running, or waiting out
+  // its `lead_in`, the active table's last. No call undoes that, though `arm` can have another
+  // follow.
+  stop() -> Status
 
   // What the sensor saw in the last cycle that ended, and which cycle that was. That's one step.
   read_sensor() -> Sample

@@ -74,10 +74,12 @@ pub fn Loader.load(edit self, rig: Rig, plan: Plan, length: Length) -> Swap {
   Swap { first_cycle, cancels_previous: before.is_armed, is_too_late }
 }
 
-// Has the card go idle when the running cycle ends.
-pub fn Loader.stop(edit self) -> Swap {
-  before = @disarm()
-  Swap { first_cycle: Card.arm(0, 0, :endless), cancels_previous: before.is_armed }
+// Has the card go idle when the running cycle ends, and returns its status from just before.
+pub fn Loader.stop(edit self) -> Status {
+  status = Card.stop()
+  @note(status)
+  @armed = none
+  status
 }
 
 // Asks the card for its status, and notes whether it has swapped to what was last loaded.

@@ -1,6 +1,6 @@
 // A run of a set number of image pairs, and what the sensor saw of each.
 
-import ./card { Reading, Sample, tick_nanos }
+import ./card { Reading, Sample, Status, tick_nanos }
 import ./loader { Swap }
 import ./planner { Plan }
 import ./rig { Rig }
@@ -62,7 +62,7 @@ type LastCycle = Int where -1 <= it <= 1 << 57
 
 pub fn Span.until(self, cycle: LastCycle) -> Span { Span { ..self, to: min(@to, cycle) } }
 
-// A swap that may yet be canceled. It has no span if it's to a plain request or a stop.
+// A swap that may yet be canceled. It has no span if it's to a plain request.
 pub data Armed { first_cycle: Size, span: Span? }
 
 // Works out each cycle's run and table from its number, however many swaps come between two polls.
@@ -77,14 +77,15 @@ pub fn PairLog.new() -> PairLog { PairLog {} }
 
 // Notes a table that was loaded. It has no run if it's for a plain request.
 pub fn PairLog.note_load(edit self, swap: Swap, run: Run?, plan: Plan) {
-  @note_swap(swap, run.map(r => Span { run: r, plan, from: swap.first_cycle, to: r.last_cycle() }))
-}
-
-pub fn PairLog.note_stop(edit self, swap: Swap) { @note_swap(swap, none) }
-
-fn PairLog.note_swap(edit self, swap: Swap, span: Span?) {
+  span = run.map(r => Span { run: r, plan, from: swap.first_cycle, to: r.last_cycle() })
   if not swap.cancels_previous { @finish_swap() }
   @armed = if swap.is_too_late { none } else { Armed { first_cycle: swap.first_cycle, span } }
+}
+
+// Notes a stop, given the card's status from just before it.
+pub fn PairLog.note_stop(edit self, before: Status) {
+  if before.is_armed { @armed = none } else { @finish_swap() }
+  @playing = @playing.map(span => span.until(before.ended + 1))
 }
 
 // The armed swap has happened, so the table before it plays no more.

@@ -72,7 +72,7 @@ fn ModelCard.swap_banks(edit self) {
 fn ModelCard.will_fire(self) -> Bool { @is_playing or (@is_armed and @rows > 0) }
 
 fn ModelCard.current_status(self) -> Status {
-  Status { active: @active, is_armed: @is_armed, is_idle: not @will_fire() }
+  Status { active: @active, is_armed: @is_armed, is_idle: not @will_fire(), ended: @ended }
 }
 
 ModelCard is Card {
@@ -107,6 +107,14 @@ ModelCard is Card {
     @spare_plan = none
     @spare_run = none
     first_cycle
+  }
+
+  fn stop(edit self) -> Status {
+    @run()
+    status = @current_status()
+    @is_armed = false
+    if @is_playing { @last_cycle = @ended + 1 }
+    status
   }
 
   fn read_sensor(edit self) -> Sample {

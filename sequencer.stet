@@ -342,18 +342,16 @@ fn follow(rig: Rig, sample: Sample, edit delays: Delays) -> SensorFault? {
   none
 }
 
-// Stops the card when the running cycle ends, with every line low. It returns at once, and the
-// lasers may fire until `poll` says `stopped`.
+// Stops the card when the running cycle ends, with every line low, and no later call can put that
+// off. It returns at once, and the lasers may fire until `poll` says `stopped`.
 pub fn Driver.stop(edit self) uses card.Card {
-  claim Card.write_row never called and Card.clear_sensor never called
-  claim before Card.arm(rows, lead_in, _) { rows == 0 and lead_in == 0 and Card.disarm returned _ }
-  claim Card.arm.calls.size == 1 and @wanted is none and @is_watching == old @is_watching
+  claim never uses Card except [Card.stop]
+  claim Card.stop.calls.size == 1 and @wanted is none and @is_watching == old @is_watching
 
   // A restart will need to know what last played.
-  claim last Card.disarm returned status and @loader.played == (old @loader).last_played(status)
+  claim last Card.stop returned status and @loader.played == (old @loader).last_played(status)
 
-  swap = @loader.stop()
-  @log.note_stop(swap)
+  @log.note_stop(@loader.stop())
   @run = none
   @wanted = none
 }

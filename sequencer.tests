@@ -101,12 +101,10 @@ test "a stop finishes the cycle, and a restart lets the devices recover" {
   expect lab.spacings(2) == [1_000, 1_000]
 }
 
-test "a stop arms the card with no rows and no pause" with Card = Bench.new(readme_rig()) {
-  var driver = Driver.new(readme_rig())
-  _ = driver.request(at_20_hz(5 * us))
-  _ = Card.run_cycles(2)
-  driver.stop()
-  expect last Card.arm(rows, lead_in, _) returned _ and rows == 0 and lead_in == 0
+test "a stop leaves the card idle as the cycle ends, with no pause" {
+  var lab = running_lab(5 * us)
+  lab.stop()
+  expect lab.bench.run_cycles(1)[0].end == lab.bench.now() and lab.bench.is_idle()
 }
 
 test "a restart pauses only as long as the devices need" {

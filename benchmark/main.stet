@@ -35,9 +35,14 @@ fn high_speed_rig() -> Rig {
 // Swaps as soon as it's armed.
 type InstantCard { second_delay: Size = 700, ended: Size = 0, checksum: u32 = 0 }
 
+fn InstantCard.running(self) -> Status {
+  Status { active: :a, is_armed: false, is_idle: false, ended: @ended }
+}
+
 InstantCard is Card {
-  fn status(self) -> Status { Status { active: :a, is_armed: false, is_idle: false } }
-  fn disarm(self) -> Status { Status { active: :a, is_armed: false, is_idle: false } }
+  fn status(self) -> Status { @running() }
+  fn disarm(self) -> Status { @running() }
+  fn stop(self) -> Status { @running() }
   fn write_row(edit self, _bank: Bank, _index: RowIndex, word: u32) { @checksum +%= word }
 
   fn arm(edit self, _rows: RowCount, lead_in: u32, _length: Length) -> Size {
