@@ -1115,3 +1115,55 @@ test "a run that's asked for just after a stop gives the stopped run no more pai
   expect lab.driver.take_pairs().map(pair => (pair.run, pair.number))
     == [(1, 1), (1, 2), (2, 1), (2, 2)]
 }
+
+// Makes the other driver the one that the lab calls, until the next switch.
+fn Lab.switch(edit self, edit other: Driver) { swap(edit @driver, edit other) }
+
+test "a driver whose card another has stopped doesn't restart it, and then acts as a new one" {
+  var lab = tolerant_lab(5 * us, 0), other = Driver.new(readme_rig())
+  expect lab.spacings(1) == [5_000]
+  lab.switch(edit other)
+  lab.stop()
+  lab.bench.delays.second = each(150, 140)
+  expect lab.spacings(9).size == 1 and lab.poll() == :stopped
+
+  lab.switch(edit other)
+  expect lab.poll() == :stopped and lab.poll() == :stopped
+  lab.bench.run_ticks(5_000 * ms / tick_nanos)
+  expect lab.spacings(0) == []
+  expect lab.request(at_20_hz(5 * us)).delays == Delays { first: 140, second: 140 }
+  expect lab.spacings(2).size == 2
+}
+
+test "another driver's polls and refusals take nothing over" {
+  var lab = tolerant_lab(5 * us, 0), other = Driver.new(readme_rig())
+  expect lab.spacings(1) == [5_000]
+  lab.switch(edit other)
+  expect lab.poll() == :still_firing
+  expect lab.request(at_20_hz(500)) fails Conflict { .. }
+  lab.switch(edit other)
+  expect lab.drift_to(140, 150) is :corrected(_)
+}
+
+test "a driver that's taken over corrects and logs nothing, until it takes the card back" {
+  var lab = recording_lab(5 * us, 100), other = Driver.new(readme_rig())
+  expect lab.watch(1) == ["steady"]
+  lab.switch(edit other)
+  _ = lab.request(at_20_hz(6 * us))
+  expect lab.spacings(3) == [5_000, 6_000, 6_000]
+
+  lab.switch(edit other)
+  expect lab.drift_to(140, 150) == :still_firing
+  expect lab.spacings(2) == [6_010, 6_010]
+  expect lab.driver.log.entries == good_entries(1, 1, 5_000)
+
+  expect lab.record(at_20_hz(5 * us), 2).delays == Delays { first: 140, second: 150 }
+  for spacing in [6_010, 5_000, 5_000] {
+    expect lab.spacings(1) == [spacing]
+    _ = lab.poll()
+  }
+
+  expect lab.driver.take_pairs() == good_entries(1, 1, 5_000) + good_entries(2, 2, 5_000)
+  lab.switch(edit other)
+  expect lab.poll() == :stopped
+}
