@@ -6,7 +6,7 @@ import ./bench { Bench, Cycle }
 import ./card { Card }
 import ./rig { Delays, Request, Rig }
 import ./samples { small_rig }
-import ./sequencer { Driver, PairCount, Poll }
+import ./sequencer { Driver, Pair, PairCount, Poll }
 
 type Call = request(Request, PairCount?) | poll | stop
 type Answer = accepted(sequencer.Plan) | refused(sequencer.Conflict) | polled(Poll) | none_given
@@ -44,11 +44,11 @@ fn random_call(edit rng: Rng, step: Int) -> Call {
   }
 }
 
-// The lasers drift by up to this much, the bus changes its speed, and some time passes.
-fn disturb(edit bench: Bench, rig: Rig, edit rng: Rng, drift: Int) {
+// The lasers drift, the bus changes its speed, and some time passes.
+fn disturb(edit bench: Bench, rig: Rig, edit rng: Rng) {
   bench.delays = Delays {
-    first: rig.first_laser.shutter.delay + rng.below(drift + 1),
-    second: rig.second_laser.shutter.delay + rng.below(drift + 1),
+    first: rig.first_laser.shutter.delay + rng.below(40),
+    second: rig.second_laser.shutter.delay + rng.below(40),
   }
 
   bench.bus_ticks = rng.below(1 << rng.below(7))
@@ -66,7 +66,7 @@ test "nothing that's called after a stop makes the stopped sequence play longer"
     // For each stop, its step and how many cycles had ended or begun when it returned.
     var stops = List<(Int, Int)>()
     for step in 0..60 {
-      disturb(edit bench, rig, edit rng, drift: 0)
+      disturb(edit bench, rig, edit rng)
       call = random_call(edit rng, step)
       _ = with Card = edit bench { answer_to(call, edit drivers[rng.below(drivers.size)]) }
       cycles.append(bench.run_cycles(0))
@@ -79,6 +79,58 @@ test "nothing that's called after a stop makes the stopped sequence play longer"
     for (step, begun) in stops {
       expect cycles.size >= begun
       expect cycles[begun..].all(cycle => cycle.end - cycle.start > period_at(step))
+    }
+  }
+}
+
+test "no device is harmed, and after any poll says stopped only a request fires one" (seed: u32) {
+  var rng = random.new(seed)
+  for _ in 0..10 {
+    rig = small_rig(edit rng)
+    var bench = Bench.new(rig), drivers = new_drivers(rig), was_told_stopped = false
+    for step in 0..60 {
+      disturb(edit bench, rig, edit rng)
+      call = random_call(edit rng, step)
+      answer = with Card = edit bench { answer_to(call, edit drivers[rng.below(drivers.size)]) }
+      played = bench.run_cycles(0)
+      if answer is :accepted(_) { was_told_stopped = false }
+      if was_told_stopped { expect played.is_empty() }
+      if answer is :polled(:stopped) { was_told_stopped = true }
+      if was_told_stopped { expect bench.is_idle() }
+      expect bench.faults == []
+    }
+  }
+}
+
+// The same calls go to a second card, whose drivers are replaced as soon as they're taken over.
+test "a driver that's been taken over acts as a new one, but its run numbers go on" (seed: u32) {
+  var rng = random.new(seed)
+  for _ in 0..10 {
+    rig = small_rig(edit rng)
+    var bench = Bench.new(rig), drivers = new_drivers(rig)
+    var twin_bench = Bench.new(rig), twins = new_drivers(rig)
+    var holder: Size? = none, runs = [0; 3], earlier_runs = [0; 3]
+    for step in 0..60 {
+      var twin_rng = copy rng
+      disturb(edit bench, rig, edit rng)
+      disturb(edit twin_bench, rig, edit twin_rng)
+      call = random_call(edit rng, step)
+      at = if rng.below(2) == 0 { holder else 0 } else { rng.below(drivers.size) }
+      answer = with Card = edit bench { answer_to(call, edit drivers[at]) }
+      expect answer == with Card = edit twin_bench { answer_to(call, edit twins[at]) }
+      expect bench.run_cycles(0) == twin_bench.run_cycles(0)
+      expect drivers[at].take_pairs()
+        == twins[at].take_pairs().map(pair => Pair { ..pair, run: pair.run + earlier_runs[at] })
+
+      if answer is :accepted(_) and call is :request(_, some(_)) { runs[at] += 1 }
+      if answer is :accepted(_) or call is :stop {
+        if holder is some(earlier) and earlier != at {
+          twins[earlier] = Driver.new(rig)
+          earlier_runs[earlier] = runs[earlier]
+        }
+
+        holder = at
+      }
     }
   }
 }
