@@ -11,11 +11,11 @@
 5. An impossible request is refused with the limits that conflict, and a possible one is accepted.
 6. A refusal leaves my running sequence alone.
 7. Drift that the sensor has seen is corrected at the next bank swap, unless my tolerance covers it. A spacing that's beyond my tolerance is corrected, however slowly it crept there.
-8. Once `poll` has said `:stopped`, no laser is triggered until another request is accepted.
+8. Once a poll has said `:stopped`, no laser is triggered until another request is accepted, however many drivers the card has.
 9. A new driver never plans for, or reports, a reading that it found on an idle card.
 10. A correction keeps my full margin whenever it can, and never gives up more than a tick of it.
 11. A run never plays more pairs than its count, and plays fewer only if I end it early.
-12. Each pair that my driver's run played is logged once, in order, and no other cycle is.
+12. Each pair that my driver's run played is logged once, in order, unless another driver takes the card over first. No other cycle is logged.
 13. An entry never has another cycle's reading or table.
 14. With no tolerance, every answer and every table is as it was before requests had one.
 15. Nothing that I call after a stop, on any driver, makes the stopped sequence play longer. It ends with the cycle that's running, or waiting out its pause, when the first `stop` returns.
@@ -33,6 +33,7 @@
 - A new request, or a stop, replaces a request that the card hasn't yet swapped to. Once it has swapped, that table plays at least one cycle, even if it's still in its pause.
 - With no request in force, `poll` says `:still_firing` until the card is idle, during a table's pause too. So does a new driver's, of a sequence that it found running.
 - If a new table would trigger a device before it has recovered, the card pauses between the two cycles, once and no longer than needed. A restart pauses as if the card had only just stopped, since the driver has no clock. A stop adds no pause.
+- Any stop by another driver takes the card over, even if it's idle or already stopping. The earlier driver finds out at its next request, poll or stop, so its `wanted` and `delays` are out of date until then. What's said here of a new driver then goes for it too.
 - A new driver doesn't know what the card last did, so its first table waits out the devices' full recovery times.
 - Until a driver has had a request accepted, it ignores the reading on an idle card and plans for its rig's delays, even if a refused request read the sensor while the card still ran. It clears that reading when a request is accepted, and follows those of the cycles that end afterward. A driver that takes over a running card, or restarts after stopping its own request, uses the latest reading, however old.
 - The driver follows one believable reading, with no averaging or second opinion, and keeps it across a stop. So if `max_drift` is more than the margin, a stray reading can spoil a cycle. If either laser's half is missing or beyond `max_drift`, the whole reading is ignored. `poll` reports it while a request is in force, even if a swap is waiting.

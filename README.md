@@ -53,7 +53,7 @@ It prints 5060 ns twice and then 5000 ns, since the second cycle has begun by th
 
 | Call | What it does |
 |-|-|
-| `Driver.new(rig)` | Makes a driver. A card has one at a time, and a new one can take over a running card. If it starts on an idle card it plans for the rig's delays, and on a running one for the latest reading. So to change a laser, stop, poll until `:stopped`, and make a new driver. |
+| `Driver.new(rig)` | Makes a driver. A card may have several, and a new one can take over a running card. If it starts on an idle card it plans for the rig's delays, and on a running one for the latest reading. So to change a laser, stop, poll until `:stopped`, and make a new driver. |
 | `request(request)` | Returns the `Plan` that starts when the running cycle ends, or fails with a `Conflict`. A request has a `spacing`, a `period` and, if you like, a `tolerance`. |
 | `record(request, count)` | Does the same, and the card goes idle by itself after `count` pairs, from 1 to 1,000,000. A stop or another accepted request ends the run early. |
 | `take_pairs()` | Gives the log's entries that you haven't yet taken, oldest first. It doesn't touch the card. |
@@ -62,6 +62,11 @@ It prints 5060 ns twice and then 5000 ns, since the second cycle has begun by th
 | `preview(rig, request)` | Plans or refuses a request with no card. |
 
 rig.stet says what each delay and limit means. To drive real hardware, provide the seven operations of the `Card` port in card.stet. For a longer tour, which prints the triggers and the table, build the demo with `stet build demo/main.stet -o tmp/demo`, and run tmp/demo.
+
+## Several drivers on one card
+A stop button can have a driver of its own. Once another driver has stopped the card or had a request accepted, the earlier driver acts as a new one does. Its request is over, and its polls load nothing, log nothing more, and say `:still_firing` or `:stopped`. Its next accepted request takes the card back as a new driver's would. Another driver's polls and refusals take nothing over.
+
+The earlier driver keeps its logged entries, and its run numbers go on. But **pairs that it hadn't yet logged are lost**, including the one that was running.
 
 ## Choosing a tolerance
 Lasers jitter from shot to shot, and by default the driver takes each wobble for drift. To stop that, give `request` or `record` a tolerance.
@@ -115,7 +120,7 @@ Run 1, pair 2: 540 ns, but out of frame
 Run 1, pair 3: 1000 ns
 ```
 
-The card counts the pairs, so a late program can't overshoot. But it only keeps its latest reading, so poll at least once a cycle if every pair is to be measured. The log is complete by `:stopped`. Once the last pair has begun, polls correct nothing, and answer as they do after a stop.
+The card counts the pairs, so a late program can't overshoot. But it only keeps its latest reading, so poll at least once a cycle if every pair is to be measured. The log is complete by `:stopped`, unless another driver took the card over. Once the last pair has begun, polls correct nothing, and answer as they do after a stop.
 
 | Result | When |
 |-|-|

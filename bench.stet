@@ -55,6 +55,7 @@ pub type Bench {
   banks: [Memory; 2] = [Memory {}; 2],
   active: Bank = :a,
   is_armed: Bool = false,
+  turn: Size = 0,
 
   tick: Int = 0,
   step_at: Int? = none,  // The tick when the current wait ends, or none if the card is idle.
@@ -99,7 +100,7 @@ pub Bench is Card {
 
   fn disarm(edit self) -> Status {
     @run_ticks(@bus_ticks)
-    @cancel_swap()
+    @begin_turn()
   }
 
   fn write_row(edit self, bank: Bank, index: RowIndex, word: u32) {
@@ -136,7 +137,7 @@ pub Bench is Card {
   fn stop(edit self) -> Status {
     @run_ticks(@bus_ticks)
     @banks[Int(@active)].last_cycle = @ended + 1
-    @cancel_swap()
+    @begin_turn()
   }
 
   fn read_sensor(edit self) -> Sample {
@@ -153,13 +154,14 @@ pub Bench is Card {
 }
 
 fn Bench.current_status(self) -> Status {
-  Status { active: @active, is_armed: @is_armed, is_idle: @is_idle(), ended: @ended }
+  Status { active: @active, is_armed: @is_armed, is_idle: @is_idle(), ended: @ended, turn: @turn }
 }
 
-// Returns the status from just before.
-fn Bench.cancel_swap(edit self) -> Status {
+// Cancels the armed swap, and returns the status from just before.
+fn Bench.begin_turn(edit self) -> Status {
   before = @current_status()
   @is_armed = false
+  @turn += 1
   before
 }
 

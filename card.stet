@@ -53,6 +53,10 @@ pub data Status {
   is_armed: Bool,
   is_idle: Bool,
   ended: Size,  // How many cycles have.
+
+  // How many times `disarm` and `stop` have been called, by any driver. Nothing resets it, so a
+  // driver can tell whether another has had a turn since its own.
+  turn: Size,
 }
 
 // The card times the light sensor from each shutter's trigger, in nanoseconds. So a reading means

@@ -88,6 +88,9 @@ pub fn PairLog.note_stop(edit self, before: Status) {
   @playing = @playing.map(span => span.until(before.ended + 1))
 }
 
+// Gives up on the pairs that haven't been logged, since there's no telling which cycles they were.
+pub fn PairLog.forget_unlogged(edit self) { self = PairLog { entries: @take_entries() } }
+
 // The armed swap has happened, so the table before it plays no more.
 fn PairLog.finish_swap(edit self) {
   armed = @armed.take() else return

@@ -17,6 +17,7 @@ pub type ModelCard {
   is_armed: Bool,
   is_playing: Bool,  // The active bank has rows, which it's playing or pausing before.
   ended: Ended,
+  turn: Size,
   last_cycle: Int?,  // It goes idle after the cycle with this number.
 
   // What it was last armed with.
@@ -72,7 +73,13 @@ fn ModelCard.swap_banks(edit self) {
 fn ModelCard.will_fire(self) -> Bool { @is_playing or (@is_armed and @rows > 0) }
 
 fn ModelCard.current_status(self) -> Status {
-  Status { active: @active, is_armed: @is_armed, is_idle: not @will_fire(), ended: @ended }
+  Status {
+    active: @active,
+    is_armed: @is_armed,
+    is_idle: not @will_fire(),
+    ended: @ended,
+    turn: @turn,
+  }
 }
 
 ModelCard is Card {
@@ -85,6 +92,7 @@ ModelCard is Card {
     @run()
     status = @current_status()
     @is_armed = false
+    @turn += 1
     status
   }
 
@@ -113,6 +121,7 @@ ModelCard is Card {
     @run()
     status = @current_status()
     @is_armed = false
+    @turn += 1
     if @is_playing { @last_cycle = @ended + 1 }
     status
   }

@@ -3,7 +3,7 @@
 
 pub module
 
-import ./card { Card, Length, Sample }
+import ./card { Card, Length, Sample, Status }
 import ./conflict
 import ./loader { Loader }
 import ./pairs { PairLog, Run }
@@ -36,8 +36,8 @@ pub fn preview(rig: Rig, request: Request) -> Plan fails Conflict {
   planner.plan(rig, rig.nominal_delays(), request)
 }
 
-// A card has one driver at a time. To change the rig, make a new driver and drop the old one. The
-// old sequence runs on until the new driver's first request.
+// A card may have several drivers. One takes it over by a stop or an accepted request, and the
+// earlier one then acts as a new one does. To change the rig, make a new driver.
 pub unique type Driver {
   pub readonly rig: Rig,
 
@@ -45,7 +45,7 @@ pub unique type Driver {
   pub readonly delays: Delays,
 
   // The last request that was accepted, or none after a stop. It's also none once a poll has found
-  // that its run has at most one pair left to end.
+  // that its run has at most one pair left to end, or any call that the card has been taken over.
   pub readonly wanted: Request? = none,
 
   // The run that `wanted` is for, or none if it's a plain request.
@@ -54,7 +54,10 @@ pub unique type Driver {
   // How many runs have been accepted.
   internal readonly run_count: Size = 0,
 
-  // Whether a request has ever been accepted.
+  // The card's turn after this driver last loaded or stopped it. It's none for a new driver.
+  internal readonly turn: Int? = none,
+
+  // Whether a request has been accepted since the driver was new.
   internal readonly has_started: Bool = false,
 
   // Whether polls read the sensor. They do from an accepted request until, after a stop or a run,
@@ -68,6 +71,7 @@ pub unique type Driver {
   claim if @run is not none { @wanted is not none }
   claim if @wanted is not none { @is_watching }
   claim if @is_watching { @has_started }
+  claim if @has_started { @turn is not none }
 
   // The delays only change when the sensor is read. They become the rig's if the reading is left
   // over, or else the reading if it makes sense.
@@ -106,6 +110,20 @@ pub fn Driver.new(rig: Rig) -> Driver {
   claim not result.has_started
 
   Driver { rig, delays: rig.nominal_delays(), loader: Loader.new(), log: PairLog.new() }
+}
+
+// If another driver has had a turn, the card isn't playing what this one's record says. So this one
+// becomes a new driver, but for its log's entries and its run numbers.
+fn Driver.notice_takeover(edit self, status: Status) {
+  if @turn is none or @turn == status.turn { return }
+  @delays = @rig.nominal_delays()
+  @wanted = none
+  @run = none
+  @turn = none
+  @has_started = false
+  @is_watching = false
+  @loader = Loader.new()
+  @log.forget_unlogged()
 }
 
 // Starts these flashes when the running cycle ends, in place of any request that's still waiting
@@ -167,17 +185,22 @@ fn Driver.start(edit self, request: Request, count: PairCount?) -> Plan fails Co
   claim before Card.clear_sensor() { Loader.load never called }
   claim before Card.status() { Card.read_sensor called }
 
-  // This swap has to correct drift too. If the sensor is at fault, `poll` will say so.
-  _ = follow(@rig, Card.read_sensor(), edit @delays)
+  // The card is asked last, so that if it's running, it was when the sensor was read.
+  sample = Card.read_sensor()
+  status = Card.status()
+  @notice_takeover(status)
 
-  // A reading that's left on an idle card may be of a laser that has since been replaced. The card
-  // is asked last, so that if it's running, it was when the sensor was read.
-  is_leftover = not @has_started and Card.status().is_idle
+  // This swap has to correct drift too. If the sensor is at fault, `poll` will say so.
+  _ = follow(@rig, sample, edit @delays)
+
+  // A reading that's left on an idle card may be of a laser that has since been replaced.
+  is_leftover = not @has_started and status.is_idle
   if is_leftover { @delays = @rig.nominal_delays() }
 
   plan = planner.plan(@rig, @delays, request)
   if is_leftover { Card.clear_sensor() }
   swap = @loader.load(@rig, plan, if count is some(n) { :cycles(n) } else { :endless })
+  @turn = status.turn + 1
   @wanted = request
   @run = none
   if count is some(n) {
@@ -289,6 +312,7 @@ pub fn Driver.poll(edit self) -> Poll uses card.Card {
 
   // This comes first, so that if the card is idle, the reading is its last cycle's.
   status = @loader.status()
+  @notice_takeover(status)
   if @is_watching {
     sample = Card.read_sensor()
     @log.note_sample(@rig, sample)
@@ -324,6 +348,7 @@ pub fn Driver.poll(edit self) -> Poll uses card.Card {
   // The table is given the run's last cycle and not a count, since pairs end while it's loaded.
   length: Length = if @run is some(run) { :until(run.last_cycle()) } else { :endless }
   swap = @loader.load(@rig, plan, length)
+  @turn = status.turn + 1
   @log.note_load(swap, @run, plan)
   :corrected(plan)
 }
@@ -351,7 +376,10 @@ pub fn Driver.stop(edit self) uses card.Card {
   // A restart will need to know what last played.
   claim last Card.stop returned status and @loader.played == (old @loader).last_played(status)
 
-  @log.note_stop(@loader.stop())
+  before = @loader.stop()
+  @notice_takeover(before)
+  @log.note_stop(before)
+  @turn = before.turn + 1
   @run = none
   @wanted = none
 }

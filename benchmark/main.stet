@@ -33,16 +33,22 @@ fn high_speed_rig() -> Rig {
 }
 
 // Swaps as soon as it's armed.
-type InstantCard { second_delay: Size = 700, ended: Size = 0, checksum: u32 = 0 }
+type InstantCard { second_delay: Size = 700, ended: Size = 0, turn: Size = 0, checksum: u32 = 0 }
 
 fn InstantCard.running(self) -> Status {
-  Status { active: :a, is_armed: false, is_idle: false, ended: @ended }
+  Status { active: :a, is_armed: false, is_idle: false, ended: @ended, turn: @turn }
+}
+
+fn InstantCard.begin_turn(edit self) -> Status {
+  before = @running()
+  @turn += 1
+  before
 }
 
 InstantCard is Card {
   fn status(self) -> Status { @running() }
-  fn disarm(self) -> Status { @running() }
-  fn stop(self) -> Status { @running() }
+  fn disarm(edit self) -> Status { @begin_turn() }
+  fn stop(edit self) -> Status { @begin_turn() }
   fn write_row(edit self, _bank: Bank, _index: RowIndex, word: u32) { @checksum +%= word }
 
   fn arm(edit self, _rows: RowCount, lead_in: u32, _length: Length) -> Size {
@@ -59,10 +65,12 @@ InstantCard is Card {
 
 fn time_calls() -> Text {
   var driver = Driver.new(high_speed_rig()), instant = InstantCard {}
-  var tight = Driver.new(high_speed_rig())
-  _ = with Card = edit instant { tight.request(Request { spacing: 500, period }) }
-  var tolerant = Driver.new(high_speed_rig())
-  _ = with Card = edit instant {
+
+  // Each driver has a card of its own, or they'd take it from each other.
+  var tight = Driver.new(high_speed_rig()), tight_card = InstantCard {}
+  _ = with Card = edit tight_card { tight.request(Request { spacing: 500, period }) }
+  var tolerant = Driver.new(high_speed_rig()), tolerant_card = InstantCard {}
+  _ = with Card = edit tolerant_card {
     tolerant.request(Request { spacing: 2 * us, period, tolerance: 400 })
   }
 
@@ -91,23 +99,22 @@ fn time_calls() -> Text {
     })
 
     timer.time("tolerant poll", steps, step => {
-      instant.second_delay = 701 + step
-      with Card = edit instant { tolerant.poll() is :steady }
+      tolerant_card.second_delay = 701 + step
+      with Card = edit tolerant_card { tolerant.poll() is :steady }
     })
 
     // At the tightest spacing, these delays leave no plan with the full margin.
     timer.time("short poll", steps, step => {
-      instant.second_delay = 699 + step
-      _ = with Card = edit instant { tight.poll() }
-      instant.checksum
+      tight_card.second_delay = 699 + step
+      _ = with Card = edit tight_card { tight.poll() }
+      tight_card.checksum
     })
 
     // Each of these polls logs a pair, which is then taken. A new run starts when one is over.
-    var recorder = Driver.new(high_speed_rig())
+    var recorder = Driver.new(high_speed_rig()), recorder_card = InstantCard {}
     timer.time("recording poll", steps, _ => {
-      instant.second_delay = 700
-      instant.ended += 1
-      with Card = edit instant {
+      recorder_card.ended += 1
+      with Card = edit recorder_card {
         if recorder.wanted is none {
           _ = recorder.record(Request { spacing: 2 * us, period }, 1_000_000)
         }
