@@ -3,9 +3,9 @@
 
 import random { Rng }
 import ./bench { Bench, Cycle }
-import ./card { Card }
-import ./rig { Delays, Request, Rig }
-import ./samples { small_rig }
+import ./card { Bank, Card, Length, RowCount, RowIndex, Sample, Status }
+import ./rig { Delays, Request, Rig, us }
+import ./samples { at_20_hz, readme_rig, small_rig }
 import ./sequencer { Driver, Pair, PairCount, Poll }
 
 type Call = request(Request, PairCount?) | poll | stop
@@ -132,5 +132,91 @@ test "a driver that's been taken over acts as a new one, but its run numbers go 
         holder = at
       }
     }
+  }
+}
+
+// A bench whose stop button is pressed between two of a driver's calls to the card, as it could be
+// from another thread.
+unique type Interrupted {
+  bench: Bench,
+  calls_left: Int,
+
+  // Whether the driver is then held up until the button's poll has said `stopped`.
+  is_held_up: Bool,
+
+  button: Driver = Driver.new(readme_rig()),
+}
+
+fn Interrupted.count_call(edit self) {
+  @calls_left -= 1
+  if @calls_left != -1 { return }
+  with Card = edit @bench { @button.stop() }
+  if not @is_held_up { return }
+  while (with Card = edit @bench { @button.poll() }) != :stopped { @bench.run_ticks(1_000_000) }
+}
+
+Interrupted is Card {
+  fn status(edit self) -> Status {
+    @count_call()
+    with Card = edit @bench { Card.status() }
+  }
+
+  fn disarm(edit self) -> Status {
+    @count_call()
+    with Card = edit @bench { Card.disarm() }
+  }
+
+  fn write_row(edit self, bank: Bank, index: RowIndex, word: u32) {
+    @count_call()
+    with Card = edit @bench { Card.write_row(bank, index, word) }
+  }
+
+  fn arm(edit self, rows: RowCount, lead_in: u32, length: Length) -> Size {
+    @count_call()
+    with Card = edit @bench { Card.arm(rows, lead_in, length) }
+  }
+
+  fn stop(edit self) -> Status {
+    @count_call()
+    with Card = edit @bench { Card.stop() }
+  }
+
+  fn read_sensor(edit self) -> Sample {
+    @count_call()
+    with Card = edit @bench { Card.read_sensor() }
+  }
+
+  fn clear_sensor(edit self) {
+    @count_call()
+    with Card = edit @bench { Card.clear_sensor() }
+  }
+}
+
+test "a stop in the middle of another driver's correction or request isn't undone" {
+  call = each(Call.poll, :request(at_20_hz(6 * us), none), :request(at_20_hz(6 * us), 9))
+  is_held_up = each(false, true)
+  for calls_left in 0..99 {
+    var driver = Driver.new(readme_rig()), bench = Bench.new(readme_rig())
+    _ = with Card = edit bench { driver.request(at_20_hz(5 * us)) }
+    bench.delays.second = 150
+    _ = bench.run_cycles(1)
+    var wired = Interrupted { bench, calls_left, is_held_up }
+    _ = with Card = edit wired { answer_to(call, edit driver) }
+    if wired.calls_left >= 0 {
+      expect calls_left > 12  // There's been a stop before each call of a whole load.
+      return
+    }
+
+    // A request that has yet to ask for the card's status comes after the stop, and so it plays.
+    is_restarted = call is :request(_, _) and calls_left < 2
+    var spacings = List<Int>()
+    for _ in 0..3 {
+      spacings.append(wired.bench.run_cycles(1).filter_map(cycle => cycle.spacing()))
+      answer = with Card = edit wired.bench { driver.poll() }
+      expect answer == if is_restarted { Poll.steady } else { :stopped }
+    }
+
+    expect spacings.first_items(2) == if is_restarted { [5_010, 6_000][..] } else { [5_010][..] }
+    expect wired.bench.faults == []
   }
 }
