@@ -34,6 +34,7 @@
 - With no request in force, `poll` says `:still_firing` until the card is idle, during a table's pause too. So does a new driver's, of a sequence that it found running.
 - If a new table would trigger a device before it has recovered, the card pauses between the two cycles, once and no longer than needed. A restart pauses as if the card had only just stopped, since the driver has no clock. A stop adds no pause.
 - Any stop by another driver takes the card over, even if it's idle or already stopping. The earlier driver finds out at its next request, poll or stop, so its `wanted` and `delays` are out of date until then. What's said here of a new driver then goes for it too.
+- A stop that comes while another driver is planning or loading a table wins. That poll still says `:corrected`, or that request is still accepted, but its table never plays.
 - A new driver doesn't know what the card last did, so its first table waits out the devices' full recovery times.
 - Until a driver has had a request accepted, it ignores the reading on an idle card and plans for its rig's delays, even if a refused request read the sensor while the card still ran. It clears that reading when a request is accepted, and follows those of the cycles that end afterward. A driver that takes over a running card, or restarts after stopping its own request, uses the latest reading, however old.
 - The driver follows one believable reading, with no averaging or second opinion, and keeps it across a stop. So if `max_drift` is more than the margin, a stray reading can spoil a cycle. If either laser's half is missing or beyond `max_drift`, the whole reading is ignored. `poll` reports it while a request is in force, even if a swap is waiting.

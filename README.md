@@ -68,6 +68,8 @@ A stop button can have a driver of its own. Once another driver has stopped the 
 
 The earlier driver keeps its logged entries, and its run numbers go on. But **pairs that it hadn't yet logged are lost**, including the one that was running.
 
+If drivers are on different threads, one may `stop` and then `poll` at any moment, even in the middle of another's call. But a `request` or a `record` mustn't overlap another driver's `request`, `record` or `poll`, since both could be loading the spare bank.
+
 ## Choosing a tolerance
 Lasers jitter from shot to shot, and by default the driver takes each wobble for drift. To stop that, give `request` or `record` a tolerance.
 

@@ -114,7 +114,7 @@ pub Bench is Card {
     @banks[Int(bank)].words[index] = word
   }
 
-  fn arm(edit self, rows: RowCount, lead_in: u32, length: Length) -> Size {
+  fn arm(edit self, rows: RowCount, lead_in: u32, length: Length, turn: Int) -> Size {
     @run_ticks(@bus_ticks)
     first_cycle = @ended + if @is_idle() { 1 } else { 2 }
     last_cycle: Int? = match length {
@@ -123,7 +123,7 @@ pub Bench is Card {
       :until(cycle) => cycle
     }
 
-    if last_cycle is some(cycle) and cycle < first_cycle { return first_cycle }
+    if turn != @turn or (last_cycle is some(cycle) and cycle < first_cycle) { return first_cycle }
 
     edit spare = @banks[Int(@active.other())]
     spare.rows = rows

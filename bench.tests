@@ -27,9 +27,10 @@ fn good_rows() -> List<(Int, Int)> {
 
 fn load(edit bench: Bench, rows: [(Int, Int)], lead_in: u32 = 0, length: Length = :endless) {
   with Card = edit bench {
-    spare = Card.disarm().active.other()
+    before = Card.disarm()
+    spare = before.active.other()
     for at, (outputs, wait) in rows { Card.write_row(spare, at, Row { outputs, wait }.word()) }
-    _ = Card.arm(rows.size, lead_in, length)
+    _ = Card.arm(rows.size, lead_in, length, before.turn + 1)
   }
 }
 
@@ -123,12 +124,21 @@ test "a reading comes with its cycle's number, which no swap, stop or clearing r
 }
 
 test "arming gives the number of the first cycle after the swap" with Card = Bench.new(toy_rig()) {
-  expect Card.arm(1, 5, :endless) == 1
+  expect Card.arm(1, 5, :endless, 0) == 1
 
   // The first table is still in its pause, and will play once.
-  expect Card.arm(1, 0, :cycles(2)) == 2
+  expect Card.arm(1, 0, :cycles(2), 0) == 2
   expect Card.run_cycles(9).size == 3
-  expect Card.arm(1, 0, :endless) == 4
+  expect Card.arm(1, 0, :endless, 0) == 4
+}
+
+test "arming does nothing once another turn has begun" with Card = Bench.new(toy_rig()) {
+  expect Card.disarm().turn == 0
+  expect (if each(false, true) { Card.disarm() } else { Card.stop() }).turn == 1
+  _ = Card.arm(1, 0, :endless, 1)
+  expect Card.status().is_idle and Card.status().turn == 2
+  _ = Card.arm(1, 0, :endless, 2)
+  expect not Card.status().is_idle
 }
 
 test "the card goes idle when a table has played its length" {

@@ -90,9 +90,9 @@ pub port Card {
   // card is idle. The card then waits `lead_in` ticks, and loops over the bank's first `rows`
   // rows. It finishes at least one cycle before it swaps again. With no rows, it goes idle.
   //
-  // Returns the number of the first cycle after the swap. If `length` ends before that cycle, the
-  // call has come too late, and does nothing.
-  arm(rows: RowCount, lead_in: u32, length: Length) -> Size
+  // Returns the number of the first cycle after the swap. If `length` ends before that cycle, or
+  // `turn` is no longer the card's, the call has come too late, and does nothing.
+  arm(rows: RowCount, lead_in: u32, length: Length, turn: Int) -> Size
 
   // Does what `disarm` does, and in the same step makes the cycle that's running, or waiting out
   // its `lead_in`, the active table's last. No call undoes that, though `arm` can have another

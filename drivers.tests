@@ -171,9 +171,9 @@ Interrupted is Card {
     with Card = edit @bench { Card.write_row(bank, index, word) }
   }
 
-  fn arm(edit self, rows: RowCount, lead_in: u32, length: Length) -> Size {
+  fn arm(edit self, rows: RowCount, lead_in: u32, length: Length, turn: Int) -> Size {
     @count_call()
-    with Card = edit @bench { Card.arm(rows, lead_in, length) }
+    with Card = edit @bench { Card.arm(rows, lead_in, length, turn) }
   }
 
   fn stop(edit self) -> Status {
@@ -207,16 +207,21 @@ test "a stop in the middle of another driver's correction or request isn't undon
       return
     }
 
-    // A request that has yet to ask for the card's status comes after the stop, and so it plays.
-    is_restarted = call is :request(_, _) and calls_left < 2
-    var spacings = List<Int>()
-    for _ in 0..3 {
+    var spacings = List<Int>(), is_stopped = true
+    for _ in 0..4 {
       spacings.append(wired.bench.run_cycles(1).filter_map(cycle => cycle.spacing()))
-      answer = with Card = edit wired.bench { driver.poll() }
-      expect answer == if is_restarted { Poll.steady } else { :stopped }
+      if (with Card = edit wired.bench { driver.poll() }) != :stopped { is_stopped = false }
     }
 
-    expect spacings.first_items(2) == if is_restarted { [5_010, 6_000][..] } else { [5_010][..] }
+    // A request that has yet to ask for the card's status comes after the stop, and so it plays. If
+    // the card is idle by then, it's planned for the rig's delays until its first correction.
     expect wired.bench.faults == []
+    if call is :poll or calls_left >= 2 {
+      expect is_stopped and spacings == [5_010]
+    } else if is_held_up {
+      expect spacings == [5_010, 6_010, 6_010, 6_000, 6_000]
+    } else {
+      expect spacings == [5_010, 6_000, 6_000, 6_000]
+    }
   }
 }

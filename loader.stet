@@ -35,7 +35,9 @@ pub spec fn Loader.last_played(self, status: Status) -> Plan? {
 }
 
 // Has the card swap to this plan when the running cycle ends, in place of any that's waiting.
-pub fn Loader.load(edit self, rig: Rig, plan: Plan, length: Length) -> Swap {
+// `turn` is the one that the load will begin, unless another driver stops the card first. If one
+// stops it then or during the load, the card ignores the table.
+pub fn Loader.load(edit self, rig: Rig, plan: Plan, length: Length, turn: Int) -> Swap {
   spec rows = EventTable.of(plan).rows()
 
   proved require plan.is_whole() and plan.suits_devices(rig)
@@ -50,15 +52,18 @@ pub fn Loader.load(edit self, rig: Rig, plan: Plan, length: Length) -> Swap {
       and word == rows[index].word()
   }
 
-  claim before Card.arm(count, _, _) { count == rows.size and count == Card.write_row.calls.size }
-  claim before Card.arm(_, _, given) { given == length }
+  claim before Card.arm(count, _, _, _) {
+    count == rows.size and count == Card.write_row.calls.size
+  }
+
+  claim before Card.arm(_, _, given, in_turn) { given == length and in_turn == turn }
   claim Card.arm.calls.size == 1 and last Card.arm returned cycle and result.first_cycle == cycle
   claim last Card.disarm returned status and result.cancels_previous == status.is_armed
   claim result.is_too_late == (length is :until(last) and last < result.first_cycle)
   claim if result.is_too_late { @armed is none } else { @armed == plan }
 
   // The devices recover from the last plan that the card swapped to, whether or not we'd seen that.
-  claim before Card.arm(_, ticks, _) {
+  claim before Card.arm(_, ticks, _, _) {
     last Card.disarm returned status
       and ticks == handover.lead_in(rig, (old self).last_played(status), plan)
   }
@@ -66,7 +71,7 @@ pub fn Loader.load(edit self, rig: Rig, plan: Plan, length: Length) -> Swap {
   merged = EventTable.of(plan)
   before = @disarm()
   for index, row in merged.rows() { Card.write_row(before.active.other(), index, row.word()) }
-  first_cycle = Card.arm(merged.size, u32(handover.lead_in(rig, @played, plan)), length)
+  first_cycle = Card.arm(merged.size, u32(handover.lead_in(rig, @played, plan)), length, turn)
 
   // A table that came too late never plays, so no later pause may be worked out from it.
   is_too_late = length is :until(last) and last < first_cycle

@@ -98,10 +98,10 @@ ModelCard is Card {
 
   fn write_row(self, _bank: Bank, _index: RowIndex, _word: u32) {}
 
-  fn arm(edit self, rows: RowCount, lead_in: u32, length: Length) -> Size {
+  fn arm(edit self, rows: RowCount, lead_in: u32, length: Length, turn: Int) -> Size {
     @run()
     first_cycle = @ended + if @is_playing { 2 } else { 1 }
-    if length is :until(cycle) and cycle < first_cycle { return first_cycle }
+    if turn != @turn or (length is :until(cycle) and cycle < first_cycle) { return first_cycle }
 
     @is_armed = true
     @rows = rows

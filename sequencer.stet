@@ -199,8 +199,10 @@ fn Driver.start(edit self, request: Request, count: PairCount?) -> Plan fails Co
 
   plan = planner.plan(@rig, @delays, request)
   if is_leftover { Card.clear_sensor() }
-  swap = @loader.load(@rig, plan, if count is some(n) { :cycles(n) } else { :endless })
-  @turn = status.turn + 1
+  length: Length = if count is some(n) { :cycles(n) } else { :endless }
+  turn = status.turn + 1
+  swap = @loader.load(@rig, plan, length, turn)
+  @turn = turn
   @wanted = request
   @run = none
   if count is some(n) {
@@ -347,8 +349,9 @@ pub fn Driver.poll(edit self) -> Poll uses card.Card {
 
   // The table is given the run's last cycle and not a count, since pairs end while it's loaded.
   length: Length = if @run is some(run) { :until(run.last_cycle()) } else { :endless }
-  swap = @loader.load(@rig, plan, length)
-  @turn = status.turn + 1
+  turn = status.turn + 1
+  swap = @loader.load(@rig, plan, length, turn)
+  @turn = turn
   @log.note_load(swap, @run, plan)
   :corrected(plan)
 }

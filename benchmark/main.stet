@@ -51,7 +51,7 @@ InstantCard is Card {
   fn stop(edit self) -> Status { @begin_turn() }
   fn write_row(edit self, _bank: Bank, _index: RowIndex, word: u32) { @checksum +%= word }
 
-  fn arm(edit self, _rows: RowCount, lead_in: u32, _length: Length) -> Size {
+  fn arm(edit self, _rows: RowCount, lead_in: u32, _length: Length, _turn: Int) -> Size {
     @checksum +%= lead_in
     @ended + 1
   }
