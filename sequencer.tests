@@ -1167,3 +1167,44 @@ test "a driver that's taken over corrects and logs nothing, until it takes the c
   lab.switch(edit other)
   expect lab.poll() == :stopped
 }
+
+const stray_words = "the first laser can't have drifted to 1,640 ns"
+
+// A lab whose run has ended on a bad reading, which no poll has read.
+fn spoiled_lab() -> Lab {
+  var lab = recording_lab(1 * us, 1, first_delay: 1_640)
+  _ = lab.bench.run_cycles(1)
+  lab
+}
+
+test "once a poll has said stopped, a new run doesn't report the last run's fault" {
+  for (delay, answers) in [
+    (140, ["steady", "still_firing", "stopped"]),
+    (1_640, [stray_words, stray_words, stray_words]),
+  ] {
+    var lab = spoiled_lab()
+    expect word_for(lab.poll()) == stray_words and lab.poll() == :stopped
+    lab.bench.delays.first = delay
+    _ = lab.record(at_20_hz(1 * us), 3)
+    expect lab.poll() == :steady
+    expect lab.watch(3) == answers.map(words => "{words}")
+  }
+}
+
+test "until a poll has said stopped, a new run still reports the last run's fault" {
+  var lab = spoiled_lab()
+  if each(false, true) { expect word_for(lab.poll()) == stray_words }
+  lab.bench.delays.first = 140
+  _ = lab.record(at_20_hz(1 * us), 3)
+  expect word_for(lab.poll()) == stray_words
+  expect lab.driver.take_pairs() == entries(1, [:sensor_fault(:out_of_range(:first, 1_640))])
+}
+
+test "a restart after a poll has said stopped plans for the latest believable reading" {
+  var lab = recording_lab(1 * us, 2, first_delay: 600)
+  expect lab.watch(1) == ["still_firing"]
+  lab.bench.delays.first = each(600, 1_640)
+  _ = lab.watch(1)
+  expect lab.poll() == :stopped
+  expect lab.record(at_20_hz(1 * us), 3).delays == Delays { first: 600, second: 140 }
+}
