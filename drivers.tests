@@ -135,6 +135,44 @@ test "a driver that's been taken over acts as a new one, but its run numbers go 
   }
 }
 
+test "a poll reports a bad reading unless it's from before its driver said stopped" (seed: u32) {
+  var rng = random.new(seed)
+  for _ in 0..10 {
+    rig = small_rig(edit rng)
+    var bench = Bench.new(rig), drivers = new_drivers(rig), ended = 0
+
+    // How many cycles had ended when each driver's poll last said stopped.
+    var ended_when_stopped = [0; 3]
+
+    // Every cycle's reading is bad.
+    bench.delays.first = rig.first_laser.shutter.delay + rig.first_laser.max_drift + 1
+    for step in 0..100 {
+      bench.bus_ticks = rng.below(1 << rng.below(5))
+      bench.run_ticks(rng.below(1 << rng.below(8)))
+      call = random_call(edit rng, step)
+      at = rng.below(1 + rng.below(drivers.size))
+      var sample: Sample? = none
+      answer = with Card = edit bench {
+        reads = Card.read_sensor.calls.size
+        given = answer_to(call, edit drivers[at])
+        if Card.read_sensor.calls.size > reads and last Card.read_sensor returned latest {
+          sample = latest
+        }
+
+        given
+      }
+
+      ended += bench.run_cycles(0).size
+      :polled(said) = answer else continue
+      expect (said is :sensor_fault(_))
+        == (sample is some(seen)
+          and seen.reading is not none
+          and seen.ended > ended_when_stopped[at])
+      if said is :stopped { ended_when_stopped[at] = ended }
+    }
+  }
+}
+
 // A bench whose stop button is pressed between two of a driver's calls to the card, as it could be
 // from another thread.
 unique type Interrupted {
