@@ -19,6 +19,7 @@
 13. An entry never has another cycle's reading or table.
 14. With no tolerance, every answer and every table is as it was before requests had one.
 15. Nothing that I call after a stop, on any driver, makes the stopped sequence play longer. It ends with the cycle that's running, or waiting out its pause, when the first `stop` returns.
+16. Once a driver's poll has said `:stopped`, its later polls never report a reading from before then, even if it's taken over in between.
 
 ## Other rules
 - What's said here of a request goes for a `record` too.
@@ -37,7 +38,7 @@
 - A stop that comes while another driver is planning or loading a table wins. That poll still says `:corrected`, or that request is still accepted, but its table never plays.
 - A new driver doesn't know what the card last did, so its first table waits out the devices' full recovery times.
 - Until a driver has had a request accepted, it ignores the reading on an idle card and plans for its rig's delays, even if a refused request read the sensor while the card still ran. It clears that reading when a request is accepted, and follows those of the cycles that end afterward. A driver that takes over a running card, or restarts after stopping its own request, uses the latest reading, however old.
-- The driver follows one believable reading, with no averaging or second opinion, and keeps it across a stop. So if `max_drift` is more than the margin, a stray reading can spoil a cycle. If either laser's half is missing or beyond `max_drift`, the whole reading is ignored. `poll` reports it while a request is in force, even if a swap is waiting.
+- The driver follows one believable reading, with no averaging or second opinion, and keeps it across a stop. So if `max_drift` is more than the margin, a stray reading can spoil a cycle. If either laser's half is missing or beyond `max_drift`, the whole reading is ignored. `poll` reports it while a request is in force, even if a swap is waiting, unless rule 16 rules that out. So a restart still reports the last run's fault if no poll has said `:stopped` since.
 - After a stop ends a request, polls go on reading the sensor, up to and including the first that finds the card idle. A bad reading gives `:sensor_fault` in place of `:still_firing` or `:stopped`. A driver that has had no request accepted has none to end, so its polls don't read the sensor, even after its stop.
 - A reading that comes in while a table is being loaded is corrected at the swap after that table's.
 - A tolerance above 0 covers a reading if, with that reading, the running table's unrounded spacing is within the tolerance of the one that was asked for, and each flash is at least the full margin from both ends of its exposure. The poll then says `:steady`, even if no correction would be possible. Otherwise it does what it would with no tolerance.

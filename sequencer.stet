@@ -64,6 +64,9 @@ pub unique type Driver {
   // one of them has found the card idle.
   internal readonly is_watching: Bool = false,
 
+  // How many cycles had ended when a poll last said `stopped`.
+  internal readonly stopped_after: Size? = none,
+
   internal readonly loader: Loader,
   internal readonly log: PairLog,
 }
@@ -113,7 +116,7 @@ pub fn Driver.new(rig: Rig) -> Driver {
 }
 
 // If another driver has had a turn, the card isn't playing what this one's record says. So this one
-// becomes a new driver, but for its log's entries and its run numbers.
+// becomes a new driver, but for its log's entries, its run numbers and when it last said `stopped`.
 fn Driver.notice_takeover(edit self, status: Status) {
   if @turn is none or @turn == status.turn { return }
   @delays = @rig.nominal_delays()
@@ -326,10 +329,19 @@ pub fn Driver.poll(edit self) -> Poll uses card.Card {
     }
 
     @is_watching = @wanted is not none or not status.is_idle
-    if follow(@rig, sample, edit @delays) is some(fault) { return :sensor_fault(fault) }
+
+    // A reading from before `stopped` may be of a laser that has since been mended.
+    is_old = @stopped_after is some(ended) and sample.ended <= ended
+    if follow(@rig, sample, edit @delays) is some(fault) and not is_old {
+      return :sensor_fault(fault)
+    }
   }
 
-  request = @wanted else return if status.is_idle { :stopped } else { :still_firing }
+  request = @wanted else {
+    if not status.is_idle { return :still_firing }
+    @stopped_after = status.ended
+    return :stopped
+  }
 
   // If a waiting table were reloaded for each new reading, a slow bus could keep the card from ever
   // swapping.
