@@ -1208,3 +1208,39 @@ test "a restart after a poll has said stopped plans for the latest believable re
   expect lab.poll() == :stopped
   expect lab.record(at_20_hz(1 * us), 3).delays == Delays { first: 600, second: 140 }
 }
+
+// A lab that has recorded one pair with these true delays, and been told that it has stopped.
+fn measured_lab(spacing: Int, delays: Delays, rig: Rig = readme_rig()) -> Lab {
+  var lab = Lab.new(rig)
+  lab.bench.delays = delays
+  _ = lab.record(at_20_hz(spacing), 1)
+  expect lab.watch(1) == ["stopped"]
+  lab
+}
+
+test "jitter doesn't get a request refused that a preview accepts" {
+  for (first, second, spacing) in [(141, 140, 799), (441, 441, 800)] {
+    var lab = measured_lab(800, Delays { first, second })
+    plan = lab.record(at_20_hz(800), 1)
+    expect plan.delays == Delays { first, second } and plan.spacing() == spacing
+    cycle = lab.bench.run_cycles(1)[0]
+    expect cycle.spacing() == spacing and least_margin(cycle) >= 190 and lab.bench.faults == []
+  }
+}
+
+test "a request that a preview refuses still needs the full margin" {
+  var lab = measured_lab(800, Delays { first: 141, second: 140 })
+  expect lab.request(at_20_hz(790)) fails Conflict(refusal)
+    and "{refusal}"
+      == "the margin (200 ns) + the camera's interframe time (400 ns) + the margin (200 ns) + rounding to whole ticks (9 ns) is 20 ns more than the flash spacing (789 ns)"
+}
+
+test "a request is refused if even a tick less margin won't do" {
+  var rig = Rig { ..readme_rig(), margin: 0 }
+  rig.first_laser.shutter.delay = 145
+  rig.second_laser.shutter.delay = 145
+  var lab = measured_lab(410, Delays { first: 150, second: 150 }, rig)
+  expect lab.request(at_20_hz(410)) fails Conflict(refusal)
+    and "{refusal}"
+      == "the margin (1 ns) + the camera's interframe time (400 ns) + the margin (1 ns) + rounding to whole ticks (18 ns) is 10 ns more than the flash spacing (410 ns)"
+}
