@@ -1244,3 +1244,35 @@ test "a request is refused if even a tick less margin won't do" {
     and "{refusal}"
       == "the margin (1 ns) + the camera's interframe time (400 ns) + the margin (1 ns) + rounding to whole ticks (18 ns) is 10 ns more than the flash spacing (410 ns)"
 }
+
+test "drift only gets a previewed request refused if it would defeat a correction too" (seed: u32) {
+  var rng = random.new(seed)
+  for _ in 0..200 {
+    rig = small_rig(edit rng)
+    request = small_request(edit rng)
+    is_previewed = not (preview(rig, request) fails Conflict { .. })
+
+    // The lasers drift while the card plays this request, or else another.
+    var lab = Lab.new(rig)
+    _ = lab.request(if is_previewed { request } else { small_request(edit rng) }) catch _ {
+      continue
+    }
+
+    lab.bench.delays = Delays { first: rng.below(100), second: rng.below(100) }
+    _ = lab.bench.run_cycles(1)
+    can_play_short = is_previewed and lab.poll() is not :cannot_correct(_)
+
+    has_full_plan = not (planner.plan(rig, lab.bench.delays, request) fails Conflict { .. })
+    plan = lab.request(request) catch refusal {
+      expect not can_play_short
+      expect planner.plan(rig, lab.bench.delays, request) fails Conflict(same) and same == refusal
+      continue
+    }
+
+    expect has_full_plan or can_play_short
+    if has_full_plan { expect plan == planner.plan(rig, lab.bench.delays, request) }
+    cycle = lab.bench.run_cycles(2)[1]
+    expect loaded(request, plan).was_played_in(cycle) and lab.bench.faults == []
+    expect least_margin(cycle) >= max(rig.margin - (if has_full_plan { 0 } else { 10 }), 1)
+  }
+}
