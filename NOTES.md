@@ -1,7 +1,7 @@
 # Notes
 
 ## Open questions about the spec
-- **Should a tolerance be allowed to use up the margin?** The ticket for `tolerance` says that a spacing within it gives `:steady`. But if both lasers drift alike, the spacing stays right while the flashes leave their exposures, which breaks rule 1. So a tolerance only counts while each flash keeps the rig's margin. Waiting until a flash is outside would lose two pairs each time, even to slow drift. The cost is that jitter still causes loads where a plan has little more than the margin, as at the tightest spacing.
+None.
 
 ## Rules that must always hold
 1. My first flash falls in the first exposure and my second flash in the second, whatever my tolerance. They're as far apart as I asked, to the nearest tick or within my tolerance.
@@ -13,11 +13,11 @@
 7. Drift that the sensor has seen is corrected at the next bank swap, unless my tolerance covers it. A spacing that's beyond my tolerance is corrected, however slowly it crept there.
 8. Once a poll has said `:stopped`, no laser is triggered until another request is accepted, however many drivers the card has.
 9. A new driver never plans for, or reports, a reading that it found on an idle card.
-10. A correction keeps my full margin whenever it can, and never gives up more than a tick of it.
+10. A request or a correction keeps my full margin whenever it can, and never gives up more than a tick of it. A tolerance never uses up the margin.
 11. A run never plays more pairs than its count, and plays fewer only if I end it early.
 12. Each pair that my driver's run played is logged once, in order, unless another driver takes the card over first. No other cycle is logged.
 13. An entry never has another cycle's reading or table.
-14. With no tolerance, every answer and every table is as it was before requests had one.
+14. A tolerance of 0 changes no answer and no table.
 15. Nothing that I call after a stop, on any driver, makes the stopped sequence play longer. It ends with the cycle that's running, or waiting out its pause, when the first `stop` returns.
 16. Once a driver's poll has said `:stopped`, its later polls never report a reading from before then, even if it's taken over in between.
 
@@ -43,8 +43,8 @@
 - A reading that comes in while a table is being loaded is corrected at the swap after that table's.
 - A tolerance above 0 covers a reading if, with that reading, the running table's unrounded spacing is within the tolerance of the one that was asked for, and each flash is at least the full margin from both ends of its exposure. The poll then says `:steady`, even if no correction would be possible. Otherwise it does what it would with no tolerance.
 - A tolerance belongs to its request, and lasts through its corrections. It changes no plan and no refusal, so a request still plans for the latest reading, even one that the last request's tolerance covered.
-- When no plan keeps the full margin, a correction is planned for a tick less, and at least 1 ns. It may use the whole tick where a few nanoseconds would do. Every other limit holds. Requests and previews need the full margin.
-- If that's impossible too, `poll` names a conflict at the full margin, and the old table keeps running.
+- When no plan keeps the full margin, a correction is planned for a tick less, and at least 1 ns. So is a request that `preview` accepts. It may use the whole tick where a few nanoseconds would do. Every other limit holds. Previews need the full margin, and so does a request that `preview` refuses.
+- If that's impossible too, the poll or the request names a conflict at the full margin, for the driver's delays, and the old table keeps running.
 - A run is over, as if it had been stopped, once a poll finds that the card has swapped to it and at most one pair is left to end. The poll goes by the moment when it reads the sensor.
 - A correction never adds or drops a pair. If the last pair begins while one is being loaded, that poll still says `:corrected`, but the table never plays, and the next pause is worked out from the table that did.
 - An accepted request ends a run with the cycle that's running when the card is armed. So on a slow bus, the pairs that play during the load are still the run's, up to its count, unless it was stopped.

@@ -54,12 +54,12 @@ It prints 5060 ns twice and then 5000 ns, since the second cycle has begun by th
 | Call | What it does |
 |-|-|
 | `Driver.new(rig)` | Makes a driver. A card may have several, and a new one can take over a running card. If it starts on an idle card it plans for the rig's delays, and on a running one for the latest reading. So to change a laser, stop, poll until `:stopped`, and make a new driver. |
-| `request(request)` | Returns the `Plan` that starts when the running cycle ends, or fails with a `Conflict`. A request has a `spacing`, a `period` and, if you like, a `tolerance`. |
+| `request(request)` | Returns the `Plan` that starts when the running cycle ends, or fails with a `Conflict`. A request has a `spacing`, a `period` and, if you like, a `tolerance`. If `preview` accepts it, but no plan keeps the full margin for the measured delays, its plan may be up to a tick (10 ns) short of it. |
 | `record(request, count)` | Does the same, and the card goes idle by itself after `count` pairs, from 1 to 1,000,000. A stop or another accepted request ends the run early. |
 | `take_pairs()` | Gives the log's entries that you haven't yet taken, oldest first. It doesn't touch the card. |
-| `poll()` | Reads the sensor, logs the pairs that have ended, and loads a corrected table if it's needed. If no table keeps the full margin, that one may be up to a tick (10 ns) short of it. Once it has said `:stopped`, it never reports a reading from before then. Call it about once a cycle. |
+| `poll()` | Reads the sensor, logs the pairs that have ended, and loads a corrected table if it's needed. If no table keeps the full margin, that one may be up to a tick short of it. Once it has said `:stopped`, it never reports a reading from before then. Call it about once a cycle. |
 | `stop()` | Stops the card when the running cycle ends, with every line low. It returns at once, and `poll` says `:still_firing` until the card is idle. The lasers may fire until `poll` says `:stopped`. No later call makes the stopped sequence play longer, so it's safe to stop again, or to make a request at once. |
-| `preview(rig, request)` | Plans or refuses a request with no card. |
+| `preview(rig, request)` | Plans or refuses a request with no card, for the rig's delays and its full margin. |
 
 rig.stet says what each delay and limit means. To drive real hardware, provide the seven operations of the `Card` port in card.stet. For a longer tour, which prints the triggers and the table, build the demo with `stet build demo/main.stet -o tmp/demo`, and run tmp/demo.
 

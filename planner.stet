@@ -385,6 +385,12 @@ pub spec fn is_beyond_correction(rig: Rig, delays: Delays, request: Request) -> 
   is_impossible(with_a_tick_less_margin(rig), delays, request)
 }
 
+// A request that can't keep the full margin is refused if a preview of it would be, or a
+// correction.
+pub spec fn rules_out(rig: Rig, delays: Delays, request: Request) -> Bool {
+  is_impossible(rig, rig.nominal_delays(), request) or is_beyond_correction(rig, delays, request)
+}
+
 // With these delays, the plan's spacing is off by no more than this, either way.
 pub spec fn Plan.is_spaced_within(self, delays: Delays, request: Request, most: Int) -> Bool {
   spacing = (@second.shutter.rise - @first.shutter.rise) * tick_nanos + delays.second - delays.first
@@ -525,9 +531,37 @@ pub fn correction(rig: Rig, delays: Delays, request: Request) -> Plan fails Conf
   claim if fails Conflict(conflict) { explains(conflict, rig, delays, request) }
 
   plan(rig, delays, request) catch conflict {
-    lenient = Rig { ..rig, margin: max(rig.margin - tick_nanos, 0) }
-    plan(lenient, delays, request) catch _ { fail conflict }
+    short_plan(rig, delays, request) catch _ { fail conflict }
   }
+}
+
+// Plans for a new request. If the rig's own delays allow it, it's planned as a correction would be,
+// so that a nanosecond of jitter can't get it refused. Otherwise it needs the full margin.
+pub fn first_plan(rig: Rig, delays: Delays, request: Request) -> Plan fails Conflict {
+  claim never panics
+  claim terminates
+  claim if succeeds { result.corrects(rig, delays, request) }
+  claim if succeeds {
+    correction(rig, delays, request) returns same and same == result
+  }
+
+  claim if plan(rig, delays, request) returns full { succeeds and result == full }
+  claim if succeeds and is_impossible(rig, rig.nominal_delays(), request) {
+    result.fulfills(rig, delays, request)
+  }
+
+  claim if fails { rules_out(rig, delays, request) }
+  claim if fails Conflict(conflict) { explains(conflict, rig, delays, request) }
+
+  plan(rig, delays, request) catch conflict {
+    if delays == rig.nominal_delays() { fail conflict }
+    _ = plan(rig, rig.nominal_delays(), request) catch _ { fail conflict }
+    short_plan(rig, delays, request) catch _ { fail conflict }
+  }
+}
+
+fn short_plan(rig: Rig, delays: Delays, request: Request) -> Plan fails Conflict {
+  plan(Rig { ..rig, margin: max(rig.margin - tick_nanos, 0) }, delays, request)
 }
 
 // A tolerance changes no plan and no refusal.
@@ -545,5 +579,13 @@ pub proof fn tolerance_is_ignored(rig: Rig, delays: Delays, request: Request) {
 
   claim if correction(rig, delays, strict) fails Conflict(refusal) {
     correction(rig, delays, request) fails Conflict(same) and same == refusal
+  }
+
+  claim if first_plan(rig, delays, strict) returns planned {
+    first_plan(rig, delays, request) returns planned
+  }
+
+  claim if first_plan(rig, delays, strict) fails Conflict(refusal) {
+    first_plan(rig, delays, request) fails Conflict(same) and same == refusal
   }
 }

@@ -130,7 +130,8 @@ fn Driver.notice_takeover(edit self, status: Status) {
 }
 
 // Starts these flashes when the running cycle ends, in place of any request that's still waiting
-// for that. A refusal leaves both the running sequence and a waiting request alone.
+// for that. A refusal leaves both the running sequence and a waiting request alone. If `preview`
+// accepts it, but drift leaves no plan with the full margin, its plan may be up to a tick short.
 pub fn Driver.request(edit self, request: Request) -> Plan fails Conflict uses card.Card {
   claim Driver.start.calls.size == 1 and Driver.start(request: request, count: none) called
   claim if succeeds {
@@ -175,11 +176,12 @@ fn Driver.start(edit self, request: Request, count: PairCount?) -> Plan fails Co
   }
 
   claim if fails Conflict(refusal) { planner.explains(refusal, @rig, @delays, request) }
+  claim if fails { planner.rules_out(@rig, @delays, request) }
   claim if succeeds {
     Loader.load(rig: @rig, plan: result) returned _ and @wanted == request
   }
 
-  claim if succeeds { result == planner.plan(@rig, @delays, request) }
+  claim if succeeds { result == planner.first_plan(@rig, @delays, request) }
   claim Card.read_sensor.calls.size == 1 and Loader.load.calls.size <= 1
   claim never uses Card except [Loader.load, Card.read_sensor, Card.status, Card.clear_sensor]
 
@@ -200,7 +202,7 @@ fn Driver.start(edit self, request: Request, count: PairCount?) -> Plan fails Co
   is_leftover = not @has_started and status.is_idle
   if is_leftover { @delays = @rig.nominal_delays() }
 
-  plan = planner.plan(@rig, @delays, request)
+  plan = planner.first_plan(@rig, @delays, request)
   if is_leftover { Card.clear_sensor() }
   length: Length = if count is some(n) { :cycles(n) } else { :endless }
   turn = status.turn + 1

@@ -285,8 +285,8 @@ test "a correction gives up a tick of margin if it must, and takes it back when 
   expect short.spacing() == 800 and least_margin(short) >= 190
   expect lab.poll() == :steady
 
-  // A request still needs the full margin.
-  expect lab.request(at_20_hz(800)) fails Conflict { .. }
+  // A request gets the same table, since a preview accepts it.
+  expect loaded(at_20_hz(800), lab.request(at_20_hz(800))).was_played_in(short)
 
   lab.bench.delays = Delays { first: 450, second: 450 }
   _ = lab.spacings(1)
