@@ -1,6 +1,6 @@
 import random { Rng }
 import ./rig { Camera, Device, ms, us }
-import ./samples { at_20_hz, lab_rig, small_request, small_rig }
+import ./samples { at_20_hz, lab_rig, readme_rig, small_request, small_rig }
 
 fn nominal_plan(rig: Rig, request: Request) -> Plan { plan(rig, rig.nominal_delays(), request) }
 
@@ -69,6 +69,23 @@ test "a range that holds no whole tick is blamed on rounding" {
   expect conflict.needs.map(amount => amount.limit) == [Limit.shortest_pump(:first), :rounding]
   expect conflict.allows.map(amount => amount.limit) == [Limit.longest_pump(:first)]
   expect conflict.needs.map(amount => amount.nanos) == [180_001, 18] and conflict.shortfall() == 10
+}
+
+// The nearest spacing to 0 that whole ticks can make on this rig is -3 ns.
+fn skewed_rig() -> Rig {
+  var rig = readme_rig()
+  rig.first_laser.shutter.delay = 143
+  rig
+}
+
+test "a spacing that rounds to below 0 is quoted as 0, and the rest is put down to rounding" {
+  expect refusal_text(skewed_rig(), at_20_hz(each(0, 1)))
+    == "the margin (200 ns) + the camera's interframe time (400 ns) + the margin (200 ns) + rounding to whole ticks (10 ns) is 810 ns more than the flash spacing (0 ns)"
+}
+
+test "a refusal that had no negative amount keeps its words" {
+  expect refusal_text(skewed_rig(), at_20_hz(500))
+    == "the margin (200 ns) + the camera's interframe time (400 ns) + the margin (200 ns) + rounding to whole ticks (7 ns) is 310 ns more than the flash spacing (497 ns)"
 }
 
 test "the longest period is accepted, and one tick more is refused" {
