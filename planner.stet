@@ -470,6 +470,12 @@ spec fn quotes(conflict: Conflict, rig: Rig, delays: Delays, request: Request) -
     }
 }
 
+// The harm: a refusal that speaks of a negative time.
+spec fn has_no_negative(conflict: Conflict) -> Bool {
+  (every amount in conflict.needs { amount.nanos >= 0 })
+    and every amount in conflict.allows { amount.nanos >= 0 }
+}
+
 // The limits in `needs` fit in those in `allows`, with these numbers in place of the quoted ones.
 spec fn fits(conflict: Conflict, rig: Rig, delays: Delays, request: Request) -> Bool {
   conflict.needs.sum(amount => given(amount.limit, rig, delays, request))
@@ -487,6 +493,7 @@ spec fn is_binding(conflict: Conflict) -> Bool {
 pub spec fn explains(conflict: Conflict, rig: Rig, delays: Delays, request: Request) -> Bool {
   is_impossible(rig, delays, request)
     and quotes(conflict, rig, delays, request)
+    and has_no_negative(conflict)
     and is_binding(conflict)
 }
 
@@ -502,6 +509,7 @@ pub fn plan(rig: Rig, delays: Delays, request: Request) -> Plan fails Conflict {
   }
 
   claim if fails Conflict(conflict) { quotes(conflict, rig, delays, request) }
+  claim if fails Conflict(conflict) { has_no_negative(conflict) }
   claim if fails Conflict(conflict) { is_binding(conflict) }
 
   problem = Problem.new(rig, delays, request)

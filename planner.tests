@@ -158,6 +158,16 @@ test "the limits that a refusal names are enough to make the request impossible"
   }
 }
 
+test "on either side of a refusal, a tiny spacing leaves the excess in whole ticks" (seed: u32) {
+  var rng = random.new(seed)
+  for _ in 0..50 {
+    request = Request { ..small_request(edit rng), spacing: rng.below(5) }
+    conflict = refusal(small_rig(edit rng), request) else panic("it was accepted")
+    expect (conflict.needs + conflict.allows).all(amount => amount.nanos >= 0)
+    expect conflict.shortfall() > 0 and conflict.shortfall() % tick_nanos == 0
+  }
+}
+
 // Makes up the triggers for a flash in this exposure, and a laser that they only just suit.
 // Returns the laser and the time of the flash, and lengthens the cycle to hold its pulses.
 fn made_up_laser(edit rng: Rng, opens: Int, closes: Int, edit period: Int) -> (Laser, Int) {
