@@ -136,6 +136,9 @@ fn Problem.new(rig: Rig, delays: Delays, request: Request) -> Problem {
   Problem { rig, delays, spacing, period: request.period.round_up(tick_nanos) }
 }
 
+// A spacing of under half a tick can round to below zero, which would make no sense in a refusal.
+fn Problem.as_quoted(self) -> Problem { Problem { ..self, spacing: max(@spacing, 0) } }
+
 // A pulse or an interframe time of zero would make no edge, and a margin of zero would let a flash
 // be on the very end of its exposure. So those are at least 1 ns.
 fn Problem.nanos(self, limit: Limit) -> Int {
@@ -191,6 +194,7 @@ fn Problem.bound(self, rule: Rule) -> Bound {
 
 // Returns each event's tick, counted from the first shutter's trigger.
 fn Problem.solve(self) -> [Int; event_count] fails Conflict {
+  proved require @is_rounded()
   claim never panics
   claim if succeeds { @keeps_all(result) }
   claim if fails {
@@ -214,18 +218,29 @@ fn Problem.solve(self) -> [Int; event_count] fails Conflict {
 // Explains a loop of rules. Whatever their own numbers don't account for is down to rounding.
 fn Problem.conflict(self, bounds: [Bound], broken: [Size]) -> Conflict {
   proved require @has_bounds(bounds) and solver.is_contradiction(bounds, broken)
-  proved require broken.size <= event_count
+  proved require broken.size <= event_count and @is_rounded()
   claim never panics
   claim @is_quoted_in(result) and is_binding(result)
 
-  var conflict = @add_up(broken)
-  proof @shortfall_is_overrun(conflict)
-  proof @amounts_are_small(conflict.needs)
-  proof @amounts_are_small(conflict.allows)
+  quoted = @as_quoted()
+  var conflict = quoted.add_up(broken)
+  proof quoted.shortfall_is_overrun(conflict)
+  proof quoted.amounts_are_small(conflict.needs)
+  proof quoted.amounts_are_small(conflict.allows)
   proof @gaps_round_up(bounds, broken)
+  prove quoted.overrun(conflict) == quoted.total_excess(broken)
+  prove every at in broken { at < bounds.size }
+  prove broken.sum(at => bounds[at].gap) == solver.total_gap(bounds, broken)
   rounding = broken.sum(at => bounds[at].gap) * tick_nanos - conflict.shortfall()
+  prove -max_rounding <= rounding <= max_rounding
+  prove rounding >= 0 or @spacing < 0
+  prove roundings(conflict.needs) == 0 and roundings(conflict.allows) == 0
+  prove every amount in conflict.needs { @is_quoted_as(amount) }
+  prove every amount in conflict.allows { @is_quoted_as(amount) }
   if rounding > 0 {
     conflict.needs.push(Amount { limit: :rounding, nanos: rounding })
+  } else if rounding < 0 {
+    conflict.allows.push(Amount { limit: :rounding, nanos: -rounding })
   }
 
   proof @loop_is_binding(bounds, broken, conflict)
@@ -454,21 +469,26 @@ spec fn given(limit: Limit, rig: Rig, delays: Delays, request: Request) -> Int {
 // The most that a refusal can blame on rounding, which is 81 ns.
 const max_rounding = event_count * (tick_nanos - 1)
 
-// The conflict quotes each limit as it was given, and more is needed than is allowed.
+// A spacing that rounds to below zero is quoted as zero.
+spec fn is_as_given(amount: Amount, rig: Rig, delays: Delays, request: Request) -> Bool {
+  match amount.limit {
+    :rounding => 0 < amount.nanos <= max_rounding
+    :spacing => amount.nanos == max(given(:spacing, rig, delays, request), 0)
+    else => amount.nanos == given(amount.limit, rig, delays, request)
+  }
+}
+
+// The conflict quotes each limit as it was given, and more is needed than is allowed. Rounding is
+// named at most once, and is only on the side that allows if it took the spacing below zero.
 spec fn quotes(conflict: Conflict, rig: Rig, delays: Delays, request: Request) -> Bool {
   conflict.needs.sum(amount => amount.nanos) > conflict.allows.sum(amount => amount.nanos)
-    and conflict.needs.count(amount => amount.limit == :rounding) <= 1
-    and (every amount in conflict.needs {
-      if amount.limit == :rounding {
-        0 < amount.nanos <= max_rounding
-      } else {
-        amount.nanos == given(amount.limit, rig, delays, request)
-      }
-    })
-    and every amount in conflict.allows {
-      amount.limit != :rounding and amount.nanos == given(amount.limit, rig, delays, request)
-    }
+    and roundings(conflict.needs) + roundings(conflict.allows) <= 1
+    and (roundings(conflict.allows) == 0 or given(:spacing, rig, delays, request) < 0)
+    and (every amount in conflict.needs { is_as_given(amount, rig, delays, request) })
+    and every amount in conflict.allows { is_as_given(amount, rig, delays, request) }
 }
+
+spec fn roundings(amounts: [Amount]) -> Int { amounts.count(amount => amount.limit == :rounding) }
 
 // The harm: a refusal that speaks of a negative time.
 spec fn has_no_negative(conflict: Conflict) -> Bool {

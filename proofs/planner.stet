@@ -30,6 +30,11 @@ proof fn limits_are_as_given(rig: Rig, delays: Delays, request: Request) {
   }
 }
 
+// The shutters' triggers are whole ticks apart, and rounding took less than a tick off the spacing.
+spec fn Problem.is_rounded(self) -> Bool {
+  (@spacing + @delays.first - @delays.second) % tick_nanos == 0 and @spacing > -tick_nanos
+}
+
 spec fn Problem.has_bounds(self, bounds: [Bound]) -> Bool {
   bounds.size == rule_count and every at, rule in rules { @is_bound(bounds[at], rule) }
 }
@@ -58,15 +63,18 @@ spec fn Problem.quotes_all(self, amounts: [Amount]) -> Bool {
 // This is `quotes`, by the problem's own numbers.
 spec fn Problem.is_quoted_in(self, conflict: Conflict) -> Bool {
   conflict.needs.sum(amount => amount.nanos) > conflict.allows.sum(amount => amount.nanos)
-    and conflict.needs.count(amount => amount.limit == :rounding) <= 1
-    and @quotes_all(conflict.allows)
-    and every amount in conflict.needs {
-      if amount.limit == :rounding {
-        0 < amount.nanos <= max_rounding
-      } else {
-        amount.nanos == @nanos(amount.limit)
-      }
-    }
+    and roundings(conflict.needs) + roundings(conflict.allows) <= 1
+    and (roundings(conflict.allows) == 0 or @spacing < 0)
+    and (every amount in conflict.needs { @is_quoted_as(amount) })
+    and every amount in conflict.allows { @is_quoted_as(amount) }
+}
+
+spec fn Problem.is_quoted_as(self, amount: Amount) -> Bool {
+  if amount.limit == :rounding {
+    0 < amount.nanos <= max_rounding
+  } else {
+    amount.nanos == @as_quoted().nanos(amount.limit)
+  }
 }
 
 proof fn Problem.excess_adds_up(self, broken: [Size]) {
@@ -84,14 +92,25 @@ proof fn Problem.shortfall_is_overrun(self, conflict: Conflict) {
     == @overrun(conflict)
 }
 
-// Rounding adds less than a tick for each rule.
+// Rounding comes to less than a tick for each rule, and only helps if the spacing is below zero.
 proof fn Problem.gaps_round_up(self, bounds: [Bound], broken: [Size]) {
-  require @has_bounds(bounds), every at in broken { at < rule_count }
-  claim 0
-    <= solver.total_gap(bounds, broken) * tick_nanos - @total_excess(broken)
-    <= broken.size * (tick_nanos - 1)
+  spec rounding = solver.total_gap(bounds, broken) * tick_nanos - @as_quoted().total_excess(broken)
 
-  if broken.size > 0 { @gaps_round_up(bounds, broken[..broken.size - 1]) }
+  require @is_rounded(), @has_bounds(bounds), every at in broken { at < rule_count }
+
+  claim -broken.size * (tick_nanos - 1) <= rounding <= broken.size * (tick_nanos - 1)
+  claim rounding >= 0 or @spacing < 0
+
+  if broken.last() is some(at) {
+    @gaps_round_up(bounds, broken[..broken.size - 1])
+    @gap_rounds_up(bounds[at], at)
+  }
+}
+
+// The only rules that name the spacing have no rounding of their own.
+proof fn Problem.gap_rounds_up(self, bound: Bound, at: Size) {
+  require @is_rounded(), at < rule_count, @is_bound(bound, rules[at])
+  claim -tick_nanos < bound.gap * tick_nanos - @as_quoted().excess(rules[at]) < tick_nanos
 }
 
 // Every problem's rules join the same events, so a chain of this one's is a chain of the other's.
