@@ -75,6 +75,10 @@ pub type PairLog {
 
 pub fn PairLog.new() -> PairLog { PairLog {} }
 
+pub spec fn PairLog.has_only_entries(self) -> Bool {
+  @past.is_empty() and @playing is none and @armed is none
+}
+
 // Notes a table that was loaded. It has no run if it's for a plain request.
 pub fn PairLog.note_load(edit self, swap: Swap, run: Run?, plan: Plan) {
   span = run.map(r => Span { run: r, plan, from: swap.first_cycle, to: r.last_cycle() })

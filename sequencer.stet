@@ -76,15 +76,21 @@ pub unique type Driver {
   claim if @is_watching { @has_started }
   claim if @has_started { @turn is not none }
 
-  // The delays only change when the sensor is read. They become the rig's if the reading is left
-  // over, or else the reading if it makes sense.
-  claim every method {
+  // Until it has started, it knows nothing of what the card has played or is playing.
+  claim if not @has_started { @loader == Loader.new() and @log.has_only_entries() }
+
+  claim every method except [poll] { @stopped_after == old @stopped_after }
+
+  // The delays go back to the rig's after a takeover. Otherwise they only change when the sensor is
+  // read. They become the rig's if the reading is left over, or else the reading if it makes sense.
+  claim every method except [notice_takeover] {
+    before = if has_found_takeover(old @turn) { @rig.nominal_delays() } else { old @delays }
     if Card.read_sensor never called {
-      @delays == old @delays
-    } else if has_found_leftover(old @has_started) {
+      @delays == before
+    } else if has_found_leftover(old @has_started, old @turn) {
       @delays == @rig.nominal_delays()
     } else {
-      has_followed_sensor(@rig, old @delays, @delays)
+      has_followed_sensor(@rig, before, @delays)
     }
   }
 
@@ -95,8 +101,17 @@ pub unique type Driver {
       and planner.correction(@rig, plan.delays, request) returns plan
   }
 
-spec fn has_found_leftover(had_started: Bool) -> Bool {
-  not had_started and last Card.status returned status and status.is_idle
+// The card has said that its turn isn't the one that this driver left it with.
+spec fn has_found_takeover(turn: Int?) -> Bool {
+  turn is some(own)
+    and ((last Card.status returned status and status.turn != own)
+      or (last Card.stop returned status and status.turn != own))
+}
+
+spec fn has_found_leftover(had_started: Bool, turn: Int?) -> Bool {
+  (not had_started or has_found_takeover(turn))
+    and last Card.status returned status
+    and status.is_idle
 }
 
 spec fn has_followed_sensor(rig: Rig, before: Delays, after: Delays) -> Bool {
@@ -167,11 +182,16 @@ fn Driver.start(edit self, request: Request, count: PairCount?) -> Plan fails Co
   }
 
   claim if fails {
+    @run_count == old @run_count and @log.entries == (old @log).entries
+  }
+
+  claim if fails and has_found_takeover(old @turn) { not @has_started }
+  claim if fails and not has_found_takeover(old @turn) {
     @wanted == old @wanted
       and @is_watching == old @is_watching
       and @loader == old @loader
       and @run == old @run
-      and @run_count == old @run_count
+      and @turn == old @turn
       and @log == old @log
   }
 
@@ -186,7 +206,7 @@ fn Driver.start(edit self, request: Request, count: PairCount?) -> Plan fails Co
   claim never uses Card except [Loader.load, Card.read_sensor, Card.status, Card.clear_sensor]
 
   // Only a leftover is cleared, and while the card is still idle, so no cycle's reading is lost.
-  claim (Card.clear_sensor called) == (succeeds and has_found_leftover(old @has_started))
+  claim (Card.clear_sensor called) == (succeeds and has_found_leftover(old @has_started, old @turn))
   claim before Card.clear_sensor() { Loader.load never called }
   claim before Card.status() { Card.read_sensor called }
 
@@ -243,8 +263,16 @@ pub fn Driver.poll(edit self) -> Poll uses card.Card {
 
   claim Loader.load.calls.size <= 1
 
-  // A poll only ends a run, and only when at most one of its pairs is left to end.
-  claim if old @run is some(run)
+  // The harms: a correction, or a log, of a sequence that another driver has stopped or replaced.
+  claim before Loader.load(_, _, _, _, turn) { old @turn == turn - 1 }
+  claim if has_found_takeover(old @turn) {
+    not @has_started and @log.entries == (old @log).entries and result is :stopped | :still_firing
+  }
+
+  // Otherwise a poll only ends a run, and only when at most one of its pairs is left to end.
+  claim if has_found_takeover(old @turn) {
+    @wanted is none
+  } else if old @run is some(run)
       and last Card.read_sensor returned sample
       and sample.ended >= run.first_cycle + run.count - 2 {
     @wanted is none
@@ -260,13 +288,19 @@ pub fn Driver.poll(edit self) -> Poll uses card.Card {
   }
 
   // The harm: a bad reading that nobody hears of. Polls read the sensor until one has done so after
-  // finding the stopped card idle, and a bad reading comes before any other answer.
-  claim Card.read_sensor.calls.size == if old @is_watching { 1 } else { 0 }
+  // finding the stopped card idle, and a bad reading comes before any other answer, unless it's
+  // from before a poll said `stopped`.
+  claim Card.read_sensor.calls.size
+    == if old @is_watching and not has_found_takeover(old @turn) { 1 } else { 0 }
   claim before Card.status() { Card.read_sensor never called }
   claim last Card.status returned status
-    and @is_watching == (old @is_watching and not (@wanted is none and status.is_idle))
+    and @is_watching == (Card.read_sensor called and not (@wanted is none and status.is_idle))
+  claim last Card.status returned status
+    and @stopped_after == if result is :stopped { status.ended } else { old @stopped_after }
   claim every Card.read_sensor() returned answer {
-    if answer.reading is some(reading) {
+    if old @stopped_after is some(ended) and answer.ended <= ended {
+      result is not :sensor_fault(_)
+    } else if answer.reading is some(reading) {
       if result is :sensor_fault(fault) {
         sensor.describes(fault, reading, @rig)
       } else {
@@ -388,17 +422,22 @@ fn follow(rig: Rig, sample: Sample, edit delays: Delays) -> SensorFault? {
 // off. It returns at once, and the lasers may fire until `poll` says `stopped`.
 pub fn Driver.stop(edit self) uses card.Card {
   claim never uses Card except [Card.stop]
-  claim Card.stop.calls.size == 1 and @wanted is none and @is_watching == old @is_watching
+  claim Card.stop.calls.size == 1 and @wanted is none and @log.entries == (old @log).entries
+  claim if has_found_takeover(old @turn) { not @has_started }
 
   // A restart will need to know what last played.
-  claim last Card.stop returned status and @loader.played == (old @loader).last_played(status)
+  claim if not has_found_takeover(old @turn) {
+    @is_watching == old @is_watching
+      and last Card.stop returned status
+      and @loader.played == (old @loader).last_played(status)
+  }
 
+  @run = none
+  @wanted = none
   before = @loader.stop()
   @notice_takeover(before)
   @log.note_stop(before)
   @turn = before.turn + 1
-  @run = none
-  @wanted = none
 }
 
 // Gives the log's entries that haven't yet been taken, oldest first. When a poll returns, every
