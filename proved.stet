@@ -1,5 +1,8 @@
 // Proves the rules that span several calls, whatever calls the driver gets and whenever the card
 // swaps. It runs the real driver on a model of the card, which is all that it assumes.
+//
+// It follows one driver. Between that one's calls, others may stop the card or load anything at
+// all. It could be any of them, so what it's proved never to do, none of them does.
 
 import ./card { Bank, Card, Length, Reading, RowCount, RowIndex, Sample, Status }
 import ./handover { all_recover }
@@ -28,6 +31,10 @@ pub type ModelCard {
   spare_run: Recording? = none,
 
   last_played: Plan? = none,
+
+  // The last cycle that had begun when the active table was first stopped, if it has been.
+  stopped_in: Int? = none,
+
   tally: Tally = Tally {},
   reading: Reading?,
   last_sample: Sample? = none,
@@ -65,6 +72,7 @@ fn ModelCard.swap_banks(edit self) {
   @is_armed = false
   @is_playing = @rows > 0
   @last_cycle = @spare_last_cycle
+  @stopped_in = none
   @tally_swap()
   if @is_playing { @last_played = @spare_plan }
 }
@@ -136,6 +144,28 @@ ModelCard is Card {
   fn clear_sensor(edit self) { @reading = none }
 }
 
+// The calls by which another driver can take the card.
+pub type Takeover = stop | load(RowCount, u32, Length)
+
+fn take_over(edit model: ModelCard, takeover: Takeover) {
+  with Card = edit model {
+    match takeover {
+      :stop => _ = Card.stop()
+      :load(rows, lead_in, length) => _ = Card.arm(rows, lead_in, length, Card.disarm().turn + 1)
+    }
+  }
+}
+
+// Another driver has taken the card, and this one has yet to find out.
+spec fn is_taken_over(driver: Driver, model: ModelCard) -> Bool {
+  driver.turn is some(turn) and turn != model.turn
+}
+
+// A turn never comes round again.
+spec fn turn_is_in_step(driver: Driver, model: ModelCard) -> Bool {
+  if driver.turn is some(turn) { turn <= model.turn }
+}
+
 // A request with a count is a `record`.
 pub type Step =
   | request(Request, PairCount?)
@@ -143,27 +173,39 @@ pub type Step =
   | take_pairs
   | stop
   | new_driver(Rig)
+  | takeover(Takeover)
+  | others_poll
   | sense(Reading?)
   | wait
 
 // What the researcher has seen of the driver, whatever its own record says.
 type History {
-  // A poll has said `stopped`, and no request has been accepted since.
+  // A poll has said `stopped`, and no request has been accepted since. Any driver's count.
   was_told_stopped: Bool = false,
 
-  // This driver has had a request accepted.
+  // A stop has returned, and no request has been accepted since.
+  has_stopped: Bool = false,
+
+  // How many cycles had ended when this driver's poll last said `stopped`.
+  stopped_after: Size? = none,
+
+  // This driver has had a request accepted since it was made or taken over.
   has_started: Bool = false,
 
   // Before that, a request found the card idle, and no cycle has ended since. So any reading is
   // left over from lasers that may be gone.
   has_only_leftovers: Bool = false,
 
-  // A poll has reported a fault in a reading that was left over.
+  // A poll has reported a fault in a reading that was left over, or from before it said `stopped`.
   was_told_of_leftover: Bool = false,
 }
 
 // The driver's record agrees with the card.
 spec fn is_in_step(driver: Driver, model: ModelCard) -> Bool {
+  if is_taken_over(driver, model) {
+    return model.spare_plan is none and model.last_played is none
+  }
+
   driver.loader.last_played(model.current_status()) == model.last_played
     and if model.is_armed {
       driver.loader.armed == model.spare_plan
@@ -194,16 +236,46 @@ spec fn pauses_just_enough(rig: Rig, model: ModelCard) -> Bool {
 }
 
 // The harm: a laser that fires while someone has a hand in the beam.
-spec fn stays_stopped(driver: Driver, model: ModelCard, history: History) -> Bool {
-  if history.was_told_stopped { not model.will_fire() and driver.wanted is none }
+spec fn stays_stopped(model: ModelCard, history: History) -> Bool {
+  if history.was_told_stopped { not model.will_fire() }
 }
 
-// The harm: a plan or a warning for a laser that has been replaced. Plans are for `driver.delays`.
+// The harm: a stop that's put off. The stopped table has no cycle after the one that had begun, and
+// only a request can have another table follow it.
+spec fn stops_in_time(model: ModelCard, history: History) -> Bool {
+  (if history.has_stopped { model.stopped_in is not none and not model.is_armed })
+    and if model.stopped_in is some(cycle) {
+      if model.is_playing {
+        model.ended + 1 == cycle and model.last_cycle == cycle
+      } else {
+        model.ended == cycle
+      }
+    }
+}
+
+// Why no correction breaks those two rules. A request that's in force hasn't been stopped, and the
+// card only goes idle under it at the end of its run.
+spec fn request_is_in_step(driver: Driver, model: ModelCard, history: History) -> Bool {
+  if driver.wanted is none or is_taken_over(driver, model) { return true }
+  last_cycle = if model.is_armed { model.spare_last_cycle } else { model.last_cycle }
+  not history.has_stopped
+    and (if model.is_armed { model.rows > 0 })
+    and if driver.run is some(run) {
+      last_cycle == run.last_cycle() and (model.will_fire() or model.ended >= run.last_cycle())
+    } else {
+      last_cycle is none and model.will_fire()
+    }
+}
+
+// The harm: a plan or a warning for a laser that has been replaced or mended. Plans are for
+// `driver.delays`.
 spec fn ignores_leftovers(driver: Driver, model: ModelCard, history: History) -> Bool {
   not history.was_told_of_leftover
-    and driver.has_started == history.has_started
+    and driver.stopped_after == history.stopped_after
+    and (driver.has_started and not is_taken_over(driver, model)) == history.has_started
     and if history.has_only_leftovers {
-      driver.delays == driver.rig.nominal_delays()
+      not is_taken_over(driver, model)
+        and driver.delays == driver.rig.nominal_delays()
         and if history.has_started { model.reading is none } else { not model.will_fire() }
     }
 }
@@ -212,18 +284,44 @@ spec fn is_safe(driver: Driver, model: ModelCard, history: History) -> Bool {
   // This proof doesn't tally runs. proofs/runs.stet does.
   model.tally.run is none
     and model.spare_run is none
+    and turn_is_in_step(driver, model)
     and is_in_step(driver, model)
+    and request_is_in_step(driver, model, history)
     and pauses_just_enough(driver.rig, model)
-    and stays_stopped(driver, model, history)
+    and stays_stopped(model, history)
+    and stops_in_time(model, history)
     and ignores_leftovers(driver, model, history)
+}
+
+fn note_stop(edit model: ModelCard, edit history: History) {
+  history.has_stopped = true
+  model.stopped_in = model.stopped_in else (model.ended + if model.is_playing { 1 } else { 0 })
+}
+
+// Another driver only loads a stopped card for a request, as this one is proved to.
+fn note_request(edit history: History) {
+  history.was_told_stopped = false
+  history.has_stopped = false
+}
+
+// What the card has played is now unknown to the driver.
+fn note_fresh_start(edit model: ModelCard, edit history: History) {
+  model.spare_plan = none
+  model.last_played = none
+  history.has_started = false
+  history.has_only_leftovers = false
 }
 
 fn take_step(edit driver: Driver, edit model: ModelCard, edit history: History, step: Step) {
   proved require is_safe(driver, model, history) and driver.run_count < 1 << 56
-  claim driver.run_count <= (old driver).run_count + 1
+  proved require model.turn < 1 << 56
+  claim driver.run_count <= (old driver).run_count + 1 and model.turn <= (old model).turn + 1
+  claim turn_is_in_step(driver, model)
   claim is_in_step(driver, model)
+  claim request_is_in_step(driver, model, history)
   claim pauses_just_enough(driver.rig, model)
-  claim stays_stopped(driver, model, history)
+  claim stays_stopped(model, history)
+  claim stops_in_time(model, history)
   claim ignores_leftovers(driver, model, history)
   claim model.tally.run is none and model.spare_run is none
   claim never panics
@@ -238,25 +336,45 @@ fn take_step(edit driver: Driver, edit model: ModelCard, edit history: History, 
       }
 
       model.spare_plan = plan
-      history.was_told_stopped = false
+      note_request(edit history)
       history.has_started = true
     }
     :poll => {
       answer = with Card = edit model { driver.poll() }
       if answer is :corrected(plan) { model.spare_plan = plan }
-      if answer is :stopped { history.was_told_stopped = true }
-      if answer is :sensor_fault(_) and (history.has_only_leftovers or not history.has_started) {
+      if answer is :stopped {
+        history.was_told_stopped = true
+        history.stopped_after = model.ended
+      }
+
+      is_old = history.stopped_after is some(ended) and model.ended <= ended
+      if answer is :sensor_fault(_)
+          and (is_old or history.has_only_leftovers or not history.has_started) {
         history.was_told_of_leftover = true
       }
     }
     :take_pairs => _ = driver.take_pairs()
-    :stop => with Card = edit model { driver.stop() }
+    :stop => {
+      with Card = edit model { driver.stop() }
+      note_stop(edit model, edit history)
+    }
     :new_driver(rig) => {
       driver = Driver.new(rig)
-      model.spare_plan = none
-      model.last_played = none
-      history.has_started = false
-      history.has_only_leftovers = false
+      history.stopped_after = none
+      note_fresh_start(edit model, edit history)
+    }
+    :takeover(takeover) => {
+      take_over(edit model, takeover)
+      if takeover is :stop {
+        note_stop(edit model, edit history)
+      } else {
+        note_request(edit history)
+      }
+
+      note_fresh_start(edit model, edit history)
+    }
+    :others_poll => if (with Card = edit model { Card.status() }).is_idle {
+      history.was_told_stopped = true
     }
     :sense(reading) => {
       model.reading = reading
@@ -268,6 +386,7 @@ fn take_step(edit driver: Driver, edit model: ModelCard, edit history: History, 
 
 // The card may be in any state when the first driver takes it over.
 pub fn every_run_is_safe(rig: Rig, found: ModelCard, steps: [Step]) -> ProofOnly<Bool> {
+  require found.turn <= max_ended
   claim result
   claim never panics
 
@@ -277,6 +396,7 @@ pub fn every_run_is_safe(rig: Rig, found: ModelCard, steps: [Step]) -> ProofOnly
     spare_plan: none,
     spare_run: none,
     last_played: none,
+    stopped_in: none,
     tally: Tally {},
   }
 

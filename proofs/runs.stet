@@ -410,7 +410,8 @@ pub fn every_recording_is_right(
         diary.first_sample = none
       }
       :sense(reading) => model.reading = reading
-      :wait => model.run()
+      :takeover(_) => {}
+      :others_poll | :wait => model.run()
     }
   }
 
