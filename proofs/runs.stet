@@ -12,6 +12,7 @@ type Tally {
   began_after: Ended = 0,    // How many cycles had ended when that run began.
   swapped_after: Ended = 0,  // How many had when its table did.
   earlier_runs: Size = 0,    // How many runs were accepted before this driver was made.
+  lost_runs: Size = 0,       // How many were before it was made, or last taken over.
 
   has_overrun: Bool = false,
   pairs: Size = 0,
@@ -29,10 +30,10 @@ fn ModelCard.has_overrun(self) -> Bool {
 }
 
 fn ModelCard.is_ours(self, run: Recording?) -> Bool {
-  run is some(known) and known.id > @tally.earlier_runs
+  run is some(known) and known.id > @tally.lost_runs
 }
 
-// How many pairs of this driver's runs have ended.
+// How many pairs of this driver's runs have ended, leaving out those that a takeover lost.
 fn ModelCard.pairs(self) -> Int {
   if @is_ours(@tally.run) { @tally.pairs + @ended - @tally.swapped_after } else { @tally.pairs }
 }
@@ -66,7 +67,7 @@ fn ModelCard.tally_swap(edit self) {
 
 // What the researcher has asked for and been given, whatever the driver's own record says.
 type Diary {
-  runs: Size = 0,  // How many have been accepted, by any driver.
+  runs: Size = 0,  // How many have been accepted, by this driver or one that it replaced.
 
   // The last of them, unless a stop or a plain request has been accepted since.
   unended_run: Recording? = none,
@@ -120,22 +121,25 @@ spec fn last_cycle_of(run: Recording, model: ModelCard) -> Int {
 // The driver's record of a run is right.
 spec fn is_record_of(record: pairs.Run, run: Recording, model: ModelCard) -> Bool {
   record.number == run.id - model.tally.earlier_runs
-    and record.number >= 1
+    and model.is_ours(run)
     and record.count == run.count
     and record.first_cycle == first_cycle_of(run, model)
 }
 
-// Each table on the card ends where its run should, and the driver knows where that is.
-spec fn runs_are_in_step(driver: Driver, model: ModelCard, diary: Diary) -> Bool {
+// Each table on the card ends where its run should, or sooner if that has been ended.
+spec fn tables_are_in_step(driver: Driver, model: ModelCard, diary: Diary) -> Bool {
   tally = model.tally
   not tally.has_overrun
     and driver.run_count == diary.runs - tally.earlier_runs
+    and tally.earlier_runs <= tally.lost_runs <= diary.runs
+    and turn_is_in_step(driver, model)
     and (model.is_playing or not model.is_armed)
     and (if tally.run is some(run) {
       run.id <= diary.runs
-        and tally.began_after <= model.ended <= last_cycle_of(run, model)
-        and model.is_playing == (model.ended < last_cycle_of(run, model))
-        and model.last_cycle == last_cycle_of(run, model)
+        and model.last_cycle is some(last)
+        and tally.began_after <= model.ended <= last <= last_cycle_of(run, model)
+        and model.is_playing == (model.ended < last)
+        and (diary.unended_run != run or last == last_cycle_of(run, model))
     })
     and (if model.is_armed and model.spare_run is some(run) {
       run.id <= diary.runs
@@ -143,9 +147,15 @@ spec fn runs_are_in_step(driver: Driver, model: ModelCard, diary: Diary) -> Bool
         and model.spare_last_cycle == last_cycle_of(run, model)
         and last_cycle_of(run, model) >= model.ended + 2
     })
-    and (if diary.unended_run is some(run) {
+    and if diary.unended_run is some(run) {
       (if model.is_armed { model.spare_run } else { tally.run }) == run
-    })
+    }
+}
+
+// The driver knows where that is.
+spec fn runs_are_in_step(driver: Driver, model: ModelCard, diary: Diary) -> Bool {
+  tables_are_in_step(driver, model, diary)
+    and not is_taken_over(driver, model)
     and if driver.run is some(record) {
       diary.unended_run is some(run) and is_record_of(record, run, model)
     } else {
@@ -153,12 +163,9 @@ spec fn runs_are_in_step(driver: Driver, model: ModelCard, diary: Diary) -> Bool
     }
 }
 
-// The span is for this table, and goes on to its run's last cycle.
+// The span is for this table.
 spec fn is_span_of(span: Span, run: Recording?, plan: Plan?, model: ModelCard) -> Bool {
-  run is some(known)
-    and is_record_of(span.run, known, model)
-    and span.plan == plan
-    and span.to == last_cycle_of(known, model)
+  run is some(known) and is_record_of(span.run, known, model) and span.plan == plan
 }
 
 // The log has the spans of the tables on the card.
@@ -170,6 +177,7 @@ spec fn spans_are_in_step(driver: Driver, model: ModelCard) -> Bool {
       and active is some(span)
       and is_span_of(span, model.tally.run, model.last_played, model)
       and span.from <= model.ended + 1
+      and model.last_cycle == span.to
   } else {
     if active is some(span) { span.to <= model.ended }
   })
@@ -183,6 +191,7 @@ spec fn spans_are_in_step(driver: Driver, model: ModelCard) -> Bool {
               driver.is_watching
                 and armed.span is some(span)
                 and is_span_of(span, model.spare_run, model.spare_plan, model)
+                and model.spare_last_cycle == span.to
             } else {
               armed.span is none
             }
@@ -273,12 +282,23 @@ spec fn armed_is_in_step(driver: Driver, model: ModelCard, diary: Diary) -> Bool
   }
 }
 
+// After a takeover, the card has nothing of this driver's that's left to log.
+spec fn takeover_is_in_step(driver: Driver, model: ModelCard, diary: Diary) -> Bool {
+  tables_are_in_step(driver, model, diary)
+    and model.tally.lost_runs == diary.runs
+    and model.tally.swapped_after <= model.ended
+    and model.tally.pairs == logged(driver, diary)
+}
+
 spec fn is_recording_right(driver: Driver, model: ModelCard, diary: Diary) -> Bool {
-  logs_truly(driver, model, diary)
-    and runs_are_in_step(driver, model, diary)
+  if not logs_truly(driver, model, diary) or not sample_is_in_step(driver, model, diary) {
+    return false
+  }
+
+  if is_taken_over(driver, model) { return takeover_is_in_step(driver, model, diary) }
+  runs_are_in_step(driver, model, diary)
     and spans_are_in_step(driver, model)
     and totals_are_in_step(driver, model, diary)
-    and sample_is_in_step(driver, model, diary)
     and past_is_in_step(driver, model, diary)
     and playing_is_in_step(driver, model, diary)
     and armed_is_in_step(driver, model, diary)
@@ -374,6 +394,25 @@ fn stop(edit driver: Driver, edit model: ModelCard, edit diary: Diary) {
   model.label(none, none)
 }
 
+// The pairs that the driver hasn't logged are lost, and its later ones follow on from the rest.
+fn lose_card(driver: Driver, edit model: ModelCard, edit diary: Diary, takeover: Takeover) {
+  proved require is_recording_right(driver, model, diary)
+  claim is_recording_right(driver, model, diary)
+
+  take_over(edit model, takeover)
+  diary.unended_run = none
+  model.label(none, none)
+
+  kept = diary.taken + driver.log.entries.size
+  is_kept = model.tally.watched < kept
+  model.tally = Tally {
+    ..model.tally,
+    lost_runs: diary.runs,
+    pairs: kept,
+    watched_pair: if is_kept { model.watched_pair() } else { none },
+  }
+}
+
 // The card may be in any state when the first driver takes it over.
 pub fn every_recording_is_right(
   rig: Rig,
@@ -402,6 +441,7 @@ pub fn every_recording_is_right(
         model.tally = Tally {
           ..model.tally,
           earlier_runs: diary.runs,
+          lost_runs: diary.runs,
           pairs: 0,
           watched_pair: none,
         }
@@ -410,7 +450,7 @@ pub fn every_recording_is_right(
         diary.first_sample = none
       }
       :sense(reading) => model.reading = reading
-      :takeover(_) => {}
+      :takeover(takeover) => lose_card(driver, edit model, edit diary, takeover)
       :others_poll | :wait => model.run()
     }
   }
