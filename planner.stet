@@ -243,6 +243,8 @@ fn Problem.conflict(self, bounds: [Bound], broken: [Size]) -> Conflict {
     conflict.allows.push(Amount { limit: :rounding, nanos: -rounding })
   }
 
+  prove conflict.needs.sum(amount => amount.nanos) - conflict.allows.sum(amount => amount.nanos)
+    == solver.total_gap(bounds, broken) * tick_nanos
   proof @loop_is_binding(bounds, broken, conflict)
   conflict
 }

@@ -371,10 +371,15 @@ fn poll(edit driver: Driver, edit model: ModelCard, edit diary: Diary) {
     diary.first_sample = sample
   }
 
-  // The log's rule follows from these two, which shorten the search.
+  // The log's rule follows from these, which shorten the search.
   prove totals_are_in_step(driver, model, diary)
   prove if driver.log.entries.get(model.tally.watched - diary.taken) is some(entry) {
     model.watched_pair() is some(pair) and entry.run == pair.run and entry.number == pair.number
+  }
+
+  prove if driver.log.entries.get(model.tally.watched - diary.taken) is some(entry)
+      and not (diary.first_sample is some(sample) and sample.reading is not none) {
+    entry.result is :unmeasured
   }
 }
 
