@@ -26,7 +26,7 @@ None.
 - What's said here of a request goes for a `record` too.
 - The card is the one that card.stet defines: a 10 ns tick, five output lines, and two banks of 32 rows.
 - There are two lasers, one for each flash. Each has a lamp and a shutter (its Q-switch). The camera exposes while its line is high. One laser fired twice, or a camera that takes both frames from one trigger, isn't supported.
-- A spacing goes to the nearest that whole ticks can make, or the longer of two that are equally near, and a period is rounded up. Plans and refusals give the rounded values. A spacing that rounds to below 0 is quoted as 0, and the difference is put down to rounding, on whichever side keeps it positive.
+- A spacing goes to the nearest that whole ticks can make, or the longer of two that are equally near, and a period is rounded up. Plans and refusals give the rounded values. A spacing that rounds to below 0 is quoted as 0, and the difference is put down to rounding.
 - Each trigger goes in the middle of the range that its limits leave it, so the frames change halfway between the flashes unless another limit, such as an exposure's longest length, narrows that range. A cycle begins at its first edge.
 - Cycles don't overlap. Every pulse and exposure ends inside its cycle, and every line is low for its last tick, though recovery may run on into the next. So a period is refused if a lamp would have to fire during the previous cycle's second exposure.
 - The longest period is about 26.8 s, which always fits in a bank. A longer one is refused.

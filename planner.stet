@@ -201,7 +201,7 @@ fn Problem.solve(self) -> [Int; event_count] fails Conflict {
     every times: [Int; event_count] { not @keeps_all(times) }
   }
 
-  claim if fails Conflict(conflict) { @is_quoted_in(conflict) and is_binding(conflict) }
+  claim if fails Conflict(conflict) { @as_quoted().is_quoted_in(conflict) and is_binding(conflict) }
 
   var bounds = [Bound { from: 0, to: 0, gap: 0 }; rule_count]
   for at, rule in rules { bounds[at] = @bound(rule) }
@@ -220,7 +220,7 @@ fn Problem.conflict(self, bounds: [Bound], broken: [Size]) -> Conflict {
   proved require @has_bounds(bounds) and solver.is_contradiction(bounds, broken)
   proved require broken.size <= event_count and @is_rounded()
   claim never panics
-  claim @is_quoted_in(result) and is_binding(result)
+  claim @as_quoted().is_quoted_in(result) and is_binding(result)
 
   quoted = @as_quoted()
   var conflict = quoted.add_up(broken)
@@ -232,19 +232,13 @@ fn Problem.conflict(self, bounds: [Bound], broken: [Size]) -> Conflict {
   prove every at in broken { at < bounds.size }
   prove broken.sum(at => bounds[at].gap) == solver.total_gap(bounds, broken)
   rounding = broken.sum(at => bounds[at].gap) * tick_nanos - conflict.shortfall()
-  prove -max_rounding <= rounding <= max_rounding
-  prove rounding >= 0 or @spacing < 0
-  prove roundings(conflict.needs) == 0 and roundings(conflict.allows) == 0
-  prove every amount in conflict.needs { @is_quoted_as(amount) }
-  prove every amount in conflict.allows { @is_quoted_as(amount) }
+  prove rounding <= max_rounding
   if rounding > 0 {
     conflict.needs.push(Amount { limit: :rounding, nanos: rounding })
-  } else if rounding < 0 {
-    conflict.allows.push(Amount { limit: :rounding, nanos: -rounding })
   }
 
   prove conflict.needs.sum(amount => amount.nanos) - conflict.allows.sum(amount => amount.nanos)
-    == solver.total_gap(bounds, broken) * tick_nanos
+    >= solver.total_gap(bounds, broken) * tick_nanos
   proof @loop_is_binding(bounds, broken, conflict)
   conflict
 }
@@ -472,25 +466,26 @@ spec fn given(limit: Limit, rig: Rig, delays: Delays, request: Request) -> Int {
 const max_rounding = event_count * (tick_nanos - 1)
 
 // A spacing that rounds to below zero is quoted as zero.
-spec fn is_as_given(amount: Amount, rig: Rig, delays: Delays, request: Request) -> Bool {
-  match amount.limit {
-    :rounding => 0 < amount.nanos <= max_rounding
-    :spacing => amount.nanos == max(given(:spacing, rig, delays, request), 0)
-    else => amount.nanos == given(amount.limit, rig, delays, request)
-  }
+spec fn as_stated(limit: Limit, rig: Rig, delays: Delays, request: Request) -> Int {
+  nanos = given(limit, rig, delays, request)
+  if limit == :spacing { max(nanos, 0) } else { nanos }
 }
 
-// The conflict quotes each limit as it was given, and more is needed than is allowed. Rounding is
-// named at most once, and is only on the side that allows if it took the spacing below zero.
+// The conflict quotes each limit as it was given, and more is needed than is allowed.
 spec fn quotes(conflict: Conflict, rig: Rig, delays: Delays, request: Request) -> Bool {
   conflict.needs.sum(amount => amount.nanos) > conflict.allows.sum(amount => amount.nanos)
-    and roundings(conflict.needs) + roundings(conflict.allows) <= 1
-    and (roundings(conflict.allows) == 0 or given(:spacing, rig, delays, request) < 0)
-    and (every amount in conflict.needs { is_as_given(amount, rig, delays, request) })
-    and every amount in conflict.allows { is_as_given(amount, rig, delays, request) }
+    and conflict.needs.count(amount => amount.limit == :rounding) <= 1
+    and (every amount in conflict.needs {
+      if amount.limit == :rounding {
+        0 < amount.nanos <= max_rounding
+      } else {
+        amount.nanos == as_stated(amount.limit, rig, delays, request)
+      }
+    })
+    and every amount in conflict.allows {
+      amount.limit != :rounding and amount.nanos == as_stated(amount.limit, rig, delays, request)
+    }
 }
-
-spec fn roundings(amounts: [Amount]) -> Int { amounts.count(amount => amount.limit == :rounding) }
 
 // The harm: a refusal that speaks of a negative time.
 spec fn has_no_negative(conflict: Conflict) -> Bool {

@@ -158,7 +158,7 @@ test "the limits that a refusal names are enough to make the request impossible"
   }
 }
 
-test "on either side of a refusal, a tiny spacing leaves the excess in whole ticks" (seed: u32) {
+test "a tiny spacing's refusal has no negative amount, and whole ticks of excess" (seed: u32) {
   var rng = random.new(seed)
   for _ in 0..50 {
     request = Request { ..small_request(edit rng), spacing: rng.below(5) }

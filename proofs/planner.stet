@@ -63,18 +63,15 @@ spec fn Problem.quotes_all(self, amounts: [Amount]) -> Bool {
 // This is `quotes`, by the problem's own numbers.
 spec fn Problem.is_quoted_in(self, conflict: Conflict) -> Bool {
   conflict.needs.sum(amount => amount.nanos) > conflict.allows.sum(amount => amount.nanos)
-    and roundings(conflict.needs) + roundings(conflict.allows) <= 1
-    and (roundings(conflict.allows) == 0 or @spacing < 0)
-    and (every amount in conflict.needs { @is_quoted_as(amount) })
-    and every amount in conflict.allows { @is_quoted_as(amount) }
-}
-
-spec fn Problem.is_quoted_as(self, amount: Amount) -> Bool {
-  if amount.limit == :rounding {
-    0 < amount.nanos <= max_rounding
-  } else {
-    amount.nanos == @as_quoted().nanos(amount.limit)
-  }
+    and conflict.needs.count(amount => amount.limit == :rounding) <= 1
+    and @quotes_all(conflict.allows)
+    and every amount in conflict.needs {
+      if amount.limit == :rounding {
+        0 < amount.nanos <= max_rounding
+      } else {
+        amount.nanos == @nanos(amount.limit)
+      }
+    }
 }
 
 proof fn Problem.excess_adds_up(self, broken: [Size]) {
@@ -92,14 +89,13 @@ proof fn Problem.shortfall_is_overrun(self, conflict: Conflict) {
     == @overrun(conflict)
 }
 
-// Rounding comes to less than a tick for each rule, and only helps if the spacing is below zero.
+// Rounding adds less than a tick for each rule.
 proof fn Problem.gaps_round_up(self, bounds: [Bound], broken: [Size]) {
   spec rounding = solver.total_gap(bounds, broken) * tick_nanos - @as_quoted().total_excess(broken)
 
   require @is_rounded(), @has_bounds(bounds), every at in broken { at < rule_count }
 
-  claim -broken.size * (tick_nanos - 1) <= rounding <= broken.size * (tick_nanos - 1)
-  claim rounding >= 0 or @spacing < 0
+  claim rounding.abs() <= broken.size * (tick_nanos - 1)
 
   if broken.last() is some(at) {
     @gaps_round_up(bounds, broken[..broken.size - 1])
