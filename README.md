@@ -136,36 +136,40 @@ A spacing is from the first flash to the second, unrounded, and may be negative.
 ## What's proved
 The proofs go by *the driver's delays*, which are the lasers' delays as the rig gave them or as the sensor last measured them. The true ones may differ, after jitter, a sudden drift, a stray or ignored reading, or a restart with lasers that have cooled. The real spacing can then be off, and a flash can miss its frame if the difference is more than its margin. The same goes for a table that plays on while its correction is waiting, or after one was refused. The log trusts the sensor too, so a believable stray reading can give its pair a wrong result.
 
-The proofs assume that the card behaves as card.stet says, that its calls return, and that memory doesn't run out. "On the model" means that the real driver is proved against proved.stet's model of such a card. What's said of a request goes for `record` too.
+The proofs assume that the card behaves as card.stet says, that its calls return, and that memory doesn't run out. "On the model" means that the real driver is proved against proved.stet's model of such a card. Other drivers may stop that card, or load anything into it, between this driver's calls. What's said of a request goes for `record` too.
 
 **Plans** (planner.stet)
-- In the plan for a request or a preview, the first flash is in the first exposure and the second flash in the second, each at least the margin from both ends. The exposures don't touch, and the spacing is within half a tick of the request.
+- In a preview's plan, the first flash is in the first exposure and the second flash in the second, each at least the margin from both ends. The exposures don't touch, and the spacing is within half a tick of the request.
 - Such a plan keeps every pump time, pulse length, exposure length and recovery time as it loops, and its pulses and exposures all end inside the cycle.
-- A correction does all of that whenever any plan could. Otherwise it's at most a tick short of the margin, each flash is still at least 1 ns from its exposure's ends, and every other limit holds.
+- The plan for a request or a correction does all of that whenever any plan could. Otherwise it's at most a tick short of the margin, each flash is still at least 1 ns from its exposure's ends, and every other limit holds. A request's is only short if `preview` accepts it.
 - Planning always ends in a plan or a refusal, and never in a panic.
 
 **Refusals** (planner.stet, solver.stet)
-- A request is only refused if no plan at all could do the above, for the driver's delays, with its spacing and period rounded to ticks. A period over the driver's limit of about 26.8 s counts as impossible. Close to a limit, rounding alone can rule out a request, so 1 ns of jitter can get one refused that was accepted before.
-- A correction is only refused if no plan would do even a tick short of the margin. The refusal is the one for the full margin.
+- A preview is only refused if no plan at all could keep the full margin and every other limit, with its spacing and period rounded to ticks. A period over the driver's limit of about 26.8 s counts as impossible. Close to a limit, rounding alone can rule one out.
+- A request is only refused if the same is true for the driver's delays, and either `preview` refuses it or no plan would do even a tick short of the margin.
+- A correction is only refused if no plan would do even a tick short of the margin. Every refusal is for the full margin.
 - A refusal names some limits that have to fit inside others, on any rig, and don't on yours. It may put up to 81 ns of the excess down to rounding edges to ticks.
-- It quotes each limit as you gave it, except that the spacing and the period are rounded, the shutters have the driver's delays, and a margin, a pulse or an interframe time of 0 is 1 ns.
-- A refused request doesn't write, arm or disarm the card, or clear its sensor. Nor does a poll, unless it reports a correction.
+- It quotes each limit as you gave it, except that the spacing and the period are rounded, the shutters have the driver's delays, and a margin, a pulse or an interframe time of 0 is 1 ns. No amount is negative, so a spacing that rounds to below 0 is quoted as 0.
+- A refused request doesn't write, arm, disarm or stop the card, or clear its sensor. Nor does a poll, unless it reports a correction.
 
 **Tables and swaps** (event_table.stet, loader.stet, proved.stet)
 - At every tick, the table's outputs are the plan's, each on its own line. Its waits are whole ticks and add up to the period.
 - The driver only writes the spare bank, after disarming the card, and arms it only once the whole table is there. So every cycle runs from one table.
 - Every table fits in a bank and every pause in a `u32`, so the driver can't panic partway through a load.
-- On the model, the pause at a swap lets every device recover from the plan that really played last, after any series of requests, polls, stops and new drivers. Once one of this driver's own plans has played, no shorter pause would do, leaving aside any time that the card has sat idle.
+- On the model, the pause at a swap lets every device recover from the plan that really played last, after any series of requests, polls, stops, new drivers and takeovers. Once one of this driver's own plans has played since it was made or taken over, no shorter pause would do, leaving aside any time that the card has sat idle.
 
 **Stopping** (sequencer.stet, proved.stet)
-- On the model, once a poll has said `:stopped`, the card plays nothing until another request is accepted, whatever polls, stops, refusals and new drivers come between.
-- A stop tells the card to go idle, with no pause, and leaves the sensor's reading alone. How soon the card stops is only tested.
-- A request is in force until it's stopped or replaced, or a poll finds that its run has at most one pair left to end. With none in force, a poll loads nothing. It says `:stopped` if the card is idle and `:still_firing` if it isn't, unless it reports a bad reading.
-- After a stop ends a request, or a run reaches its last pair, polls go on reporting bad readings, up to and including the first poll that finds the card idle. That one gets the last cycle's reading. Later polls don't read the sensor.
+- On the model, once any driver's poll has said `:stopped`, the card plays nothing until another request is accepted, whatever polls, stops and refusals come between, from any drivers.
+- On the model, a stopped table ends with the cycle that had begun when the first stop returned, whatever any driver calls afterward. Only an accepted request has another table follow it.
+- A stop only calls the card's `stop`, so it leaves the sensor's reading alone.
+- A call that finds that another driver has stopped or loaded the card leaves this driver with no request, the rig's delays and no record of what has played, before it goes on. Such a poll loads nothing, logs nothing, keeps the log's entries, and says `:still_firing` or `:stopped`.
+- A request is in force until it's stopped, replaced or taken over, or a poll finds that its run has at most one pair left to end. With none in force, a poll loads nothing. It says `:stopped` if the card is idle and `:still_firing` if it isn't, unless it reports a bad reading.
+- After a stop ends a request, or a run reaches its last pair, polls go on reporting bad readings, up to and including the first poll that finds the card idle. That one gets the last cycle's reading. Later polls don't read the sensor, and nor do those after a takeover.
+- Once a driver's poll has said `:stopped`, its later polls report no fault in a reading from before then. That's the only exception to what's said here of reporting bad readings.
 
 **Drift** (sensor.stet, sequencer.stet, proved.stet)
 - A reading is believed exactly when each laser gave light within its own `max_drift`, early or late, and in under about three days. The driver's delays then become that reading.
-- Until a driver has had a request accepted, a request that finds the card idle ignores the old reading, and goes back to the rig's delays. On the model, the driver keeps those, and no poll reports a fault, until a cycle has ended. The driver's delays change in no other way.
+- Until a driver has had a request accepted, since it was made or taken over, a request that finds the card idle ignores the old reading, and goes back to the rig's delays. On the model, the driver keeps those, and no poll reports a fault, until a cycle has ended. The driver's delays change in no other way.
 - Every request reads the sensor and plans for the driver's delays. It doesn't report a bad reading.
 - While a request is in force, every poll reads the sensor and reports a bad reading, even if a swap is waiting. The card only keeps its latest reading, so a bad one that no poll reads in time is never reported.
 - If the reading isn't bad and no swap is waiting, that poll says `:steady` when your tolerance covers the drift. That takes a tolerance above 0, a spacing within it, and the full margin for each flash.
@@ -175,19 +179,20 @@ The proofs assume that the card behaves as card.stet says, that its calls return
 
 **Runs** (pairs.stet, proofs/runs.stet)
 
-These hold on the model, after any series of calls and new drivers, however many cycles end between two calls to the card. They rely on the card giving each reading with its own cycle's number.
+These hold on the model, after any series of calls, new drivers and takeovers, however many cycles end between two calls to the card. They rely on the card giving each reading with its own cycle's number.
 - A run never plays more pairs than its count. If no stop or accepted request has ended it, the card only goes idle once it has played them all.
-- Each pair that this driver's runs played is logged once, in order, with the right run and pair numbers. No other cycle is logged. When a poll returns, every pair that ended before it began has its entry.
+- Each pair that this driver's runs played is logged once, in order, with the right run and pair numbers. No other cycle is logged. When a poll returns, every pair that ended before it began has its entry. A takeover loses the pairs that weren't yet logged, and no others.
 - An entry's result is as in the table above. It goes by the plan that its pair played, and by what the first poll read after that pair ended and before the next cycle did. It's `:unmeasured` only if no poll got such a reading.
 
 ## What's only tested
 - The words in a refusal or a sensor fault, and which conflict a refusal picks. It needn't be the shortest.
 - That each trigger goes in the middle of its range, and that a cycle begins at its first edge. The solver's times are compared with a plain solver's.
 - The whole driver on the simulated bench, which plays the words that were written, with cycles ending between any two of the driver's calls. That's what shows a correction reaching the flashes at the next swap, and the last cycle's bad reading being reported when the card goes idle during a poll.
-- That a stop, or a request that ends a run early, takes effect when the running cycle ends, and that a pair's fault is the same one that the poll gave. recording.tests also races runs on the bench, and compares the whole log with the flashes and exposures that the bench saw.
+- That a request that ends a run early, or follows a stop, takes effect when the running cycle ends, and that a pair's fault is the same one that the poll gave. recording.tests also races runs on the bench, and compares the whole log with the flashes and exposures that the bench saw.
+- That a stop in the middle of another driver's call isn't undone, and that a driver that's been taken over gives exactly a new driver's answers and tables. drivers.tests has several drivers share the bench.
 - The bench itself, and the demo. The advice on choosing a tolerance comes from a simulation with Gaussian jitter.
 
 Nothing has been run on real hardware.
 
 ## Speed
-A request, or a poll that has to plan for drift, takes the driver under 2 µs, apart from its calls to the card. If no plan keeps the full margin, the poll plans twice and takes about twice as long. A poll that finds no drift, or only what its tolerance covers, takes about 12 ns, or about 30 ns if it logs a pair that's then taken. benchmark/main.stet measures that, and runs a million cycles at 10 kHz with both lasers drifting. One poll logs a million unpolled pairs in about 10 ms, and they take 32 MB until they're taken. test/longest_run.stet runs that.
+A request, or a poll that has to plan for drift, takes the driver under 2 µs, apart from its calls to the card. If no plan keeps the full margin, a poll plans twice and a request up to three times, and they take that much longer. A poll that finds no drift, or only what its tolerance covers, takes about 12 ns, or about 30 ns if it logs a pair that's then taken. benchmark/main.stet measures that, and runs a million cycles at 10 kHz with both lasers drifting. One poll logs a million unpolled pairs in about 10 ms, and they take 32 MB until they're taken. test/longest_run.stet runs that.
