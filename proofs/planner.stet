@@ -158,8 +158,11 @@ proof fn rules_are_simple(broken: [Size]) {
 
 // So adding them up can't overflow.
 proof fn Problem.amounts_are_small(self, amounts: [Amount]) {
-  require @quotes_all(amounts)
+  require @quotes_all(amounts), amounts.size <= 2 * event_count
+  claim every amount in amounts { amount.nanos.abs() <= 2 * max_nanos }
   claim every count in 0..=amounts.size {
     amounts[..count].sum(amount => amount.nanos).abs() <= count * 2 * max_nanos
   }
+
+  claim amounts.sum(amount => amount.nanos).abs() <= 4 * event_count * max_nanos
 }
