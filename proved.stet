@@ -157,7 +157,7 @@ fn take_over(edit model: ModelCard, takeover: Takeover) {
 }
 
 // Another driver has taken the card, and this one has yet to find out.
-spec fn is_taken_over(driver: Driver, model: ModelCard) -> Bool {
+fn is_taken_over(driver: Driver, model: ModelCard) -> Bool {
   driver.turn is some(turn) and turn != model.turn
 }
 

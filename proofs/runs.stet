@@ -311,23 +311,13 @@ fn ModelCard.label(edit self, plan: Plan?, run: Recording?) {
   if @is_armed and not @is_playing { @swap_banks() }
 }
 
-fn ask(
+fn call_request(
   edit driver: Driver,
   edit model: ModelCard,
   edit diary: Diary,
   request: Request,
   count: PairCount?,
 ) {
-  proved require is_recording_right(driver, model, diary)
-  claim runs_are_in_step(driver, model, diary)
-  claim spans_are_in_step(driver, model)
-  claim totals_are_in_step(driver, model, diary)
-  claim sample_is_in_step(driver, model, diary)
-  claim past_is_in_step(driver, model, diary)
-  claim playing_is_in_step(driver, model, diary)
-  claim armed_is_in_step(driver, model, diary)
-  claim logs_truly(driver, model, diary)
-
   plan = with Card = edit model {
     if count is some(n) { driver.record(request, n) } else { driver.request(request) }
   } catch _ {
@@ -337,27 +327,9 @@ fn ask(
   if count is not none { diary.runs += 1 }
   diary.unended_run = count.map(n => Recording { id: diary.runs, count: n })
   model.label(plan, diary.unended_run)
-
-  // Without this step, only the longer search finds the proof.
-  prove if driver.log.playing is some(span)
-      and model.tally.watched >= through_past(driver, diary)
-      and model.tally.watched < through_playing(driver, model, diary) {
-    model.watched_pair() is some(pair)
-      and pair.cycle == span.from + model.tally.watched - through_past(driver, diary)
-  }
 }
 
-fn poll(edit driver: Driver, edit model: ModelCard, edit diary: Diary) {
-  proved require is_recording_right(driver, model, diary)
-  claim runs_are_in_step(driver, model, diary)
-  claim spans_are_in_step(driver, model)
-  claim totals_are_in_step(driver, model, diary)
-  claim sample_is_in_step(driver, model, diary)
-  claim past_is_in_step(driver, model, diary)
-  claim playing_is_in_step(driver, model, diary)
-  claim armed_is_in_step(driver, model, diary)
-  claim logs_truly(driver, model, diary)
-
+fn call_poll(edit driver: Driver, edit model: ModelCard, edit diary: Diary) {
   due = model.pairs()
   model.last_sample = none
   answer = with Card = edit model { driver.poll() }
@@ -370,6 +342,67 @@ fn poll(edit driver: Driver, edit model: ModelCard, edit diary: Diary) {
       and pair.cycle == sample.ended {
     diary.first_sample = sample
   }
+}
+
+fn call_stop(edit driver: Driver, edit model: ModelCard, edit diary: Diary) {
+  with Card = edit model { driver.stop() }
+  diary.unended_run = none
+  model.label(none, none)
+}
+
+// The first call after a takeover is proved apart from the others, which shortens their searches.
+fn find_takeover(edit driver: Driver, edit model: ModelCard, edit diary: Diary, step: Step) {
+  proved require is_recording_right(driver, model, diary) and is_taken_over(driver, model)
+  claim is_recording_right(driver, model, diary)
+
+  match step {
+    :request(request, count) => call_request(edit driver, edit model, edit diary, request, count)
+    :poll => call_poll(edit driver, edit model, edit diary)
+    :stop => call_stop(edit driver, edit model, edit diary)
+    else => {}
+  }
+}
+
+fn ask(
+  edit driver: Driver,
+  edit model: ModelCard,
+  edit diary: Diary,
+  request: Request,
+  count: PairCount?,
+) {
+  proved require is_recording_right(driver, model, diary) and not is_taken_over(driver, model)
+  claim runs_are_in_step(driver, model, diary)
+  claim spans_are_in_step(driver, model)
+  claim totals_are_in_step(driver, model, diary)
+  claim sample_is_in_step(driver, model, diary)
+  claim past_is_in_step(driver, model, diary)
+  claim playing_is_in_step(driver, model, diary)
+  claim armed_is_in_step(driver, model, diary)
+  claim logs_truly(driver, model, diary)
+
+  call_request(edit driver, edit model, edit diary, request, count)
+
+  // Without this step, only the longer search finds the proof.
+  prove if driver.log.playing is some(span)
+      and model.tally.watched >= through_past(driver, diary)
+      and model.tally.watched < through_playing(driver, model, diary) {
+    model.watched_pair() is some(pair)
+      and pair.cycle == span.from + model.tally.watched - through_past(driver, diary)
+  }
+}
+
+fn poll(edit driver: Driver, edit model: ModelCard, edit diary: Diary) {
+  proved require is_recording_right(driver, model, diary) and not is_taken_over(driver, model)
+  claim runs_are_in_step(driver, model, diary)
+  claim spans_are_in_step(driver, model)
+  claim totals_are_in_step(driver, model, diary)
+  claim sample_is_in_step(driver, model, diary)
+  claim past_is_in_step(driver, model, diary)
+  claim playing_is_in_step(driver, model, diary)
+  claim armed_is_in_step(driver, model, diary)
+  claim logs_truly(driver, model, diary)
+
+  call_poll(edit driver, edit model, edit diary)
 
   // The log's rule follows from these, which shorten the search.
   prove totals_are_in_step(driver, model, diary)
@@ -384,7 +417,7 @@ fn poll(edit driver: Driver, edit model: ModelCard, edit diary: Diary) {
 }
 
 fn stop(edit driver: Driver, edit model: ModelCard, edit diary: Diary) {
-  proved require is_recording_right(driver, model, diary)
+  proved require is_recording_right(driver, model, diary) and not is_taken_over(driver, model)
   claim runs_are_in_step(driver, model, diary)
   claim spans_are_in_step(driver, model)
   claim totals_are_in_step(driver, model, diary)
@@ -394,9 +427,7 @@ fn stop(edit driver: Driver, edit model: ModelCard, edit diary: Diary) {
   claim armed_is_in_step(driver, model, diary)
   claim logs_truly(driver, model, diary)
 
-  with Card = edit model { driver.stop() }
-  diary.unended_run = none
-  model.label(none, none)
+  call_stop(edit driver, edit model, edit diary)
 }
 
 // The pairs that the driver hasn't logged are lost, and its later ones follow on from the rest.
@@ -437,6 +468,8 @@ pub fn every_recording_is_right(
     invariant is_recording_right(driver, model, diary)
 
     match step {
+      :request(_, _) | :poll | :stop if is_taken_over(driver, model) =>
+        find_takeover(edit driver, edit model, edit diary, step)
       :request(request, count) => ask(edit driver, edit model, edit diary, request, count)
       :poll => poll(edit driver, edit model, edit diary)
       :take_pairs => diary.taken += driver.take_pairs().size
