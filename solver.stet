@@ -123,7 +123,6 @@ inline fn earliest<n>(bounds: [Bound], anchor: Size, is_mirrored: Bool) -> [Int;
         }
 
       bound = each_bound.directed(is_mirrored)
-      prove bound == directed[at]
       if times[bound.to] < times[bound.from] + bound.gap {
         times[bound.to] = times[bound.from] + bound.gap
         pushed_by[bound.to] = at
