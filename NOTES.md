@@ -5,22 +5,15 @@ None.
 
 ## Rules that must always hold
 1. My first flash falls in the first exposure and my second flash in the second, whatever my tolerance. They're as far apart as I asked, to the nearest tick or within my tolerance.
-2. No device is triggered before it has recovered, even across a bank swap.
-3. Every cycle runs wholly from one table.
-4. The table plays exactly the planned edges, and each wait is a whole number of ticks.
-5. An impossible request is refused with the limits that conflict, and a possible one is accepted.
-6. A refusal leaves my running sequence alone.
-7. Drift that the sensor has seen is corrected at the next bank swap, unless my tolerance covers it. A spacing that's beyond my tolerance is corrected, however slowly it crept there.
-8. Once a poll has said `:stopped`, no laser is triggered until another request is accepted, however many drivers the card has.
-9. A new driver never plans for, or reports, a reading that it found on an idle card.
-10. A request or a correction keeps my full margin whenever it can, and never gives up more than a tick of it. A tolerance never uses up the margin.
-11. A run never plays more pairs than its count, and plays fewer only if I end it early.
-12. Each pair that my driver's run played is logged once, in order, unless another driver takes the card over first. No other cycle is logged.
-13. An entry never has another cycle's reading or table.
-14. A tolerance of 0 changes no answer and no table.
-15. Nothing that I call after a stop, on any driver, makes the stopped sequence play longer. It ends with the cycle that's running, or waiting out its pause, when the first `stop` returns.
-16. Once a driver's poll has said `:stopped`, its later polls never report a reading from before then, even if it's taken over in between.
-17. No amount in a refusal is negative, and its sums add up.
+2. A request or a correction keeps my full margin whenever it can, and never gives up more than a tick of it. A tolerance never uses up the margin.
+3. No device is triggered before it has recovered, even across a bank swap.
+4. Every cycle runs wholly from one table, which plays exactly the planned edges. Each wait is a whole number of ticks.
+5. A possible request is accepted. An impossible one is refused, and my running sequence is left alone. The refusal names the limits that conflict, with no negative amount, and its sums add up.
+6. Drift that the sensor has seen is corrected at the next bank swap, unless my tolerance covers it. A spacing that's beyond my tolerance is corrected, however slowly it crept there.
+7. A stop holds, whatever I call afterward on any driver. The stopped sequence ends with the cycle that's running, or waiting out its pause, when the first `stop` returns. Once a poll has said `:stopped`, no laser is triggered until another request is accepted.
+8. An old reading doesn't come back. A new driver never plans for, or reports, one that it found on an idle card. Once a driver's poll has said `:stopped`, its later polls never report one from before then, even if it's taken over in between.
+9. A run never plays more pairs than its count, and plays fewer only if I end it early.
+10. Each pair that my driver's run played is logged once, in order, unless another driver takes the card over first. No other cycle is logged, and an entry never has another cycle's reading or table.
 
 ## Other rules
 - What's said here of a request goes for a `record` too.
@@ -39,7 +32,7 @@ None.
 - A stop that comes while another driver is planning or loading a table wins. That poll still says `:corrected`, or that request is still accepted, but its table never plays.
 - A new driver doesn't know what the card last did, so its first table waits out the devices' full recovery times.
 - Until a driver has had a request accepted, it ignores the reading on an idle card and plans for its rig's delays, even if a refused request read the sensor while the card still ran. It clears that reading when a request is accepted, and follows those of the cycles that end afterward. A driver that takes over a running card, or restarts after stopping its own request, uses the latest reading, however old.
-- The driver follows one believable reading, with no averaging or second opinion, and keeps it across a stop. So if `max_drift` is more than the margin, a stray reading can spoil a cycle. If either laser's half is missing or beyond `max_drift`, the whole reading is ignored. `poll` reports it while a request is in force, even if a swap is waiting, unless rule 16 rules that out. So a restart still reports the last run's fault if no poll has said `:stopped` since.
+- The driver follows one believable reading, with no averaging or second opinion, and keeps it across a stop. So if `max_drift` is more than the margin, a stray reading can spoil a cycle. If either laser's half is missing or beyond `max_drift`, the whole reading is ignored. `poll` reports it while a request is in force, even if a swap is waiting, unless rule 8 forbids that. So a restart still reports the last run's fault if no poll has said `:stopped` since.
 - After a stop ends a request, polls go on reading the sensor, up to and including the first that finds the card idle. A bad reading gives `:sensor_fault` in place of `:still_firing` or `:stopped`. A driver that has had no request accepted has none to end, so its polls don't read the sensor, even after its stop.
 - A reading that comes in while a table is being loaded is corrected at the swap after that table's.
 - A tolerance above 0 covers a reading if, with that reading, the running table's unrounded spacing is within the tolerance of the one that was asked for, and each flash is at least the full margin from both ends of its exposure. The poll then says `:steady`, even if no correction would be possible. Otherwise it does what it would with no tolerance.
