@@ -4,33 +4,14 @@
 import random { Rng }
 import ./bench { Bench, Cycle }
 import ./card { Bank, Card, Length, RowCount, RowIndex, Sample, Status }
+import ./lab { Lab, Who }
 import ./rig { Delays, Request, Rig, us }
 import ./samples { at_20_hz, readme_rig, small_rig }
 import ./sequencer { Driver, Pair, PairCount, Poll }
 
+// A request with a count is a `record`.
 type Call = request(Request, PairCount?) | poll | stop
 type Answer = accepted(sequencer.Plan) | refused(sequencer.Conflict) | polled(Poll) | none_given
-
-fn answer_to(call: Call, edit driver: Driver) -> Answer {
-  match call {
-    :request(request, count) => {
-      plan = (if count is some(n) {
-        driver.record(request, n)
-      } else {
-        driver.request(request)
-      }) catch conflict {
-        return :refused(conflict)
-      }
-
-      :accepted(plan)
-    }
-    :poll => :polled(driver.poll())
-    :stop => {
-      driver.stop()
-      :none_given
-    }
-  }
-}
 
 fn period_at(step: Int) -> Int { 450 + 10 * step }
 
@@ -44,38 +25,51 @@ fn random_call(edit rng: Rng, step: Int) -> Call {
   }
 }
 
+fn Call.make(self, edit lab: Lab, who: Who) -> Answer {
+  match self {
+    :request(request, some(count)) => Answer.accepted(lab.record(request, count, who))
+    :request(request, none) => :accepted(lab.request(request, who))
+    :poll => :polled(lab.poll(who))
+    :stop => {
+      lab.stop(who)
+      :none_given
+    }
+  } catch conflict {
+    :refused(conflict)
+  }
+}
+
 // The lasers drift, the bus changes its speed, and some time passes.
-fn disturb(edit bench: Bench, rig: Rig, edit rng: Rng) {
-  bench.delays = Delays {
+fn disturb(edit lab: Lab, rig: Rig, edit rng: Rng) {
+  lab.bench.delays = Delays {
     first: rig.first_laser.shutter.delay + rng.below(40),
     second: rig.second_laser.shutter.delay + rng.below(40),
   }
 
-  bench.bus_ticks = rng.below(1 << rng.below(7))
-  bench.run_ticks(rng.below(80))
+  lab.pass_random_time(edit rng, wait: 80)
 }
 
-fn new_drivers(rig: Rig) -> List<Driver> { List.filled_by(3, _ => Driver.new(rig)) }
+fn anyone(edit rng: Rng) -> Who { Who.all[rng.below(Who.all.size)] }
 
 test "nothing that's called after a stop makes the stopped sequence play longer" (seed: u32) {
   var rng = random.new(seed)
   for _ in 0..10 {
     rig = small_rig(edit rng)
-    var bench = Bench.new(rig), drivers = new_drivers(rig), cycles = List<Cycle>()
+    var lab = Lab.new(rig), cycles = List<Cycle>()
 
     // For each stop, its step and how many cycles had ended or begun when it returned.
     var stops = List<(Int, Int)>()
     for step in 0..60 {
-      disturb(edit bench, rig, edit rng)
+      disturb(edit lab, rig, edit rng)
       call = random_call(edit rng, step)
-      _ = with Card = edit bench { answer_to(call, edit drivers[rng.below(drivers.size)]) }
-      cycles.append(bench.run_cycles(0))
+      _ = call.make(edit lab, anyone(edit rng))
+      cycles.append(lab.bench.run_cycles(0))
       if call is :stop {
-        stops.push((step, cycles.size + if bench.is_idle() { 0 } else { 1 }))
+        stops.push((step, cycles.size + if lab.bench.is_idle() { 0 } else { 1 }))
       }
     }
 
-    cycles.append(bench.run_cycles(3))
+    cycles.append(lab.bench.run_cycles(3))
     for (step, begun) in stops {
       expect cycles.size >= begun
       expect cycles[begun..].all(cycle => cycle.end - cycle.start > period_at(step))
@@ -87,17 +81,16 @@ test "no device is harmed, and after any poll says stopped only a request fires 
   var rng = random.new(seed)
   for _ in 0..10 {
     rig = small_rig(edit rng)
-    var bench = Bench.new(rig), drivers = new_drivers(rig), was_told_stopped = false
+    var lab = Lab.new(rig), was_told_stopped = false
     for step in 0..60 {
-      disturb(edit bench, rig, edit rng)
-      call = random_call(edit rng, step)
-      answer = with Card = edit bench { answer_to(call, edit drivers[rng.below(drivers.size)]) }
-      played = bench.run_cycles(0)
+      disturb(edit lab, rig, edit rng)
+      answer = random_call(edit rng, step).make(edit lab, anyone(edit rng))
+      played = lab.bench.run_cycles(0)
       if answer is :accepted(_) { was_told_stopped = false }
       if was_told_stopped { expect played.is_empty() }
       if answer is :polled(:stopped) { was_told_stopped = true }
-      if was_told_stopped { expect bench.is_idle() }
-      expect bench.faults == []
+      if was_told_stopped { expect lab.bench.is_idle() }
+      expect lab.bench.faults == []
     }
   }
 }
@@ -107,29 +100,28 @@ test "a driver that's been taken over acts as a new one, but its run numbers go 
   var rng = random.new(seed)
   for _ in 0..10 {
     rig = small_rig(edit rng)
-    var bench = Bench.new(rig), drivers = new_drivers(rig)
-    var twin_bench = Bench.new(rig), twins = new_drivers(rig)
-    var holder: Size? = none, runs = [0; 3], earlier_runs = [0; 3]
+    var lab = Lab.new(rig), twin = Lab.new(rig)
+    var holder: Who? = none, runs = [0; 3], earlier_runs = [0; 3]
     for step in 0..60 {
       var twin_rng = copy rng
-      disturb(edit bench, rig, edit rng)
-      disturb(edit twin_bench, rig, edit twin_rng)
+      disturb(edit lab, rig, edit rng)
+      disturb(edit twin, rig, edit twin_rng)
       call = random_call(edit rng, step)
-      at = if rng.below(2) == 0 { holder else 0 } else { rng.below(drivers.size) }
-      answer = with Card = edit bench { answer_to(call, edit drivers[at]) }
-      expect answer == with Card = edit twin_bench { answer_to(call, edit twins[at]) }
-      expect bench.run_cycles(0) == twin_bench.run_cycles(0)
-      expect drivers[at].take_pairs()
-        == twins[at].take_pairs().map(pair => Pair { ..pair, run: pair.run + earlier_runs[at] })
+      who: Who = if rng.below(2) == 0 { holder else :a } else { anyone(edit rng) }
+      answer = call.make(edit lab, who)
+      expect answer == call.make(edit twin, who)
+      expect lab.bench.run_cycles(0) == twin.bench.run_cycles(0)
+      expect lab.take_pairs(who)
+        == twin.take_pairs(who).map(pair => Pair { ..pair, run: pair.run + earlier_runs[Int(who)] })
 
-      if answer is :accepted(_) and call is :request(_, some(_)) { runs[at] += 1 }
+      if answer is :accepted(_) and call is :request(_, some(_)) { runs[Int(who)] += 1 }
       if answer is :accepted(_) or call is :stop {
-        if holder is some(earlier) and earlier != at {
-          twins[earlier] = Driver.new(rig)
-          earlier_runs[earlier] = runs[earlier]
+        if holder is some(earlier) and earlier != who {
+          twin.replace_driver(rig, earlier)
+          earlier_runs[Int(earlier)] = runs[Int(earlier)]
         }
 
-        holder = at
+        holder = who
       }
     }
   }
@@ -139,36 +131,30 @@ test "a poll reports a bad reading unless it's from before its driver said stopp
   var rng = random.new(seed)
   for _ in 0..10 {
     rig = small_rig(edit rng)
-    var bench = Bench.new(rig), drivers = new_drivers(rig), ended = 0
+    var lab = Lab.new(rig), ended = 0
 
     // How many cycles had ended when each driver's poll last said stopped.
     var ended_when_stopped = [0; 3]
 
     // Every cycle's reading is bad.
-    bench.delays.first = rig.first_laser.shutter.delay + rig.first_laser.max_drift + 1
+    lab.bench.delays.first = rig.first_laser.shutter.delay + rig.first_laser.max_drift + 1
     for step in 0..100 {
-      bench.bus_ticks = rng.below(1 << rng.below(5))
-      bench.run_ticks(rng.below(1 << rng.below(8)))
+      wait = 1 << rng.below(8)
+      lab.pass_random_time(edit rng, wait, speeds: 5)
+      who = Who.all[rng.below(1 + rng.below(Who.all.size))]
       call = random_call(edit rng, step)
-      at = rng.below(1 + rng.below(drivers.size))
-      var sample: Sample? = none
-      answer = with Card = edit bench {
-        reads = Card.read_sensor.calls.size
-        given = answer_to(call, edit drivers[at])
-        if Card.read_sensor.calls.size > reads and last Card.read_sensor returned latest {
-          sample = latest
-        }
-
-        given
+      if call is not :poll {
+        _ = call.make(edit lab, who)
+        continue
       }
 
-      ended += bench.run_cycles(0).size
-      :polled(said) = answer else continue
+      (said, sample) = lab.poll_with_sample(who)
+      ended += lab.bench.run_cycles(0).size
       expect (said is :sensor_fault(_))
         == (sample is some(seen)
           and seen.reading is not none
-          and seen.ended > ended_when_stopped[at])
-      if said is :stopped { ended_when_stopped[at] = ended }
+          and seen.ended > ended_when_stopped[Int(who)])
+      if said is :stopped { ended_when_stopped[Int(who)] = ended }
     }
   }
 }
@@ -230,8 +216,11 @@ Interrupted is Card {
   }
 }
 
+// The calls that can load a table.
+type Loading = poll | request | record
+
 test "a stop in the middle of another driver's correction or request isn't undone" {
-  call = each(Call.poll, :request(at_20_hz(6 * us), none), :request(at_20_hz(6 * us), 9))
+  call = each(Loading.all)
   is_held_up = each(false, true)
   for calls_left in 0..99 {
     var driver = Driver.new(readme_rig()), bench = Bench.new(readme_rig())
@@ -239,7 +228,14 @@ test "a stop in the middle of another driver's correction or request isn't undon
     bench.delays.second = 150
     _ = bench.run_cycles(1)
     var wired = Interrupted { bench, calls_left, is_held_up }
-    _ = with Card = edit wired { answer_to(call, edit driver) }
+    with Card = edit wired {
+      match call {
+        :poll => _ = driver.poll()
+        :request => _ = driver.request(at_20_hz(6 * us))
+        :record => _ = driver.record(at_20_hz(6 * us), 9)
+      }
+    }
+
     if wired.calls_left >= 0 {
       expect calls_left > 12  // There's been a stop before each call of a whole load.
       return

@@ -4,6 +4,7 @@
 import random { Rng }
 import ./bench { Bench, Cycle }
 import ./card { Card }
+import ./lab { Lab }
 import ./rig { Delays, Request, Rig }
 import ./samples { small_rig }
 import ./sequencer { Driver, Pair, PairResult, Poll }
@@ -47,26 +48,17 @@ fn Session.expected(self, cycles: [Cycle]) -> List<Pair> {
   pairs
 }
 
-unique type Trial { driver: Driver, bench: Bench, session: Session, cycles: List<Cycle> = [] }
-
 // After a poll, the log has every pair that ended before it, and nothing that's wrong.
-fn Trial.poll(edit self) -> Poll {
-  @cycles.append(@bench.run_cycles(0))
-  due = @session.expected(@cycles).size
-  answer = with Card = edit @bench {
-    reads = Card.read_sensor.calls.size
-    said = @driver.poll()
-    if Card.read_sensor.calls.size > reads and last Card.read_sensor returned sample {
-      _ = @session.answers.get_or_insert(sample.ended, said)
-    }
+fn Session.check_poll(edit self, edit lab: Lab, edit cycles: List<Cycle>) -> Poll {
+  cycles.append(lab.bench.run_cycles(0))
+  due = @expected(cycles).size
+  (answer, sample) = lab.poll_with_sample()
+  if sample is some(seen) { _ = @answers.get_or_insert(seen.ended, answer) }
 
-    said
-  }
-
-  @cycles.append(@bench.run_cycles(0))
-  @session.taken.append(@driver.take_pairs())
-  expect @session.taken.size >= due
-  expect @session.taken == @session.expected(@cycles).first_items(@session.taken.size)
+  cycles.append(lab.bench.run_cycles(0))
+  @taken.append(lab.take_pairs())
+  expect @taken.size >= due
+  expect @taken == @expected(cycles).first_items(@taken.size)
   answer
 }
 
@@ -82,59 +74,53 @@ test "whatever races with a run, it keeps to its count and its log is what happe
   var rng = random.new(seed)
   for _ in 0..10 {
     rig = small_rig(edit rng)
-    var trial = Trial { driver: Driver.new(rig), bench: Bench.new(rig), session: Session {} }
+    var lab = Lab.new(rig), session = Session {}, cycles = List<Cycle>()
     var all_runs = List<Recorded>(), in_force: Recorded? = none, is_endless = false
     for step in 0..rng.below(60) {
-      trial.bench.bus_ticks = rng.below(1 << rng.below(8))
-      trial.bench.delays = drifted(rig, edit rng)
-      trial.bench.run_ticks(rng.below(100))
+      lab.bench.delays = drifted(rig, edit rng)
+      lab.pass_random_time(edit rng, wait: 100, speeds: 8)
       tolerance = if rng.below(2) == 0 { 0 } else { rng.below(100) }
       request = Request { spacing: rng.below(250), period: 450 + 10 * step, tolerance }
       match rng.below(20) {
         0 => {
-          with Card = edit trial.bench { trial.driver.stop() }
+          lab.stop()
           in_force = none
           is_endless = false
         }
         1 => {
-          trial.driver = Driver.new(rig)
-          trial.session = Session {}
+          lab.replace_driver(rig)
+          session = Session {}
         }
         2 => {
-          _ = with Card = edit trial.bench { trial.driver.request(request) } catch _ { continue }
+          _ = lab.request(request) catch _ { continue }
           in_force = none
           is_endless = true
         }
         3..=7 => {
           count = 1 + rng.below(12)
-          _ = with Card = edit trial.bench { trial.driver.record(request, count) } catch _ {
-            continue
-          }
-
+          _ = lab.record(request, count) catch _ { continue }
           run = Recorded { period: request.period, count }
-          trial.session.runs.push(run)
+          session.runs.push(run)
           all_runs.push(run)
           in_force = run
           is_endless = false
         }
-        else => _ = trial.poll()
+        else => _ = session.check_poll(edit lab, edit cycles)
       }
     }
 
     // Nothing ends the last run early, and corrections go on to its end.
-    if is_endless {
-      with Card = edit trial.bench { trial.driver.stop() }
+    if is_endless { lab.stop() }
+
+    while session.check_poll(edit lab, edit cycles) != :stopped {
+      lab.bench.delays = drifted(rig, edit rng)
+      lab.bench.run_ticks(1 + rng.below(100))
     }
 
-    while trial.poll() != :stopped {
-      trial.bench.delays = drifted(rig, edit rng)
-      trial.bench.run_ticks(1 + rng.below(100))
-    }
-
-    expect trial.bench.is_idle() and trial.bench.faults == []
-    expect trial.session.taken == trial.session.expected(trial.cycles)
+    expect lab.bench.is_idle() and lab.bench.faults == []
+    expect session.taken == session.expected(cycles)
     for run in all_runs {
-      played = trial.cycles.count(cycle => period_of(cycle) == run.period)
+      played = cycles.count(cycle => period_of(cycle) == run.period)
       expect if in_force == run { played == run.count } else { played <= run.count }
     }
   }

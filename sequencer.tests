@@ -2,37 +2,9 @@ import random
 import ./bench { Bench, Cycle }
 import ./card { Line, Reading, Row, tick_nanos }
 import ./event_table { EventTable }
+import ./lab { Lab }
 import ./rig { Flash, Range, max_nanos, ms, us }
 import ./samples { at_20_hz, lab_rig, readme_rig, small_request, small_rig }
-
-// A driver and the bench that it's wired to.
-unique type Lab { driver: Driver, bench: Bench }
-
-fn Lab.new(rig: Rig) -> Lab { Lab { driver: Driver.new(rig), bench: Bench.new(rig) } }
-
-fn Lab.request(edit self, request: Request) -> Plan {
-  with Card = edit @bench { @driver.request(request) }
-}
-
-fn Lab.record(edit self, request: Request, count: PairCount) -> Plan {
-  with Card = edit @bench { @driver.record(request, count) }
-}
-
-fn Lab.poll(edit self) -> Poll {
-  with Card = edit @bench { @driver.poll() }
-}
-
-fn Lab.stop(edit self) {
-  with Card = edit @bench { @driver.stop() }
-}
-
-// Runs some cycles and returns their spacings. Each has to have one flash in each frame.
-fn Lab.spacings(edit self, count: Size) -> List<Int> {
-  cycles = @bench.run_cycles(count)
-  expect @bench.faults == []
-  for cycle in cycles { expect cycle.frames() == [[Flash.first], [Flash.second]] }
-  cycles.filter_map(cycle => cycle.spacing())
-}
 
 // A lab that's a little way into a cycle at 20 Hz.
 fn running_lab(spacing: Int, rig: Rig = lab_rig()) -> Lab {
@@ -124,7 +96,7 @@ test "a restart pauses only as long as the devices need" {
 
 test "a new driver takes over a running card safely" {
   var lab = running_lab(900 * us)
-  lab.driver = Driver.new(lab_rig())
+  lab.replace_driver(lab_rig())
   _ = lab.request(at_20_hz(1 * us))
   expect lab.spacings(2) == [900_000, 1_000]
 }
@@ -244,7 +216,7 @@ test "drift that's read while a table waits is corrected at the swap after that 
   // This is what the driver sees if a cycle ends while it's loading.
   lab.bench.delays.second = 230
   lab.bench.false_reading = Reading { first: 140, second: 230 }
-  expect lab.poll() == :swap_pending and lab.driver.delays == lab.bench.delays
+  expect lab.poll() == :swap_pending and lab.driver().delays == lab.bench.delays
   expect lab.spacings(1) == [5_070]
   expect lab.poll() is :corrected(_)
   expect lab.spacings(2) == [8_070, 8_000]
@@ -334,7 +306,7 @@ test "a new driver plans for a running card's last reading" {
   var lab = running_lab(5 * us)
   lab.bench.delays.second += 70
   expect lab.spacings(1) == [5_070]
-  lab.driver = Driver.new(lab_rig())
+  lab.replace_driver(lab_rig())
   expect lab.request(at_20_hz(5 * us)).delays == lab.bench.delays
   expect lab.spacings(2) == [5_070, 5_000]
 }
@@ -343,7 +315,7 @@ test "a new driver goes back to its rig's delays if the card goes idle before it
   var lab = running_lab(5 * us)
   lab.bench.delays.second += 70
   expect lab.spacings(1) == [5_070]
-  lab.driver = Driver.new(lab_rig())
+  lab.replace_driver(lab_rig())
   expect lab.request(at_20_hz(100)) fails Conflict { .. }
   lab.stop()
   expect lab.spacings(9) == [5_070]
@@ -359,7 +331,7 @@ test "a new driver plans for a laser that was replaced while the card was idle" 
   var lab = idle_lab(1 * us, Delays { first: 140, second: 140 }), rig = readme_rig()
   rig.first_laser.shutter.delay = 600
   lab.bench.delays.first = 600
-  lab.driver = Driver.new(rig)
+  lab.replace_driver(rig)
   expect lab.request(at_20_hz(1 * us)).delays == Delays { first: 600, second: 140 }
   expect lab.poll() == :steady
   for _ in 0..3 {
@@ -370,7 +342,7 @@ test "a new driver plans for a laser that was replaced while the card was idle" 
 
 test "an idle card's reading doesn't get a new driver's tight request refused" {
   var lab = idle_lab(5 * us, Delays { first: 143, second: 143 })
-  lab.driver = Driver.new(readme_rig())
+  lab.replace_driver(readme_rig())
   expect lab.request(at_20_hz(800)).delays == Delays { first: 140, second: 140 }
 }
 
@@ -382,7 +354,7 @@ test "a driver that restarts after its own stop plans for the latest reading" {
 test "a new driver doesn't report a bad reading that it found on an idle card" {
   var lab = idle_lab(5 * us, Delays { first: 1_640, second: 140 })
   lab.bench.delays.first = 140
-  lab.driver = Driver.new(readme_rig())
+  lab.replace_driver(readme_rig())
   expect lab.poll() == :stopped
   _ = lab.request(at_20_hz(5 * us))
   expect lab.poll() == :steady
@@ -411,7 +383,7 @@ test "a new driver only says stopped of a card that's idle" {
   expect lab.poll() == :stopped
   _ = lab.request(at_20_hz(5 * us))
   _ = lab.spacings(2)
-  lab.driver = Driver.new(readme_rig())
+  lab.replace_driver(readme_rig())
   expect lab.poll() == :still_firing
   expect lab.spacings(3) == [5_000, 5_000, 5_000]
   expect lab.poll() == :still_firing
@@ -500,8 +472,7 @@ test "whenever the card swaps, it pauses no longer than some device needs" (seed
     rig = small_rig(edit rng)
     var lab = Lab.new(rig)
     for _ in 0..25 {
-      lab.bench.bus_ticks = rng.below(1 << rng.below(7))
-      lab.bench.run_ticks(rng.below(60))
+      lab.pass_random_time(edit rng)
       if rng.below(3) == 0 { _ = lab.poll() }
       _ = lab.request(small_request(edit rng)) catch _ { continue }
     }
@@ -521,14 +492,13 @@ test "whenever the card swaps, each cycle is whole and no device is harmed" (see
     rig = small_rig(edit rng)
     var lab = Lab.new(rig), accepted = List<Loaded>(), playing = 0, is_stopped = true
     for _ in 0..25 {
-      lab.bench.bus_ticks = rng.below(1 << rng.below(7))
-      lab.bench.run_ticks(rng.below(60))
+      lab.pass_random_time(edit rng)
       match rng.below(12) {
         0 => {
           lab.stop()
           is_stopped = true
         }
-        1 => lab.driver = Driver.new(rig)
+        1 => lab.replace_driver(rig)
         else => {
           request = small_request(edit rng)
           plan = lab.request(request) catch _ { continue }
@@ -561,8 +531,7 @@ test "corrections race with swaps safely, and settle on the wanted spacing" (see
     nominal = rig.nominal_delays()
     var lab = Lab.new(rig)
     for _ in 0..40 {
-      lab.bench.bus_ticks = rng.below(1 << rng.below(7))
-      lab.bench.run_ticks(rng.below(60))
+      lab.pass_random_time(edit rng)
       match rng.below(10) {
         0 => lab.stop()
         1..=3 => _ = lab.request(small_request(edit rng)) catch _ { continue }
@@ -575,7 +544,7 @@ test "corrections race with swaps safely, and settle on the wanted spacing" (see
     }
 
     _ = lab.spacings(3)
-    request = lab.driver.wanted else continue
+    request = lab.driver().wanted else continue
     is_refused = lab.poll() is :cannot_correct(_)
     expect is_refused == (planner.correction(rig, lab.bench.delays, request) fails Conflict { .. })
     if is_refused { continue }
@@ -605,9 +574,8 @@ test "however a run ends, its last cycle is judged before a poll says stopped" (
     var lab = Lab.new(rig), last_fault: SensorFault? = none
     _ = lab.request(small_request(edit rng)) catch _ { continue }
     loop {
-      lab.bench.bus_ticks = rng.below(1 << rng.below(7))
       lab.bench.delays.first = rig.first_laser.shutter.delay + rng.below(200)
-      lab.bench.run_ticks(rng.below(30))
+      lab.pass_random_time(edit rng, wait: 30)
       match rng.below(8) {
         0 | 1 => lab.stop()
         2 => _ = lab.request(small_request(edit rng)) catch _ { continue }
@@ -692,32 +660,31 @@ fn good_entries(run: Size, count: Size, spacing: Int) -> List<Pair> {
 test "a run plays its count, and each pair is taken from the log once" {
   var lab = recording_lab(5 * us, 3)
   expect lab.watch(3) == ["steady", "still_firing", "stopped"] and lab.bench.is_idle()
-  expect lab.driver.take_pairs() == good_entries(1, 3, 5_000)
-  expect lab.driver.take_pairs() == []
+  expect lab.take_pairs() == good_entries(1, 3, 5_000)
+  expect lab.take_pairs() == []
 }
 
 test "a run ends at its count with no polls" {
   var lab = recording_lab(5 * us, 1_000)
   expect lab.spacings(2_000).size == 1_000 and lab.bench.is_idle()
   expect lab.poll() == :stopped
-  expect lab.driver.take_pairs()
+  expect lab.take_pairs()
     == entries(1, List.filled(999, PairResult.unmeasured) + [PairResult.good(5_000)])
 }
 
 test "a run that a new driver finds still ends at its count" {
   var lab = recording_lab(5 * us, 1_000)
   expect lab.watch(2) == ["steady", "steady"]
-  lab.driver = Driver.new(readme_rig())
+  lab.replace_driver(readme_rig())
   expect lab.spacings(2_000).size == 998
   expect lab.poll() == :stopped
-  expect lab.driver.take_pairs() == []
+  expect lab.take_pairs() == []
 }
 
 test "a correction adds no pair to a run" {
   var lab = recording_lab(1 * us, 3, first_delay: 600)
   expect lab.watch(3) == ["corrected", "still_firing", "stopped"] and lab.bench.is_idle()
-  expect lab.driver.take_pairs()
-    == entries(1, [:out_of_frame(540), :out_of_frame(540), :good(1_000)])
+  expect lab.take_pairs() == entries(1, [:out_of_frame(540), :out_of_frame(540), :good(1_000)])
 }
 
 test "a pair goes by the table that it played, whatever has been loaded since" {
@@ -727,7 +694,7 @@ test "a pair goes by the table that it played, whatever has been loaded since" {
   expect lab.watch(1) == ["corrected"]
   lab.bench.false_reading = none
   expect lab.watch(3) == ["corrected", "still_firing", "stopped"]
-  expect lab.driver.take_pairs()
+  expect lab.take_pairs()
     == entries(1, [:good(1_000), :out_of_frame(240), :good(1_000), :good(1_760), :good(1_000)])
 }
 
@@ -735,7 +702,7 @@ test "a pair is out of frame from the very end of its exposure" {
   for (first_delay, judged) in [(439, PairResult.good(701)), (440, :out_of_frame(700))] {
     var lab = recording_lab(1 * us, 1, first_delay)
     expect lab.watch(1) == ["stopped"]
-    expect lab.driver.take_pairs() == entries(1, [judged])
+    expect lab.take_pairs() == entries(1, [judged])
   }
 }
 
@@ -748,11 +715,11 @@ test "a pair's result comes from the first poll to read it, and never from a req
   expect lab.poll() == :swap_pending
   lab.bench.false_reading = none
   expect lab.poll() == :swap_pending
-  expect lab.driver.take_pairs() == entries(1, [:good(4_990)])
+  expect lab.take_pairs() == entries(1, [:good(4_990)])
 
   // The cycle that was running is still a pair, though a plain request is in force by its end.
   expect lab.watch(3) == ["steady", "steady", "steady"]
-  expect lab.driver.take_pairs() == [Pair { run: 1, number: 2, result: :good(5_000) }]
+  expect lab.take_pairs() == [Pair { run: 1, number: 2, result: :good(5_000) }]
 }
 
 test "nothing is loaded once a run's last pair has begun" with Card = Bench.new(readme_rig()) {
@@ -783,7 +750,7 @@ test "a last pair's bad reading is reported before a poll says stopped" {
   var lab = recording_lab(1 * us, 1, first_delay: 1_640)
   expect lab.watch(1) == ["the first laser can't have drifted to 1,640 ns"]
   expect lab.poll() == :stopped
-  expect lab.driver.take_pairs() == entries(1, [:sensor_fault(:out_of_range(:first, 1_640))])
+  expect lab.take_pairs() == entries(1, [:sensor_fault(:out_of_range(:first, 1_640))])
 }
 
 test "a correction that's too late never plays, and the next pause doesn't count on it" {
@@ -802,8 +769,7 @@ test "a correction that's too late never plays, and the next pause doesn't count
   expect cycles.map(cycle => cycle.spacing() else 0) == [540, 540, 1_000]
   expect time_to_spare(readme_rig(), cycles[1], cycles[2]) == 0 and lab.bench.faults == []
   _ = lab.poll()
-  expect lab.driver.take_pairs()
-    == entries(1, [:out_of_frame(540), :out_of_frame(540), :unmeasured])
+  expect lab.take_pairs() == entries(1, [:out_of_frame(540), :out_of_frame(540), :unmeasured])
 }
 
 test "a run replaces a request or another run, and a refusal leaves it alone" {
@@ -816,7 +782,7 @@ test "a run replaces a request or another run, and a refusal leaves it alone" {
   expect lab.record(at_20_hz(500), 2) fails Conflict { .. }
   _ = lab.record(at_20_hz(7 * us), 2)
   expect lab.watch(3) == ["steady", "still_firing", "stopped"] and lab.bench.is_idle()
-  expect lab.driver.take_pairs() == good_entries(1, 3, 6_000) + good_entries(2, 2, 7_000)
+  expect lab.take_pairs() == good_entries(1, 3, 6_000) + good_entries(2, 2, 7_000)
 }
 
 test "runs that come and go between two polls are all logged, and one that never played isn't" {
@@ -831,7 +797,7 @@ test "runs that come and go between two polls are all logged, and one that never
   lab.stop()
   expect lab.poll() == :still_firing
   expect lab.watch(1) == ["stopped"]
-  expect lab.driver.take_pairs()
+  expect lab.take_pairs()
     == entries(1, [:unmeasured, :unmeasured])
       + entries(2, [:unmeasured])
       + good_entries(4, 1, 8_000)
@@ -842,10 +808,10 @@ test "a stop ends a run early, and its count doesn't outlive it" {
   expect lab.watch(2) == ["steady", "steady"]
   lab.stop()
   expect lab.watch(1) == ["stopped"]
-  expect lab.driver.take_pairs() == good_entries(1, 3, 5_000)
+  expect lab.take_pairs() == good_entries(1, 3, 5_000)
   _ = lab.request(at_20_hz(5 * us))
   expect lab.watch(20) == List.filled(20, "steady") and not lab.bench.is_idle()
-  expect lab.driver.take_pairs() == []
+  expect lab.take_pairs() == []
 }
 
 test "however slow the bus is, a run plays its count and each spacing is its own cycle's" {
@@ -858,7 +824,7 @@ test "however slow the bus is, a run plays its count and each spacing is its own
   }
 
   cycles = lab.bench.run_cycles(9)
-  logged = lab.driver.take_pairs()
+  logged = lab.take_pairs()
   expect cycles.size == 6 and logged.size == 6 and lab.bench.faults == []
   for at, pair in logged {
     expect pair.run == 1 and pair.number == at + 1
@@ -923,7 +889,7 @@ test "a run with a tolerance doesn't chase jitter, and its log has the true spac
   }
 
   for at in 1..1_000 { expect cycles[at].start == cycles[at - 1].end }
-  expect lab.driver.take_pairs() == entries(1, results)
+  expect lab.take_pairs() == entries(1, results)
 
   var chasing = recording_lab(5 * us, 1_000)
   expect chasing.drift_to(140, 130) is :corrected(_)
@@ -1080,10 +1046,10 @@ test "a second stop doesn't undo the first, whichever driver makes it" {
     var lab = stopping_lab(ticks)
     lab.stop()
     expect lab.spacings(9) == [5_000] and lab.bench.is_idle()
-    expect lab.poll() == :stopped and lab.driver.take_pairs().size == 2
+    expect lab.poll() == :stopped and lab.take_pairs().size == 2
 
     var other = stopping_lab(ticks)
-    other.driver = Driver.new(readme_rig())
+    other.replace_driver(readme_rig())
     other.stop()
     expect other.spacings(9) == [5_000] and other.bench.is_idle()
   }
@@ -1112,22 +1078,16 @@ test "a run that's asked for just after a stop gives the stopped run no more pai
   _ = lab.record(at_20_hz(6 * us), 2)
   expect lab.spacings(9) == [5_000, 6_000, 6_000]
   expect lab.poll() == :stopped
-  expect lab.driver.take_pairs().map(pair => (pair.run, pair.number))
-    == [(1, 1), (1, 2), (2, 1), (2, 2)]
+  expect lab.take_pairs().map(pair => (pair.run, pair.number)) == [(1, 1), (1, 2), (2, 1), (2, 2)]
 }
 
-// Makes the other driver the one that the lab calls, until the next switch.
-fn Lab.switch(edit self, edit other: Driver) { swap(edit @driver, edit other) }
-
 test "a driver whose card another has stopped doesn't restart it, and then acts as a new one" {
-  var lab = tolerant_lab(5 * us, 0), other = Driver.new(readme_rig())
+  var lab = tolerant_lab(5 * us, 0)
   expect lab.spacings(1) == [5_000]
-  lab.switch(edit other)
-  lab.stop()
+  lab.stop(:b)
   lab.bench.delays.second = each(150, 140)
-  expect lab.spacings(9).size == 1 and lab.poll() == :stopped
+  expect lab.spacings(9).size == 1 and lab.poll(:b) == :stopped
 
-  lab.switch(edit other)
   expect lab.poll() == :stopped and lab.poll() == :stopped
   lab.bench.run_ticks(5_000 * ms / tick_nanos)
   expect lab.spacings(0) == []
@@ -1136,26 +1096,22 @@ test "a driver whose card another has stopped doesn't restart it, and then acts 
 }
 
 test "another driver's polls and refusals take nothing over" {
-  var lab = tolerant_lab(5 * us, 0), other = Driver.new(readme_rig())
+  var lab = tolerant_lab(5 * us, 0)
   expect lab.spacings(1) == [5_000]
-  lab.switch(edit other)
-  expect lab.poll() == :still_firing
-  expect lab.request(at_20_hz(500)) fails Conflict { .. }
-  lab.switch(edit other)
+  expect lab.poll(:b) == :still_firing
+  expect lab.request(at_20_hz(500), :b) fails Conflict { .. }
   expect lab.drift_to(140, 150) is :corrected(_)
 }
 
 test "a driver that's taken over corrects and logs nothing, until it takes the card back" {
-  var lab = recording_lab(5 * us, 100), other = Driver.new(readme_rig())
+  var lab = recording_lab(5 * us, 100)
   expect lab.watch(1) == ["steady"]
-  lab.switch(edit other)
-  _ = lab.request(at_20_hz(6 * us))
+  _ = lab.request(at_20_hz(6 * us), :b)
   expect lab.spacings(3) == [5_000, 6_000, 6_000]
 
-  lab.switch(edit other)
   expect lab.drift_to(140, 150) == :still_firing
   expect lab.spacings(2) == [6_010, 6_010]
-  expect lab.driver.log.entries == good_entries(1, 1, 5_000)
+  expect lab.driver().log.entries == good_entries(1, 1, 5_000)
 
   expect lab.record(at_20_hz(5 * us), 2).delays == Delays { first: 140, second: 150 }
   for spacing in [6_010, 5_000, 5_000] {
@@ -1163,9 +1119,8 @@ test "a driver that's taken over corrects and logs nothing, until it takes the c
     _ = lab.poll()
   }
 
-  expect lab.driver.take_pairs() == good_entries(1, 1, 5_000) + good_entries(2, 2, 5_000)
-  lab.switch(edit other)
-  expect lab.poll() == :stopped
+  expect lab.take_pairs() == good_entries(1, 1, 5_000) + good_entries(2, 2, 5_000)
+  expect lab.poll(:b) == :stopped
 }
 
 const stray_words = "the first laser can't have drifted to 1,640 ns"
@@ -1197,7 +1152,7 @@ test "until a poll has said stopped, a new run still reports the last run's faul
   lab.bench.delays.first = 140
   _ = lab.record(at_20_hz(1 * us), 3)
   expect word_for(lab.poll()) == stray_words
-  expect lab.driver.take_pairs() == entries(1, [:sensor_fault(:out_of_range(:first, 1_640))])
+  expect lab.take_pairs() == entries(1, [:sensor_fault(:out_of_range(:first, 1_640))])
 }
 
 test "a restart after a poll has said stopped plans for the latest believable reading" {
