@@ -59,6 +59,23 @@ pub fn Lab.spacings(edit self, count: Size) -> List<Int> {
   cycles.filter_map(cycle => cycle.spacing())
 }
 
+// Plays this many cycles, and returns what a poll says after each.
+pub fn Lab.watch(edit self, count: Size) -> List<Poll> {
+  var answers = List<Poll>()
+  for _ in 0..count {
+    expect @bench.run_cycles(1).size == 1 and @bench.faults == []
+    answers.push(@poll())
+  }
+
+  answers
+}
+
+// Plays a cycle with these true delays, and then polls.
+pub fn Lab.drift_to(edit self, first: Int, second: Int) -> Poll {
+  @bench.delays = Delays { first, second }
+  @watch(1)[0]
+}
+
 // Gives the bus a random speed, and lets fewer than `wait` ticks pass. On a small rig, cycles then
 // end and banks swap between any two of a driver's calls to the card. Most buses are quick, and
 // each further one of the `speeds` doubles the longest that a call can take.

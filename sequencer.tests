@@ -227,6 +227,7 @@ test "a sensor fault's words name the laser that's at fault" {
     (none, some(140), "the sensor saw no first flash"),
     (some(140), none, "the sensor saw no second flash"),
     (some(1_141), some(140), "the first laser can't have drifted to 1,141 ns"),
+    (some(1_640), some(140), "the first laser can't have drifted to 1,640 ns"),
     (some(140), some(1_142), "the second laser can't have drifted to 1,142 ns"),
   ] {
     var lab = running_lab(5 * us, readme_rig())
@@ -621,25 +622,6 @@ test "after any believable drift, the flashes keep the margin or all but a tick 
   }
 }
 
-fn word_for(answer: Poll) -> Text {
-  match answer {
-    :corrected(_) => "corrected"
-    :sensor_fault(fault) => "{fault}"
-    else => "{answer}"
-  }
-}
-
-// Plays this many cycles, and returns what a poll says after each.
-fn Lab.watch(edit self, count: Size) -> List<Text> {
-  var words = List<Text>()
-  for _ in 0..count {
-    expect @bench.run_cycles(1).size == 1 and @bench.faults == []
-    words.push(word_for(@poll()))
-  }
-
-  words
-}
-
 // A lab on the README's rig, whose first laser has this delay, and which has just begun a run.
 fn recording_lab(spacing: Int, count: PairCount, first_delay: Int = 140) -> Lab {
   var lab = Lab.new(readme_rig())
@@ -659,7 +641,7 @@ fn good_entries(run: Size, count: Size, spacing: Int) -> List<Pair> {
 
 test "a run plays its count, and each pair is taken from the log once" {
   var lab = recording_lab(5 * us, 3)
-  expect lab.watch(3) == ["steady", "still_firing", "stopped"] and lab.bench.is_idle()
+  expect lab.watch(3) == [:steady, :still_firing, :stopped] and lab.bench.is_idle()
   expect lab.take_pairs() == good_entries(1, 3, 5_000)
   expect lab.take_pairs() == []
 }
@@ -674,7 +656,7 @@ test "a run ends at its count with no polls" {
 
 test "a run that a new driver finds still ends at its count" {
   var lab = recording_lab(5 * us, 1_000)
-  expect lab.watch(2) == ["steady", "steady"]
+  expect lab.watch(2) == [:steady, :steady]
   lab.replace_driver(readme_rig())
   expect lab.spacings(2_000).size == 998
   expect lab.poll() == :stopped
@@ -683,17 +665,17 @@ test "a run that a new driver finds still ends at its count" {
 
 test "a correction adds no pair to a run" {
   var lab = recording_lab(1 * us, 3, first_delay: 600)
-  expect lab.watch(3) == ["corrected", "still_firing", "stopped"] and lab.bench.is_idle()
+  expect lab.watch(3) is [:corrected(_), :still_firing, :stopped] and lab.bench.is_idle()
   expect lab.take_pairs() == entries(1, [:out_of_frame(540), :out_of_frame(540), :good(1_000)])
 }
 
 test "a pair goes by the table that it played, whatever has been loaded since" {
   var lab = recording_lab(1 * us, 5)
-  expect lab.watch(1) == ["steady"]
+  expect lab.watch(1) == [:steady]
   lab.bench.false_reading = Reading { first: 900, second: 140 }
-  expect lab.watch(1) == ["corrected"]
+  expect lab.watch(1) is [:corrected(_)]
   lab.bench.false_reading = none
-  expect lab.watch(3) == ["corrected", "still_firing", "stopped"]
+  expect lab.watch(3) is [:corrected(_), :still_firing, :stopped]
   expect lab.take_pairs()
     == entries(1, [:good(1_000), :out_of_frame(240), :good(1_000), :good(1_760), :good(1_000)])
 }
@@ -701,7 +683,7 @@ test "a pair goes by the table that it played, whatever has been loaded since" {
 test "a pair is out of frame from the very end of its exposure" {
   for (first_delay, judged) in [(439, PairResult.good(701)), (440, :out_of_frame(700))] {
     var lab = recording_lab(1 * us, 1, first_delay)
-    expect lab.watch(1) == ["stopped"]
+    expect lab.watch(1) == [:stopped]
     expect lab.take_pairs() == entries(1, [judged])
   }
 }
@@ -718,7 +700,7 @@ test "a pair's result comes from the first poll to read it, and never from a req
   expect lab.take_pairs() == entries(1, [:good(4_990)])
 
   // The cycle that was running is still a pair, though a plain request is in force by its end.
-  expect lab.watch(3) == ["steady", "steady", "steady"]
+  expect lab.watch(3) == [:steady, :steady, :steady]
   expect lab.take_pairs() == [Pair { run: 1, number: 2, result: :good(5_000) }]
 }
 
@@ -741,14 +723,14 @@ test "a run of one pair is pending until its swap, and then answers as after a s
   var lab = running_lab(5 * us, readme_rig())
   _ = lab.record(at_20_hz(6 * us), 1)
   expect lab.poll() == :swap_pending
-  expect lab.watch(2) == ["still_firing", "stopped"]
+  expect lab.watch(2) == [:still_firing, :stopped]
   _ = lab.record(at_20_hz(6 * us), 1)
   expect lab.poll() == :still_firing
 }
 
 test "a last pair's bad reading is reported before a poll says stopped" {
   var lab = recording_lab(1 * us, 1, first_delay: 1_640)
-  expect lab.watch(1) == ["the first laser can't have drifted to 1,640 ns"]
+  expect lab.watch(1) == [:sensor_fault(:out_of_range(:first, 1_640))]
   expect lab.poll() == :stopped
   expect lab.take_pairs() == entries(1, [:sensor_fault(:out_of_range(:first, 1_640))])
 }
@@ -775,13 +757,13 @@ test "a correction that's too late never plays, and the next pause doesn't count
 test "a run replaces a request or another run, and a refusal leaves it alone" {
   var lab = Lab.new(readme_rig())
   _ = lab.request(at_20_hz(5 * us))
-  expect lab.watch(2) == ["steady", "steady"]
+  expect lab.watch(2) == [:steady, :steady]
   _ = lab.record(at_20_hz(6 * us), 10)
   expect lab.poll() == :swap_pending
-  expect lab.watch(3) == ["steady", "steady", "steady"]
+  expect lab.watch(3) == [:steady, :steady, :steady]
   expect lab.record(at_20_hz(500), 2) fails Conflict { .. }
   _ = lab.record(at_20_hz(7 * us), 2)
-  expect lab.watch(3) == ["steady", "still_firing", "stopped"] and lab.bench.is_idle()
+  expect lab.watch(3) == [:steady, :still_firing, :stopped] and lab.bench.is_idle()
   expect lab.take_pairs() == good_entries(1, 3, 6_000) + good_entries(2, 2, 7_000)
 }
 
@@ -796,7 +778,7 @@ test "runs that come and go between two polls are all logged, and one that never
   _ = lab.record(at_20_hz(5 * us), 9)
   lab.stop()
   expect lab.poll() == :still_firing
-  expect lab.watch(1) == ["stopped"]
+  expect lab.watch(1) == [:stopped]
   expect lab.take_pairs()
     == entries(1, [:unmeasured, :unmeasured])
       + entries(2, [:unmeasured])
@@ -805,12 +787,12 @@ test "runs that come and go between two polls are all logged, and one that never
 
 test "a stop ends a run early, and its count doesn't outlive it" {
   var lab = recording_lab(5 * us, 10)
-  expect lab.watch(2) == ["steady", "steady"]
+  expect lab.watch(2) == [:steady, :steady]
   lab.stop()
-  expect lab.watch(1) == ["stopped"]
+  expect lab.watch(1) == [:stopped]
   expect lab.take_pairs() == good_entries(1, 3, 5_000)
   _ = lab.request(at_20_hz(5 * us))
-  expect lab.watch(20) == List.filled(20, "steady") and not lab.bench.is_idle()
+  expect lab.watch(20) == List.filled(20, Poll.steady) and not lab.bench.is_idle()
   expect lab.take_pairs() == []
 }
 
@@ -842,13 +824,6 @@ fn tolerant_lab(spacing: Int, tolerance: Int, rig: Rig = readme_rig()) -> Lab {
   lab
 }
 
-// Plays a cycle with these true delays, and then polls.
-fn Lab.drift_to(edit self, first: Int, second: Int) -> Poll {
-  @bench.delays = Delays { first, second }
-  expect @bench.run_cycles(1).size == 1 and @bench.faults == []
-  @poll()
-}
-
 test "a spacing that's off by at most the tolerance loads nothing"
     with Card = Bench.new(readme_rig()) {
   var driver = Driver.new(readme_rig())
@@ -872,8 +847,8 @@ test "a spacing that's off by at most the tolerance loads nothing"
 test "a spacing that creeps beyond the tolerance is corrected, each time" {
   var lab = tolerant_lab(5 * us, 30)
   for delay in 150..=220 by 10 {
-    expect word_for(lab.drift_to(140, delay))
-      == if delay is 180 | 220 { "corrected" } else { "steady" }
+    answer = lab.drift_to(140, delay)
+    expect if delay is 180 | 220 { answer is :corrected(_) } else { answer == :steady }
   }
 }
 
@@ -895,15 +870,17 @@ test "a run with a tolerance doesn't chase jitter, and its log has the true spac
   expect chasing.drift_to(140, 130) is :corrected(_)
 }
 
-test "a tolerance is of the spacing and not of each laser, and it hides no fault" {
-  for (first, second, words) in [
-    (180, 200, "steady"),
-    (120, 160, "corrected"),
-    (1_640, 1_640, "the first laser can't have drifted to 1,640 ns"),
-  ] {
+test "a tolerance is of the spacing and not of each laser" {
+  for (first, second, is_covered) in [(180, 200, true), (120, 160, false)] {
     var lab = tolerant_lab(5 * us, 30)
-    expect word_for(lab.drift_to(first, second)) == words
+    answer = lab.drift_to(first, second)
+    expect if is_covered { answer == :steady } else { answer is :corrected(_) }
   }
+}
+
+test "a tolerance hides no fault" {
+  var lab = tolerant_lab(5 * us, 30)
+  expect lab.drift_to(1_640, 1_640) == :sensor_fault(:out_of_range(:first, 1_640))
 }
 
 test "a tolerance is measured from the spacing that was asked for, before rounding" {
@@ -946,16 +923,17 @@ test "with no tolerance, drift that leaves the spacing exact is still corrected"
 
 test "a tolerance only counts while each flash keeps the margin" {
   // At this spacing, each flash is planned 300 ns from the change of frames.
-  for (first, second, words) in [
-    (240, 240, "steady"),
-    (241, 241, "corrected"),
-    (600, 600, "corrected"),
-    (40, 40, "steady"),
-    (39, 39, "corrected"),
-    (140, 39, "corrected"),
+  for (first, second, is_covered) in [
+    (240, 240, true),
+    (241, 241, false),
+    (600, 600, false),
+    (40, 40, true),
+    (39, 39, false),
+    (140, 39, false),
   ] {
     var lab = tolerant_lab(1 * us, each(101, max_nanos))
-    expect word_for(lab.drift_to(first, second)) == words
+    answer = lab.drift_to(first, second)
+    expect if is_covered { answer == :steady } else { answer is :corrected(_) }
     _ = lab.bench.run_cycles(1)
     expect least_margin(lab.bench.run_cycles(1)[0]) >= 200
   }
@@ -1105,7 +1083,7 @@ test "another driver's polls and refusals take nothing over" {
 
 test "a driver that's taken over corrects and logs nothing, until it takes the card back" {
   var lab = recording_lab(5 * us, 100)
-  expect lab.watch(1) == ["steady"]
+  expect lab.watch(1) == [:steady]
   _ = lab.request(at_20_hz(6 * us), :b)
   expect lab.spacings(3) == [5_000, 6_000, 6_000]
 
@@ -1123,7 +1101,7 @@ test "a driver that's taken over corrects and logs nothing, until it takes the c
   expect lab.poll(:b) == :stopped
 }
 
-const stray_words = "the first laser can't have drifted to 1,640 ns"
+const stray: Poll = :sensor_fault(:out_of_range(:first, 1_640))
 
 // A lab whose run has ended on a bad reading, which no poll has read.
 fn spoiled_lab() -> Lab {
@@ -1134,30 +1112,30 @@ fn spoiled_lab() -> Lab {
 
 test "once a poll has said stopped, a new run doesn't report the last run's fault" {
   for (delay, answers) in [
-    (140, ["steady", "still_firing", "stopped"]),
-    (1_640, [stray_words, stray_words, stray_words]),
+    (140, [Poll.steady, :still_firing, :stopped]),
+    (1_640, [stray, stray, stray]),
   ] {
     var lab = spoiled_lab()
-    expect word_for(lab.poll()) == stray_words and lab.poll() == :stopped
+    expect lab.poll() == stray and lab.poll() == :stopped
     lab.bench.delays.first = delay
     _ = lab.record(at_20_hz(1 * us), 3)
     expect lab.poll() == :steady
-    expect lab.watch(3) == answers.map(words => "{words}")
+    expect lab.watch(3) == answers
   }
 }
 
 test "until a poll has said stopped, a new run still reports the last run's fault" {
   var lab = spoiled_lab()
-  if each(false, true) { expect word_for(lab.poll()) == stray_words }
+  if each(false, true) { expect lab.poll() == stray }
   lab.bench.delays.first = 140
   _ = lab.record(at_20_hz(1 * us), 3)
-  expect word_for(lab.poll()) == stray_words
+  expect lab.poll() == stray
   expect lab.take_pairs() == entries(1, [:sensor_fault(:out_of_range(:first, 1_640))])
 }
 
 test "a restart after a poll has said stopped plans for the latest believable reading" {
   var lab = recording_lab(1 * us, 2, first_delay: 600)
-  expect lab.watch(1) == ["still_firing"]
+  expect lab.watch(1) == [:still_firing]
   lab.bench.delays.first = each(600, 1_640)
   _ = lab.watch(1)
   expect lab.poll() == :stopped
@@ -1169,7 +1147,7 @@ fn measured_lab(spacing: Int, delays: Delays, rig: Rig = readme_rig()) -> Lab {
   var lab = Lab.new(rig)
   lab.bench.delays = delays
   _ = lab.record(at_20_hz(spacing), 1)
-  expect lab.watch(1) == ["stopped"]
+  expect lab.watch(1) == [:stopped]
   lab
 }
 
