@@ -4,6 +4,7 @@ import random { Rng }
 import ./bench { Bench }
 import ./card { Card, Sample }
 import ./rig { Delays, Flash, Request, Rig }
+import ./samples { at_20_hz }
 import ./sequencer { Driver, Pair, PairCount, Plan, Poll }
 
 // One of a lab's drivers. A call goes to A unless it names another.
@@ -14,6 +15,15 @@ pub unique type Lab { pub bench: Bench, drivers: List<Driver> }
 // A fresh card, and new drivers.
 pub fn Lab.new(rig: Rig) -> Lab {
   Lab { bench: Bench.new(rig), drivers: Who.all.map(_ => Driver.new(rig)) }
+}
+
+// A lab that's a little way into the third cycle of A's request, at 20 Hz.
+pub fn Lab.running(rig: Rig, spacing: Int) -> Lab {
+  var lab = Lab.new(rig)
+  _ = lab.request(at_20_hz(spacing))
+  expect lab.spacings(2) == [spacing, spacing]
+  lab.bench.run_ticks(100)
+  lab
 }
 
 pub fn Lab.driver(self, who: Who = :a) -> read Driver { @drivers[Int(who)] }
@@ -74,6 +84,15 @@ pub fn Lab.watch(edit self, count: Size) -> List<Poll> {
 pub fn Lab.drift_to(edit self, first: Int, second: Int) -> Poll {
   @bench.delays = Delays { first, second }
   @watch(1)[0]
+}
+
+// Plays a few cycles of this request, stops it, and waits for the card to go idle, with no poll.
+pub fn Lab.play_and_stop(edit self, request: Request) {
+  _ = @request(request)
+  _ = @bench.run_cycles(2)
+  @stop()
+  _ = @bench.run_cycles(9)
+  expect @bench.is_idle()
 }
 
 // Gives the bus a random speed, and lets fewer than `wait` ticks pass. On a small rig, cycles then

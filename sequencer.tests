@@ -2,51 +2,37 @@ import random
 import ./bench { Bench, Cycle }
 import ./card { Line, Reading, Row, tick_nanos }
 import ./event_table { EventTable }
-import ./lab { Lab }
+import ./lab { Lab, Who }
 import ./rig { Flash, Range, max_nanos, ms, us }
 import ./samples { at_20_hz, lab_rig, readme_rig, small_request, small_rig }
-
-// A lab that's a little way into a cycle at 20 Hz.
-fn running_lab(spacing: Int, rig: Rig = lab_rig()) -> Lab {
-  var lab = Lab.new(rig)
-  _ = lab.request(at_20_hz(spacing))
-  expect lab.spacings(2) == [spacing, spacing]
-  lab.bench.run_ticks(100)
-  lab
-}
-
-// A lab whose card has run two cycles on the README's rig, been stopped, and gone idle.
-fn idle_lab(spacing: Int, delays: Delays) -> Lab {
-  var lab = Lab.new(readme_rig())
-  lab.bench.delays = delays
-  _ = lab.request(at_20_hz(spacing))
-  _ = lab.bench.run_cycles(2)
-  lab.stop()
-  _ = lab.bench.run_cycles(9)
-  expect lab.bench.is_idle()
-  lab
-}
 
 test "a preview is the plan that a request gets" {
   var lab = Lab.new(lab_rig())
   expect preview(lab_rig(), at_20_hz(5 * us)) == lab.request(at_20_hz(5 * us))
 }
 
+test "a preview is the plan that a new driver's run gets, whatever the true delays" {
+  var lab = Lab.new(readme_rig())
+  lab.bench.delays.first = each(140, 439, 440, 600, 1_640)
+  request = at_20_hz(each(1 * us, 5 * us))
+  expect lab.record(request, each(1, 2, 3, 5, 9, 10, 100, 1_000)) == preview(readme_rig(), request)
+}
+
 test "a new request starts when the running cycle ends" {
-  var lab = running_lab(5 * us)
+  var lab = Lab.running(lab_rig(), 5 * us)
   _ = lab.request(at_20_hz(8 * us))
   expect lab.spacings(3) == [5_000, 8_000, 8_000]
 }
 
 test "a request replaces one that's still waiting" {
-  var lab = running_lab(5 * us)
+  var lab = Lab.running(lab_rig(), 5 * us)
   _ = lab.request(at_20_hz(8 * us))
   _ = lab.request(at_20_hz(9 * us))
   expect lab.spacings(2) == [5_000, 9_000]
 }
 
 test "a refusal leaves the running sequence and a waiting request alone" {
-  var lab = running_lab(5 * us)
+  var lab = Lab.running(lab_rig(), 5 * us)
   expect lab.request(at_20_hz(100)) fails Conflict { .. }
   expect lab.spacings(2) == [5_000, 5_000]
   _ = lab.request(at_20_hz(8 * us))
@@ -57,7 +43,7 @@ test "a refusal leaves the running sequence and a waiting request alone" {
 test "a swap pauses only for a device that would be triggered too soon" {
   // These lasers are at their top rate, so the second can be made later but not earlier.
   for (spacing, pause) in [(8 * us, 0), (3 * us, 2 * us)] {
-    var lab = running_lab(5 * us)
+    var lab = Lab.running(lab_rig(), 5 * us)
     _ = lab.request(at_20_hz(spacing))
     cycles = lab.bench.run_cycles(3)
     expect cycles[1].start - cycles[0].end == pause and cycles[2].start == cycles[1].end
@@ -66,7 +52,7 @@ test "a swap pauses only for a device that would be triggered too soon" {
 }
 
 test "a stop finishes the cycle, and a restart lets the devices recover" {
-  var lab = running_lab(5 * us)
+  var lab = Lab.running(lab_rig(), 5 * us)
   lab.stop()
   expect lab.spacings(9) == [5_000] and lab.bench.is_idle()
   _ = lab.request(at_20_hz(1 * us))
@@ -74,14 +60,14 @@ test "a stop finishes the cycle, and a restart lets the devices recover" {
 }
 
 test "a stop leaves the card idle as the cycle ends, with no pause" {
-  var lab = running_lab(5 * us)
+  var lab = Lab.running(lab_rig(), 5 * us)
   lab.stop()
   expect lab.bench.run_cycles(1)[0].end == lab.bench.now() and lab.bench.is_idle()
 }
 
 test "a restart pauses only as long as the devices need" {
   for (spacing, pause) in [(5 * us, 0), (8 * us, 0), (3 * us, 2 * us)] {
-    var lab = running_lab(5 * us)
+    var lab = Lab.running(lab_rig(), 5 * us)
 
     // Neither a table that's never played nor a second stop changes what has to be recovered from.
     if each(false, true) { _ = lab.request(at_20_hz(900 * us)) }
@@ -95,7 +81,7 @@ test "a restart pauses only as long as the devices need" {
 }
 
 test "a new driver takes over a running card safely" {
-  var lab = running_lab(900 * us)
+  var lab = Lab.running(lab_rig(), 900 * us)
   lab.replace_driver(lab_rig())
   _ = lab.request(at_20_hz(1 * us))
   expect lab.spacings(2) == [900_000, 1_000]
@@ -112,7 +98,7 @@ test "the longest period and the longest recovery fit the card" {
 }
 
 test "drift that the sensor has seen is corrected at the next swap" {
-  var lab = running_lab(5 * us)
+  var lab = Lab.running(lab_rig(), 5 * us)
   expect lab.poll() == :steady
   lab.bench.delays = Delays { first: 110, second: 230 }
   expect lab.spacings(1) == [5_100]
@@ -125,7 +111,7 @@ test "drift that the sensor has seen is corrected at the next swap" {
 }
 
 test "when both lasers drift alike, the exposures follow them" {
-  var lab = running_lab(900)
+  var lab = Lab.running(lab_rig(), 900)
   before = preview(lab_rig(), at_20_hz(900))
   lab.bench.delays = Delays { first: 290, second: 310 }
   expect lab.spacings(1) == [900]
@@ -142,7 +128,7 @@ test "when both lasers drift alike, the exposures follow them" {
 }
 
 test "a request's swap corrects drift too, with no poll" {
-  var lab = running_lab(5 * us)
+  var lab = Lab.running(lab_rig(), 5 * us)
   lab.bench.delays.second += 70
   expect lab.spacings(1) == [5_070]
   _ = lab.request(at_20_hz(8 * us))
@@ -150,7 +136,7 @@ test "a request's swap corrects drift too, with no poll" {
 }
 
 test "drift that was read during a refusal is still corrected" {
-  var lab = running_lab(5 * us)
+  var lab = Lab.running(lab_rig(), 5 * us)
   lab.bench.delays.second += 70
   expect lab.spacings(1) == [5_070]
   expect lab.request(at_20_hz(100)) fails Conflict { .. }
@@ -173,7 +159,7 @@ test "drift that moves no edge causes no swap" {
 }
 
 test "slow drift that's far larger than the margin never costs a frame" {
-  var lab = running_lab(900)
+  var lab = Lab.running(lab_rig(), 900)
   for _ in 0..300 {
     lab.bench.delays.first += 3
     lab.bench.delays.second += 1
@@ -183,7 +169,7 @@ test "slow drift that's far larger than the margin never costs a frame" {
 }
 
 test "a missing or stray reading is reported, and moves nothing" {
-  var lab = running_lab(5 * us)
+  var lab = Lab.running(lab_rig(), 5 * us)
   lab.bench.false_reading = Reading { first: 500, second: none }
   expect lab.poll() == :sensor_fault(:no_light(:second))
   lab.bench.false_reading = Reading { first: 1_141, second: 160 }
@@ -196,7 +182,7 @@ test "a missing or stray reading is reported, and moves nothing" {
 }
 
 test "a bad reading is reported even if there's a new request in every cycle" {
-  var lab = running_lab(900)
+  var lab = Lab.running(lab_rig(), 900)
   lab.bench.delays.first = 1_640  // That's too far to be believed.
   for spacing in [910, 920, 930] {
     expect lab.bench.run_cycles(1)[0].frames() == [[], [Flash.first, :second]]
@@ -210,7 +196,7 @@ test "a bad reading is reported even if there's a new request in every cycle" {
 }
 
 test "drift that's read while a table waits is corrected at the swap after that table's" {
-  var lab = running_lab(5 * us)
+  var lab = Lab.running(lab_rig(), 5 * us)
   _ = lab.request(at_20_hz(8 * us))
 
   // This is what the driver sees if a cycle ends while it's loading.
@@ -230,7 +216,7 @@ test "a sensor fault's words name the laser that's at fault" {
     (some(1_640), some(140), "the first laser can't have drifted to 1,640 ns"),
     (some(140), some(1_142), "the second laser can't have drifted to 1,142 ns"),
   ] {
-    var lab = running_lab(5 * us, readme_rig())
+    var lab = Lab.running(readme_rig(), 5 * us)
     lab.bench.false_reading = Reading { first, second }
     expect lab.poll() is :sensor_fault(fault) and "{fault}" == words
   }
@@ -249,7 +235,7 @@ fn least_margin(cycle: Cycle) -> Int {
 }
 
 test "a correction gives up a tick of margin if it must, and takes it back when it can" {
-  var lab = running_lab(800, readme_rig())
+  var lab = Lab.running(readme_rig(), 800)
   lab.bench.delays = Delays { first: 441, second: 441 }
   _ = lab.bench.run_cycles(1)
   expect lab.poll() is :corrected(_)
@@ -272,7 +258,7 @@ test "a correction never puts a flash on the very end of its exposure" {
   var rig = Rig { ..readme_rig(), margin: 0 }
   rig.first_laser.shutter.delay = 145
   rig.second_laser.shutter.delay = 145
-  var lab = running_lab(410, rig)
+  var lab = Lab.running(rig, 410)
   lab.bench.delays = Delays { first: 150, second: 150 }
   before = lab.bench.run_cycles(1)[0]
   expect lab.poll() is :cannot_correct(_)
@@ -286,7 +272,7 @@ test "a correction that's impossible is refused, and the sequence runs on" {
   rig.first_laser.pump = Range { min: 180 * us, max: 180 * us }
   rig.camera.second_exposure = Range { min: 49_817_260, max: 49_817_260 }
   rig.camera.readout = 0
-  var lab = running_lab(800, rig)
+  var lab = Lab.running(rig, 800)
   lab.bench.delays = Delays { first: 170, second: 190 }
   expect lab.spacings(1) == [800]
   :cannot_correct(refusal) = lab.poll() else panic("it wasn't refused")
@@ -295,7 +281,7 @@ test "a correction that's impossible is refused, and the sequence runs on" {
 }
 
 test "a few nanoseconds of drift at the tightest spacing don't block a correction" {
-  var lab = running_lab(800)
+  var lab = Lab.running(lab_rig(), 800)
   lab.bench.delays.second -= 3
   expect lab.spacings(1) == [797]
   expect lab.poll() is :corrected(_)
@@ -304,7 +290,7 @@ test "a few nanoseconds of drift at the tightest spacing don't block a correctio
 }
 
 test "a new driver plans for a running card's last reading" {
-  var lab = running_lab(5 * us)
+  var lab = Lab.running(lab_rig(), 5 * us)
   lab.bench.delays.second += 70
   expect lab.spacings(1) == [5_070]
   lab.replace_driver(lab_rig())
@@ -313,7 +299,7 @@ test "a new driver plans for a running card's last reading" {
 }
 
 test "a new driver goes back to its rig's delays if the card goes idle before it starts" {
-  var lab = running_lab(5 * us)
+  var lab = Lab.running(lab_rig(), 5 * us)
   lab.bench.delays.second += 70
   expect lab.spacings(1) == [5_070]
   lab.replace_driver(lab_rig())
@@ -329,7 +315,8 @@ test "a new driver goes back to its rig's delays if the card goes idle before it
 }
 
 test "a new driver plans for a laser that was replaced while the card was idle" {
-  var lab = idle_lab(1 * us, Delays { first: 140, second: 140 }), rig = readme_rig()
+  var lab = Lab.new(readme_rig()), rig = readme_rig()
+  lab.play_and_stop(at_20_hz(1 * us))
   rig.first_laser.shutter.delay = 600
   lab.bench.delays.first = 600
   lab.replace_driver(rig)
@@ -342,18 +329,24 @@ test "a new driver plans for a laser that was replaced while the card was idle" 
 }
 
 test "an idle card's reading doesn't get a new driver's tight request refused" {
-  var lab = idle_lab(5 * us, Delays { first: 143, second: 143 })
+  var lab = Lab.new(readme_rig())
+  lab.bench.delays = Delays { first: 143, second: 143 }
+  lab.play_and_stop(at_20_hz(5 * us))
   lab.replace_driver(readme_rig())
   expect lab.request(at_20_hz(800)).delays == Delays { first: 140, second: 140 }
 }
 
 test "a driver that restarts after its own stop plans for the latest reading" {
-  var lab = idle_lab(5 * us, Delays { first: 143, second: 143 })
+  var lab = Lab.new(readme_rig())
+  lab.bench.delays = Delays { first: 143, second: 143 }
+  lab.play_and_stop(at_20_hz(5 * us))
   expect lab.request(at_20_hz(5 * us)).delays == Delays { first: 143, second: 143 }
 }
 
 test "a new driver doesn't report a bad reading that it found on an idle card" {
-  var lab = idle_lab(5 * us, Delays { first: 1_640, second: 140 })
+  var lab = Lab.new(readme_rig())
+  lab.bench.delays = Delays { first: 1_640, second: 140 }
+  lab.play_and_stop(at_20_hz(5 * us))
   lab.bench.delays.first = 140
   lab.replace_driver(readme_rig())
   expect lab.poll() == :stopped
@@ -372,7 +365,7 @@ test "a stop during the pause before a table still lets that table play once" {
 }
 
 test "after a stop, a poll only says stopped once the last cycle has played" {
-  var lab = running_lab(5 * us, readme_rig())
+  var lab = Lab.running(readme_rig(), 5 * us)
   lab.stop()
   expect lab.poll() == :still_firing
   expect lab.spacings(9) == [5_000]
@@ -406,7 +399,7 @@ test "a spoiled single shot is reported, once" {
 }
 
 test "a poll never restarts a stopped card" {
-  var lab = running_lab(5 * us)
+  var lab = Lab.running(lab_rig(), 5 * us)
   lab.bench.delays.second += 70
   _ = lab.spacings(1)
   lab.stop()
@@ -416,7 +409,7 @@ test "a poll never restarts a stopped card" {
 }
 
 test "a bus that's slower than a cycle still gets its corrections through" {
-  var lab = running_lab(5 * us)
+  var lab = Lab.running(lab_rig(), 5 * us)
   lab.bench.bus_ticks = 4_000_000
   for _ in 0..20 {
     lab.bench.delays.second += 10
@@ -622,14 +615,6 @@ test "after any believable drift, the flashes keep the margin or all but a tick 
   }
 }
 
-// A lab on the README's rig, whose first laser has this delay, and which has just begun a run.
-fn recording_lab(spacing: Int, count: PairCount, first_delay: Int = 140) -> Lab {
-  var lab = Lab.new(readme_rig())
-  lab.bench.delays.first = first_delay
-  expect lab.record(at_20_hz(spacing), count) == preview(readme_rig(), at_20_hz(spacing))
-  lab
-}
-
 // The log of a run whose pairs had these results.
 fn entries(run: Size, results: [PairResult]) -> List<Pair> {
   List.filled_by(results.size, at => Pair { run, number: at + 1, result: results[at] })
@@ -640,14 +625,16 @@ fn good_entries(run: Size, count: Size, spacing: Int) -> List<Pair> {
 }
 
 test "a run plays its count, and each pair is taken from the log once" {
-  var lab = recording_lab(5 * us, 3)
+  var lab = Lab.new(readme_rig())
+  _ = lab.record(at_20_hz(5 * us), 3)
   expect lab.watch(3) == [:steady, :still_firing, :stopped] and lab.bench.is_idle()
   expect lab.take_pairs() == good_entries(1, 3, 5_000)
   expect lab.take_pairs() == []
 }
 
 test "a run ends at its count with no polls" {
-  var lab = recording_lab(5 * us, 1_000)
+  var lab = Lab.new(readme_rig())
+  _ = lab.record(at_20_hz(5 * us), 1_000)
   expect lab.spacings(2_000).size == 1_000 and lab.bench.is_idle()
   expect lab.poll() == :stopped
   expect lab.take_pairs()
@@ -655,7 +642,8 @@ test "a run ends at its count with no polls" {
 }
 
 test "a run that a new driver finds still ends at its count" {
-  var lab = recording_lab(5 * us, 1_000)
+  var lab = Lab.new(readme_rig())
+  _ = lab.record(at_20_hz(5 * us), 1_000)
   expect lab.watch(2) == [:steady, :steady]
   lab.replace_driver(readme_rig())
   expect lab.spacings(2_000).size == 998
@@ -664,13 +652,16 @@ test "a run that a new driver finds still ends at its count" {
 }
 
 test "a correction adds no pair to a run" {
-  var lab = recording_lab(1 * us, 3, first_delay: 600)
+  var lab = Lab.new(readme_rig())
+  lab.bench.delays.first = 600
+  _ = lab.record(at_20_hz(1 * us), 3)
   expect lab.watch(3) is [:corrected(_), :still_firing, :stopped] and lab.bench.is_idle()
   expect lab.take_pairs() == entries(1, [:out_of_frame(540), :out_of_frame(540), :good(1_000)])
 }
 
 test "a pair goes by the table that it played, whatever has been loaded since" {
-  var lab = recording_lab(1 * us, 5)
+  var lab = Lab.new(readme_rig())
+  _ = lab.record(at_20_hz(1 * us), 5)
   expect lab.watch(1) == [:steady]
   lab.bench.false_reading = Reading { first: 900, second: 140 }
   expect lab.watch(1) is [:corrected(_)]
@@ -682,14 +673,17 @@ test "a pair goes by the table that it played, whatever has been loaded since" {
 
 test "a pair is out of frame from the very end of its exposure" {
   for (first_delay, judged) in [(439, PairResult.good(701)), (440, :out_of_frame(700))] {
-    var lab = recording_lab(1 * us, 1, first_delay)
+    var lab = Lab.new(readme_rig())
+    lab.bench.delays.first = first_delay
+    _ = lab.record(at_20_hz(1 * us), 1)
     expect lab.watch(1) == [:stopped]
     expect lab.take_pairs() == entries(1, [judged])
   }
 }
 
 test "a pair's result comes from the first poll to read it, and never from a request" {
-  var lab = recording_lab(5 * us, 9)
+  var lab = Lab.new(readme_rig())
+  _ = lab.record(at_20_hz(5 * us), 9)
   _ = lab.bench.run_cycles(1)
   lab.bench.false_reading = Reading { first: none, second: 140 }
   _ = lab.request(at_20_hz(6 * us))
@@ -720,7 +714,7 @@ test "nothing is loaded once a run's last pair has begun" with Card = Bench.new(
 }
 
 test "a run of one pair is pending until its swap, and then answers as after a stop" {
-  var lab = running_lab(5 * us, readme_rig())
+  var lab = Lab.running(readme_rig(), 5 * us)
   _ = lab.record(at_20_hz(6 * us), 1)
   expect lab.poll() == :swap_pending
   expect lab.watch(2) == [:still_firing, :stopped]
@@ -729,14 +723,18 @@ test "a run of one pair is pending until its swap, and then answers as after a s
 }
 
 test "a last pair's bad reading is reported before a poll says stopped" {
-  var lab = recording_lab(1 * us, 1, first_delay: 1_640)
+  var lab = Lab.new(readme_rig())
+  lab.bench.delays.first = 1_640
+  _ = lab.record(at_20_hz(1 * us), 1)
   expect lab.watch(1) == [:sensor_fault(:out_of_range(:first, 1_640))]
   expect lab.poll() == :stopped
   expect lab.take_pairs() == entries(1, [:sensor_fault(:out_of_range(:first, 1_640))])
 }
 
 test "a correction that's too late never plays, and the next pause doesn't count on it" {
-  var lab = recording_lab(1 * us, 3, first_delay: 600)
+  var lab = Lab.new(readme_rig())
+  lab.bench.delays.first = 600
+  _ = lab.record(at_20_hz(1 * us), 3)
   _ = lab.bench.run_cycles(1)
 
   // The load ends during the last pair. Its table would trigger the second laser 460 ns later.
@@ -768,7 +766,8 @@ test "a run replaces a request or another run, and a refusal leaves it alone" {
 }
 
 test "runs that come and go between two polls are all logged, and one that never played isn't" {
-  var lab = recording_lab(5 * us, 2)
+  var lab = Lab.new(readme_rig())
+  _ = lab.record(at_20_hz(5 * us), 2)
   _ = lab.bench.run_cycles(9)
   _ = lab.record(at_20_hz(6 * us), 9)
   _ = lab.record(at_20_hz(7 * us), 9)
@@ -786,7 +785,8 @@ test "runs that come and go between two polls are all logged, and one that never
 }
 
 test "a stop ends a run early, and its count doesn't outlive it" {
-  var lab = recording_lab(5 * us, 10)
+  var lab = Lab.new(readme_rig())
+  _ = lab.record(at_20_hz(5 * us), 10)
   expect lab.watch(2) == [:steady, :steady]
   lab.stop()
   expect lab.watch(1) == [:stopped]
@@ -817,13 +817,6 @@ test "however slow the bus is, a run plays its count and each spacing is its own
   expect logged[5].result is :good(_)
 }
 
-// A lab that has just had a request accepted, and has yet to play a cycle.
-fn tolerant_lab(spacing: Int, tolerance: Int, rig: Rig = readme_rig()) -> Lab {
-  var lab = Lab.new(rig)
-  _ = lab.request(at_20_hz(spacing, tolerance))
-  lab
-}
-
 test "a spacing that's off by at most the tolerance loads nothing"
     with Card = Bench.new(readme_rig()) {
   var driver = Driver.new(readme_rig())
@@ -845,7 +838,8 @@ test "a spacing that's off by at most the tolerance loads nothing"
 }
 
 test "a spacing that creeps beyond the tolerance is corrected, each time" {
-  var lab = tolerant_lab(5 * us, 30)
+  var lab = Lab.new(readme_rig())
+  _ = lab.request(at_20_hz(5 * us, tolerance: 30))
   for delay in 150..=220 by 10 {
     answer = lab.drift_to(140, delay)
     expect if delay is 180 | 220 { answer is :corrected(_) } else { answer == :steady }
@@ -866,20 +860,23 @@ test "a run with a tolerance doesn't chase jitter, and its log has the true spac
   for at in 1..1_000 { expect cycles[at].start == cycles[at - 1].end }
   expect lab.take_pairs() == entries(1, results)
 
-  var chasing = recording_lab(5 * us, 1_000)
+  var chasing = Lab.new(readme_rig())
+  _ = chasing.record(at_20_hz(5 * us), 1_000)
   expect chasing.drift_to(140, 130) is :corrected(_)
 }
 
 test "a tolerance is of the spacing and not of each laser" {
   for (first, second, is_covered) in [(180, 200, true), (120, 160, false)] {
-    var lab = tolerant_lab(5 * us, 30)
+    var lab = Lab.new(readme_rig())
+    _ = lab.request(at_20_hz(5 * us, tolerance: 30))
     answer = lab.drift_to(first, second)
     expect if is_covered { answer == :steady } else { answer is :corrected(_) }
   }
 }
 
 test "a tolerance hides no fault" {
-  var lab = tolerant_lab(5 * us, 30)
+  var lab = Lab.new(readme_rig())
+  _ = lab.request(at_20_hz(5 * us, tolerance: 30))
   expect lab.drift_to(1_640, 1_640) == :sensor_fault(:out_of_range(:first, 1_640))
 }
 
@@ -890,12 +887,14 @@ test "a tolerance is measured from the spacing that was asked for, before roundi
   expect lab.drift_to(140, 133) is :corrected(plan) and plan.spacing() == 5_003
 
   // No table would do better.
-  var strict = tolerant_lab(5_004, 2)
+  var strict = Lab.new(readme_rig())
+  _ = strict.request(at_20_hz(5_004, tolerance: 2))
   expect strict.drift_to(140, 140) == :steady
 }
 
 test "an accepted request brings its own tolerance, and a refused one doesn't" {
-  var lab = tolerant_lab(5 * us, 100)
+  var lab = Lab.new(readme_rig())
+  _ = lab.request(at_20_hz(5 * us, tolerance: 100))
   expect lab.drift_to(140, 200) == :steady
   expect lab.request(at_20_hz(500)) fails Conflict { .. }
   expect lab.poll() == :steady
@@ -917,7 +916,8 @@ test "a tolerance changes no plan and no refusal" {
 }
 
 test "with no tolerance, drift that leaves the spacing exact is still corrected" {
-  var lab = tolerant_lab(5 * us, 0)
+  var lab = Lab.new(readme_rig())
+  _ = lab.request(at_20_hz(5 * us))
   expect lab.drift_to(180, 180) is :corrected(_)
 }
 
@@ -931,7 +931,8 @@ test "a tolerance only counts while each flash keeps the margin" {
     (39, 39, false),
     (140, 39, false),
   ] {
-    var lab = tolerant_lab(1 * us, each(101, max_nanos))
+    var lab = Lab.new(readme_rig())
+    _ = lab.request(at_20_hz(1 * us, tolerance: each(101, max_nanos)))
     answer = lab.drift_to(first, second)
     expect if is_covered { answer == :steady } else { answer is :corrected(_) }
     _ = lab.bench.run_cycles(1)
@@ -940,13 +941,15 @@ test "a tolerance only counts while each flash keeps the margin" {
 }
 
 test "with a margin of 0, a tolerance never leaves a flash on the very end of its exposure" {
-  var lab = tolerant_lab(1 * us, 30, Rig { ..readme_rig(), margin: 0 })
+  var lab = Lab.new(Rig { ..readme_rig(), margin: 0 })
+  _ = lab.request(at_20_hz(1 * us, tolerance: 30))
   expect lab.drift_to(439, 439) == :steady
   expect lab.drift_to(440, 440) is :corrected(_)
 }
 
 test "with a tolerance, lasers that creep alike never cost a frame" {
-  var lab = tolerant_lab(1 * us, 30)
+  var lab = Lab.new(readme_rig())
+  _ = lab.request(at_20_hz(1 * us, tolerance: 30))
   for delay in 140..1_140 by 5 {
     lab.bench.delays = Delays { first: delay, second: delay }
     expect lab.spacings(1) == [1_000]
@@ -959,7 +962,8 @@ test "drift that can't be corrected is only reported beyond the tolerance" {
   var rig = readme_rig()
   rig.first_laser.pump = Range { min: 180 * us, max: 180 * us }
   rig.second_laser.shutter.pulse = 50 * ms - 187_010
-  var lab = tolerant_lab(5 * us, 30, rig)
+  var lab = Lab.new(rig)
+  _ = lab.request(at_20_hz(5 * us, tolerance: 30))
   expect lab.drift_to(140, 110) == :steady
   expect lab.drift_to(140, 109) is :cannot_correct(_)
 }
@@ -1008,28 +1012,19 @@ fn is_good_enough(cycle: Cycle, rig: Rig, request: Request) -> Bool {
     and least_margin(cycle) >= max(rig.margin, 1)
 }
 
-// A lab that has played one pair of a hundred and been stopped, this many ticks ago. Each call to
-// its card now takes 1 us.
-fn stopping_lab(ticks: Size) -> Lab {
-  var lab = recording_lab(5 * us, 100)
-  expect lab.spacings(1) == [5_000]
-  lab.stop()
-  lab.bench.run_ticks(ticks)
-  lab.bench.bus_ticks = 100
-  lab
-}
-
+// The stopped cycle ends 5,000,000 ticks after the first stop, so around then a slow call races it.
 test "a second stop doesn't undo the first, whichever driver makes it" {
+  who = each(Who.a, :b)
   for ticks in 4_999_000..=5_000_000 by 50 {
-    var lab = stopping_lab(ticks)
+    var lab = Lab.new(readme_rig())
+    _ = lab.record(at_20_hz(5 * us), 100)
+    expect lab.spacings(1) == [5_000]
     lab.stop()
+    lab.bench.run_ticks(ticks)
+    lab.bench.bus_ticks = 100
+    lab.stop(who)
     expect lab.spacings(9) == [5_000] and lab.bench.is_idle()
-    expect lab.poll() == :stopped and lab.take_pairs().size == 2
-
-    var other = stopping_lab(ticks)
-    other.replace_driver(readme_rig())
-    other.stop()
-    expect other.spacings(9) == [5_000] and other.bench.is_idle()
+    if who == :a { expect lab.poll() == :stopped and lab.take_pairs().size == 2 }
   }
 }
 
@@ -1052,7 +1047,12 @@ test "a loop of stops and polls ends with the cycle that was running" {
 }
 
 test "a run that's asked for just after a stop gives the stopped run no more pairs" {
-  var lab = stopping_lab(4_999_500)
+  var lab = Lab.new(readme_rig())
+  _ = lab.record(at_20_hz(5 * us), 100)
+  expect lab.spacings(1) == [5_000]
+  lab.stop()
+  lab.bench.run_ticks(4_999_500)
+  lab.bench.bus_ticks = 100
   _ = lab.record(at_20_hz(6 * us), 2)
   expect lab.spacings(9) == [5_000, 6_000, 6_000]
   expect lab.poll() == :stopped
@@ -1060,7 +1060,8 @@ test "a run that's asked for just after a stop gives the stopped run no more pai
 }
 
 test "a driver whose card another has stopped doesn't restart it, and then acts as a new one" {
-  var lab = tolerant_lab(5 * us, 0)
+  var lab = Lab.new(readme_rig())
+  _ = lab.request(at_20_hz(5 * us))
   expect lab.spacings(1) == [5_000]
   lab.stop(:b)
   lab.bench.delays.second = each(150, 140)
@@ -1074,7 +1075,8 @@ test "a driver whose card another has stopped doesn't restart it, and then acts 
 }
 
 test "another driver's polls and refusals take nothing over" {
-  var lab = tolerant_lab(5 * us, 0)
+  var lab = Lab.new(readme_rig())
+  _ = lab.request(at_20_hz(5 * us))
   expect lab.spacings(1) == [5_000]
   expect lab.poll(:b) == :still_firing
   expect lab.request(at_20_hz(500), :b) fails Conflict { .. }
@@ -1082,7 +1084,8 @@ test "another driver's polls and refusals take nothing over" {
 }
 
 test "a driver that's taken over corrects and logs nothing, until it takes the card back" {
-  var lab = recording_lab(5 * us, 100)
+  var lab = Lab.new(readme_rig())
+  _ = lab.record(at_20_hz(5 * us), 100)
   expect lab.watch(1) == [:steady]
   _ = lab.request(at_20_hz(6 * us), :b)
   expect lab.spacings(3) == [5_000, 6_000, 6_000]
@@ -1103,19 +1106,15 @@ test "a driver that's taken over corrects and logs nothing, until it takes the c
 
 const stray: Poll = :sensor_fault(:out_of_range(:first, 1_640))
 
-// A lab whose run has ended on a bad reading, which no poll has read.
-fn spoiled_lab() -> Lab {
-  var lab = recording_lab(1 * us, 1, first_delay: 1_640)
-  _ = lab.bench.run_cycles(1)
-  lab
-}
-
 test "once a poll has said stopped, a new run doesn't report the last run's fault" {
   for (delay, answers) in [
     (140, [Poll.steady, :still_firing, :stopped]),
     (1_640, [stray, stray, stray]),
   ] {
-    var lab = spoiled_lab()
+    var lab = Lab.new(readme_rig())
+    lab.bench.delays.first = 1_640
+    _ = lab.record(at_20_hz(1 * us), 1)
+    _ = lab.bench.run_cycles(1)
     expect lab.poll() == stray and lab.poll() == :stopped
     lab.bench.delays.first = delay
     _ = lab.record(at_20_hz(1 * us), 3)
@@ -1125,7 +1124,10 @@ test "once a poll has said stopped, a new run doesn't report the last run's faul
 }
 
 test "until a poll has said stopped, a new run still reports the last run's fault" {
-  var lab = spoiled_lab()
+  var lab = Lab.new(readme_rig())
+  lab.bench.delays.first = 1_640
+  _ = lab.record(at_20_hz(1 * us), 1)
+  _ = lab.bench.run_cycles(1)
   if each(false, true) { expect lab.poll() == stray }
   lab.bench.delays.first = 140
   _ = lab.record(at_20_hz(1 * us), 3)
@@ -1134,7 +1136,9 @@ test "until a poll has said stopped, a new run still reports the last run's faul
 }
 
 test "a restart after a poll has said stopped plans for the latest believable reading" {
-  var lab = recording_lab(1 * us, 2, first_delay: 600)
+  var lab = Lab.new(readme_rig())
+  lab.bench.delays.first = 600
+  _ = lab.record(at_20_hz(1 * us), 2)
   expect lab.watch(1) == [:still_firing]
   lab.bench.delays.first = each(600, 1_640)
   _ = lab.watch(1)
@@ -1142,18 +1146,12 @@ test "a restart after a poll has said stopped plans for the latest believable re
   expect lab.record(at_20_hz(1 * us), 3).delays == Delays { first: 600, second: 140 }
 }
 
-// A lab that has recorded one pair with these true delays, and been told that it has stopped.
-fn measured_lab(spacing: Int, delays: Delays, rig: Rig = readme_rig()) -> Lab {
-  var lab = Lab.new(rig)
-  lab.bench.delays = delays
-  _ = lab.record(at_20_hz(spacing), 1)
-  expect lab.watch(1) == [:stopped]
-  lab
-}
-
 test "jitter doesn't get a request refused that a preview accepts" {
   for (first, second, spacing) in [(141, 140, 799), (441, 441, 800)] {
-    var lab = measured_lab(800, Delays { first, second })
+    var lab = Lab.new(readme_rig())
+    lab.bench.delays = Delays { first, second }
+    _ = lab.record(at_20_hz(800), 1)
+    expect lab.watch(1) == [:stopped]
     plan = lab.record(at_20_hz(800), 1)
     expect plan.delays == Delays { first, second } and plan.spacing() == spacing
     cycle = lab.bench.run_cycles(1)[0]
@@ -1162,7 +1160,10 @@ test "jitter doesn't get a request refused that a preview accepts" {
 }
 
 test "a request that a preview refuses still needs the full margin" {
-  var lab = measured_lab(800, Delays { first: 141, second: 140 })
+  var lab = Lab.new(readme_rig())
+  lab.bench.delays = Delays { first: 141, second: 140 }
+  _ = lab.record(at_20_hz(800), 1)
+  expect lab.watch(1) == [:stopped]
   expect lab.request(at_20_hz(790)) fails Conflict(refusal)
     and "{refusal}"
       == "the margin (200 ns) + the camera's interframe time (400 ns) + the margin (200 ns) + rounding to whole ticks (9 ns) is 20 ns more than the flash spacing (789 ns)"
@@ -1172,7 +1173,10 @@ test "a request is refused if even a tick less margin won't do" {
   var rig = Rig { ..readme_rig(), margin: 0 }
   rig.first_laser.shutter.delay = 145
   rig.second_laser.shutter.delay = 145
-  var lab = measured_lab(410, Delays { first: 150, second: 150 }, rig)
+  var lab = Lab.new(rig)
+  lab.bench.delays = Delays { first: 150, second: 150 }
+  _ = lab.record(at_20_hz(410), 1)
+  expect lab.watch(1) == [:stopped]
   expect lab.request(at_20_hz(410)) fails Conflict(refusal)
     and "{refusal}"
       == "the margin (1 ns) + the camera's interframe time (400 ns) + the margin (1 ns) + rounding to whole ticks (18 ns) is 10 ns more than the flash spacing (410 ns)"
