@@ -5,7 +5,7 @@ import ./bench { Bench }
 import ./card { Card, Sample }
 import ./rig { Delays, Flash, Request, Rig }
 import ./samples { at_20_hz }
-import ./sequencer { Driver, Pair, PairCount, Plan, Poll }
+import ./sequencer { Driver, Pair, PairCount, PairResult, Plan, Poll }
 
 // One of a lab's drivers. A call goes to A unless it names another.
 pub type Who = a | b | c
@@ -101,4 +101,13 @@ pub fn Lab.play_and_stop(edit self, request: Request) {
 pub fn Lab.pass_random_time(edit self, edit rng: Rng, wait: Int = 60, speeds: Int = 7) {
   @bench.bus_ticks = rng.below(1 << rng.below(speeds))
   @bench.run_ticks(rng.below(wait))
+}
+
+// The log of a run whose pairs had these results.
+pub fn entries(run: Size, results: [PairResult]) -> List<Pair> {
+  List.filled_by(results.size, at => Pair { run, number: at + 1, result: results[at] })
+}
+
+pub fn good_entries(run: Size, count: Size, spacing: Int) -> List<Pair> {
+  entries(run, List.filled(count, PairResult.good(spacing)))
 }

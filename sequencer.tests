@@ -1,8 +1,8 @@
 import random
 import ./bench { Bench, Cycle }
-import ./card { Line, Reading, Row, tick_nanos }
-import ./event_table { EventTable }
-import ./lab { Lab, Who }
+import ./card { Reading, tick_nanos }
+import ./cycles { Loaded, edges, least_margin, loaded, time_to_spare }
+import ./lab { Lab, Who, entries, good_entries }
 import ./rig { Flash, Range, max_nanos, ms, us }
 import ./samples { at_20_hz, lab_rig, readme_rig, small_request, small_rig }
 
@@ -222,18 +222,6 @@ test "a sensor fault's words name the laser that's at fault" {
   }
 }
 
-// How near either flash came to an end of its own exposure.
-fn least_margin(cycle: Cycle) -> Int {
-  expect cycle.frames() == [[Flash.first], [Flash.second]]
-  var least = Int.max_value()
-  for light in cycle.flashes {
-    exposure = cycle.exposures[Int(light.laser)]
-    least = min(least, min(light.time - exposure.opened, exposure.closed - light.time))
-  }
-
-  least
-}
-
 test "a correction gives up a tick of margin if it must, and takes it back when it can" {
   var lab = Lab.running(readme_rig(), 800)
   lab.bench.delays = Delays { first: 441, second: 441 }
@@ -418,48 +406,6 @@ test "a bus that's slower than a cycle still gets its corrections through" {
   }
 }
 
-// What the card was told to play.
-data Loaded { request: Request, words: List<u32> }
-
-fn loaded(request: Request, plan: Plan) -> Loaded {
-  Loaded { request, words: EventTable.of(plan).rows().map(row => row.word()) }
-}
-
-fn Loaded.was_played_in(self, cycle: Cycle) -> Bool {
-  spacing = cycle.spacing() else return false
-  cycle.words == @words
-    and (spacing - @request.spacing).abs() <= 5
-    and 0 <= cycle.end - cycle.start - @request.period < 10
-}
-
-// When a line rose or fell in a cycle, going by the words that were played.
-fn edges(cycle: Cycle, line: Line) -> List<Int> {
-  var times = List<Int>(), now = cycle.start, was_high = false
-  for word in cycle.words {
-    row = Row.from_word(word)
-    if line.is_high(row.outputs) != was_high { times.push(now) }
-    was_high = line.is_high(row.outputs)
-    now += row.wait * tick_nanos
-  }
-
-  times
-}
-
-// How much sooner `next` could have begun, before some device wouldn't have recovered.
-fn time_to_spare(rig: Rig, previous: Cycle, next: Cycle) -> Int {
-  var least = edges(next, :camera)[0] - edges(previous, :camera)[3] - rig.camera.readout
-  for (line, device) in [
-    (Line.first_lamp, rig.first_laser.lamp),
-    (Line.first_shutter, rig.first_laser.shutter),
-    (Line.second_lamp, rig.second_laser.lamp),
-    (Line.second_shutter, rig.second_laser.shutter),
-  ] {
-    least = min(least, edges(next, line)[0] - edges(previous, line)[0] - device.recovery)
-  }
-
-  least
-}
-
 test "whenever the card swaps, it pauses no longer than some device needs" (seed: u32) {
   var rng = random.new(seed)
   for _ in 0..10 {
@@ -613,15 +559,6 @@ test "after any believable drift, the flashes keep the margin or all but a tick 
       expect least_margin(after) >= max(rig.margin - (if has_full_plan { 0 } else { 10 }), 1)
     }
   }
-}
-
-// The log of a run whose pairs had these results.
-fn entries(run: Size, results: [PairResult]) -> List<Pair> {
-  List.filled_by(results.size, at => Pair { run, number: at + 1, result: results[at] })
-}
-
-fn good_entries(run: Size, count: Size, spacing: Int) -> List<Pair> {
-  entries(run, List.filled(count, PairResult.good(spacing)))
 }
 
 test "a run plays its count, and each pair is taken from the log once" {
