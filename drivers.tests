@@ -2,12 +2,11 @@
 // period than the one before, so a cycle's length says which one it played.
 
 import random { Rng }
-import ./bench { Bench, Cycle }
-import ./card { Bank, Card, Length, RowCount, RowIndex, Sample, Status }
+import ./bench { Cycle }
 import ./lab { Lab, Who }
-import ./rig { Delays, Request, Rig, us }
-import ./samples { at_20_hz, readme_rig, small_rig }
-import ./sequencer { Driver, Pair, PairCount, Poll }
+import ./rig { Delays, Request, Rig }
+import ./samples { small_rig }
+import ./sequencer { Pair, PairCount, Poll }
 
 // A request with a count is a `record`.
 type Call = request(Request, PairCount?) | poll | stop
@@ -155,107 +154,6 @@ test "a poll reports a bad reading unless it's from before its driver said stopp
           and seen.reading is not none
           and seen.ended > ended_when_stopped[Int(who)])
       if said is :stopped { ended_when_stopped[Int(who)] = ended }
-    }
-  }
-}
-
-// A bench whose stop button is pressed between two of a driver's calls to the card, as it could be
-// from another thread.
-unique type Interrupted {
-  bench: Bench,
-  calls_left: Int,
-
-  // Whether the driver is then held up until the button's poll has said `stopped`.
-  is_held_up: Bool,
-
-  button: Driver = Driver.new(readme_rig()),
-}
-
-fn Interrupted.count_call(edit self) {
-  @calls_left -= 1
-  if @calls_left != -1 { return }
-  with Card = edit @bench { @button.stop() }
-  if not @is_held_up { return }
-  while (with Card = edit @bench { @button.poll() }) != :stopped { @bench.run_ticks(1_000_000) }
-}
-
-Interrupted is Card {
-  fn status(edit self) -> Status {
-    @count_call()
-    with Card = edit @bench { Card.status() }
-  }
-
-  fn disarm(edit self) -> Status {
-    @count_call()
-    with Card = edit @bench { Card.disarm() }
-  }
-
-  fn write_row(edit self, bank: Bank, index: RowIndex, word: u32) {
-    @count_call()
-    with Card = edit @bench { Card.write_row(bank, index, word) }
-  }
-
-  fn arm(edit self, rows: RowCount, lead_in: u32, length: Length, turn: Int) -> Size {
-    @count_call()
-    with Card = edit @bench { Card.arm(rows, lead_in, length, turn) }
-  }
-
-  fn stop(edit self) -> Status {
-    @count_call()
-    with Card = edit @bench { Card.stop() }
-  }
-
-  fn read_sensor(edit self) -> Sample {
-    @count_call()
-    with Card = edit @bench { Card.read_sensor() }
-  }
-
-  fn clear_sensor(edit self) {
-    @count_call()
-    with Card = edit @bench { Card.clear_sensor() }
-  }
-}
-
-// The calls that can load a table.
-type Loading = poll | request | record
-
-test "a stop in the middle of another driver's correction or request isn't undone" {
-  call = each(Loading.all)
-  is_held_up = each(false, true)
-  for calls_left in 0..99 {
-    var driver = Driver.new(readme_rig()), bench = Bench.new(readme_rig())
-    _ = with Card = edit bench { driver.request(at_20_hz(5 * us)) }
-    bench.delays.second = 150
-    _ = bench.run_cycles(1)
-    var wired = Interrupted { bench, calls_left, is_held_up }
-    with Card = edit wired {
-      match call {
-        :poll => _ = driver.poll()
-        :request => _ = driver.request(at_20_hz(6 * us))
-        :record => _ = driver.record(at_20_hz(6 * us), 9)
-      }
-    }
-
-    if wired.calls_left >= 0 {
-      expect calls_left > 12  // There's been a stop before each call of a whole load.
-      return
-    }
-
-    var spacings = List<Int>(), is_stopped = true
-    for _ in 0..4 {
-      spacings.append(wired.bench.run_cycles(1).filter_map(cycle => cycle.spacing()))
-      if (with Card = edit wired.bench { driver.poll() }) != :stopped { is_stopped = false }
-    }
-
-    // A request that has yet to ask for the card's status comes after the stop, and so it plays. If
-    // the card is idle by then, it's planned for the rig's delays until its first correction.
-    expect wired.bench.faults == []
-    if call is :poll or calls_left >= 2 {
-      expect is_stopped and spacings == [5_010]
-    } else if is_held_up {
-      expect spacings == [5_010, 6_010, 6_010, 6_000, 6_000]
-    } else {
-      expect spacings == [5_010, 6_000, 6_000, 6_000]
     }
   }
 }

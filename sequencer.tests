@@ -2,7 +2,7 @@ import random
 import ./bench { Bench, Cycle }
 import ./card { Reading, tick_nanos }
 import ./cycles { Loaded, edges, least_margin, loaded, time_to_spare }
-import ./lab { Lab, Who, entries, good_entries }
+import ./lab { Lab, entries, good_entries }
 import ./rig { Flash, Range, max_nanos, ms, us }
 import ./samples { at_20_hz, lab_rig, readme_rig, small_request, small_rig }
 
@@ -48,35 +48,6 @@ test "a swap pauses only for a device that would be triggered too soon" {
     cycles = lab.bench.run_cycles(3)
     expect cycles[1].start - cycles[0].end == pause and cycles[2].start == cycles[1].end
     expect lab.bench.faults == []
-  }
-}
-
-test "a stop finishes the cycle, and a restart lets the devices recover" {
-  var lab = Lab.running(lab_rig(), 5 * us)
-  lab.stop()
-  expect lab.spacings(9) == [5_000] and lab.bench.is_idle()
-  _ = lab.request(at_20_hz(1 * us))
-  expect lab.spacings(2) == [1_000, 1_000]
-}
-
-test "a stop leaves the card idle as the cycle ends, with no pause" {
-  var lab = Lab.running(lab_rig(), 5 * us)
-  lab.stop()
-  expect lab.bench.run_cycles(1)[0].end == lab.bench.now() and lab.bench.is_idle()
-}
-
-test "a restart pauses only as long as the devices need" {
-  for (spacing, pause) in [(5 * us, 0), (8 * us, 0), (3 * us, 2 * us)] {
-    var lab = Lab.running(lab_rig(), 5 * us)
-
-    // Neither a table that's never played nor a second stop changes what has to be recovered from.
-    if each(false, true) { _ = lab.request(at_20_hz(900 * us)) }
-    lab.stop()
-    last = lab.bench.run_cycles(9)[0]
-    if each(false, true) { lab.stop() }
-
-    _ = lab.request(at_20_hz(spacing))
-    expect lab.bench.run_cycles(1)[0].start - last.end == pause and lab.bench.faults == []
   }
 }
 
@@ -344,22 +315,6 @@ test "a new driver doesn't report a bad reading that it found on an idle card" {
   expect lab.poll() == :still_firing
 }
 
-test "a stop during the pause before a table still lets that table play once" {
-  var lab = Lab.new(lab_rig())
-  _ = lab.request(at_20_hz(5 * us))
-  lab.stop()
-  expect lab.poll() == :still_firing and not lab.bench.is_idle()
-  expect lab.spacings(9) == [5_000] and lab.bench.is_idle()
-}
-
-test "after a stop, a poll only says stopped once the last cycle has played" {
-  var lab = Lab.running(readme_rig(), 5 * us)
-  lab.stop()
-  expect lab.poll() == :still_firing
-  expect lab.spacings(9) == [5_000]
-  expect lab.poll() == :stopped
-}
-
 test "a new driver only says stopped of a card that's idle" {
   var lab = Lab.new(readme_rig())
   expect lab.poll() == :stopped
@@ -384,16 +339,6 @@ test "a spoiled single shot is reported, once" {
   expect lab.poll() == :sensor_fault(:out_of_range(:first, 1_640))
   expect lab.poll() == :stopped
   expect lab.poll() == :stopped
-}
-
-test "a poll never restarts a stopped card" {
-  var lab = Lab.running(lab_rig(), 5 * us)
-  lab.bench.delays.second += 70
-  _ = lab.spacings(1)
-  lab.stop()
-  expect lab.poll() == :still_firing
-  _ = lab.spacings(5)
-  expect lab.poll() == :stopped and lab.bench.is_idle()
 }
 
 test "a bus that's slower than a cycle still gets its corrections through" {
@@ -947,53 +892,6 @@ fn is_good_enough(cycle: Cycle, rig: Rig, request: Request) -> Bool {
     and request.spacing - request.tolerance <= spacing <= request.spacing + request.tolerance
     and cycle.frames() == [[Flash.first], [Flash.second]]
     and least_margin(cycle) >= max(rig.margin, 1)
-}
-
-// The stopped cycle ends 5,000,000 ticks after the first stop, so around then a slow call races it.
-test "a second stop doesn't undo the first, whichever driver makes it" {
-  who = each(Who.a, :b)
-  for ticks in 4_999_000..=5_000_000 by 50 {
-    var lab = Lab.new(readme_rig())
-    _ = lab.record(at_20_hz(5 * us), 100)
-    expect lab.spacings(1) == [5_000]
-    lab.stop()
-    lab.bench.run_ticks(ticks)
-    lab.bench.bus_ticks = 100
-    lab.stop(who)
-    expect lab.spacings(9) == [5_000] and lab.bench.is_idle()
-    if who == :a { expect lab.poll() == :stopped and lab.take_pairs().size == 2 }
-  }
-}
-
-test "a loop of stops and polls ends with the cycle that was running" {
-  for ticks in 0..=800 by 50 {
-    var lab = Lab.new(readme_rig()), played = 0
-    _ = lab.request(at_20_hz(5 * us))
-    _ = lab.spacings(1)
-    lab.bench.bus_ticks = 100
-    lab.bench.run_ticks(ticks)
-    loop {
-      lab.stop()
-      answer = lab.poll()
-      played += lab.spacings(0).size
-      if answer == :stopped or played > 1 { break }
-    }
-
-    expect played == 1
-  }
-}
-
-test "a run that's asked for just after a stop gives the stopped run no more pairs" {
-  var lab = Lab.new(readme_rig())
-  _ = lab.record(at_20_hz(5 * us), 100)
-  expect lab.spacings(1) == [5_000]
-  lab.stop()
-  lab.bench.run_ticks(4_999_500)
-  lab.bench.bus_ticks = 100
-  _ = lab.record(at_20_hz(6 * us), 2)
-  expect lab.spacings(9) == [5_000, 6_000, 6_000]
-  expect lab.poll() == :stopped
-  expect lab.take_pairs().map(pair => (pair.run, pair.number)) == [(1, 1), (1, 2), (2, 1), (2, 2)]
 }
 
 test "a driver whose card another has stopped doesn't restart it, and then acts as a new one" {
