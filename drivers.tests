@@ -1,97 +1,96 @@
-// Several drivers share a card on a slow bus, and call it at random. Every request has a longer
-// period than the one before, so a cycle's length says which one it played.
+// Several drivers on one card, and how one takes it over from another.
 
-import random { Rng }
-import ./bench { Cycle }
-import ./lab { Lab, Who }
-import ./rig { Delays, Request, Rig }
-import ./samples { small_rig }
-import ./sequencer { Pair, PairCount, Poll }
+import random
+import ./calls { anyone, disturb, random_call }
+import ./card { tick_nanos }
+import ./lab { Lab, Who, good_entries }
+import ./rig { Delays, ms, us }
+import ./samples { at_20_hz, lab_rig, readme_rig, small_rig }
+import ./sequencer { Conflict, Pair }
 
-// A request with a count is a `record`.
-type Call = request(Request, PairCount?) | poll | stop
-type Answer = accepted(sequencer.Plan) | refused(sequencer.Conflict) | polled(Poll) | none_given
-
-fn period_at(step: Int) -> Int { 450 + 10 * step }
-
-fn random_call(edit rng: Rng, step: Int) -> Call {
-  request = Request { spacing: rng.below(250), period: period_at(step) }
-  match rng.below(10) {
-    0 => :request(request, none)
-    1 => :request(request, 1 + rng.below(6))
-    2 | 3 => :stop
-    else => :poll
-  }
+test "a new driver takes over a running card safely" {
+  var lab = Lab.running(lab_rig(), 900 * us)
+  lab.replace_driver(lab_rig())
+  _ = lab.request(at_20_hz(1 * us))
+  expect lab.spacings(2) == [900_000, 1_000]
 }
 
-fn Call.make(self, edit lab: Lab, who: Who) -> Answer {
-  match self {
-    :request(request, some(count)) => Answer.accepted(lab.record(request, count, who))
-    :request(request, none) => :accepted(lab.request(request, who))
-    :poll => :polled(lab.poll(who))
-    :stop => {
-      lab.stop(who)
-      :none_given
-    }
-  } catch conflict {
-    :refused(conflict)
-  }
+test "a new driver plans for a running card's last reading" {
+  var lab = Lab.running(lab_rig(), 5 * us)
+  lab.bench.delays.second += 70
+  expect lab.spacings(1) == [5_070]
+  lab.replace_driver(lab_rig())
+  expect lab.request(at_20_hz(5 * us)).delays == lab.bench.delays
+  expect lab.spacings(2) == [5_070, 5_000]
 }
 
-// The lasers drift, the bus changes its speed, and some time passes.
-fn disturb(edit lab: Lab, rig: Rig, edit rng: Rng) {
-  lab.bench.delays = Delays {
-    first: rig.first_laser.shutter.delay + rng.below(40),
-    second: rig.second_laser.shutter.delay + rng.below(40),
-  }
-
-  lab.pass_random_time(edit rng, wait: 80)
+test "a new driver only says stopped of a card that's idle" {
+  var lab = Lab.new(readme_rig())
+  expect lab.poll() == :stopped
+  _ = lab.request(at_20_hz(5 * us))
+  _ = lab.spacings(2)
+  lab.replace_driver(readme_rig())
+  expect lab.poll() == :still_firing
+  expect lab.spacings(3) == [5_000, 5_000, 5_000]
+  expect lab.poll() == :still_firing
+  lab.stop()
+  expect lab.spacings(1) == [5_000]
+  expect lab.poll() == :stopped
 }
 
-fn anyone(edit rng: Rng) -> Who { Who.all[rng.below(Who.all.size)] }
-
-test "nothing that's called after a stop makes the stopped sequence play longer" (seed: u32) {
-  var rng = random.new(seed)
-  for _ in 0..10 {
-    rig = small_rig(edit rng)
-    var lab = Lab.new(rig), cycles = List<Cycle>()
-
-    // For each stop, its step and how many cycles had ended or begun when it returned.
-    var stops = List<(Int, Int)>()
-    for step in 0..60 {
-      disturb(edit lab, rig, edit rng)
-      call = random_call(edit rng, step)
-      _ = call.make(edit lab, anyone(edit rng))
-      cycles.append(lab.bench.run_cycles(0))
-      if call is :stop {
-        stops.push((step, cycles.size + if lab.bench.is_idle() { 0 } else { 1 }))
-      }
-    }
-
-    cycles.append(lab.bench.run_cycles(3))
-    for (step, begun) in stops {
-      expect cycles.size >= begun
-      expect cycles[begun..].all(cycle => cycle.end - cycle.start > period_at(step))
-    }
-  }
+test "a run that a new driver finds still ends at its count" {
+  var lab = Lab.new(readme_rig())
+  _ = lab.record(at_20_hz(5 * us), 1_000)
+  expect lab.watch(2) == [:steady, :steady]
+  lab.replace_driver(readme_rig())
+  expect lab.spacings(2_000).size == 998
+  expect lab.poll() == :stopped
+  expect lab.take_pairs() == []
 }
 
-test "no device is harmed, and after any poll says stopped only a request fires one" (seed: u32) {
-  var rng = random.new(seed)
-  for _ in 0..10 {
-    rig = small_rig(edit rng)
-    var lab = Lab.new(rig), was_told_stopped = false
-    for step in 0..60 {
-      disturb(edit lab, rig, edit rng)
-      answer = random_call(edit rng, step).make(edit lab, anyone(edit rng))
-      played = lab.bench.run_cycles(0)
-      if answer is :accepted(_) { was_told_stopped = false }
-      if was_told_stopped { expect played.is_empty() }
-      if answer is :polled(:stopped) { was_told_stopped = true }
-      if was_told_stopped { expect lab.bench.is_idle() }
-      expect lab.bench.faults == []
-    }
+test "a driver whose card another has stopped doesn't restart it, and then acts as a new one" {
+  var lab = Lab.new(readme_rig())
+  _ = lab.request(at_20_hz(5 * us))
+  expect lab.spacings(1) == [5_000]
+  lab.stop(:b)
+  lab.bench.delays.second = each(150, 140)
+  expect lab.spacings(9).size == 1 and lab.poll(:b) == :stopped
+
+  expect lab.poll() == :stopped and lab.poll() == :stopped
+  lab.bench.run_ticks(5_000 * ms / tick_nanos)
+  expect lab.spacings(0) == []
+  expect lab.request(at_20_hz(5 * us)).delays == Delays { first: 140, second: 140 }
+  expect lab.spacings(2).size == 2
+}
+
+test "another driver's polls and refusals take nothing over" {
+  var lab = Lab.new(readme_rig())
+  _ = lab.request(at_20_hz(5 * us))
+  expect lab.spacings(1) == [5_000]
+  expect lab.poll(:b) == :still_firing
+  expect lab.request(at_20_hz(500), :b) fails Conflict { .. }
+  expect lab.drift_to(140, 150) is :corrected(_)
+}
+
+test "a driver that's taken over corrects and logs nothing, until it takes the card back" {
+  var lab = Lab.new(readme_rig())
+  _ = lab.record(at_20_hz(5 * us), 100)
+  expect lab.watch(1) == [:steady]
+  _ = lab.request(at_20_hz(6 * us), :b)
+  expect lab.spacings(3) == [5_000, 6_000, 6_000]
+
+  expect lab.drift_to(140, 150) == :still_firing
+  expect lab.spacings(2) == [6_010, 6_010]
+  expect lab.driver().log.entries == good_entries(1, 1, 5_000)
+
+  expect lab.record(at_20_hz(5 * us), 2).delays == Delays { first: 140, second: 150 }
+  for spacing in [6_010, 5_000, 5_000] {
+    expect lab.spacings(1) == [spacing]
+    _ = lab.poll()
   }
+
+  expect lab.take_pairs() == good_entries(1, 1, 5_000) + good_entries(2, 2, 5_000)
+  expect lab.poll(:b) == :stopped
 }
 
 // The same calls go to a second card, whose drivers are replaced as soon as they're taken over.

@@ -51,13 +51,6 @@ test "a swap pauses only for a device that would be triggered too soon" {
   }
 }
 
-test "a new driver takes over a running card safely" {
-  var lab = Lab.running(lab_rig(), 900 * us)
-  lab.replace_driver(lab_rig())
-  _ = lab.request(at_20_hz(1 * us))
-  expect lab.spacings(2) == [900_000, 1_000]
-}
-
 test "the longest period and the longest recovery fit the card" {
   longest = planner.max_period_ticks * tick_nanos
   var rig = lab_rig()
@@ -248,15 +241,6 @@ test "a few nanoseconds of drift at the tightest spacing don't block a correctio
   expect least_margin(lab.bench.run_cycles(1)[0]) >= 190 and lab.poll() == :steady
 }
 
-test "a new driver plans for a running card's last reading" {
-  var lab = Lab.running(lab_rig(), 5 * us)
-  lab.bench.delays.second += 70
-  expect lab.spacings(1) == [5_070]
-  lab.replace_driver(lab_rig())
-  expect lab.request(at_20_hz(5 * us)).delays == lab.bench.delays
-  expect lab.spacings(2) == [5_070, 5_000]
-}
-
 test "a new driver goes back to its rig's delays if the card goes idle before it starts" {
   var lab = Lab.running(lab_rig(), 5 * us)
   lab.bench.delays.second += 70
@@ -313,20 +297,6 @@ test "a new driver doesn't report a bad reading that it found on an idle card" {
   expect lab.poll() == :steady
   lab.stop()
   expect lab.poll() == :still_firing
-}
-
-test "a new driver only says stopped of a card that's idle" {
-  var lab = Lab.new(readme_rig())
-  expect lab.poll() == :stopped
-  _ = lab.request(at_20_hz(5 * us))
-  _ = lab.spacings(2)
-  lab.replace_driver(readme_rig())
-  expect lab.poll() == :still_firing
-  expect lab.spacings(3) == [5_000, 5_000, 5_000]
-  expect lab.poll() == :still_firing
-  lab.stop()
-  expect lab.spacings(1) == [5_000]
-  expect lab.poll() == :stopped
 }
 
 test "a spoiled single shot is reported, once" {
@@ -521,16 +491,6 @@ test "a run ends at its count with no polls" {
   expect lab.poll() == :stopped
   expect lab.take_pairs()
     == entries(1, List.filled(999, PairResult.unmeasured) + [PairResult.good(5_000)])
-}
-
-test "a run that a new driver finds still ends at its count" {
-  var lab = Lab.new(readme_rig())
-  _ = lab.record(at_20_hz(5 * us), 1_000)
-  expect lab.watch(2) == [:steady, :steady]
-  lab.replace_driver(readme_rig())
-  expect lab.spacings(2_000).size == 998
-  expect lab.poll() == :stopped
-  expect lab.take_pairs() == []
 }
 
 test "a correction adds no pair to a run" {
@@ -892,51 +852,6 @@ fn is_good_enough(cycle: Cycle, rig: Rig, request: Request) -> Bool {
     and request.spacing - request.tolerance <= spacing <= request.spacing + request.tolerance
     and cycle.frames() == [[Flash.first], [Flash.second]]
     and least_margin(cycle) >= max(rig.margin, 1)
-}
-
-test "a driver whose card another has stopped doesn't restart it, and then acts as a new one" {
-  var lab = Lab.new(readme_rig())
-  _ = lab.request(at_20_hz(5 * us))
-  expect lab.spacings(1) == [5_000]
-  lab.stop(:b)
-  lab.bench.delays.second = each(150, 140)
-  expect lab.spacings(9).size == 1 and lab.poll(:b) == :stopped
-
-  expect lab.poll() == :stopped and lab.poll() == :stopped
-  lab.bench.run_ticks(5_000 * ms / tick_nanos)
-  expect lab.spacings(0) == []
-  expect lab.request(at_20_hz(5 * us)).delays == Delays { first: 140, second: 140 }
-  expect lab.spacings(2).size == 2
-}
-
-test "another driver's polls and refusals take nothing over" {
-  var lab = Lab.new(readme_rig())
-  _ = lab.request(at_20_hz(5 * us))
-  expect lab.spacings(1) == [5_000]
-  expect lab.poll(:b) == :still_firing
-  expect lab.request(at_20_hz(500), :b) fails Conflict { .. }
-  expect lab.drift_to(140, 150) is :corrected(_)
-}
-
-test "a driver that's taken over corrects and logs nothing, until it takes the card back" {
-  var lab = Lab.new(readme_rig())
-  _ = lab.record(at_20_hz(5 * us), 100)
-  expect lab.watch(1) == [:steady]
-  _ = lab.request(at_20_hz(6 * us), :b)
-  expect lab.spacings(3) == [5_000, 6_000, 6_000]
-
-  expect lab.drift_to(140, 150) == :still_firing
-  expect lab.spacings(2) == [6_010, 6_010]
-  expect lab.driver().log.entries == good_entries(1, 1, 5_000)
-
-  expect lab.record(at_20_hz(5 * us), 2).delays == Delays { first: 140, second: 150 }
-  for spacing in [6_010, 5_000, 5_000] {
-    expect lab.spacings(1) == [spacing]
-    _ = lab.poll()
-  }
-
-  expect lab.take_pairs() == good_entries(1, 1, 5_000) + good_entries(2, 2, 5_000)
-  expect lab.poll(:b) == :stopped
 }
 
 const stray: Poll = :sensor_fault(:out_of_range(:first, 1_640))

@@ -1,10 +1,12 @@
 // Stopping and restarting, and the calls that could race with a stop.
 
-import ./bench { Bench }
+import random
+import ./bench { Bench, Cycle }
+import ./calls { anyone, disturb, period_at, random_call }
 import ./card { Bank, Card, Length, RowCount, RowIndex, Sample, Status }
 import ./lab { Lab, Who }
 import ./rig { us }
-import ./samples { at_20_hz, lab_rig, readme_rig }
+import ./samples { at_20_hz, lab_rig, readme_rig, small_rig }
 import ./sequencer { Driver }
 
 test "a stop finishes the cycle, and a restart lets the devices recover" {
@@ -206,6 +208,50 @@ test "a stop in the middle of another driver's correction or request isn't undon
       expect spacings == [5_010, 6_010, 6_010, 6_000, 6_000]
     } else {
       expect spacings == [5_010, 6_000, 6_000, 6_000]
+    }
+  }
+}
+
+test "nothing that's called after a stop makes the stopped sequence play longer" (seed: u32) {
+  var rng = random.new(seed)
+  for _ in 0..10 {
+    rig = small_rig(edit rng)
+    var lab = Lab.new(rig), cycles = List<Cycle>()
+
+    // For each stop, its step and how many cycles had ended or begun when it returned.
+    var stops = List<(Int, Int)>()
+    for step in 0..60 {
+      disturb(edit lab, rig, edit rng)
+      call = random_call(edit rng, step)
+      _ = call.make(edit lab, anyone(edit rng))
+      cycles.append(lab.bench.run_cycles(0))
+      if call is :stop {
+        stops.push((step, cycles.size + if lab.bench.is_idle() { 0 } else { 1 }))
+      }
+    }
+
+    cycles.append(lab.bench.run_cycles(3))
+    for (step, begun) in stops {
+      expect cycles.size >= begun
+      expect cycles[begun..].all(cycle => cycle.end - cycle.start > period_at(step))
+    }
+  }
+}
+
+test "no device is harmed, and after any poll says stopped only a request fires one" (seed: u32) {
+  var rng = random.new(seed)
+  for _ in 0..10 {
+    rig = small_rig(edit rng)
+    var lab = Lab.new(rig), was_told_stopped = false
+    for step in 0..60 {
+      disturb(edit lab, rig, edit rng)
+      answer = random_call(edit rng, step).make(edit lab, anyone(edit rng))
+      played = lab.bench.run_cycles(0)
+      if answer is :accepted(_) { was_told_stopped = false }
+      if was_told_stopped { expect played.is_empty() }
+      if answer is :polled(:stopped) { was_told_stopped = true }
+      if was_told_stopped { expect lab.bench.is_idle() }
+      expect lab.bench.faults == []
     }
   }
 }
