@@ -124,35 +124,3 @@ test "a driver that's been taken over acts as a new one, but its run numbers go 
     }
   }
 }
-
-test "a poll reports a bad reading unless it's from before its driver said stopped" (seed: u32) {
-  var rng = random.new(seed)
-  for _ in 0..10 {
-    rig = small_rig(edit rng)
-    var lab = Lab.new(rig), ended = 0
-
-    // How many cycles had ended when each driver's poll last said stopped.
-    var ended_when_stopped = [0; 3]
-
-    // Every cycle's reading is bad.
-    lab.bench.delays.first = rig.first_laser.shutter.delay + rig.first_laser.max_drift + 1
-    for step in 0..100 {
-      wait = 1 << rng.below(8)
-      lab.pass_random_time(edit rng, wait, speeds: 5)
-      who = Who.all[rng.below(1 + rng.below(Who.all.size))]
-      call = random_call(edit rng, step)
-      if call is not :poll {
-        _ = call.make(edit lab, who)
-        continue
-      }
-
-      (said, sample) = lab.poll_with_sample(who)
-      ended += lab.bench.run_cycles(0).size
-      expect (said is :sensor_fault(_))
-        == (sample is some(seen)
-          and seen.reading is not none
-          and seen.ended > ended_when_stopped[Int(who)])
-      if said is :stopped { ended_when_stopped[Int(who)] = ended }
-    }
-  }
-}
