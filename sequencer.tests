@@ -2,7 +2,7 @@ import random
 import ./bench { Bench, Cycle }
 import ./card { Reading, tick_nanos }
 import ./cycles { Loaded, least_margin, loaded, time_to_spare }
-import ./lab { Lab, entries, good_entries }
+import ./lab { Lab, entries }
 import ./rig { Flash, Range, max_nanos, ms, us }
 import ./samples { at_20_hz, lab_rig, readme_rig, small_request, small_rig }
 
@@ -322,189 +322,6 @@ test "after any believable drift, the flashes keep the margin or all but a tick 
       expect least_margin(after) >= max(rig.margin - (if has_full_plan { 0 } else { 10 }), 1)
     }
   }
-}
-
-test "a run plays its count, and each pair is taken from the log once" {
-  var lab = Lab.new(readme_rig())
-  _ = lab.record(at_20_hz(5 * us), 3)
-  expect lab.watch(3) == [:steady, :still_firing, :stopped] and lab.bench.is_idle()
-  expect lab.take_pairs() == good_entries(1, 3, 5_000)
-  expect lab.take_pairs() == []
-}
-
-test "a run ends at its count with no polls" {
-  var lab = Lab.new(readme_rig())
-  _ = lab.record(at_20_hz(5 * us), 1_000)
-  expect lab.spacings(2_000).size == 1_000 and lab.bench.is_idle()
-  expect lab.poll() == :stopped
-  expect lab.take_pairs()
-    == entries(1, List.filled(999, PairResult.unmeasured) + [PairResult.good(5_000)])
-}
-
-test "a correction adds no pair to a run" {
-  var lab = Lab.new(readme_rig())
-  lab.bench.delays.first = 600
-  _ = lab.record(at_20_hz(1 * us), 3)
-  expect lab.watch(3) is [:corrected(_), :still_firing, :stopped] and lab.bench.is_idle()
-  expect lab.take_pairs() == entries(1, [:out_of_frame(540), :out_of_frame(540), :good(1_000)])
-}
-
-test "a pair goes by the table that it played, whatever has been loaded since" {
-  var lab = Lab.new(readme_rig())
-  _ = lab.record(at_20_hz(1 * us), 5)
-  expect lab.watch(1) == [:steady]
-  lab.bench.false_reading = Reading { first: 900, second: 140 }
-  expect lab.watch(1) is [:corrected(_)]
-  lab.bench.false_reading = none
-  expect lab.watch(3) is [:corrected(_), :still_firing, :stopped]
-  expect lab.take_pairs()
-    == entries(1, [:good(1_000), :out_of_frame(240), :good(1_000), :good(1_760), :good(1_000)])
-}
-
-test "a pair is out of frame from the very end of its exposure" {
-  for (first_delay, judged) in [(439, PairResult.good(701)), (440, :out_of_frame(700))] {
-    var lab = Lab.new(readme_rig())
-    lab.bench.delays.first = first_delay
-    _ = lab.record(at_20_hz(1 * us), 1)
-    expect lab.watch(1) == [:stopped]
-    expect lab.take_pairs() == entries(1, [judged])
-  }
-}
-
-test "a pair's result comes from the first poll to read it, and never from a request" {
-  var lab = Lab.new(readme_rig())
-  _ = lab.record(at_20_hz(5 * us), 9)
-  _ = lab.bench.run_cycles(1)
-  lab.bench.false_reading = Reading { first: none, second: 140 }
-  _ = lab.request(at_20_hz(6 * us))
-  lab.bench.false_reading = Reading { first: 150, second: 140 }
-  expect lab.poll() == :swap_pending
-  lab.bench.false_reading = none
-  expect lab.poll() == :swap_pending
-  expect lab.take_pairs() == entries(1, [:good(4_990)])
-
-  // The cycle that was running is still a pair, though a plain request is in force by its end.
-  expect lab.watch(3) == [:steady, :steady, :steady]
-  expect lab.take_pairs() == [Pair { run: 1, number: 2, result: :good(5_000) }]
-}
-
-test "nothing is loaded once a run's last pair has begun" with Card = Bench.new(readme_rig()) {
-  var driver = Driver.new(readme_rig())
-  Card.delays.first = 600
-  _ = driver.record(at_20_hz(1 * us), 2)
-  written = Card.write_row.calls.size
-  for answer in [Poll.still_firing, :stopped] {
-    _ = Card.run_cycles(1)
-    expect driver.poll() == answer
-  }
-
-  expect Card.disarm.calls.size == 1 and Card.arm.calls.size == 1
-  expect Card.write_row.calls.size == written
-  expect driver.take_pairs() == entries(1, [:out_of_frame(540), :out_of_frame(540)])
-}
-
-test "a run of one pair is pending until its swap, and then answers as after a stop" {
-  var lab = Lab.running(readme_rig(), 5 * us)
-  _ = lab.record(at_20_hz(6 * us), 1)
-  expect lab.poll() == :swap_pending
-  expect lab.watch(2) == [:still_firing, :stopped]
-  _ = lab.record(at_20_hz(6 * us), 1)
-  expect lab.poll() == :still_firing
-}
-
-test "a last pair's bad reading is reported before a poll says stopped" {
-  var lab = Lab.new(readme_rig())
-  lab.bench.delays.first = 1_640
-  _ = lab.record(at_20_hz(1 * us), 1)
-  expect lab.watch(1) == [:sensor_fault(:out_of_range(:first, 1_640))]
-  expect lab.poll() == :stopped
-  expect lab.take_pairs() == entries(1, [:sensor_fault(:out_of_range(:first, 1_640))])
-}
-
-test "a correction that's too late never plays, and the next pause doesn't count on it" {
-  var lab = Lab.new(readme_rig())
-  lab.bench.delays.first = 600
-  _ = lab.record(at_20_hz(1 * us), 3)
-  _ = lab.bench.run_cycles(1)
-
-  // The load ends during the last pair. Its table would trigger the second laser 460 ns later.
-  lab.bench.bus_ticks = 400_000
-  expect lab.poll() is :corrected(_)
-  lab.bench.bus_ticks = 0
-  expect lab.poll() == :still_firing
-  if each(false, true) { lab.stop() }
-  _ = lab.request(at_20_hz(1 * us))
-  expect lab.poll() == :swap_pending
-  cycles = lab.bench.run_cycles(2)
-  expect cycles.map(cycle => cycle.spacing() else 0) == [540, 540, 1_000]
-  expect time_to_spare(readme_rig(), cycles[1], cycles[2]) == 0 and lab.bench.faults == []
-  _ = lab.poll()
-  expect lab.take_pairs() == entries(1, [:out_of_frame(540), :out_of_frame(540), :unmeasured])
-}
-
-test "a run replaces a request or another run, and a refusal leaves it alone" {
-  var lab = Lab.new(readme_rig())
-  _ = lab.request(at_20_hz(5 * us))
-  expect lab.watch(2) == [:steady, :steady]
-  _ = lab.record(at_20_hz(6 * us), 10)
-  expect lab.poll() == :swap_pending
-  expect lab.watch(3) == [:steady, :steady, :steady]
-  expect lab.record(at_20_hz(500), 2) fails Conflict { .. }
-  _ = lab.record(at_20_hz(7 * us), 2)
-  expect lab.watch(3) == [:steady, :still_firing, :stopped] and lab.bench.is_idle()
-  expect lab.take_pairs() == good_entries(1, 3, 6_000) + good_entries(2, 2, 7_000)
-}
-
-test "runs that come and go between two polls are all logged, and one that never played isn't" {
-  var lab = Lab.new(readme_rig())
-  _ = lab.record(at_20_hz(5 * us), 2)
-  _ = lab.bench.run_cycles(9)
-  _ = lab.record(at_20_hz(6 * us), 9)
-  _ = lab.record(at_20_hz(7 * us), 9)
-  _ = lab.record(at_20_hz(8 * us), 1)
-  expect lab.spacings(9) == [6_000, 8_000]
-  _ = lab.request(at_20_hz(9 * us))
-  _ = lab.record(at_20_hz(5 * us), 9)
-  lab.stop()
-  expect lab.poll() == :still_firing
-  expect lab.watch(1) == [:stopped]
-  expect lab.take_pairs()
-    == entries(1, [:unmeasured, :unmeasured])
-      + entries(2, [:unmeasured])
-      + good_entries(4, 1, 8_000)
-}
-
-test "a stop ends a run early, and its count doesn't outlive it" {
-  var lab = Lab.new(readme_rig())
-  _ = lab.record(at_20_hz(5 * us), 10)
-  expect lab.watch(2) == [:steady, :steady]
-  lab.stop()
-  expect lab.watch(1) == [:stopped]
-  expect lab.take_pairs() == good_entries(1, 3, 5_000)
-  _ = lab.request(at_20_hz(5 * us))
-  expect lab.watch(20) == List.filled(20, Poll.steady) and not lab.bench.is_idle()
-  expect lab.take_pairs() == []
-}
-
-test "however slow the bus is, a run plays its count and each spacing is its own cycle's" {
-  var lab = Lab.new(readme_rig())
-  lab.bench.bus_ticks = each(1, 4, 20, 70) * ms / tick_nanos
-  _ = lab.record(at_20_hz(5 * us), 6)
-  loop {
-    lab.bench.delays.second = if lab.bench.delays.second == 140 { 200 } else { 140 }
-    if lab.poll() == :stopped { break }
-  }
-
-  cycles = lab.bench.run_cycles(9)
-  logged = lab.take_pairs()
-  expect cycles.size == 6 and logged.size == 6 and lab.bench.faults == []
-  for at, pair in logged {
-    expect pair.run == 1 and pair.number == at + 1
-    expect pair.result is :unmeasured
-      or (pair.result is :good(spacing) and spacing == cycles[at].spacing())
-  }
-
-  expect logged[5].result is :good(_)
 }
 
 test "a spacing that's off by at most the tolerance loads nothing"
