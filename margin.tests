@@ -83,7 +83,7 @@ test "jitter doesn't get a request refused that a preview accepts" {
   }
 }
 
-test "a request that a preview refuses still needs the full margin" {
+test "a request that a preview refuses needs the full margin" {
   var lab = Lab.new(readme_rig())
   lab.bench.delays = Delays { first: 141, second: 140 }
   _ = lab.record(at_20_hz(800), 1)

@@ -83,7 +83,7 @@ test "a spacing that rounds to below 0 is quoted as 0, and the rest is put down 
     == "the margin (200 ns) + the camera's interframe time (400 ns) + the margin (200 ns) + rounding to whole ticks (10 ns) is 810 ns more than the flash spacing (0 ns)"
 }
 
-test "a refusal that had no negative amount keeps its words" {
+test "a spacing that rounds to 0 or more is quoted as it was rounded" {
   expect refusal_text(skewed_rig(), at_20_hz(500))
     == "the margin (200 ns) + the camera's interframe time (400 ns) + the margin (200 ns) + rounding to whole ticks (7 ns) is 310 ns more than the flash spacing (497 ns)"
 }

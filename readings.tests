@@ -72,7 +72,7 @@ fn fault_in(cycle: Cycle, rig: Rig) -> SensorFault? {
   :out_of_range(:first, delay)
 }
 
-test "however a run ends, its last cycle is judged before a poll says stopped" (seed: u32) {
+test "however a sequence ends, its last cycle is judged before a poll says stopped" (seed: u32) {
   var rng = random.new(seed)
   for _ in 0..30 {
     rig = small_rig(edit rng)
@@ -96,7 +96,7 @@ test "however a run ends, its last cycle is judged before a poll says stopped" (
     cycles = lab.bench.run_cycles(0)
     if fault_in(cycles[cycles.size - 1], rig) is some(fault) { expect last_fault == fault }
 
-    // That's the end of the run, and another stop doesn't bring it up again.
+    // That's the end of the sequence, and another stop doesn't bring it up again.
     lab.bench.false_reading = Reading { first: none, second: none }
     expect lab.poll() == :stopped
     lab.stop()

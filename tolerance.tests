@@ -171,9 +171,7 @@ fn is_good_enough(cycle: Cycle, rig: Rig, request: Request) -> Bool {
 
 // The cycle after a poll plays the table that the poll judged. So if the lasers hold still, the
 // bench shows whether that table was good enough.
-test "a poll is steady if the bench sees a good enough cycle, or else corrects as ever" (
-  seed: u32,
-) {
+test "a poll is steady if the bench sees a good enough cycle, or else plans afresh" (seed: u32) {
   var rng = random.new(seed)
   for _ in 0..30 {
     rig = small_rig(edit rng)
