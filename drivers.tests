@@ -3,7 +3,7 @@
 import random
 import ./calls { anyone, disturb, random_call }
 import ./card { tick_nanos }
-import ./lab { Lab, Who, good_entries }
+import ./lab { Lab, Who, entries, good_entries }
 import ./rig { Delays, ms, us }
 import ./samples { at_20_hz, lab_rig, readme_rig, small_rig }
 import ./sequencer { Conflict, Pair }
@@ -91,6 +91,39 @@ test "a driver that's taken over corrects and logs nothing, until it takes the c
 
   expect lab.take_pairs() == good_entries(1, 1, 5_000) + good_entries(2, 2, 5_000)
   expect lab.poll(:b) == :stopped
+}
+
+test "another driver's stop loses the unlogged pairs even on an idle card, but its poll doesn't" {
+  var lab = Lab.new(readme_rig())
+  _ = lab.record(at_20_hz(5 * us), 3)
+  expect lab.spacings(9).size == 3
+  does_stop = each(true, false)
+  if does_stop { lab.stop(:b) } else { expect lab.poll(:b) == :stopped }
+  expect lab.poll() == :stopped
+  expect lab.take_pairs()
+    == if does_stop { [] } else { entries(1, [:unmeasured, :unmeasured, :good(5_000)]) }
+
+  _ = lab.record(at_20_hz(5 * us), 1)
+  expect lab.watch(1) == [:stopped]
+  expect lab.take_pairs() == good_entries(2, 1, 5_000)
+}
+
+test "a driver that has only stopped the card can be taken over, and forgets the delays it read" {
+  for (does_stop, second) in [(true, 140), (false, 150)] {
+    var lab = Lab.new(readme_rig())
+    lab.bench.delays.second = 150
+    _ = lab.request(at_20_hz(5 * us))
+    _ = lab.bench.run_cycles(1)
+    if does_stop { lab.stop(:b) }
+    expect lab.request(at_20_hz(500), :b) fails Conflict { .. }
+    expect lab.request(at_20_hz(5 * us)).delays == Delays { first: 140, second: 150 }
+
+    // This reading is bad, so B goes by the delays that it has.
+    lab.bench.delays.first = 1_640
+    _ = lab.bench.run_cycles(1)
+    expect lab.request(at_20_hz(5 * us), :b).delays == Delays { first: 140, second }
+    expect lab.bench.faults == []
+  }
 }
 
 // The same calls go to a second card, whose drivers are replaced as soon as they're taken over.

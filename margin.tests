@@ -83,6 +83,24 @@ test "jitter doesn't get a request refused that a preview accepts" {
   }
 }
 
+test "a short plan plays until drift moves an edge, and a tolerance doesn't keep it longer" {
+  var lab = Lab.new(readme_rig())
+  lab.bench.delays = Delays { first: 441, second: 441 }
+  _ = lab.record(at_20_hz(800), 1)
+  expect lab.watch(1) == [:stopped]
+  _ = lab.request(at_20_hz(800, tolerance: 40))
+  var cycles = lab.bench.run_cycles(1)
+  expect lab.poll() == :steady
+
+  lab.bench.delays = Delays { first: 450, second: 450 }
+  cycles.append(lab.bench.run_cycles(1))
+  expect lab.poll() is :corrected(_)
+  cycles.append(lab.bench.run_cycles(2))
+  expect cycles.map(cycle => cycle.exposures[0].closed - cycle.flashes[0].time)
+    == [199, 190, 190, 200]
+  expect cycles.all(cycle => cycle.spacing() == 800) and lab.bench.faults == []
+}
+
 test "a request that a preview refuses needs the full margin" {
   var lab = Lab.new(readme_rig())
   lab.bench.delays = Delays { first: 141, second: 140 }

@@ -3,10 +3,10 @@
 import random
 import ./bench { Cycle }
 import ./calls { random_call }
-import ./card { Reading }
+import ./card { Reading, tick_nanos }
 import ./cycles { edges }
 import ./lab { Lab, Who, entries }
-import ./rig { Delays, Flash, Rig, us }
+import ./rig { Delays, Flash, Rig, ms, us }
 import ./samples { at_20_hz, lab_rig, readme_rig, small_request, small_rig }
 import ./sequencer { Conflict, Poll, SensorFault }
 
@@ -173,6 +173,20 @@ test "a restart after a poll has said stopped plans for the latest believable re
   expect lab.record(at_20_hz(1 * us), 3).delays == Delays { first: 600, second: 140 }
 }
 
+test "a restart plans for the latest reading, however old it is" {
+  var lab = Lab.new(readme_rig())
+  lab.bench.delays.first = 700
+  _ = lab.record(at_20_hz(1 * us), 1)
+  expect lab.watch(1) == [:stopped]
+  expect lab.take_pairs() == entries(1, [:out_of_frame(440)])
+
+  lab.bench.delays.first = 140
+  lab.bench.run_ticks(3_600_000 * ms / tick_nanos)
+  expect lab.record(at_20_hz(1 * us), 3).delays == Delays { first: 700, second: 140 }
+  expect lab.watch(3) is [:corrected(_), :still_firing, :stopped]
+  expect lab.take_pairs() == entries(2, [:good(1_560), :good(1_560), :good(1_000)])
+}
+
 const stray: Poll = :sensor_fault(:out_of_range(:first, 1_640))
 
 test "once a poll has said stopped, a new run doesn't report the last run's fault" {
@@ -202,6 +216,33 @@ test "until a poll has said stopped, a new run still reports the last run's faul
   _ = lab.record(at_20_hz(1 * us), 3)
   expect lab.poll() == stray
   expect lab.take_pairs() == entries(1, [:sensor_fault(:out_of_range(:first, 1_640))])
+}
+
+test "a driver that has said stopped doesn't report an older fault when it takes a running card" {
+  var lab = Lab.new(readme_rig())
+  lab.bench.delays.first = 1_640
+  _ = lab.record(at_20_hz(1 * us), 1)
+  _ = lab.bench.run_cycles(1)
+  has_polled = each(true, false)
+  if has_polled { expect lab.poll(:b) == :stopped }
+  lab.bench.delays.first = 140
+  _ = lab.request(at_20_hz(1 * us))
+  _ = lab.request(at_20_hz(1 * us), :b)
+  expect lab.poll(:b) == if has_polled { Poll.swap_pending } else { stray }
+  expect lab.bench.faults == []
+}
+
+test "only the driver whose request is playing reports a fault, and only until it's taken over" {
+  var lab = Lab.new(readme_rig())
+  _ = lab.request(at_20_hz(5 * us))
+  _ = lab.bench.run_cycles(1)
+  lab.bench.delays.first = 1_640
+  _ = lab.bench.run_cycles(1)
+  expect lab.poll(:b) == :still_firing and lab.poll() == stray
+  lab.stop(:b)
+  _ = lab.bench.run_cycles(1)
+  expect lab.poll(:b) == :stopped and lab.poll() == :stopped
+  expect lab.bench.faults == []
 }
 
 test "a poll reports a bad reading unless it's from before its driver said stopped" (seed: u32) {

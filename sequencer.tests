@@ -62,6 +62,32 @@ test "the longest period and the longest recovery fit the card" {
   expect lab.bench.faults == []
 }
 
+// Returns the time since `start`, and moves that on to now.
+fn lap(lab: Lab, edit start: Int) -> Int { lab.bench.now() - replace(edit start, lab.bench.now()) }
+
+// Each call to the card takes 1 us here, so the bench's clock counts them.
+test "each of a driver's calls makes a set number of calls to the card" {
+  var lab = Lab.new(readme_rig())
+  lab.bench.bus_ticks = 100
+  _ = lab.request(at_20_hz(5 * us))
+  expect lab.bench.now() == 16 * us
+  expect lab.spacings(1) == [5_000]
+
+  var start = lab.bench.now()
+  expect lab.poll() == :steady and lap(lab, edit start) == 2 * us
+  expect lab.request(at_20_hz(500)) fails Conflict { .. }
+  expect lap(lab, edit start) == 2 * us
+  _ = lab.request(at_20_hz(6 * us))
+  expect lap(lab, edit start) == 16 * us
+  lab.stop()
+  expect lap(lab, edit start) == 1 * us
+  expect lab.spacings(1) == [5_000]
+
+  start = lab.bench.now()
+  expect lab.poll() == :stopped and lap(lab, edit start) == 2 * us
+  expect lab.poll() == :stopped and lap(lab, edit start) == 1 * us
+}
+
 test "whenever the card swaps, it pauses no longer than some device needs" (seed: u32) {
   var rng = random.new(seed)
   for _ in 0..10 {
