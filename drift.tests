@@ -141,14 +141,15 @@ test "corrections race with swaps safely, and settle on the wanted spacing" (see
     _ = lab.spacings(3)
     request = lab.driver().wanted else continue
     is_refused = lab.poll() is :cannot_correct(_)
-    expect is_refused == (planner.correction(rig, lab.bench.delays, request) fails Conflict { .. })
+    expect is_refused
+      == (planner.plan_at_most_a_tick_short(rig, lab.bench.delays, request) fails Conflict { .. })
     if is_refused { continue }
 
     _ = lab.spacings(1)
     expect (lab.spacings(1)[0] - request.spacing).abs() <= 5
 
     // Every edge is where it would be if the lasers had always had these delays.
-    settled = loaded(request, planner.correction(rig, lab.bench.delays, request))
+    settled = loaded(request, planner.plan_at_most_a_tick_short(rig, lab.bench.delays, request))
     expect settled.was_played_in(lab.bench.run_cycles(1)[0])
   }
 }

@@ -61,7 +61,8 @@ test "after any believable drift, the flashes keep the margin or all but a tick 
     after = lab.bench.run_cycles(2)[1]
     expect lab.bench.faults == []
 
-    has_full_plan = not (planner.plan(rig, lab.bench.delays, request) fails Conflict { .. })
+    has_full_plan =
+      not (planner.plan_with_full_margin(rig, lab.bench.delays, request) fails Conflict { .. })
     if answer is :cannot_correct(_) {
       expect not has_full_plan and after.words == before.words
     } else {
@@ -141,15 +142,20 @@ test "drift only gets a previewed request refused if it would defeat a correctio
     _ = lab.bench.run_cycles(1)
     can_play_short = is_previewed and lab.poll() is not :cannot_correct(_)
 
-    has_full_plan = not (planner.plan(rig, lab.bench.delays, request) fails Conflict { .. })
+    has_full_plan =
+      not (planner.plan_with_full_margin(rig, lab.bench.delays, request) fails Conflict { .. })
     plan = lab.request(request) catch refusal {
       expect not can_play_short
-      expect planner.plan(rig, lab.bench.delays, request) fails Conflict(same) and same == refusal
+      expect planner.plan_with_full_margin(rig, lab.bench.delays, request) fails Conflict(same)
+        and same == refusal
       continue
     }
 
     expect has_full_plan or can_play_short
-    if has_full_plan { expect plan == planner.plan(rig, lab.bench.delays, request) }
+    if has_full_plan {
+      expect plan == planner.plan_with_full_margin(rig, lab.bench.delays, request)
+    }
+
     cycle = lab.bench.run_cycles(2)[1]
     expect loaded(request, plan).was_played_in(cycle) and lab.bench.faults == []
     expect least_margin(cycle) >= max(rig.margin - (if has_full_plan { 0 } else { 10 }), 1)

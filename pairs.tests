@@ -3,7 +3,10 @@ import ./samples { at_20_hz, readme_rig }
 
 // The frames change 300 ns after the first flash is due, and 300 ns before the second is.
 fn judged(first: Size?, second: Size?, rig: Rig = readme_rig()) -> PairResult {
-  judge(rig, planner.plan(rig, rig.nominal_delays(), at_20_hz(1 * us)), Reading { first, second })
+  judge(rig, planner.plan_with_full_margin(rig, rig.nominal_delays(), at_20_hz(1 * us)), Reading {
+    first,
+    second,
+  })
 }
 
 fn drifting_rig() -> Rig {

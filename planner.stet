@@ -137,7 +137,9 @@ fn Problem.new(rig: Rig, delays: Delays, request: Request) -> Problem {
 }
 
 // A spacing of under half a tick can round to below zero, which would make no sense in a refusal.
-fn Problem.as_quoted(self) -> Problem { Problem { ..self, spacing: max(@spacing, 0) } }
+fn Problem.without_negative_spacing(self) -> Problem {
+  Problem { ..self, spacing: max(@spacing, 0) }
+}
 
 // A pulse or an interframe time of zero would make no edge, and a margin of zero would let a flash
 // be on the very end of its exposure. So those are at least 1 ns.
@@ -201,7 +203,9 @@ fn Problem.solve(self) -> [Int; event_count] fails Conflict {
     every times: [Int; event_count] { not @keeps_all(times) }
   }
 
-  claim if fails Conflict(conflict) { @as_quoted().is_quoted_in(conflict) and is_binding(conflict) }
+  claim if fails Conflict(conflict) {
+    @without_negative_spacing().is_quoted_in(conflict) and is_binding(conflict)
+  }
 
   var bounds = [Bound { from: 0, to: 0, gap: 0 }; rule_count]
   for at, rule in rules { bounds[at] = @bound(rule) }
@@ -220,9 +224,9 @@ fn Problem.conflict(self, bounds: [Bound], broken: [Size]) -> Conflict {
   proved require @has_bounds(bounds) and solver.is_contradiction(bounds, broken)
   proved require broken.size <= event_count and @is_rounded()
   claim never panics
-  claim @as_quoted().is_quoted_in(result) and is_binding(result)
+  claim @without_negative_spacing().is_quoted_in(result) and is_binding(result)
 
-  quoted = @as_quoted()
+  quoted = @without_negative_spacing()
   var conflict = quoted.add_up(broken)
   proof quoted.shortfall_is_overrun(conflict)
   proof quoted.amounts_are_small(conflict.needs)
@@ -385,21 +389,22 @@ spec fn with_a_tick_less_margin(rig: Rig) -> Rig {
   Rig { ..rig, margin: if rig.margin < tick_nanos { 0 } else { rig.margin - tick_nanos } }
 }
 
-// All that's asked of a correction. It's at most a tick short of the margin, and only if every plan
-// would be short.
-pub spec fn Plan.corrects(self, rig: Rig, delays: Delays, request: Request) -> Bool {
+// All that's asked of a plan that's loaded, for a request or a correction. It's at most a tick
+// short of the margin, and only if every plan would be short.
+pub spec fn Plan.fulfills_within_a_tick(self, rig: Rig, delays: Delays, request: Request) -> Bool {
   @fulfills(with_a_tick_less_margin(rig), delays, request)
     and (@fulfills(rig, delays, request) or is_impossible(rig, delays, request))
 }
 
-pub spec fn is_beyond_correction(rig: Rig, delays: Delays, request: Request) -> Bool {
+pub spec fn is_impossible_a_tick_short(rig: Rig, delays: Delays, request: Request) -> Bool {
   is_impossible(with_a_tick_less_margin(rig), delays, request)
 }
 
-// A request that can't keep the full margin is refused if a preview of it would be, or a
-// correction.
-pub spec fn rules_out(rig: Rig, delays: Delays, request: Request) -> Bool {
-  is_impossible(rig, rig.nominal_delays(), request) or is_beyond_correction(rig, delays, request)
+// A request that can't keep the full margin may only be refused if its preview would be, or if a
+// tick less wouldn't help.
+pub spec fn may_refuse_request(rig: Rig, delays: Delays, request: Request) -> Bool {
+  is_impossible(rig, rig.nominal_delays(), request)
+    or is_impossible_a_tick_short(rig, delays, request)
 }
 
 // With these delays, the plan's spacing is off by no more than this, either way.
@@ -424,9 +429,9 @@ pub spec fn Plan.is_good_enough(self, rig: Rig, delays: Delays, request: Request
     and @keeps_margin(rig, delays, rig.margin)
 }
 
-// What a limit comes to in nanoseconds, going by what the researcher gave. It's written apart from
+// What a limit comes to in nanoseconds, going by the rig and the request. It's written apart from
 // `Problem.nanos`, which it checks.
-spec fn given(limit: Limit, rig: Rig, delays: Delays, request: Request) -> Int {
+spec fn limit_nanos(limit: Limit, rig: Rig, delays: Delays, request: Request) -> Int {
   match limit {
     :spacing => request.spacing
       + tick_nanos / 2
@@ -465,9 +470,9 @@ spec fn given(limit: Limit, rig: Rig, delays: Delays, request: Request) -> Int {
 // The most that a refusal can blame on rounding, which is 81 ns.
 const max_rounding = event_count * (tick_nanos - 1)
 
-// A spacing that rounds to below zero is quoted as zero.
-spec fn as_stated(limit: Limit, rig: Rig, delays: Delays, request: Request) -> Int {
-  nanos = given(limit, rig, delays, request)
+// What a refusal says that it comes to. That only differs for a spacing that rounds to below zero.
+spec fn quoted_nanos(limit: Limit, rig: Rig, delays: Delays, request: Request) -> Int {
+  nanos = limit_nanos(limit, rig, delays, request)
   if limit == :spacing { max(nanos, 0) } else { nanos }
 }
 
@@ -479,11 +484,11 @@ spec fn quotes(conflict: Conflict, rig: Rig, delays: Delays, request: Request) -
       if amount.limit == :rounding {
         0 < amount.nanos <= max_rounding
       } else {
-        amount.nanos == as_stated(amount.limit, rig, delays, request)
+        amount.nanos == quoted_nanos(amount.limit, rig, delays, request)
       }
     })
     and every amount in conflict.allows {
-      amount.limit != :rounding and amount.nanos == as_stated(amount.limit, rig, delays, request)
+      amount.limit != :rounding and amount.nanos == quoted_nanos(amount.limit, rig, delays, request)
     }
 }
 
@@ -495,8 +500,8 @@ spec fn has_no_negative(conflict: Conflict) -> Bool {
 
 // The limits in `needs` fit in those in `allows`, with these numbers in place of the quoted ones.
 spec fn fits(conflict: Conflict, rig: Rig, delays: Delays, request: Request) -> Bool {
-  conflict.needs.sum(amount => given(amount.limit, rig, delays, request))
-    <= conflict.allows.sum(amount => given(amount.limit, rig, delays, request))
+  conflict.needs.sum(amount => limit_nanos(amount.limit, rig, delays, request))
+    <= conflict.allows.sum(amount => limit_nanos(amount.limit, rig, delays, request))
 }
 
 // The limits that it names really do conflict: on any rig at all, no plan works unless they fit.
@@ -514,8 +519,8 @@ pub spec fn explains(conflict: Conflict, rig: Rig, delays: Delays, request: Requ
     and is_binding(conflict)
 }
 
-// Plans one cycle, for lasers whose shutters have these delays.
-pub fn plan(rig: Rig, delays: Delays, request: Request) -> Plan fails Conflict {
+// Plans one cycle, for lasers whose shutters have these delays. A preview uses this.
+pub fn plan_with_full_margin(rig: Rig, delays: Delays, request: Request) -> Plan fails Conflict {
   claim never panics
   claim terminates
   claim if succeeds { result.fulfills(rig, delays, request) }
@@ -545,72 +550,78 @@ pub fn plan(rig: Rig, delays: Delays, request: Request) -> Plan fails Conflict {
   }
 }
 
-// Plans for a request that's already running, whose lasers have drifted. The alternative is to
-// leave the old table playing, so this gives up a tick of margin if it has to. A refusal is the one
-// for the full margin, so that it quotes the rig as it was given.
-pub fn correction(rig: Rig, delays: Delays, request: Request) -> Plan fails Conflict {
+// Gives up a tick of the margin if it has to. A correction uses this, since the alternative is to
+// leave the old table playing. A refusal is the one for the full margin, so that it quotes the rig
+// as it was given.
+pub fn plan_at_most_a_tick_short(rig: Rig, delays: Delays, request: Request) -> Plan
+    fails Conflict {
   claim never panics
   claim terminates
-  claim if succeeds { result.corrects(rig, delays, request) }
-  claim if fails { is_beyond_correction(rig, delays, request) }
+  claim if succeeds { result.fulfills_within_a_tick(rig, delays, request) }
+  claim if fails { is_impossible_a_tick_short(rig, delays, request) }
   claim if fails Conflict(conflict) { explains(conflict, rig, delays, request) }
 
-  plan(rig, delays, request) catch conflict {
-    short_plan(rig, delays, request) catch _ { fail conflict }
+  plan_with_full_margin(rig, delays, request) catch conflict {
+    plan_a_tick_short(rig, delays, request) catch _ { fail conflict }
   }
 }
 
-// Plans for a new request. If the rig's own delays allow it, it's planned as a correction would be,
-// so that a nanosecond of jitter can't get it refused. Otherwise it needs the full margin.
-pub fn first_plan(rig: Rig, delays: Delays, request: Request) -> Plan fails Conflict {
+// Only gives up a tick of the margin if a preview would accept the request. Every request uses
+// this, so that a nanosecond of jitter can't get one refused that the rig's own delays allow.
+pub fn plan_short_only_if_previewed(rig: Rig, delays: Delays, request: Request) -> Plan
+    fails Conflict {
   claim never panics
   claim terminates
-  claim if succeeds { result.corrects(rig, delays, request) }
+  claim if succeeds { result.fulfills_within_a_tick(rig, delays, request) }
   claim if succeeds {
-    correction(rig, delays, request) returns same and same == result
+    plan_at_most_a_tick_short(rig, delays, request) returns same and same == result
   }
 
-  claim if plan(rig, delays, request) returns full { succeeds and result == full }
+  claim if plan_with_full_margin(rig, delays, request) returns full { succeeds and result == full }
   claim if succeeds and is_impossible(rig, rig.nominal_delays(), request) {
     result.fulfills(rig, delays, request)
   }
 
-  claim if fails { rules_out(rig, delays, request) }
+  claim if fails { may_refuse_request(rig, delays, request) }
   claim if fails Conflict(conflict) { explains(conflict, rig, delays, request) }
 
-  plan(rig, delays, request) catch conflict {
+  plan_with_full_margin(rig, delays, request) catch conflict {
+    // With the rig's own delays, it's the preview that has just failed, so don't plan it twice.
     if delays == rig.nominal_delays() { fail conflict }
-    _ = plan(rig, rig.nominal_delays(), request) catch _ { fail conflict }
-    short_plan(rig, delays, request) catch _ { fail conflict }
+    _ = plan_with_full_margin(rig, rig.nominal_delays(), request) catch _ { fail conflict }
+    plan_a_tick_short(rig, delays, request) catch _ { fail conflict }
   }
 }
 
-fn short_plan(rig: Rig, delays: Delays, request: Request) -> Plan fails Conflict {
-  plan(Rig { ..rig, margin: max(rig.margin - tick_nanos, 0) }, delays, request)
+fn plan_a_tick_short(rig: Rig, delays: Delays, request: Request) -> Plan fails Conflict {
+  plan_with_full_margin(Rig { ..rig, margin: max(rig.margin - tick_nanos, 0) }, delays, request)
 }
 
 // A tolerance changes no plan and no refusal.
 pub proof fn tolerance_is_ignored(rig: Rig, delays: Delays, request: Request) {
   spec strict = Request { ..request, tolerance: 0 }
 
-  claim if plan(rig, delays, strict) returns planned { plan(rig, delays, request) returns planned }
-  claim if plan(rig, delays, strict) fails Conflict(refusal) {
-    plan(rig, delays, request) fails Conflict(same) and same == refusal
+  claim if plan_with_full_margin(rig, delays, strict) returns planned {
+    plan_with_full_margin(rig, delays, request) returns planned
   }
 
-  claim if correction(rig, delays, strict) returns planned {
-    correction(rig, delays, request) returns planned
+  claim if plan_with_full_margin(rig, delays, strict) fails Conflict(refusal) {
+    plan_with_full_margin(rig, delays, request) fails Conflict(same) and same == refusal
   }
 
-  claim if correction(rig, delays, strict) fails Conflict(refusal) {
-    correction(rig, delays, request) fails Conflict(same) and same == refusal
+  claim if plan_at_most_a_tick_short(rig, delays, strict) returns planned {
+    plan_at_most_a_tick_short(rig, delays, request) returns planned
   }
 
-  claim if first_plan(rig, delays, strict) returns planned {
-    first_plan(rig, delays, request) returns planned
+  claim if plan_at_most_a_tick_short(rig, delays, strict) fails Conflict(refusal) {
+    plan_at_most_a_tick_short(rig, delays, request) fails Conflict(same) and same == refusal
   }
 
-  claim if first_plan(rig, delays, strict) fails Conflict(refusal) {
-    first_plan(rig, delays, request) fails Conflict(same) and same == refusal
+  claim if plan_short_only_if_previewed(rig, delays, strict) returns planned {
+    plan_short_only_if_previewed(rig, delays, request) returns planned
+  }
+
+  claim if plan_short_only_if_previewed(rig, delays, strict) fails Conflict(refusal) {
+    plan_short_only_if_previewed(rig, delays, request) fails Conflict(same) and same == refusal
   }
 }

@@ -2,7 +2,9 @@ import random { Rng }
 import ./rig { Camera, Device, ms, us }
 import ./samples { at_20_hz, lab_rig, readme_rig, small_request, small_rig }
 
-fn nominal_plan(rig: Rig, request: Request) -> Plan { plan(rig, rig.nominal_delays(), request) }
+fn nominal_plan(rig: Rig, request: Request) -> Plan {
+  plan_with_full_margin(rig, rig.nominal_delays(), request)
+}
 
 fn refusal(rig: Rig, request: Request) -> Conflict? {
   _ = nominal_plan(rig, request) catch conflict { return conflict }

@@ -33,7 +33,7 @@ pub fn preview(rig: Rig, request: Request) -> Plan fails Conflict {
   claim if succeeds { result.fulfills(rig, delays, request) }
   claim if fails Conflict(refusal) { planner.explains(refusal, rig, delays, request) }
 
-  planner.plan(rig, rig.nominal_delays(), request)
+  planner.plan_with_full_margin(rig, rig.nominal_delays(), request)
 }
 
 // A card may have several drivers. One takes it over by a stop or an accepted request, and the
@@ -97,8 +97,8 @@ pub unique type Driver {
   // The last plan that was loaded is the one for the request in force, with the delays of its time.
   claim if @wanted is some(request) {
     (@loader.armed else @loader.played) is some(plan)
-      and plan.corrects(@rig, plan.delays, request)
-      and planner.correction(@rig, plan.delays, request) returns plan
+      and plan.fulfills_within_a_tick(@rig, plan.delays, request)
+      and planner.plan_at_most_a_tick_short(@rig, plan.delays, request) returns plan
   }
 
 // The card has said that its turn isn't the one that this driver left it with.
@@ -196,12 +196,15 @@ fn Driver.start(edit self, request: Request, count: PairCount?) -> Plan fails Co
   }
 
   claim if fails Conflict(refusal) { planner.explains(refusal, @rig, @delays, request) }
-  claim if fails { planner.rules_out(@rig, @delays, request) }
+  claim if fails { planner.may_refuse_request(@rig, @delays, request) }
   claim if succeeds {
     Loader.load(rig: @rig, plan: result) returned _ and @wanted == request
   }
 
-  claim if succeeds { result == planner.first_plan(@rig, @delays, request) }
+  claim if succeeds {
+    result == planner.plan_short_only_if_previewed(@rig, @delays, request)
+  }
+
   claim Card.read_sensor.calls.size == 1 and Loader.load.calls.size <= 1
   claim never uses Card except [Loader.load, Card.read_sensor, Card.status, Card.clear_sensor]
 
@@ -222,7 +225,7 @@ fn Driver.start(edit self, request: Request, count: PairCount?) -> Plan fails Co
   is_leftover = not @has_started and status.is_idle
   if is_leftover { @delays = @rig.nominal_delays() }
 
-  plan = planner.first_plan(@rig, @delays, request)
+  plan = planner.plan_short_only_if_previewed(@rig, @delays, request)
   if is_leftover { Card.clear_sensor() }
   length: Length = if count is some(n) { :cycles(n) } else { :endless }
   turn = status.turn + 1
@@ -317,9 +320,9 @@ pub fn Driver.poll(edit self) -> Poll uses card.Card {
       :steady => @loader.armed is none
         and @loader.played is some(running)
         and (running.is_good_enough(@rig, @delays, request)
-          or (planner.correction(@rig, @delays, request) returns fresh
+          or (planner.plan_at_most_a_tick_short(@rig, @delays, request) returns fresh
             and running.has_edges_of(fresh)))
-      :corrected(plan) => plan == planner.correction(@rig, @delays, request)
+      :corrected(plan) => plan == planner.plan_at_most_a_tick_short(@rig, @delays, request)
         and @loader.played is some(running)
         and not running.has_edges_of(plan)
       :cannot_correct(refusal) => planner.explains(refusal, @rig, @delays, request)
@@ -343,8 +346,8 @@ pub fn Driver.poll(edit self) -> Poll uses card.Card {
   // The harms: a frame that's lost for want of a tick, and margin that's given up needlessly.
   claim if @wanted is some(request) {
     match result {
-      :corrected(plan) => plan.corrects(@rig, @delays, request)
-      :cannot_correct(_) => planner.is_beyond_correction(@rig, @delays, request)
+      :corrected(plan) => plan.fulfills_within_a_tick(@rig, @delays, request)
+      :cannot_correct(_) => planner.is_impossible_a_tick_short(@rig, @delays, request)
       else => true
     }
   }
@@ -389,7 +392,7 @@ pub fn Driver.poll(edit self) -> Poll uses card.Card {
   if @delays == running.delays { return :steady }
   if is_tolerated(@rig, Plan { ..running, delays: @delays }, request) { return :steady }
 
-  plan = planner.correction(@rig, @delays, request) catch refusal {
+  plan = planner.plan_at_most_a_tick_short(@rig, @delays, request) catch refusal {
     return :cannot_correct(refusal)
   }
 

@@ -192,7 +192,7 @@ test "a poll is steady if the bench sees a good enough cycle, or else plans afre
         continue
       }
 
-      fresh = planner.correction(rig, lab.bench.delays, request) catch refusal {
+      fresh = planner.plan_at_most_a_tick_short(rig, lab.bench.delays, request) catch refusal {
         expect answer == :cannot_correct(refusal)
         continue
       }

@@ -24,9 +24,9 @@ proof fn rules_ask_no_more(plan: Plan, rig: Rig, delays: Delays, request: Reques
   }
 }
 
-proof fn limits_are_as_given(rig: Rig, delays: Delays, request: Request) {
+proof fn problem_has_limit_nanos(rig: Rig, delays: Delays, request: Request) {
   claim every limit: Limit {
-    Problem.new(rig, delays, request).nanos(limit) == given(limit, rig, delays, request)
+    Problem.new(rig, delays, request).nanos(limit) == limit_nanos(limit, rig, delays, request)
   }
 }
 
@@ -91,7 +91,8 @@ proof fn Problem.shortfall_is_overrun(self, conflict: Conflict) {
 
 // Rounding adds less than a tick for each rule.
 proof fn Problem.gaps_round_up(self, bounds: [Bound], broken: [Size]) {
-  spec rounding = solver.total_gap(bounds, broken) * tick_nanos - @as_quoted().total_excess(broken)
+  spec rounding =
+    solver.total_gap(bounds, broken) * tick_nanos - @without_negative_spacing().total_excess(broken)
 
   require @is_rounded(), @has_bounds(bounds), every at in broken { at < rule_count }
 
@@ -106,7 +107,9 @@ proof fn Problem.gaps_round_up(self, bounds: [Bound], broken: [Size]) {
 // The only rules that name the spacing have no rounding of their own.
 proof fn Problem.gap_rounds_up(self, bound: Bound, at: Size) {
   require @is_rounded(), at < rule_count, @is_bound(bound, rules[at])
-  claim -tick_nanos < bound.gap * tick_nanos - @as_quoted().excess(rules[at]) < tick_nanos
+  claim -tick_nanos
+    < bound.gap * tick_nanos - @without_negative_spacing().excess(rules[at])
+    < tick_nanos
 }
 
 // Every problem's rules join the same events, so a chain of this one's is a chain of the other's.
@@ -138,7 +141,7 @@ proof fn Problem.loop_is_binding(self, bounds: [Bound], broken: [Size], conflict
     other = Problem.new(rig, delays, request)
     rules_ask_no_more(candidate, rig, delays, request)
     @chain_fits(bounds, broken, other, event_times(candidate))
-    limits_are_as_given(rig, delays, request)
+    problem_has_limit_nanos(rig, delays, request)
     prove other.overrun(conflict) <= 0
   }
 }
