@@ -1,7 +1,7 @@
 // Merges a plan's edges into the rows that the card plays.
 
 import ./card { Line, Outputs, Row, RowCount, bank_rows, max_wait }
-import ./planner { Plan, Pulse, Shot }
+import ./plans { Plan, Pulse, Shot }
 
 // The rows past `size` are filler.
 pub data EventTable { slots: [Row; bank_rows], size: RowCount }

@@ -1,5 +1,5 @@
 import ./card { Line }
-import ./planner { Shot, max_period_ticks }
+import ./plans { Shot, max_period_ticks }
 import ./rig { Delays }
 
 type Start = Int where 0 <= it <= 8

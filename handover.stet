@@ -2,7 +2,7 @@
 // cycles, and the next plan may trigger a device earlier in its cycle.
 
 import ./card { tick_nanos }
-import ./planner { Plan }
+import ./plans { Plan }
 import ./rig { Rig }
 
 // The last tick at which each device was used, counted from the end of a cycle.

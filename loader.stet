@@ -6,7 +6,7 @@ must only panic explicitly
 import ./card { Card, Length, Status }
 import ./event_table { EventTable }
 import ./handover
-import ./planner { Plan }
+import ./plans { Plan }
 import ./rig { Rig }
 
 pub type Loader {

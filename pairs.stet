@@ -2,7 +2,7 @@
 
 import ./card { Reading, Sample, Status, tick_nanos }
 import ./loader { Swap }
-import ./planner { Plan }
+import ./plans { Plan }
 import ./rig { Rig }
 import ./sensor { SensorFault }
 
@@ -33,8 +33,8 @@ pub spec fn is_result_of(judged: PairResult, rig: Rig, plan: Plan, reading: Read
 
   first = plan.first.shutter.rise * tick_nanos + (reading.first else 0)
   second = plan.second.shutter.rise * tick_nanos + (reading.second else 0)
-  if planner.opens(rig, plan.first) + 1 <= first <= planner.closes(rig, plan.first) - 1
-      and planner.opens(rig, plan.second) + 1 <= second <= planner.closes(rig, plan.second) - 1 {
+  if plans.opens(rig, plan.first) + 1 <= first <= plans.closes(rig, plan.first) - 1
+      and plans.opens(rig, plan.second) + 1 <= second <= plans.closes(rig, plan.second) - 1 {
     judged is :good(spacing) and spacing == second - first
   } else {
     judged is :out_of_frame(spacing) and spacing == second - first
@@ -47,7 +47,7 @@ fn judge(rig: Rig, plan: Plan, reading: Reading) -> PairResult {
 
   delays = sensor.delays_from(reading, rig) catch fault { return :sensor_fault(fault) }
   measured = Plan { ..plan, delays }
-  if planner.is_framed(rig, measured, margin: 1) {
+  if plans.is_framed(rig, measured, margin: 1) {
     :good(measured.spacing())
   } else {
     :out_of_frame(measured.spacing())

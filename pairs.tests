@@ -1,3 +1,4 @@
+import ./planner
 import ./rig { us }
 import ./samples { at_20_hz, readme_rig }
 

@@ -1,5 +1,5 @@
 import random { Rng }
-import ./rig { Camera, Device, ms, us }
+import ./rig { Camera, Device, Laser, Range, ms, us }
 import ./samples { at_20_hz, lab_rig, readme_rig, small_request, small_rig }
 
 fn nominal_plan(rig: Rig, request: Request) -> Plan {

@@ -8,13 +8,14 @@ import ./conflict
 import ./loader { Loader }
 import ./pairs { PairLog, Run }
 import ./planner
+import ./plans
 import ./rig { Delays, Request, Rig }
 import ./sensor
 
-pub type Plan = planner.Plan
-pub type Shot = planner.Shot
-pub type Pulse = planner.Pulse
-pub type Tick = planner.Tick
+pub type Plan = plans.Plan
+pub type Shot = plans.Shot
+pub type Pulse = plans.Pulse
+pub type Tick = plans.Tick
 pub type Conflict = conflict.Conflict
 pub type Amount = conflict.Amount
 pub type Limit = conflict.Limit
@@ -347,7 +348,7 @@ pub fn Driver.poll(edit self) -> Poll uses card.Card {
   claim if @wanted is some(request) {
     match result {
       :corrected(plan) => plan.fulfills_within_a_tick(@rig, @delays, request)
-      :cannot_correct(_) => planner.is_impossible_a_tick_short(@rig, @delays, request)
+      :cannot_correct(_) => plans.is_impossible_a_tick_short(@rig, @delays, request)
       else => true
     }
   }
@@ -411,7 +412,7 @@ pub fn Driver.poll(edit self) -> Poll uses card.Card {
 fn is_tolerated(rig: Rig, measured: Plan, request: Request) -> Bool {
   request.tolerance > 0
     and (measured.spacing() - request.spacing).abs() <= request.tolerance
-    and planner.is_framed(rig, measured, margin: max(rig.margin, 1))
+    and plans.is_framed(rig, measured, margin: max(rig.margin, 1))
 }
 
 // Takes the delays from the sensor, unless it's at fault.

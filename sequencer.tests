@@ -53,7 +53,7 @@ test "a swap pauses only for a device that would be triggered too soon" {
 }
 
 test "the longest period and the longest recovery fit the card" {
-  longest = planner.max_period_ticks * tick_nanos
+  longest = plans.max_period_ticks * tick_nanos
   var rig = lab_rig()
   rig.first_laser.lamp.recovery = longest
   var lab = Lab.new(rig)
