@@ -1,4 +1,5 @@
-// Loads plans into the card's spare bank, and keeps track of which one the card last played.
+// Loads plans into the card's spare bank. It keeps track of which one the card last played, and of
+// whether another driver has had a turn at the card.
 
 // A guard that failed here would leave the card disarmed, so each has to be proved.
 must only panic explicitly
@@ -16,6 +17,9 @@ pub type Loader {
   // The last plan that we've seen the card swap to. It's kept after a stop, since the devices may
   // still be recovering from it.
   pub readonly played: Plan? = none,
+
+  // The turn that this driver began with its last load or stop, or none if it has made neither.
+  pub readonly turn: Int? = none,
 }
   claim if @armed is some(plan) { plan.is_whole() }
   claim if @played is some(plan) { plan.is_whole() }
@@ -34,10 +38,15 @@ pub spec fn Loader.last_played(self, status: Status) -> Plan? {
   if status.is_armed { @played } else { @armed else @played }
 }
 
+// Whether another driver has loaded or stopped the card since this one did.
+pub fn Loader.is_taken_over(self, status: Status) -> Bool {
+  @turn is some(own) and own != status.turn
+}
+
 // Has the card swap to this plan when the running cycle ends, in place of any that's waiting.
-// `turn` is the one that the load will begin, unless another driver stops the card first. If one
-// stops it then or during the load, the card ignores the table.
-pub fn Loader.load(edit self, rig: Rig, plan: Plan, length: Length, turn: Int) -> Swap {
+// `seen` is the status that the caller went by in choosing the plan. If another driver has stopped
+// the card since then, or does during the load, the card ignores the table.
+pub fn Loader.load(edit self, rig: Rig, plan: Plan, length: Length, seen: Status) -> Swap {
   spec rows = EventTable.of(plan).rows()
 
   proved require plan.is_whole() and plan.suits_devices(rig)
@@ -56,7 +65,8 @@ pub fn Loader.load(edit self, rig: Rig, plan: Plan, length: Length, turn: Int) -
     count == rows.size and count == Card.write_row.calls.size
   }
 
-  claim before Card.arm(_, _, given, in_turn) { given == length and in_turn == turn }
+  claim before Card.arm(_, _, given, in_turn) { given == length and in_turn == seen.turn + 1 }
+  claim @turn == seen.turn + 1
   claim Card.arm.calls.size == 1 and last Card.arm returned cycle and result.first_cycle == cycle
   claim last Card.disarm returned status and result.cancels_previous == status.is_armed
   claim result.is_too_late == (length is :until(last) and last < result.first_cycle)
@@ -69,7 +79,10 @@ pub fn Loader.load(edit self, rig: Rig, plan: Plan, length: Length, turn: Int) -
   }
 
   merged = EventTable.of(plan)
-  before = @disarm()
+
+  // A card that's disarmed can't swap to a bank that's half written.
+  before = Card.disarm()
+  turn = @begin_turn(before, seen)
   for index, row in merged.rows() { Card.write_row(before.active.other(), index, row.word()) }
   first_cycle = Card.arm(merged.size, u32(handover.lead_in(rig, @played, plan)), length, turn)
 
@@ -79,13 +92,8 @@ pub fn Loader.load(edit self, rig: Rig, plan: Plan, length: Length, turn: Int) -
   Swap { first_cycle, cancels_previous: before.is_armed, is_too_late }
 }
 
-// Has the card go idle when the running cycle ends, and returns its status from just before.
-pub fn Loader.stop(edit self) -> Status {
-  status = Card.stop()
-  @note(status)
-  @armed = none
-  status
-}
+// Notes a stop, given the card's status from just before it.
+pub fn Loader.note_stop(edit self, before: Status) { _ = @begin_turn(before, seen: before) }
 
 // Asks the card for its status, and notes whether it has swapped to what was last loaded.
 pub fn Loader.status(edit self) -> Status {
@@ -94,12 +102,14 @@ pub fn Loader.status(edit self) -> Status {
   status
 }
 
-// Disarms the card, so that it can't swap to a bank that's half written.
-fn Loader.disarm(edit self) -> Status {
-  status = Card.disarm()
-  @note(status)
+// A disarm and a stop each cancel a waiting swap, and begin a turn. `before` is the card's answer.
+// The turn is counted on from `seen`, so it's only the card's if nobody has had one in between.
+fn Loader.begin_turn(edit self, before: Status, seen: Status) -> Int {
+  @note(before)
   @armed = none
-  status
+  turn = seen.turn + 1
+  @turn = turn
+  turn
 }
 
 fn Loader.note(edit self, status: Status) {

@@ -158,12 +158,12 @@ fn take_over(edit model: ModelCard, takeover: Takeover) {
 
 // Another driver has taken the card, and this one has yet to find out.
 fn is_taken_over(driver: Driver, model: ModelCard) -> Bool {
-  driver.turn is some(turn) and turn != model.turn
+  driver.loader.turn is some(turn) and turn != model.turn
 }
 
 // A turn never comes round again.
 spec fn turn_is_in_step(driver: Driver, model: ModelCard) -> Bool {
-  if driver.turn is some(turn) { turn <= model.turn }
+  if driver.loader.turn is some(turn) { turn <= model.turn }
 }
 
 // A request with a count is a `record`.

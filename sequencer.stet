@@ -55,9 +55,6 @@ pub unique type Driver {
   // How many runs have been accepted.
   internal readonly run_count: Size = 0,
 
-  // The card's turn after this driver last loaded or stopped it. It's none for a new driver.
-  internal readonly turn: Int? = none,
-
   // Whether a request has been accepted since the driver was new.
   internal readonly has_started: Bool = false,
 
@@ -75,20 +72,22 @@ pub unique type Driver {
   claim if @run is not none { @wanted is not none }
   claim if @wanted is not none { @is_watching }
   claim if @is_watching { @has_started }
-  claim if @has_started { @turn is not none }
+  claim if @has_started { @loader.turn is not none }
 
   // Until it has started, it knows nothing of what the card has played or is playing.
-  claim if not @has_started { @loader == Loader.new() and @log.has_only_entries() }
+  claim if not @has_started {
+    @loader.armed is none and @loader.played is none and @log.has_only_entries()
+  }
 
   claim every method except [poll] { @stopped_after == old @stopped_after }
 
   // The delays go back to the rig's after a takeover. Otherwise they only change when the sensor is
   // read. They become the rig's if the reading is left over, or else the reading if it makes sense.
   claim every method except [notice_takeover] {
-    before = if has_found_takeover(old @turn) { @rig.nominal_delays() } else { old @delays }
+    before = if has_found_takeover(old @loader.turn) { @rig.nominal_delays() } else { old @delays }
     if Card.read_sensor never called {
       @delays == before
-    } else if has_found_leftover(old @has_started, old @turn) {
+    } else if has_found_leftover(old @has_started, old @loader.turn) {
       @delays == @rig.nominal_delays()
     } else {
       has_followed_sensor(@rig, before, @delays)
@@ -134,11 +133,10 @@ pub fn Driver.new(rig: Rig) -> Driver {
 // If another driver has had a turn, the card isn't playing what this one's record says. So this one
 // becomes a new driver, but for its log's entries, its run numbers and when it last said `stopped`.
 fn Driver.notice_takeover(edit self, status: Status) {
-  if @turn is none or @turn == status.turn { return }
+  if not @loader.is_taken_over(status) { return }
   @delays = @rig.nominal_delays()
   @wanted = none
   @run = none
-  @turn = none
   @has_started = false
   @is_watching = false
   @loader = Loader.new()
@@ -186,13 +184,12 @@ fn Driver.start(edit self, request: Request, count: PairCount?) -> Plan fails Co
     @run_count == old @run_count and @log.entries == (old @log).entries
   }
 
-  claim if fails and has_found_takeover(old @turn) { not @has_started }
-  claim if fails and not has_found_takeover(old @turn) {
+  claim if fails and has_found_takeover(old @loader.turn) { not @has_started }
+  claim if fails and not has_found_takeover(old @loader.turn) {
     @wanted == old @wanted
       and @is_watching == old @is_watching
       and @loader == old @loader
       and @run == old @run
-      and @turn == old @turn
       and @log == old @log
   }
 
@@ -210,7 +207,8 @@ fn Driver.start(edit self, request: Request, count: PairCount?) -> Plan fails Co
   claim never uses Card except [Loader.load, Card.read_sensor, Card.status, Card.clear_sensor]
 
   // Only a leftover is cleared, and while the card is still idle, so no cycle's reading is lost.
-  claim (Card.clear_sensor called) == (succeeds and has_found_leftover(old @has_started, old @turn))
+  claim (Card.clear_sensor called)
+    == (succeeds and has_found_leftover(old @has_started, old @loader.turn))
   claim before Card.clear_sensor() { Loader.load never called }
   claim before Card.status() { Card.read_sensor called }
 
@@ -229,9 +227,7 @@ fn Driver.start(edit self, request: Request, count: PairCount?) -> Plan fails Co
   plan = planner.plan_short_only_if_previewed(@rig, @delays, request)
   if is_leftover { Card.clear_sensor() }
   length: Length = if count is some(n) { :cycles(n) } else { :endless }
-  turn = status.turn + 1
-  swap = @loader.load(@rig, plan, length, turn)
-  @turn = turn
+  swap = @loader.load(@rig, plan, length, status)
   @wanted = request
   @run = none
   if count is some(n) {
@@ -268,13 +264,13 @@ pub fn Driver.poll(edit self) -> Poll uses card.Card {
   claim Loader.load.calls.size <= 1
 
   // The harms: a correction, or a log, of a sequence that another driver has stopped or replaced.
-  claim before Loader.load(_, _, _, _, turn) { old @turn == turn - 1 }
-  claim if has_found_takeover(old @turn) {
+  claim before Loader.load(_, _, _, _, seen) { old @loader.turn == seen.turn }
+  claim if has_found_takeover(old @loader.turn) {
     not @has_started and @log.entries == (old @log).entries and result is :stopped | :still_firing
   }
 
   // Otherwise a poll only ends a run, and only when at most one of its pairs is left to end.
-  claim if has_found_takeover(old @turn) {
+  claim if has_found_takeover(old @loader.turn) {
     @wanted is none
   } else if old @run is some(run)
       and last Card.read_sensor returned sample
@@ -295,7 +291,7 @@ pub fn Driver.poll(edit self) -> Poll uses card.Card {
   // finding the stopped card idle, and a bad reading comes before any other answer, unless it's
   // from before a poll said `stopped`.
   claim Card.read_sensor.calls.size
-    == if old @is_watching and not has_found_takeover(old @turn) { 1 } else { 0 }
+    == if old @is_watching and not has_found_takeover(old @loader.turn) { 1 } else { 0 }
   claim before Card.status() { Card.read_sensor never called }
   claim last Card.status returned status
     and @is_watching == (Card.read_sensor called and not (@wanted is none and status.is_idle))
@@ -401,9 +397,7 @@ pub fn Driver.poll(edit self) -> Poll uses card.Card {
 
   // The table is given the run's last cycle and not a count, since pairs end while it's loaded.
   length: Length = if @run is some(run) { :until(run.last_cycle()) } else { :endless }
-  turn = status.turn + 1
-  swap = @loader.load(@rig, plan, length, turn)
-  @turn = turn
+  swap = @loader.load(@rig, plan, length, status)
   @log.note_load(swap, @run, plan)
   :corrected(plan)
 }
@@ -427,21 +421,21 @@ fn follow(rig: Rig, sample: Sample, edit delays: Delays) -> SensorFault? {
 pub fn Driver.stop(edit self) uses card.Card {
   claim never uses Card except [Card.stop]
   claim Card.stop.calls.size == 1 and @wanted is none and @log.entries == (old @log).entries
-  claim if has_found_takeover(old @turn) { not @has_started }
+  claim if has_found_takeover(old @loader.turn) { not @has_started }
 
   // A restart will need to know what last played.
-  claim if not has_found_takeover(old @turn) {
+  claim if not has_found_takeover(old @loader.turn) {
     @is_watching == old @is_watching
       and last Card.stop returned status
       and @loader.played == (old @loader).last_played(status)
   }
 
+  before = Card.stop()
+  @notice_takeover(before)
+  @loader.note_stop(before)
+  @log.note_stop(before)
   @run = none
   @wanted = none
-  before = @loader.stop()
-  @notice_takeover(before)
-  @log.note_stop(before)
-  @turn = before.turn + 1
 }
 
 // Gives the log's entries that haven't yet been taken, oldest first. When a poll returns, every
