@@ -68,6 +68,7 @@ pub data Armed { first_cycle: Size, span: Span? }
 // Works out each cycle's run and table from its number, however many swaps come between two polls.
 pub type PairLog {
   pub readonly entries: List<Pair> = [],
+  pub readonly run_count: Size = 0,    // How many runs have been accepted.
   pub readonly past: List<Span> = [],  // Those that the card has swapped away from, oldest first.
   pub readonly playing: Span? = none,
   pub readonly armed: Armed? = none,
@@ -77,6 +78,12 @@ pub fn PairLog.new() -> PairLog { PairLog {} }
 
 pub spec fn PairLog.has_only_entries(self) -> Bool {
   @past.is_empty() and @playing is none and @armed is none
+}
+
+// Gives a new run the next number.
+pub fn PairLog.begin_run(edit self, first_cycle: Size, count: PairCount) -> Run {
+  @run_count += 1
+  Run { number: @run_count, first_cycle, count }
 }
 
 // Notes a table that was loaded. It has no run if it's for a plain request.
@@ -93,7 +100,9 @@ pub fn PairLog.note_stop(edit self, before: Status) {
 }
 
 // Gives up on the pairs that haven't been logged, since there's no telling which cycles they were.
-pub fn PairLog.forget_unlogged(edit self) { self = PairLog { entries: @take_entries() } }
+pub fn PairLog.forget_unlogged(edit self) {
+  self = PairLog { entries: @take_entries(), run_count: @run_count }
+}
 
 // The armed swap has happened, so the table before it plays no more.
 fn PairLog.finish_swap(edit self) {

@@ -313,9 +313,10 @@ fn note_fresh_start(edit model: ModelCard, edit history: History) {
 }
 
 fn take_step(edit driver: Driver, edit model: ModelCard, edit history: History, step: Step) {
-  proved require is_safe(driver, model, history) and driver.run_count < 1 << 56
+  proved require is_safe(driver, model, history) and driver.log.run_count < 1 << 56
   proved require model.turn < 1 << 56
-  claim driver.run_count <= (old driver).run_count + 1 and model.turn <= (old model).turn + 1
+  claim driver.log.run_count <= (old driver).log.run_count + 1
+    and model.turn <= (old model).turn + 1
   claim turn_is_in_step(driver, model)
   claim is_in_step(driver, model)
   claim request_is_in_step(driver, model, history)

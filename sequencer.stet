@@ -52,9 +52,6 @@ pub unique type Driver {
   // The run that `wanted` is for, or none if it's a plain request.
   internal readonly run: Run? = none,
 
-  // How many runs have been accepted.
-  internal readonly run_count: Size = 0,
-
   // Whether a request has been accepted since the driver was new.
   internal readonly has_started: Bool = false,
 
@@ -181,7 +178,7 @@ fn Driver.start(edit self, request: Request, count: PairCount?) -> Plan fails Co
   }
 
   claim if fails {
-    @run_count == old @run_count and @log.entries == (old @log).entries
+    @log.run_count == (old @log).run_count and @log.entries == (old @log).entries
   }
 
   claim if fails and has_found_takeover(old @loader.turn) { not @has_started }
@@ -226,19 +223,41 @@ fn Driver.start(edit self, request: Request, count: PairCount?) -> Plan fails Co
 
   plan = planner.plan_short_only_if_previewed(@rig, @delays, request)
   if is_leftover { Card.clear_sensor() }
-  length: Length = if count is some(n) { :cycles(n) } else { :endless }
-  swap = @loader.load(@rig, plan, length, status)
+  @run = load(edit @loader, edit @log, @rig, plan, :request(count), status)
   @wanted = request
-  @run = none
-  if count is some(n) {
-    @run_count += 1
-    @run = Run { number: @run_count, first_cycle: swap.first_cycle, count: n }
-  }
-
-  @log.note_load(swap, @run, plan)
   @has_started = true
   @is_watching = true
   plan
+}
+
+// What a table is loaded for. A request with a count begins a run, and a correction may be of one.
+type Purpose = request(PairCount?) | correction(Run?)
+
+// Loads a plan and tells the log. Returns the run that its cycles are pairs of, if there is one.
+fn load(
+  edit loader: Loader,
+  edit log: PairLog,
+  rig: Rig,
+  plan: Plan,
+  purpose: Purpose,
+  seen: Status,
+) -> Run? {
+  length: Length = match purpose {
+    :request(none) | :correction(none) => :endless
+    :request(some(count)) => :cycles(count)
+    // A count wouldn't do here, since pairs go on ending while the table is loaded.
+    :correction(some(run)) => :until(run.last_cycle())
+  }
+
+  swap = loader.load(rig, plan, length, seen)
+  run: Run? = match purpose {
+    :request(none) => none
+    :request(some(count)) => log.begin_run(swap.first_cycle, count)
+    :correction(same) => same
+  }
+
+  log.note_load(swap, run, plan)
+  run
 }
 
 // Only `corrected` changes what the card will play.
@@ -394,11 +413,7 @@ pub fn Driver.poll(edit self) -> Poll uses card.Card {
   }
 
   if plan.first == running.first and plan.second == running.second { return :steady }
-
-  // The table is given the run's last cycle and not a count, since pairs end while it's loaded.
-  length: Length = if @run is some(run) { :until(run.last_cycle()) } else { :endless }
-  swap = @loader.load(@rig, plan, length, status)
-  @log.note_load(swap, @run, plan)
+  _ = load(edit @loader, edit @log, @rig, plan, :correction(@run), status)
   :corrected(plan)
 }
 

@@ -130,7 +130,7 @@ spec fn is_record_of(record: pairs.Run, run: Recording, model: ModelCard) -> Boo
 spec fn tables_are_in_step(driver: Driver, model: ModelCard, diary: Diary) -> Bool {
   tally = model.tally
   not tally.has_overrun
-    and driver.run_count == diary.runs - tally.earlier_runs
+    and driver.log.run_count == diary.runs - tally.earlier_runs
     and tally.earlier_runs <= tally.lost_runs <= diary.runs
     and turn_is_in_step(driver, model)
     and (model.is_playing or not model.is_armed)
