@@ -99,9 +99,10 @@ pub fn PairLog.note_stop(edit self, before: Status) {
   @playing = @playing.map(span => span.until(before.ended + 1))
 }
 
-// Gives up on the pairs that haven't been logged, since there's no telling which cycles they were.
-pub fn PairLog.forget_unlogged(edit self) {
-  self = PairLog { entries: @take_entries(), run_count: @run_count }
+// Moves the entries and the run numbers to a new log. That gives up on the pairs that haven't been
+// logged, since after a takeover there's no telling which cycles they were.
+pub fn PairLog.take_logged(edit self) -> PairLog {
+  PairLog { entries: @take_entries(), run_count: @run_count }
 }
 
 // The armed swap has happened, so the table before it plays no more.

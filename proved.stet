@@ -260,7 +260,7 @@ spec fn request_is_in_step(driver: Driver, model: ModelCard, history: History) -
   last_cycle = if model.is_armed { model.spare_last_cycle } else { model.last_cycle }
   not history.has_stopped
     and (if model.is_armed { model.rows > 0 })
-    and if driver.run is some(run) {
+    and if driver.stage.run() is some(run) {
       last_cycle == run.last_cycle() and (model.will_fire() or model.ended >= run.last_cycle())
     } else {
       last_cycle is none and model.will_fire()
@@ -272,7 +272,7 @@ spec fn request_is_in_step(driver: Driver, model: ModelCard, history: History) -
 spec fn ignores_leftovers(driver: Driver, model: ModelCard, history: History) -> Bool {
   not history.was_told_of_leftover
     and driver.stopped_after == history.stopped_after
-    and (driver.has_started and not is_taken_over(driver, model)) == history.has_started
+    and (driver.stage is not :unstarted and not is_taken_over(driver, model)) == history.has_started
     and if history.has_only_leftovers {
       not is_taken_over(driver, model)
         and driver.delays == driver.rig.nominal_delays()

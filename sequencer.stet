@@ -11,6 +11,7 @@ import ./planner
 import ./plans
 import ./rig { Delays, Request, Rig }
 import ./sensor
+import ./stage { Stage }
 
 pub type Plan = plans.Plan
 pub type Shot = plans.Shot
@@ -49,15 +50,7 @@ pub unique type Driver {
   // that its run has at most one pair left to end, or any call that the card has been taken over.
   pub readonly wanted: Request? = none,
 
-  // The run that `wanted` is for, or none if it's a plain request.
-  internal readonly run: Run? = none,
-
-  // Whether a request has been accepted since the driver was new.
-  internal readonly has_started: Bool = false,
-
-  // Whether polls read the sensor. They do from an accepted request until, after a stop or a run,
-  // one of them has found the card idle.
-  internal readonly is_watching: Bool = false,
+  internal readonly stage: Stage = :unstarted,
 
   // How many cycles had ended when a poll last said `stopped`.
   internal readonly stopped_after: Size? = none,
@@ -66,14 +59,13 @@ pub unique type Driver {
   internal readonly log: PairLog,
 }
   claim every method { @rig == old @rig }
-  claim if @run is not none { @wanted is not none }
-  claim if @wanted is not none { @is_watching }
-  claim if @is_watching { @has_started }
-  claim if @has_started { @loader.turn is not none }
+  claim (@wanted is not none) == (@stage is :in_force(_))
 
-  // Until it has started, it knows nothing of what the card has played or is playing.
-  claim if not @has_started {
+  // A driver that has started has had a turn. Until then, it has no record of any table.
+  claim if @stage is :unstarted {
     @loader.armed is none and @loader.played is none and @log.has_only_entries()
+  } else {
+    @loader.turn is not none
   }
 
   claim every method except [poll] { @stopped_after == old @stopped_after }
@@ -84,7 +76,7 @@ pub unique type Driver {
     before = if has_found_takeover(old @loader.turn) { @rig.nominal_delays() } else { old @delays }
     if Card.read_sensor never called {
       @delays == before
-    } else if has_found_leftover(old @has_started, old @loader.turn) {
+    } else if has_found_leftover(old @stage, old @loader.turn) {
       @delays == @rig.nominal_delays()
     } else {
       has_followed_sensor(@rig, before, @delays)
@@ -105,8 +97,8 @@ spec fn has_found_takeover(turn: Int?) -> Bool {
       or (last Card.stop returned status and status.turn != own))
 }
 
-spec fn has_found_leftover(had_started: Bool, turn: Int?) -> Bool {
-  (not had_started or has_found_takeover(turn))
+spec fn has_found_leftover(stage: Stage, turn: Int?) -> Bool {
+  (stage is :unstarted or has_found_takeover(turn))
     and last Card.status returned status
     and status.is_idle
 }
@@ -122,7 +114,7 @@ spec fn has_followed_sensor(rig: Rig, before: Delays, after: Delays) -> Bool {
 
 pub fn Driver.new(rig: Rig) -> Driver {
   claim result.rig == rig and result.delays == rig.nominal_delays() and result.wanted is none
-  claim not result.has_started
+  claim result.stage is :unstarted
 
   Driver { rig, delays: rig.nominal_delays(), loader: Loader.new(), log: PairLog.new() }
 }
@@ -131,13 +123,10 @@ pub fn Driver.new(rig: Rig) -> Driver {
 // becomes a new driver, but for its log's entries, its run numbers and when it last said `stopped`.
 fn Driver.notice_takeover(edit self, status: Status) {
   if not @loader.is_taken_over(status) { return }
-  @delays = @rig.nominal_delays()
-  @wanted = none
-  @run = none
-  @has_started = false
-  @is_watching = false
-  @loader = Loader.new()
-  @log.forget_unlogged()
+  (log, stopped_after) = (@log.take_logged(), @stopped_after)
+  self = Driver.new(@rig)
+  @log = log
+  @stopped_after = stopped_after
 }
 
 // Starts these flashes when the running cycle ends, in place of any request that's still waiting
@@ -181,13 +170,9 @@ fn Driver.start(edit self, request: Request, count: PairCount?) -> Plan fails Co
     @log.run_count == (old @log).run_count and @log.entries == (old @log).entries
   }
 
-  claim if fails and has_found_takeover(old @loader.turn) { not @has_started }
+  claim if fails and has_found_takeover(old @loader.turn) { @stage is :unstarted }
   claim if fails and not has_found_takeover(old @loader.turn) {
-    @wanted == old @wanted
-      and @is_watching == old @is_watching
-      and @loader == old @loader
-      and @run == old @run
-      and @log == old @log
+    @wanted == old @wanted and @stage == old @stage and @loader == old @loader and @log == old @log
   }
 
   claim if fails Conflict(refusal) { planner.explains(refusal, @rig, @delays, request) }
@@ -205,7 +190,7 @@ fn Driver.start(edit self, request: Request, count: PairCount?) -> Plan fails Co
 
   // Only a leftover is cleared, and while the card is still idle, so no cycle's reading is lost.
   claim (Card.clear_sensor called)
-    == (succeeds and has_found_leftover(old @has_started, old @loader.turn))
+    == (succeeds and has_found_leftover(old @stage, old @loader.turn))
   claim before Card.clear_sensor() { Loader.load never called }
   claim before Card.status() { Card.read_sensor called }
 
@@ -218,15 +203,13 @@ fn Driver.start(edit self, request: Request, count: PairCount?) -> Plan fails Co
   _ = follow(@rig, sample, edit @delays)
 
   // A reading that's left on an idle card may be of a laser that has since been replaced.
-  is_leftover = not @has_started and status.is_idle
+  is_leftover = @stage is :unstarted and status.is_idle
   if is_leftover { @delays = @rig.nominal_delays() }
 
   plan = planner.plan_short_only_if_previewed(@rig, @delays, request)
   if is_leftover { Card.clear_sensor() }
-  @run = load(edit @loader, edit @log, @rig, plan, :request(count), status)
+  @stage = :in_force(load(edit @loader, edit @log, @rig, plan, :request(count), status))
   @wanted = request
-  @has_started = true
-  @is_watching = true
   plan
 }
 
@@ -285,18 +268,20 @@ pub fn Driver.poll(edit self) -> Poll uses card.Card {
   // The harms: a correction, or a log, of a sequence that another driver has stopped or replaced.
   claim before Loader.load(_, _, _, _, seen) { old @loader.turn == seen.turn }
   claim if has_found_takeover(old @loader.turn) {
-    not @has_started and @log.entries == (old @log).entries and result is :stopped | :still_firing
+    @stage is :unstarted
+      and @log.entries == (old @log).entries
+      and result is :stopped | :still_firing
   }
 
   // Otherwise a poll only ends a run, and only when at most one of its pairs is left to end.
   claim if has_found_takeover(old @loader.turn) {
     @wanted is none
-  } else if old @run is some(run)
+  } else if (old @stage).run() is some(run)
       and last Card.read_sensor returned sample
       and sample.ended >= run.first_cycle + run.count - 2 {
     @wanted is none
   } else {
-    @wanted == old @wanted and @run == old @run
+    @wanted == old @wanted and @stage.run() == (old @stage).run()
   }
 
   claim if result is not :sensor_fault(_) {
@@ -310,10 +295,11 @@ pub fn Driver.poll(edit self) -> Poll uses card.Card {
   // finding the stopped card idle, and a bad reading comes before any other answer, unless it's
   // from before a poll said `stopped`.
   claim Card.read_sensor.calls.size
-    == if old @is_watching and not has_found_takeover(old @loader.turn) { 1 } else { 0 }
+    == if (old @stage).is_watching() and not has_found_takeover(old @loader.turn) { 1 } else { 0 }
   claim before Card.status() { Card.read_sensor never called }
   claim last Card.status returned status
-    and @is_watching == (Card.read_sensor called and not (@wanted is none and status.is_idle))
+    and @stage.is_watching()
+      == (Card.read_sensor called and not (@wanted is none and status.is_idle))
   claim last Card.status returned status
     and @stopped_after == if result is :stopped { status.ended } else { old @stopped_after }
   claim every Card.read_sensor() returned answer {
@@ -373,17 +359,11 @@ pub fn Driver.poll(edit self) -> Poll uses card.Card {
   // This comes first, so that if the card is idle, the reading is its last cycle's.
   status = @loader.status()
   @notice_takeover(status)
-  if @is_watching {
+  if @stage.is_watching() {
     sample = Card.read_sensor()
     @log.note_sample(@rig, sample)
-
-    // The last pair has begun, so it's too late to correct anything.
-    if @run is some(run) and sample.ended + 1 >= run.last_cycle() {
-      @run = none
-      @wanted = none
-    }
-
-    @is_watching = @wanted is not none or not status.is_idle
+    @stage = @stage.after_reading(status, sample)
+    if @stage is not :in_force(_) { @wanted = none }
 
     // A reading from before `stopped` may be of a laser that has since been mended.
     is_old = @stopped_after is some(ended) and sample.ended <= ended
@@ -413,7 +393,7 @@ pub fn Driver.poll(edit self) -> Poll uses card.Card {
   }
 
   if plan.first == running.first and plan.second == running.second { return :steady }
-  _ = load(edit @loader, edit @log, @rig, plan, :correction(@run), status)
+  _ = load(edit @loader, edit @log, @rig, plan, :correction(@stage.run()), status)
   :corrected(plan)
 }
 
@@ -436,11 +416,11 @@ fn follow(rig: Rig, sample: Sample, edit delays: Delays) -> SensorFault? {
 pub fn Driver.stop(edit self) uses card.Card {
   claim never uses Card except [Card.stop]
   claim Card.stop.calls.size == 1 and @wanted is none and @log.entries == (old @log).entries
-  claim if has_found_takeover(old @loader.turn) { not @has_started }
+  claim if has_found_takeover(old @loader.turn) { @stage is :unstarted }
 
   // A restart will need to know what last played.
   claim if not has_found_takeover(old @loader.turn) {
-    @is_watching == old @is_watching
+    @stage.is_watching() == (old @stage).is_watching()
       and last Card.stop returned status
       and @loader.played == (old @loader).last_played(status)
   }
@@ -449,7 +429,7 @@ pub fn Driver.stop(edit self) uses card.Card {
   @notice_takeover(before)
   @loader.note_stop(before)
   @log.note_stop(before)
-  @run = none
+  @stage = @stage.after_stop()
   @wanted = none
 }
 

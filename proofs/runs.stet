@@ -156,7 +156,7 @@ spec fn tables_are_in_step(driver: Driver, model: ModelCard, diary: Diary) -> Bo
 spec fn runs_are_in_step(driver: Driver, model: ModelCard, diary: Diary) -> Bool {
   tables_are_in_step(driver, model, diary)
     and not is_taken_over(driver, model)
-    and if driver.run is some(record) {
+    and if driver.stage.run() is some(record) {
       diary.unended_run is some(run) and is_record_of(record, run, model)
     } else {
       driver.wanted is none or diary.unended_run is none
@@ -173,7 +173,7 @@ spec fn spans_are_in_step(driver: Driver, model: ModelCard) -> Bool {
   log = driver.log
   active = if log.armed is some(armed) and not model.is_armed { armed.span } else { log.playing }
   (if model.is_playing and model.is_ours(model.tally.run) {
-    driver.is_watching
+    driver.stage.is_watching()
       and active is some(span)
       and is_span_of(span, model.tally.run, model.last_played, model)
       and span.from <= model.ended + 1
@@ -188,7 +188,7 @@ spec fn spans_are_in_step(driver: Driver, model: ModelCard) -> Bool {
         } else {
           armed.first_cycle == model.ended + 2
             and if model.is_ours(model.spare_run) {
-              driver.is_watching
+              driver.stage.is_watching()
                 and armed.span is some(span)
                 and is_span_of(span, model.spare_run, model.spare_plan, model)
                 and model.spare_last_cycle == span.to
@@ -242,7 +242,7 @@ spec fn totals_are_in_step(driver: Driver, model: ModelCard, diary: Diary) -> Bo
   model.tally.swapped_after <= model.ended
     and model.pairs()
       == through_playing(driver, model, diary) + size_until(armed_span(driver), model.ended)
-    and (driver.is_watching or model.pairs() == logged(driver, diary))
+    and (driver.stage.is_watching() or model.pairs() == logged(driver, diary))
 }
 
 // The watched pair gets its entry from the first poll after it ends, and no poll reads it in time
