@@ -202,8 +202,7 @@ fn Driver.start(edit self, request: Request, count: PairCount?) -> Plan fails Co
   // This swap has to correct drift too. If the sensor is at fault, `poll` will say so.
   _ = follow(@rig, sample, edit @delays)
 
-  // A reading that's left on an idle card may be of a laser that has since been replaced.
-  is_leftover = @stage is :unstarted and status.is_idle
+  is_leftover = @finds_leftover(status)
   if is_leftover { @delays = @rig.nominal_delays() }
 
   plan = planner.plan_short_only_if_previewed(@rig, @delays, request)
@@ -211,6 +210,21 @@ fn Driver.start(edit self, request: Request, count: PairCount?) -> Plan fails Co
   @stage = :in_force(load(edit @loader, edit @log, @rig, plan, :request(count), status))
   @wanted = request
   plan
+}
+
+// The card keeps its last reading for as long as it's idle. The next two functions keep such an old
+// reading out in different ways, and neither can do the other's job.
+
+// A driver that hasn't started may be for a laser that has been replaced, so it mustn't plan for an
+// idle card's reading or report it. Its request clears the sensor, or its polls would follow that
+// reading. This holds whether or not any poll has said `stopped`.
+fn Driver.finds_leftover(self, status: Status) -> Bool { @stage is :unstarted and status.is_idle }
+
+// A fault from before `stopped` may have been mended, so it isn't reported. Clearing the sensor
+// won't do here. A restart plans for that reading if it's believable, and a driver that takes over
+// a running card could clear a new reading by mistake.
+fn Driver.is_from_before_stopped(self, sample: Sample) -> Bool {
+  @stopped_after is some(ended) and sample.ended <= ended
 }
 
 // What a table is loaded for. A request with a count begins a run, and a correction may be of one.
@@ -365,9 +379,7 @@ pub fn Driver.poll(edit self) -> Poll uses card.Card {
     @stage = @stage.after_reading(status, sample)
     if @stage is not :in_force(_) { @wanted = none }
 
-    // A reading from before `stopped` may be of a laser that has since been mended.
-    is_old = @stopped_after is some(ended) and sample.ended <= ended
-    if follow(@rig, sample, edit @delays) is some(fault) and not is_old {
+    if follow(@rig, sample, edit @delays) is some(fault) and not @is_from_before_stopped(sample) {
       return :sensor_fault(fault)
     }
   }
