@@ -68,7 +68,8 @@ pub unique type Driver {
     @loader.turn is not none
   }
 
-  claim every method except [poll] { @stopped_after == old @stopped_after }
+  // Only a poll says `stopped`.
+  claim every method except [poll, answer_with_no_request] { @stopped_after == old @stopped_after }
 
   // The delays go back to the rig's after a takeover. Otherwise they only change when the sensor is
   // read. They become the rig's if the reading is left over, or else the reading if it makes sense.
@@ -373,26 +374,35 @@ pub fn Driver.poll(edit self) -> Poll uses card.Card {
   // This comes first, so that if the card is idle, the reading is its last cycle's.
   status = @loader.status()
   @notice_takeover(status)
-  if @stage.is_watching() {
-    sample = Card.read_sensor()
-    @log.note_sample(@rig, sample)
-    @stage = @stage.after_reading(status, sample)
-    if @stage is not :in_force(_) { @wanted = none }
-
-    if follow(@rig, sample, edit @delays) is some(fault) and not @is_from_before_stopped(sample) {
-      return :sensor_fault(fault)
-    }
-  }
-
-  request = @wanted else {
-    if not status.is_idle { return :still_firing }
-    @stopped_after = status.ended
-    return :stopped
-  }
+  if @stage.is_watching() and @watch_sensor(status) is some(fault) { return :sensor_fault(fault) }
+  request = @wanted else return @answer_with_no_request(status)
 
   // If a waiting table were reloaded for each new reading, a slow bus could keep the card from ever
   // swapping.
   if status.is_armed { return :swap_pending }
+  @correct_drift(request, status)
+}
+
+// Reads the sensor, and brings the log, the stage and the delays up to date with it. Returns the
+// fault that the poll should report, if there is one.
+fn Driver.watch_sensor(edit self, status: Status) -> SensorFault? {
+  sample = Card.read_sensor()
+  @log.note_sample(@rig, sample)
+  @stage = @stage.after_reading(status, sample)
+  if @stage is not :in_force(_) { @wanted = none }
+  fault = try follow(@rig, sample, edit @delays)
+  if @is_from_before_stopped(sample) { none } else { fault }
+}
+
+fn Driver.answer_with_no_request(edit self, status: Status) -> Poll {
+  if not status.is_idle { return :still_firing }
+  @stopped_after = status.ended
+  :stopped
+}
+
+// Loads a table for the driver's delays, unless the running one will do.
+fn Driver.correct_drift(edit self, request: Request, status: Status) -> Poll {
+  proved require @wanted == request and @loader.armed is none
 
   // By the driver's claim, the panic can't be reached.
   prove @loader.played is not none
