@@ -13,6 +13,8 @@ import ./rig { Delays, Request, Rig }
 import ./sensor
 import ./stage { Stage }
 
+part specs/sequencer
+
 pub type Plan = plans.Plan
 pub type Shot = plans.Shot
 pub type Pulse = plans.Pulse
@@ -90,28 +92,6 @@ pub unique type Driver {
       and plan.fulfills_within_a_tick(@rig, plan.delays, request)
       and planner.plan_at_most_a_tick_short(@rig, plan.delays, request) returns plan
   }
-
-// The card has said that its turn isn't the one that this driver left it with.
-spec fn has_found_takeover(turn: Int?) -> Bool {
-  turn is some(own)
-    and ((last Card.status returned status and status.turn != own)
-      or (last Card.stop returned status and status.turn != own))
-}
-
-spec fn has_found_leftover(stage: Stage, turn: Int?) -> Bool {
-  (stage is :unstarted or has_found_takeover(turn))
-    and last Card.status returned status
-    and status.is_idle
-}
-
-spec fn has_followed_sensor(rig: Rig, before: Delays, after: Delays) -> Bool {
-  last Card.read_sensor returned answer
-    and if answer.reading is some(reading) and sensor.is_believable(reading, rig) {
-      reading.first == after.first and reading.second == after.second
-    } else {
-      after == before
-    }
-}
 
 pub fn Driver.new(rig: Rig) -> Driver {
   claim result.rig == rig and result.delays == rig.nominal_delays() and result.wanted is none
@@ -240,6 +220,8 @@ fn load(
   purpose: Purpose,
   seen: Status,
 ) -> Run? {
+  proved require plan.is_whole() and plan.suits_devices(rig)
+
   length: Length = match purpose {
     :request(none) | :correction(none) => :endless
     :request(some(count)) => :cycles(count)
@@ -272,104 +254,25 @@ pub type Poll =
 // tolerance covers that. If no table keeps the full margin, the new one may be up to a tick short.
 // Call it about once a cycle, or as often as you like.
 pub fn Driver.poll(edit self) -> Poll uses card.Card {
-  claim if result is :corrected(plan) {
-    Loader.load(rig: @rig, plan: plan) returned _
-  } else {
-    Card.disarm never called and Card.write_row never called and Card.arm never called
-  }
-
+  // What it does to the card. It never corrects a table that another driver stopped or replaced.
+  claim only_loads_corrections(result, @rig)
   claim Loader.load.calls.size <= 1
-
-  // The harms: a correction, or a log, of a sequence that another driver has stopped or replaced.
   claim before Loader.load(_, _, _, _, seen) { old @loader.turn == seen.turn }
-  claim if has_found_takeover(old @loader.turn) {
-    @stage is :unstarted
-      and @log.entries == (old @log).entries
-      and result is :stopped | :still_firing
-  }
-
-  // Otherwise a poll only ends a run, and only when at most one of its pairs is left to end.
-  claim if has_found_takeover(old @loader.turn) {
-    @wanted is none
-  } else if (old @stage).run() is some(run)
-      and last Card.read_sensor returned sample
-      and sample.ended >= run.first_cycle + run.count - 2 {
-    @wanted is none
-  } else {
-    @wanted == old @wanted and @stage.run() == (old @stage).run()
-  }
-
-  claim if result is not :sensor_fault(_) {
-    last Card.status returned status
-      and (result is :stopped) == (@wanted is none and status.is_idle)
-      and (result is :still_firing) == (@wanted is none and not status.is_idle)
-      and (result is :swap_pending) == (@wanted is not none and status.is_armed)
-  }
-
-  // The harm: a bad reading that nobody hears of. Polls read the sensor until one has done so after
-  // finding the stopped card idle, and a bad reading comes before any other answer, unless it's
-  // from before a poll said `stopped`.
-  claim Card.read_sensor.calls.size
-    == if (old @stage).is_watching() and not has_found_takeover(old @loader.turn) { 1 } else { 0 }
   claim before Card.status() { Card.read_sensor never called }
-  claim last Card.status returned status
-    and @stage.is_watching()
-      == (Card.read_sensor called and not (@wanted is none and status.is_idle))
-  claim last Card.status returned status
-    and @stopped_after == if result is :stopped { status.ended } else { old @stopped_after }
-  claim every Card.read_sensor() returned answer {
-    if old @stopped_after is some(ended) and answer.ended <= ended {
-      result is not :sensor_fault(_)
-    } else if answer.reading is some(reading) {
-      if result is :sensor_fault(fault) {
-        sensor.describes(fault, reading, @rig)
-      } else {
-        sensor.is_believable(reading, @rig)
-      }
-    } else {
-      result is not :sensor_fault(_)
-    }
-  }
-
-  // The harm: drift that's been seen, and is neither tolerated, corrected nor reported.
-  claim if @wanted is some(request) {
-    match result {
-      :steady => @loader.armed is none
-        and @loader.played is some(running)
-        and (running.is_good_enough(@rig, @delays, request)
-          or (planner.plan_at_most_a_tick_short(@rig, @delays, request) returns fresh
-            and running.has_edges_of(fresh)))
-      :corrected(plan) => plan == planner.plan_at_most_a_tick_short(@rig, @delays, request)
-        and @loader.played is some(running)
-        and not running.has_edges_of(plan)
-      :cannot_correct(refusal) => planner.explains(refusal, @rig, @delays, request)
-      :stopped | :still_firing | :swap_pending | :sensor_fault(_) => true
-    }
-  }
-
-  // The harm: a load or an alarm for jitter that the researcher can live with.
-  claim if @wanted is some(request) and result is :corrected(_) | :cannot_correct(_) {
-    @loader.played is some(running) and not running.is_good_enough(@rig, @delays, request)
-  }
-
-  // The harms: an error that creeps up unnoticed, and a flash that leaves its frame while polls say
-  // that all is well.
-  claim if @wanted is some(request) and result is :steady {
-    @loader.played is some(running)
-      and running.is_spaced_within(@delays, request, max(request.tolerance, card.tick_nanos / 2))
-      and running.keeps_margin(@rig, @delays, @rig.margin - card.tick_nanos)
-  }
-
-  // The harms: a frame that's lost for want of a tick, and margin that's given up needlessly.
-  claim if @wanted is some(request) {
-    match result {
-      :corrected(plan) => plan.fulfills_within_a_tick(@rig, @delays, request)
-      :cannot_correct(_) => plans.is_impossible_a_tick_short(@rig, @delays, request)
-      else => true
-    }
-  }
-
   claim never uses Card except [Loader.load, Card.read_sensor, Card.status]
+
+  // What it makes of the card's status and its sensor.
+  claim gives_way_to_takeover(old self, self, result)
+  claim only_ends_finished_run(old self, self)
+  claim answers_by_status(old self, self, result)
+  claim watches_until_idle(old self, self)
+  claim reports_bad_reading(old self, result)
+
+  // What it does about drift.
+  claim if @wanted is some(request) { accounts_for_drift(self, request, result) }
+  claim if @wanted is some(request) { leaves_tolerated_drift(self, request, result) }
+  claim if @wanted is some(request) { is_steady_only_if_right(self, request, result) }
+  claim if @wanted is some(request) { gives_up_least_margin(self, request, result) }
 
   // This comes first, so that if the card is idle, the reading is its last cycle's.
   status = @loader.status()
@@ -384,12 +287,18 @@ pub fn Driver.poll(edit self) -> Poll uses card.Card {
 }
 
 // Reads the sensor, and brings the log, the stage and the delays up to date with it. Returns the
-// fault that the poll should report, if there is one.
-fn Driver.watch_sensor(edit self, status: Status) -> SensorFault? {
+// fault that the poll should report, if there is one. This and `correct_drift` are inline, since a
+// steady poll takes so little time that the calls would show.
+inline fn Driver.watch_sensor(edit self, status: Status) -> SensorFault? {
+  proved require @stage.is_watching()
+
   sample = Card.read_sensor()
   @log.note_sample(@rig, sample)
-  @stage = @stage.after_reading(status, sample)
-  if @stage is not :in_force(_) { @wanted = none }
+  if not @stage.stays_in_force(sample) {
+    @wanted = none
+    @stage = if status.is_idle { :ended } else { :ending }
+  }
+
   fault = try follow(@rig, sample, edit @delays)
   if @is_from_before_stopped(sample) { none } else { fault }
 }
@@ -401,7 +310,7 @@ fn Driver.answer_with_no_request(edit self, status: Status) -> Poll {
 }
 
 // Loads a table for the driver's delays, unless the running one will do.
-fn Driver.correct_drift(edit self, request: Request, status: Status) -> Poll {
+inline fn Driver.correct_drift(edit self, request: Request, status: Status) -> Poll {
   proved require @wanted == request and @loader.armed is none
 
   // By the driver's claim, the panic can't be reached.

@@ -1,6 +1,6 @@
 // A driver's life cycle.
 
-import ./card { Sample, Status }
+import ./card { Sample }
 import ./pairs { Run }
 
 // A driver goes through these in order. From any of them, an accepted request leads to `in_force`,
@@ -31,11 +31,12 @@ pub fn Stage.after_stop(self) -> Stage {
   if self is :in_force(_) { :ending } else { self }
 }
 
-// The stage after a poll has asked for the card's status, and then read its sensor.
-pub fn Stage.after_reading(self, status: Status, sample: Sample) -> Stage {
+// Whether the request is still in force, once a poll has read this sample. A run's is over when its
+// last pair has begun, since it's too late to correct anything.
+pub fn Stage.stays_in_force(self, sample: Sample) -> Bool {
   match self {
-    :unstarted | :ended | :in_force(none) => self
-    :in_force(some(run)) if sample.ended + 1 < run.last_cycle() => self
-    :in_force(some(_)) | :ending => if status.is_idle { :ended } else { :ending }
+    :in_force(none) => true
+    :in_force(some(run)) => sample.ended + 1 < run.last_cycle()
+    :unstarted | :ending | :ended => false
   }
 }
