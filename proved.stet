@@ -1,8 +1,11 @@
 // Proves the rules that span several calls, whatever calls the driver gets and whenever the card
-// swaps. It runs the real driver on a model of the card, which is all that it assumes.
+// swaps. It calls the real driver on a model of the card, which is all that it assumes.
 //
 // It follows one driver. Between that one's calls, others may stop the card or load anything at
 // all. It could be any of them, so what it's proved never to do, none of them does.
+//
+// Each proof keeps a history of what the researcher has asked for and been told, whatever the
+// driver's own record says. It has only what that proof needs.
 
 import ./card { Bank, Card, Length, Reading, RowCount, RowIndex, Sample, Status }
 import ./handover { all_recover }

@@ -19,7 +19,7 @@ pub type ModelCard {
   lead_in: u32,
   spare_last_cycle: Int?,
   spare_plan: Plan? = none,
-  spare_run: Recording? = none,
+  spare_run: AcceptedRun? = none,
 
   last_played: Plan? = none,
 
@@ -39,7 +39,7 @@ pub type ModelCard {
 const max_ended = 1 << 55
 type Ended = Int where 0 <= it <= max_ended
 
-fn ModelCard.run(edit self) {
+fn ModelCard.pass_time(edit self) {
   count = @cycle_ends.pop() else return
   until = @ended + count
   if count == 0 or until > max_ended { return }
@@ -83,12 +83,12 @@ fn ModelCard.current_status(self) -> Status {
 
 ModelCard is Card {
   fn status(edit self) -> Status {
-    @run()
+    @pass_time()
     @current_status()
   }
 
   fn disarm(edit self) -> Status {
-    @run()
+    @pass_time()
     status = @current_status()
     @is_armed = false
     @turn += 1
@@ -98,7 +98,7 @@ ModelCard is Card {
   fn write_row(self, _bank: Bank, _index: RowIndex, _word: u32) {}
 
   fn arm(edit self, rows: RowCount, lead_in: u32, length: Length, turn: Int) -> Size {
-    @run()
+    @pass_time()
     first_cycle = @ended + if @is_playing { 2 } else { 1 }
     if turn != @turn or (length is :until(cycle) and cycle < first_cycle) { return first_cycle }
 
@@ -117,7 +117,7 @@ ModelCard is Card {
   }
 
   fn stop(edit self) -> Status {
-    @run()
+    @pass_time()
     status = @current_status()
     @is_armed = false
     @turn += 1
@@ -126,7 +126,7 @@ ModelCard is Card {
   }
 
   fn read_sensor(edit self) -> Sample {
-    @run()
+    @pass_time()
     sample = Sample { ended: @ended, reading: @reading }
     @last_sample = sample
     sample

@@ -2,8 +2,8 @@
 
 part of proved
 
-// What the researcher has seen of the driver, whatever its own record says.
-type History {
+// The history of stops and readings.
+type SafetyHistory {
   // A poll has said `stopped`, and no request has been accepted since. Any driver's count.
   was_told_stopped: Bool = false,
 
@@ -60,13 +60,13 @@ spec fn pauses_just_enough(rig: Rig, model: ModelCard) -> Bool {
 }
 
 // The harm: a laser that fires while someone has a hand in the beam.
-spec fn stays_stopped(model: ModelCard, history: History) -> Bool {
+spec fn stays_stopped(model: ModelCard, history: SafetyHistory) -> Bool {
   if history.was_told_stopped { not model.will_fire() }
 }
 
 // The harm: a stop that's put off. The stopped table has no cycle after the one that had begun, and
 // only a request can have another table follow it.
-spec fn stops_in_time(model: ModelCard, history: History) -> Bool {
+spec fn stops_in_time(model: ModelCard, history: SafetyHistory) -> Bool {
   (if history.has_stopped { model.stopped_in is not none and not model.is_armed })
     and if model.stopped_in is some(cycle) {
       if model.is_playing {
@@ -79,7 +79,7 @@ spec fn stops_in_time(model: ModelCard, history: History) -> Bool {
 
 // Why no correction breaks those two rules. A request that's in force hasn't been stopped, and the
 // card only goes idle under it at the end of its run.
-spec fn request_is_in_step(driver: Driver, model: ModelCard, history: History) -> Bool {
+spec fn request_is_in_step(driver: Driver, model: ModelCard, history: SafetyHistory) -> Bool {
   if driver.wanted is none or is_taken_over(driver, model) { return true }
   last_cycle = if model.is_armed { model.spare_last_cycle } else { model.last_cycle }
   not history.has_stopped
@@ -93,7 +93,7 @@ spec fn request_is_in_step(driver: Driver, model: ModelCard, history: History) -
 
 // The harm: a plan or a warning for a laser that has been replaced or mended. Plans are for
 // `driver.delays`.
-spec fn ignores_leftovers(driver: Driver, model: ModelCard, history: History) -> Bool {
+spec fn ignores_leftovers(driver: Driver, model: ModelCard, history: SafetyHistory) -> Bool {
   not history.was_told_of_leftover
     and driver.stopped_after == history.stopped_after
     and (driver.stage is not :unstarted and not is_taken_over(driver, model)) == history.has_started
@@ -104,7 +104,7 @@ spec fn ignores_leftovers(driver: Driver, model: ModelCard, history: History) ->
     }
 }
 
-spec fn is_safe(driver: Driver, model: ModelCard, history: History) -> Bool {
+spec fn is_safe(driver: Driver, model: ModelCard, history: SafetyHistory) -> Bool {
   // This proof doesn't tally runs. proofs/runs.stet does.
   model.tally.run is none
     and model.spare_run is none
@@ -117,26 +117,26 @@ spec fn is_safe(driver: Driver, model: ModelCard, history: History) -> Bool {
     and ignores_leftovers(driver, model, history)
 }
 
-fn note_stop(edit model: ModelCard, edit history: History) {
+fn note_stop(edit model: ModelCard, edit history: SafetyHistory) {
   history.has_stopped = true
   model.stopped_in = model.stopped_in else (model.ended + if model.is_playing { 1 } else { 0 })
 }
 
 // Another driver only loads a stopped card for a request, as this one is proved to.
-fn note_request(edit history: History) {
+fn note_request(edit history: SafetyHistory) {
   history.was_told_stopped = false
   history.has_stopped = false
 }
 
 // What the card has played is now unknown to the driver.
-fn note_fresh_start(edit model: ModelCard, edit history: History) {
+fn note_fresh_start(edit model: ModelCard, edit history: SafetyHistory) {
   model.spare_plan = none
   model.last_played = none
   history.has_started = false
   history.has_only_leftovers = false
 }
 
-fn take_step(edit driver: Driver, edit model: ModelCard, edit history: History, step: Step) {
+fn take_step(edit driver: Driver, edit model: ModelCard, edit history: SafetyHistory, step: Step) {
   proved require is_safe(driver, model, history) and driver.log.run_count < 1 << 56
   proved require model.turn < 1 << 56
   claim driver.log.run_count <= (old driver).log.run_count + 1
@@ -205,17 +205,17 @@ fn take_step(edit driver: Driver, edit model: ModelCard, edit history: History, 
       model.reading = reading
       if history.has_started { history.has_only_leftovers = false }
     }
-    :wait => model.run()
+    :wait => model.pass_time()
   }
 }
 
 // The card may be in any state when the first driver takes it over.
-pub fn every_run_is_safe(rig: Rig, found: ModelCard, steps: [Step]) -> ProofOnly<Bool> {
+pub fn any_steps_are_safe(rig: Rig, found: ModelCard, steps: [Step]) -> ProofOnly<Bool> {
   require found.turn <= max_ended
   claim result
   claim never panics
 
-  var driver = Driver.new(rig), history = History {}
+  var driver = Driver.new(rig), history = SafetyHistory {}
   var model = ModelCard {
     ..found,
     spare_plan: none,

@@ -3,12 +3,12 @@
 part of proved
 
 // A run, as the researcher knows it. No two have the same id, even if their drivers differ.
-data Recording { id: Size, count: PairCount }
+data AcceptedRun { id: Size, count: PairCount }
 
 // Follows the cycles that really played. It knows nothing of lengths, or of the driver's record.
 // It's brought up to date at each swap, and the model's methods below add the cycles since then.
 type Tally {
-  run: Recording? = none,    // The one that the active table was loaded for.
+  run: AcceptedRun? = none,  // The one that the active table was loaded for.
   began_after: Ended = 0,    // How many cycles had ended when that run began.
   swapped_after: Ended = 0,  // How many had when its table did.
   earlier_runs: Size = 0,    // How many runs were accepted before this driver was made.
@@ -29,7 +29,7 @@ fn ModelCard.has_overrun(self) -> Bool {
   @tally.has_overrun or (@tally.run is some(run) and @ended - @tally.began_after > run.count)
 }
 
-fn ModelCard.is_ours(self, run: Recording?) -> Bool {
+fn ModelCard.is_ours(self, run: AcceptedRun?) -> Bool {
   run is some(known) and known.id > @tally.lost_runs
 }
 
