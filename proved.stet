@@ -9,9 +9,10 @@
 
 import ./card { Bank, Card, Length, Reading, RowCount, RowIndex, Sample, Status }
 import ./handover { all_recover }
-import ./pairs { Span }
+import ./pairs { PairLog, Run, Span }
 import ./rig { Request, Rig }
-import ./sequencer { Driver, PairCount, Plan }
+import ./sequencer { Driver, PairCount, Plan, Poll }
+import ./stage { Stage }
 
 // The model, and the two proofs that use it. Stet looks for a library's proofs by this file's name.
-part proofs/model_card, proofs/tally, proofs/safety, proofs/runs
+part proofs/model_card, proofs/tally, proofs/safety, proofs/effects, proofs/runs

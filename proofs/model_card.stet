@@ -64,12 +64,17 @@ fn ModelCard.swap_banks(edit self) {
   @is_playing = @rows > 0
   @last_cycle = @spare_last_cycle
   @stopped_in = none
-  @tally_swap()
+  @tally = @tally.after_swap(@ended, @last_played, @spare_run)
   if @is_playing { @last_played = @spare_plan }
 }
 
 // Whether it would trigger a laser, if it were left alone.
 fn ModelCard.will_fire(self) -> Bool { @is_playing or (@is_armed and @rows > 0) }
+
+// The number of the first cycle after a swap that's armed now.
+fn ModelCard.next_swap(self) -> Size {
+  @ended + if @is_playing { 2 } else { 1 }
+}
 
 fn ModelCard.current_status(self) -> Status {
   Status {
@@ -99,7 +104,7 @@ ModelCard is Card {
 
   fn arm(edit self, rows: RowCount, lead_in: u32, length: Length, turn: Int) -> Size {
     @pass_time()
-    first_cycle = @ended + if @is_playing { 2 } else { 1 }
+    first_cycle = @next_swap()
     if turn != @turn or (length is :until(cycle) and cycle < first_cycle) { return first_cycle }
 
     @is_armed = true

@@ -21,7 +21,7 @@ type RunHistory {
 
 // The harms: a pair that the camera has no room for, and a measurement that's short of pairs.
 spec fn keeps_count(model: ModelCard, history: RunHistory) -> Bool {
-  not model.has_overrun()
+  not model.tally.has_overrun_by(model.ended)
     and if history.unended_run is some(run) and not model.will_fire() {
       model.tally.run == run and model.ended - model.tally.began_after == run.count
     }
@@ -58,7 +58,7 @@ spec fn last_cycle_of(run: AcceptedRun, model: ModelCard) -> Int {
 // The driver's record of a run is right.
 spec fn is_record_of(record: pairs.Run, run: AcceptedRun, model: ModelCard) -> Bool {
   record.number == run.id - model.tally.earlier_runs
-    and model.is_ours(run)
+    and model.tally.is_ours(run)
     and record.count == run.count
     and record.first_cycle == first_cycle_of(run, model)
 }
@@ -109,7 +109,7 @@ spec fn is_span_of(span: Span, run: AcceptedRun?, plan: Plan?, model: ModelCard)
 spec fn spans_are_in_step(driver: Driver, model: ModelCard) -> Bool {
   log = driver.log
   active = if log.armed is some(armed) and not model.is_armed { armed.span } else { log.playing }
-  (if model.is_playing and model.is_ours(model.tally.run) {
+  (if model.is_playing and model.tally.is_ours(model.tally.run) {
     driver.stage.is_watching()
       and active is some(span)
       and is_span_of(span, model.tally.run, model.last_played, model)
@@ -124,7 +124,7 @@ spec fn spans_are_in_step(driver: Driver, model: ModelCard) -> Bool {
           armed.first_cycle <= model.ended + 1
         } else {
           armed.first_cycle == model.ended + 2
-            and if model.is_ours(model.spare_run) {
+            and if model.tally.is_ours(model.spare_run) {
               driver.stage.is_watching()
                 and armed.span is some(span)
                 and is_span_of(span, model.spare_run, model.spare_plan, model)
@@ -135,7 +135,7 @@ spec fn spans_are_in_step(driver: Driver, model: ModelCard) -> Bool {
         }
     } else {
       if model.is_armed {
-        not model.is_ours(model.spare_run) and not model.is_ours(model.tally.run)
+        not model.tally.is_ours(model.spare_run) and not model.tally.is_ours(model.tally.run)
       }
     }
 }
@@ -250,30 +250,41 @@ fn ModelCard.label(edit self, plan: Plan?, run: AcceptedRun?) {
   if @is_armed and not @is_playing { @swap_banks() }
 }
 
-fn call_request(
-  edit driver: Driver,
+// This and `note_poll` come just after the call. `earlier` and `was` are from just before it.
+fn note_answer(
+  driver: Driver,
   edit model: ModelCard,
   edit history: RunHistory,
-  request: Request,
   count: PairCount?,
+  answer: Plan?,
+  earlier: ProofOnly<Driver>,
+  was: ProofOnly<ModelCard>,
 ) {
-  plan = with Card = edit model {
-    if count is some(n) { driver.record(request, n) } else { driver.request(request) }
-  } catch _ {
-    return
-  }
+  proved require all_is_in_step(earlier, was, history)
+  proved require is_effect_of_request(earlier, was, driver, model, count, answer)
+  claim all_is_in_step(driver, model, history)
 
+  plan = answer else return
   if count is not none { history.runs += 1 }
   history.unended_run = count.map(n => AcceptedRun { id: history.runs, count: n })
   model.label(plan, history.unended_run)
 }
 
-fn call_poll(edit driver: Driver, edit model: ModelCard, edit history: RunHistory) {
-  due = model.pairs()
-  model.last_sample = none
-  answer = with Card = edit model { driver.poll() }
-  if answer is :corrected(plan) { model.label(plan, history.unended_run) }
+// `due` is how many pairs had ended when the poll began.
+fn note_poll(
+  driver: Driver,
+  edit model: ModelCard,
+  edit history: RunHistory,
+  due: Int,
+  answer: Poll,
+  earlier: ProofOnly<Driver>,
+  was: ProofOnly<ModelCard>,
+) {
+  proved require all_is_in_step(earlier, was, history) and due == was.pairs()
+  proved require is_effect_of_poll(earlier, was, driver, model, answer)
+  claim all_is_in_step(driver, model, history)
 
+  if answer is :corrected(plan) { model.label(plan, history.unended_run) }
   if history.taken + driver.log.entries.size < due { history.was_late = true }
   if history.first_sample is none
       and model.last_sample is some(sample)
@@ -283,90 +294,14 @@ fn call_poll(edit driver: Driver, edit model: ModelCard, edit history: RunHistor
   }
 }
 
+// A stop makes only one call to the card, so it's quick to prove in one go.
 fn call_stop(edit driver: Driver, edit model: ModelCard, edit history: RunHistory) {
+  proved require all_is_in_step(driver, model, history)
+  claim all_is_in_step(driver, model, history)
+
   with Card = edit model { driver.stop() }
   history.unended_run = none
   model.label(none, none)
-}
-
-// The first call after a takeover is proved apart from the others, which shortens their searches.
-fn find_takeover(edit driver: Driver, edit model: ModelCard, edit history: RunHistory, step: Step) {
-  proved require all_is_in_step(driver, model, history) and is_taken_over(driver, model)
-  claim all_is_in_step(driver, model, history)
-
-  match step {
-    :request(request, count) => call_request(edit driver, edit model, edit history, request, count)
-    :poll => call_poll(edit driver, edit model, edit history)
-    :stop => call_stop(edit driver, edit model, edit history)
-    else => {}
-  }
-}
-
-fn ask(
-  edit driver: Driver,
-  edit model: ModelCard,
-  edit history: RunHistory,
-  request: Request,
-  count: PairCount?,
-) {
-  proved require all_is_in_step(driver, model, history) and not is_taken_over(driver, model)
-  claim runs_are_in_step(driver, model, history)
-  claim spans_are_in_step(driver, model)
-  claim totals_are_in_step(driver, model, history)
-  claim sample_is_in_step(driver, model, history)
-  claim past_is_in_step(driver, model, history)
-  claim playing_is_in_step(driver, model, history)
-  claim armed_is_in_step(driver, model, history)
-  claim logs_truly(driver, model, history)
-
-  call_request(edit driver, edit model, edit history, request, count)
-
-  // Without this step, only the longer search finds the proof.
-  prove if driver.log.playing is some(span)
-      and model.tally.watched >= through_past(driver, history)
-      and model.tally.watched < through_playing(driver, model, history) {
-    model.watched_pair() is some(pair)
-      and pair.cycle == span.from + model.tally.watched - through_past(driver, history)
-  }
-}
-
-fn poll(edit driver: Driver, edit model: ModelCard, edit history: RunHistory) {
-  proved require all_is_in_step(driver, model, history) and not is_taken_over(driver, model)
-  claim runs_are_in_step(driver, model, history)
-  claim spans_are_in_step(driver, model)
-  claim totals_are_in_step(driver, model, history)
-  claim sample_is_in_step(driver, model, history)
-  claim past_is_in_step(driver, model, history)
-  claim playing_is_in_step(driver, model, history)
-  claim armed_is_in_step(driver, model, history)
-  claim logs_truly(driver, model, history)
-
-  call_poll(edit driver, edit model, edit history)
-
-  // The log's rule follows from these, which shorten the search.
-  prove totals_are_in_step(driver, model, history)
-  prove if driver.log.entries.get(model.tally.watched - history.taken) is some(entry) {
-    model.watched_pair() is some(pair) and entry.run == pair.run and entry.number == pair.number
-  }
-
-  prove if driver.log.entries.get(model.tally.watched - history.taken) is some(entry)
-      and not (history.first_sample is some(sample) and sample.reading is not none) {
-    entry.result is :unmeasured
-  }
-}
-
-fn stop(edit driver: Driver, edit model: ModelCard, edit history: RunHistory) {
-  proved require all_is_in_step(driver, model, history) and not is_taken_over(driver, model)
-  claim runs_are_in_step(driver, model, history)
-  claim spans_are_in_step(driver, model)
-  claim totals_are_in_step(driver, model, history)
-  claim sample_is_in_step(driver, model, history)
-  claim past_is_in_step(driver, model, history)
-  claim playing_is_in_step(driver, model, history)
-  claim armed_is_in_step(driver, model, history)
-  claim logs_truly(driver, model, history)
-
-  call_stop(edit driver, edit model, edit history)
 }
 
 // The pairs that the driver hasn't logged are lost, and its later ones follow on from the rest.
@@ -406,13 +341,36 @@ pub fn any_steps_keep_runs_right(
     invariant keeps_count(model, history)
     invariant all_is_in_step(driver, model, history)
 
+    spec earlier = driver
+    spec was = model
     match step {
-      :request(_, _) | :poll | :stop if is_taken_over(driver, model) =>
-        find_takeover(edit driver, edit model, edit history, step)
-      :request(request, count) => ask(edit driver, edit model, edit history, request, count)
-      :poll => poll(edit driver, edit model, edit history)
+      :request(request, count) => {
+        answer = call_request(edit driver, edit model, request, count)
+        note_answer(
+          driver,
+          edit model,
+          edit history,
+          count,
+          answer,
+          proof_only(earlier),
+          proof_only(was),
+        )
+      }
+      :poll => {
+        due = model.pairs()
+        answer = call_poll(edit driver, edit model)
+        note_poll(
+          driver,
+          edit model,
+          edit history,
+          due,
+          answer,
+          proof_only(earlier),
+          proof_only(was),
+        )
+      }
       :take_pairs => history.taken += driver.take_pairs().size
-      :stop => stop(edit driver, edit model, edit history)
+      :stop => call_stop(edit driver, edit model, edit history)
       :new_driver(other) => {
         driver = Driver.new(other)
         model.tally = Tally {

@@ -6,7 +6,7 @@ part of proved
 data AcceptedRun { id: Size, count: PairCount }
 
 // Follows the cycles that really played. It knows nothing of lengths, or of the driver's record.
-// It's brought up to date at each swap, and the model's methods below add the cycles since then.
+// It's brought up to date at each swap, and its methods add the cycles since then.
 type Tally {
   run: AcceptedRun? = none,  // The one that the active table was loaded for.
   began_after: Ended = 0,    // How many cycles had ended when that run began.
@@ -25,42 +25,39 @@ type Tally {
 
 data Played { run: Int, number: Int, cycle: Int, plan: Plan? }
 
-fn ModelCard.has_overrun(self) -> Bool {
-  @tally.has_overrun or (@tally.run is some(run) and @ended - @tally.began_after > run.count)
+fn Tally.has_overrun_by(self, ended: Ended) -> Bool {
+  @has_overrun or (@run is some(run) and ended - @began_after > run.count)
 }
 
-fn ModelCard.is_ours(self, run: AcceptedRun?) -> Bool {
-  run is some(known) and known.id > @tally.lost_runs
-}
+fn Tally.is_ours(self, run: AcceptedRun?) -> Bool { run is some(known) and known.id > @lost_runs }
 
 // How many pairs of this driver's runs have ended, leaving out those that a takeover lost.
-fn ModelCard.pairs(self) -> Int {
-  if @is_ours(@tally.run) { @tally.pairs + @ended - @tally.swapped_after } else { @tally.pairs }
+fn Tally.pairs_by(self, ended: Ended) -> Int {
+  if @is_ours(@run) { @pairs + ended - @swapped_after } else { @pairs }
 }
 
-// It's none until it has ended.
-fn ModelCard.watched_pair(self) -> Played? {
-  if @tally.run is some(run) and @tally.pairs <= @tally.watched < @pairs() {
-    cycle = @tally.swapped_after + 1 + @tally.watched - @tally.pairs
-    Played {
-      run: run.id - @tally.earlier_runs,
-      number: cycle - @tally.began_after,
-      cycle,
-      plan: @last_played,
-    }
+// It's none until it has ended. `plan` is the active table's.
+fn Tally.watched_pair_by(self, ended: Ended, plan: Plan?) -> Played? {
+  if @run is some(run) and @pairs <= @watched < @pairs_by(ended) {
+    cycle = @swapped_after + 1 + @watched - @pairs
+    Played { run: run.id - @earlier_runs, number: cycle - @began_after, cycle, plan }
   } else {
-    @tally.watched_pair
+    @watched_pair
   }
 }
 
-fn ModelCard.tally_swap(edit self) {
-  @tally = Tally {
-    ..@tally,
-    run: @spare_run,
-    began_after: if @spare_run == @tally.run { @tally.began_after } else { @ended },
-    swapped_after: @ended,
-    has_overrun: @has_overrun(),
-    pairs: @pairs(),
-    watched_pair: @watched_pair(),
+// The card has swapped from `plan` to a table of the `next` run, after this many cycles.
+fn Tally.after_swap(self, ended: Ended, plan: Plan?, next: AcceptedRun?) -> Tally {
+  Tally {
+    ..self,
+    run: next,
+    began_after: if next == @run { @began_after } else { ended },
+    swapped_after: ended,
+    has_overrun: @has_overrun_by(ended),
+    pairs: @pairs_by(ended),
+    watched_pair: @watched_pair_by(ended, plan),
   }
 }
+
+fn ModelCard.pairs(self) -> Int { @tally.pairs_by(@ended) }
+fn ModelCard.watched_pair(self) -> Played? { @tally.watched_pair_by(@ended, @last_played) }
