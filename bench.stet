@@ -59,7 +59,7 @@ pub type Bench {
 
   tick: Int = 0,
   step_at: Int? = none,  // The tick when the current wait ends, or none if the card is idle.
-  ended: Size = 0,       // How many cycles have.
+  ended: Size = 0,       // How many cycles have ended.
   next_row: Size = 0,
   outputs: Outputs = 0,
   rose_at: [Int?; 5] = [none; 5],

@@ -52,7 +52,7 @@ pub data Status {
   active: Bank,
   is_armed: Bool,
   is_idle: Bool,
-  ended: Size,  // How many cycles have.
+  ended: Size,  // How many cycles have ended.
 
   // How many times `disarm` and `stop` have been called, by any driver. Nothing resets it, so a
   // driver can tell whether another has had a turn since its own.

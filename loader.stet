@@ -26,9 +26,12 @@ pub type Loader {
 
 // A swap that the card was armed for.
 pub data Swap {
-  first_cycle: Size,          // The number of the first cycle after it.
-  cancels_previous: Bool,     // The swap that was armed before it hadn't happened, and now won't.
-  is_too_late: Bool = false,  // Its length had run out, so the card wasn't armed after all.
+  first_cycle: Size,       // The number of the first cycle after it.
+  cancels_previous: Bool,  // The swap that was armed before it hadn't happened, and now won't.
+
+  // Its length ended before its first cycle, so the card wasn't armed after all. The card also
+  // ignores a swap if another driver has had a turn, which only shows in the next status.
+  is_past_last_cycle: Bool = false,
 }
 
 pub fn Loader.new() -> Loader { Loader {} }
@@ -69,8 +72,8 @@ pub fn Loader.load(edit self, rig: Rig, plan: Plan, length: Length, seen: Status
   claim @turn == seen.turn + 1
   claim Card.arm.calls.size == 1 and last Card.arm returned cycle and result.first_cycle == cycle
   claim last Card.disarm returned status and result.cancels_previous == status.is_armed
-  claim result.is_too_late == (length is :until(last) and last < result.first_cycle)
-  claim if result.is_too_late { @armed is none } else { @armed == plan }
+  claim result.is_past_last_cycle == (length is :until(last) and last < result.first_cycle)
+  claim if result.is_past_last_cycle { @armed is none } else { @armed == plan }
 
   // The devices recover from the last plan that the card swapped to, whether or not we'd seen that.
   claim before Card.arm(_, ticks, _, _) {
@@ -86,10 +89,10 @@ pub fn Loader.load(edit self, rig: Rig, plan: Plan, length: Length, seen: Status
   for index, row in merged.rows() { Card.write_row(before.active.other(), index, row.word()) }
   first_cycle = Card.arm(merged.size, u32(handover.lead_in(rig, @played, plan)), length, turn)
 
-  // A table that came too late never plays, so no later pause may be worked out from it.
-  is_too_late = length is :until(last) and last < first_cycle
-  if not is_too_late { @armed = plan }
-  Swap { first_cycle, cancels_previous: before.is_armed, is_too_late }
+  // A table that's past its last cycle never plays, so no later pause may be worked out from it.
+  is_past_last_cycle = length is :until(last) and last < first_cycle
+  if not is_past_last_cycle { @armed = plan }
+  Swap { first_cycle, cancels_previous: before.is_armed, is_past_last_cycle }
 }
 
 // Notes a stop, given the card's status from just before it.

@@ -90,7 +90,11 @@ pub fn PairLog.begin_run(edit self, first_cycle: Size, count: PairCount) -> Run 
 pub fn PairLog.note_load(edit self, swap: Swap, run: Run?, plan: Plan) {
   span = run.map(r => Span { run: r, plan, from: swap.first_cycle, to: r.last_cycle() })
   if not swap.cancels_previous { @finish_swap() }
-  @armed = if swap.is_too_late { none } else { Armed { first_cycle: swap.first_cycle, span } }
+  @armed = if swap.is_past_last_cycle {
+    none
+  } else {
+    Armed { first_cycle: swap.first_cycle, span }
+  }
 }
 
 // Notes a stop, given the card's status from just before it.

@@ -4,7 +4,7 @@ part of proved
 
 // The history of stops and readings.
 type SafetyHistory {
-  // A poll has said `stopped`, and no request has been accepted since. Any driver's count.
+  // Some driver's poll has said `stopped`, and no driver has had a request accepted since.
   was_told_stopped: Bool = false,
 
   // A stop has returned, and no request has been accepted since.
