@@ -155,6 +155,27 @@ test "a new driver doesn't report a bad reading that it found on an idle card" {
   expect lab.poll() == :still_firing
 }
 
+test "a new driver's polls report no bad reading of a sequence that it found running" {
+  var lab = Lab.running(readme_rig(), 5 * us)
+  lab.bench.false_reading = Reading { first: none, second: 140 }
+  expect lab.poll(:b) == :still_firing
+  lab.stop(:b)
+  _ = lab.bench.run_cycles(1)
+  expect lab.poll(:b) == :stopped
+}
+
+test "a new driver that takes over just after a bad reading plans for its rig's delays" {
+  var lab = Lab.new(readme_rig())
+  lab.bench.delays.first = 700
+  _ = lab.request(at_20_hz(1 * us))
+  expect lab.watch(3) is [:corrected(_), :steady, :steady]
+  lab.bench.false_reading = Reading { first: 700, second: none }
+  expect lab.record(at_20_hz(1 * us), 1, :b).delays == Delays { first: 140, second: 140 }
+  lab.bench.false_reading = none
+  _ = lab.bench.run_cycles(9)
+  expect lab.poll(:b) == :stopped and lab.take_pairs(:b) == entries(1, [:out_of_frame(440)])
+}
+
 test "a driver that restarts after its own stop plans for the latest reading" {
   var lab = Lab.new(readme_rig())
   lab.bench.delays = Delays { first: 143, second: 143 }

@@ -52,6 +52,7 @@ pub unique type Driver {
   // that its run has at most one pair left to end, or any call that the card has been taken over.
   pub readonly wanted: Request? = none,
 
+  // Where the driver is in its life. `wanted` goes with `in_force`, but is apart for users to read.
   internal readonly stage: Stage = :unstarted,
 
   // How many cycles had ended when a poll last said `stopped`.

@@ -4,7 +4,7 @@ import random
 import ./card { tick_nanos }
 import ./cycles { Loaded, loaded, time_to_spare }
 import ./lab { Lab }
-import ./rig { Flash, us }
+import ./rig { Flash, ms, us }
 import ./samples { at_20_hz, lab_rig, readme_rig, small_request, small_rig }
 
 test "a preview is the plan that a request gets" {
@@ -60,6 +60,22 @@ test "the longest period and the longest recovery fit the card" {
   _ = lab.request(Request { spacing: 5 * us, period: longest })
   expect lab.bench.run_cycles(2).map(cycle => cycle.end) == [2 * longest, 3 * longest]
   expect lab.bench.faults == []
+}
+
+// Each call to the card takes 1 ms, and a cycle ends in the middle of each request.
+test "a request in every cycle can keep all from playing, unless it waits for the last one's swap" {
+  var lab = Lab.new(readme_rig())
+  _ = lab.request(at_20_hz(1 * us))
+  _ = lab.spacings(1)
+  lab.bench.bus_ticks = ms / tick_nanos
+  start = lab.bench.now() + 40 * ms
+  polls_first = each(false, true)
+  for cycle in 0..20 {
+    lab.bench.run_ticks((start + cycle * 50 * ms - lab.bench.now()) / tick_nanos)
+    if not polls_first or lab.poll() != :swap_pending { _ = lab.request(at_20_hz(1_100)) }
+  }
+
+  expect lab.spacings(0).has(1_100) == polls_first
 }
 
 // Returns the time since `start`, and moves that on to now.
