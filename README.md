@@ -1,10 +1,22 @@
 # sequencer
-A driver for a timing card that fires two lasers and a camera, to photograph a flow twice, microseconds apart. You give it the flash spacing and your devices' delays and recovery times. It works backward to the lamp, shutter and camera triggers, merges their edges into a short looping table, and loads the card's spare bank while the card runs. When the light sensor shows that a laser has drifted, it corrects that at the next bank swap, unless it's within a tolerance that you gave. It can also record a set number of image pairs, and log the spacing that each really had.
+This package drives a timing card that fires two lasers and a camera, so that you can photograph a flow twice, microseconds apart. You tell it how far apart the flashes should be, and how your devices behave. It works out when to trigger each one, records as many image pairs as you ask for, and logs the spacing that each pair really had. If a light sensor shows that a laser has drifted, it corrects the timing while the card plays on.
 
-A simulated card and devices come with it, so it needs no hardware.
+It comes with a simulated card, lasers and camera, called the *bench*, so you can try it with no hardware. It has never been run on real hardware.
 
-## Using it
-Add the package to your project with `stet add PATH lab/sequencer`. All times are in nanoseconds.
+## The words that it uses
+All times are in nanoseconds.
+
+- A **cycle** is one round of triggers. Each laser flashes once, and the camera makes two exposures, one for each flash. The time between the flashes is the **spacing**, and the length of a cycle is the **period**.
+- A **tick** is 10 ns, which is the step of the card's clock. Every trigger falls on a whole tick.
+- The **margin** is how far each flash has to be from both ends of its exposure. You choose it, to cover the flash's length, its jitter and a little drift.
+- A **rig** describes your lasers and camera, and holds the margin. rig.stet says what each of its numbers means.
+- A **plan** gives the time of every trigger in a cycle. The card is given it as a **table** of outputs and waits, which it plays over and over.
+- The card has two **banks** of memory, which each hold a table. It plays one while the driver writes the other.
+- A **swap** is the card's change from one bank to the other, which happens when a cycle ends. The card then pauses if a device needs more time to recover.
+- A **run** is a set number of cycles, and each of them gives one **pair** of images.
+
+## Recording a run
+Add the package to your project with `stet add PATH lab/sequencer`, where PATH is this folder. Save this program as src/main.stet, and run it with `stet run src/main.stet`.
 
 ```stet
 import lab/sequencer { Driver }
@@ -30,58 +42,107 @@ fn main() {
 
   rig = Rig { first_laser: laser, second_laser: laser, camera, margin: 200 }
   var driver = Driver.new(rig), bench = Bench.new(rig)
-  _ = with Card = edit bench { driver.request(Request { spacing: 5 * us, period: 50 * ms }) }
+  bench.delays.first = 600  // The first laser has drifted, and the driver doesn't know yet.
 
-  bench.delays.second += 60  // The second laser warms up.
-  for _ in 0..3 {
-    for cycle in bench.run_cycles(1) {
-      if cycle.spacing() is some(nanos) { Console.print("{nanos} ns") }
-    }
+  // Ask for four pairs, with the flashes 1 us apart, at 20 Hz. A refusal would end the program.
+  _ = with Card = edit bench {
+    driver.record(Request { spacing: 1 * us, period: 50 * ms }, 4)
+  }
+
+  loop {
+    // A real card plays by itself, so there you'd wait for a little less than a cycle.
+    _ = bench.run_cycles(1)
 
     match (with Card = edit bench { driver.poll() }) {
-      :cannot_correct(conflict) => Console.print("{conflict}")
-      :sensor_fault(fault) => Console.print("{fault}")
-      :corrected(_) | :swap_pending | :steady | :still_firing | :stopped => {}
+      :stopped => break
+      :corrected(plan) => Console.print("Corrected for a first delay of {plan.delays.first} ns.")
+      :cannot_correct(conflict) => Console.print("Can't correct: {conflict}.")
+      :sensor_fault(fault) => Console.print("Bad reading: {fault}.")
+      :steady | :swap_pending | :still_firing => {}
     }
+  }
+
+  for pair in driver.take_pairs() {
+    outcome: Text = match pair.result {
+      :good(spacing) => "{spacing} ns"
+      :out_of_frame(spacing) => "{spacing} ns, but out of frame"
+      :sensor_fault(fault) => "{fault}"
+      :unmeasured => "not measured"
+    }
+
+    Console.print("Run {pair.run}, pair {pair.number}: {outcome}")
   }
 }
 ```
 
-It prints 5060 ns twice and then 5000 ns, since the second cycle has begun by the time the first one's reading is in. Asking for a spacing of 500 ns fails with a `Conflict`, which has the limits as data and prints as:
+It prints this.
+
+```
+Corrected for a first delay of 600 ns.
+Run 1, pair 1: 540 ns, but out of frame
+Run 1, pair 2: 540 ns, but out of frame
+Run 1, pair 3: 1000 ns
+Run 1, pair 4: 1000 ns
+```
+
+The first laser is 460 ns late, so its flash misses the first exposure. The first poll sees that and loads a corrected table. The second cycle has begun by then, so the correction takes effect in the third.
+
+The card counts the pairs, so a slow program can't overshoot. But the card only keeps its latest reading, so poll at least once a cycle if every pair is to be measured. The log is complete once a poll says `:stopped`. Each pair in it has one of these results.
+
+| Result | What it means |
+|-|-|
+| `:good(spacing)` | Each flash was inside its own exposure, at least 1 ns from both ends. It needn't have kept the margin. |
+| `:out_of_frame(spacing)` | The reading was believable, but it put a flash outside that. |
+| `:sensor_fault(fault)` | The reading was bad. A laser gave no light, or was further from the rig's delay than its `max_drift`. |
+| `:unmeasured` | No poll read the sensor before the next cycle ended. |
+
+A logged spacing goes by the table that the pair really played. It isn't rounded, and it's negative if the second laser flashed first.
+
+## The calls
+| Call | What it does |
+|-|-|
+| `Driver.new(rig)` | Makes a driver. To change a laser, stop, poll until `:stopped`, and make a new driver for the new rig. |
+| `record(request, count)` | Starts a run when the running cycle ends, and returns its `Plan`. The card goes idle by itself after `count` pairs. A stop or another accepted request ends the run early. |
+| `request(request)` | Does the same with no count and no log, so the card plays until it's stopped. What this page says of a request goes for `record` too. |
+| `poll()` | Reads the sensor, logs the pairs that have ended, and loads a corrected table if one is needed. |
+| `take_pairs()` | Returns the log's entries that you haven't yet taken, oldest first. It doesn't touch the card. |
+| `stop()` | Has the card go idle when the running cycle ends, with every line low. It returns at once, and **the lasers may fire until a poll says `:stopped`.** It's safe to stop again, or to make a request straight away. |
+| `preview(rig, request)` | Plans or refuses a request with no card, for the rig's delays and its full margin. |
+
+A count is from 1 to 1,000,000, and any other is a panic. If it comes from outside your program, check it with `PairCount.of(count)`.
+
+A poll gives one of these answers.
+
+| Answer | What it means |
+|-|-|
+| `:steady` | The running table is still right, or is within your tolerance. |
+| `:corrected(plan)` | A laser has drifted, and a new table has been loaded. |
+| `:swap_pending` | The card hasn't yet swapped to the last table that was loaded. |
+| `:cannot_correct(conflict)` | Drift has made the request impossible, and the old table plays on. |
+| `:sensor_fault(fault)` | The reading was bad, and was ignored. This takes the place of any other answer. |
+| `:still_firing` | The card isn't idle, but this driver has nothing to correct. It has stopped, its run is at the last pair, or the sequence is another driver's. |
+| `:stopped` | The card is idle, and will fire nothing until a request is accepted. |
+
+An impossible request fails with a `Conflict`, and the card carries on as it was. The conflict has the limits as data. For a spacing of 500 ns on the rig above, it prints as:
 
 > the margin (200 ns) + the camera's interframe time (400 ns) + the margin (200 ns) is 300 ns more than the flash spacing (500 ns)
 
-| Call | What it does |
-|-|-|
-| `Driver.new(rig)` | Makes a driver. A card may have several, and a new one can take over a running card. If it starts on an idle card it plans for the rig's delays, and on a running one for the latest reading. So to change a laser, stop, poll until `:stopped`, and make a new driver. |
-| `request(request)` | Returns the `Plan` that starts when the running cycle ends, or fails with a `Conflict`. A request has a `spacing`, a `period` and, if you like, a `tolerance`. If `preview` accepts it, but no plan keeps the full margin for the measured delays, its plan may be up to a tick (10 ns) short of it. |
-| `record(request, count)` | Does the same, and the card goes idle by itself after `count` pairs, from 1 to 1,000,000. A stop or another accepted request ends the run early. |
-| `take_pairs()` | Gives the log's entries that you haven't yet taken, oldest first. It doesn't touch the card. |
-| `poll()` | Reads the sensor, logs the pairs that have ended, and loads a corrected table if it's needed. If no table keeps the full margin, that one may be up to a tick short of it. Once it has said `:stopped`, it never reports a reading from before then. Call it about once a cycle. |
-| `stop()` | Stops the card when the running cycle ends, with every line low. It returns at once, and `poll` says `:still_firing` until the card is idle. The lasers may fire until `poll` says `:stopped`. No later call makes the stopped sequence play longer, so it's safe to stop again, or to make a request at once. |
-| `preview(rig, request)` | Plans or refuses a request with no card, for the rig's delays and its full margin. |
+If drift leaves no plan with the full margin, a correction may be up to a tick short of it. So may a request that `preview` accepts.
 
-rig.stet says what each delay and limit means. To drive real hardware, provide the seven operations of the `Card` port in card.stet. For a longer tour, which prints the triggers and the table, build the demo with `stet build demo/main.stet -o tmp/demo`, and run tmp/demo.
-
-## Several drivers on one card
-A stop button can have a driver of its own. Once another driver has stopped the card or had a request accepted, the earlier driver acts as a new one does. Its request is over, and its polls load nothing, log nothing more, and say `:still_firing` or `:stopped`. Its next accepted request takes the card back as a new driver's would. Another driver's polls and refusals take nothing over.
-
-The earlier driver keeps its logged entries, and its run numbers go on. But **pairs that it hadn't yet logged are lost**, including the one that was running.
-
-If drivers are on different threads, one may `stop` and then `poll` at any moment, even in the middle of another's call. But a `request` or a `record` mustn't overlap another driver's `request`, `record` or `poll`, since both could be loading the spare bank.
+To drive real hardware, provide the seven operations of the `Card` port in card.stet, in place of the bench. For a longer tour, which prints the triggers and the table, run `stet run demo/main.stet` in this folder.
 
 ## Choosing a tolerance
-Lasers jitter from shot to shot, and by default the driver takes each wobble for drift. To stop that, give `request` or `record` a tolerance.
+Lasers jitter from shot to shot, and by default the driver corrects any change that would move a trigger. To stop it chasing jitter, give the request a tolerance.
 
 ```stet
 Request { spacing: 5 * us, period: 50 * ms, tolerance: 40 }
 ```
 
-A poll then works out the spacing that the running table gives with the latest believable reading. If that's within the tolerance of the spacing that you asked for, either way and with neither rounded, it says `:steady`. Otherwise it corrects all the way back to the nearest tick. The tolerance lasts until another request is accepted, and changes no plan or refusal. The default of 0 corrects any drift that moves an edge.
+A poll then says `:steady` while the measured spacing is within the tolerance of the one that you asked for, and each flash keeps the full margin. Otherwise it does what it would with no tolerance, and corrects all the way back. A tolerance lasts until another request is accepted, and changes no plan or refusal.
 
-**Start with five or six times the spacing's rms jitter, if you can accept an error that large.** That jitter is about 1.4 times one laser's, if the two are alike and independent. To measure it, record a short run with a very large tolerance, and take the standard deviation of the log's spacings. A smaller tolerance lets stray shots set off corrections, which add to the error. A larger one lets real drift go further before it's corrected, though the log still has each measured pair's own spacing.
+Start with five or six times the spacing's rms jitter, if you can accept an error that large. To measure the jitter, record a short run with a very large tolerance, and take the standard deviation of the log's spacings. A smaller tolerance lets stray shots set off corrections, which add to the error. A larger one lets real drift go further before it's corrected.
 
-This is a million simulated pairs with no drift, and 5 ns rms on each laser, which is 7.1 ns on the spacing. benchmark/main.stet prints it.
+This table is from a new driver's first run, of a million simulated pairs with no drift. Each laser has 5 ns rms of jitter, which makes 7.1 ns on the spacing. benchmark/main.stet prints it.
 
 | Tolerance | Cycles with a load | Cycles with a pause | The spacing's rms error |
 |-|-|-|-|
@@ -91,108 +152,70 @@ This is a million simulated pairs with no drift, and 5 ns rms on each laser, whi
 | 30 ns | 0.03% | 0.01% | 7.5 ns |
 | 40 ns | under 0.01% | under 0.01% | 7.1 ns |
 
-**A tolerance only counts while each flash keeps the rig's margin.** Lasers that drift alike keep their spacing as they leave their exposures. So if a reading puts a flash nearer than the margin to an end of its exposure, the poll does what it would with no tolerance. Leave room for the jitter on top of the margin. On the rig above, a spacing of 800 ns leaves none, so with this jitter about a third of cycles still have a load at a tolerance of 40 ns. A spacing of 900 ns leaves 50 ns, which is enough.
+## Several drivers on one card
+A card may have several drivers, so a stop button can have its own. A driver takes the card over when it stops it, even if it's idle, or has a request accepted. Polls and refusals take nothing over.
 
-## Recording a run
-With the same rig, this records three pairs while the first laser is 460 ns late.
+The earlier driver then acts as a new one does. Its request is over, and its polls correct nothing and say `:still_firing` or `:stopped`. It keeps its logged entries and its run numbers go on, but **the pairs that it hadn't yet logged are lost.** A new driver plans for the rig's delays if it finds the card idle, and for the latest reading if it finds it running.
 
-```stet
-var driver = Driver.new(rig), bench = Bench.new(rig)
-bench.delays.first = 600
-_ = with Card = edit bench { driver.record(Request { spacing: 1 * us, period: 50 * ms }, 3) }
+If drivers are on different threads, one may `stop` and then `poll` at any moment, even in the middle of another's call. But a request mustn't overlap another driver's request or poll, since both could be writing the same bank. Nothing enforces that.
 
-// A real card plays by itself, so you'd only poll.
-while (with Card = edit bench { driver.poll() }) != :stopped { _ = bench.run_cycles(1) }
+## Limits
+The examples use the rig above, and "jitter" means 5 ns rms on each laser.
 
-for pair in driver.take_pairs() {
-  outcome: Text = match pair.result {
-    :good(spacing) => "{spacing} ns"
-    :out_of_frame(spacing) => "{spacing} ns, but out of frame"
-    :sensor_fault(fault) => "{fault}"
-    :unmeasured => "not measured"
-  }
-
-  Console.print("Run {pair.run}, pair {pair.number}: {outcome}")
-}
-```
-
-```
-Run 1, pair 1: 540 ns, but out of frame
-Run 1, pair 2: 540 ns, but out of frame
-Run 1, pair 3: 1000 ns
-```
-
-The card counts the pairs, so a late program can't overshoot. But it only keeps its latest reading, so poll at least once a cycle if every pair is to be measured. The log is complete by `:stopped`, unless another driver took the card over. Once the last pair has begun, polls correct nothing, and answer as they do after a stop.
-
-| Result | When |
-|-|-|
-| `:good(spacing)` | Each flash was inside its own exposure, at least 1 ns from both ends. The margin isn't needed. |
-| `:out_of_frame(spacing)` | The reading was believable, but put a flash outside that. |
-| `:sensor_fault(fault)` | The reading was bad, as the poll said. |
-| `:unmeasured` | No poll read the sensor before the next cycle ended. |
-
-A spacing is from the first flash to the second, unrounded, and may be negative. It goes by the table that the pair really played. If the count comes from outside your program, check it with `PairCount.of(count)`, since one that's out of range is a panic and not a refusal.
+- **A cycle can still fire after a stop.** A table that the card has swapped to plays at least once, even if it's still in its pause. So on an idle card, a request and then at once a stop fires one pair. Wait for `:stopped`.
+- **A request in every cycle can keep all of them from playing.** Each one cancels the swap that's waiting. On a slow bus, every cycle may end while a table is being written, so the old table plays on and its drift isn't corrected. Poll first, and make no request while the poll says `:swap_pending`.
+- **A restart trusts a reading of any age.** If a run ends with the first laser at 700 ns, and it cools to 140 ns for an hour, the next run's first two pairs are 560 ns too far apart. The log has their true spacing. A new driver would use the rig's delays.
+- **One believable stray reading can spoil two pairs.** In a run at 1,000 ns, a false reading of 900 ns for the first laser logs a good pair as `:out_of_frame(240)`. The driver corrects for it too, so the pair after next is really 1,760 ns apart. A smaller `max_drift` rejects more such readings.
+- **At the tightest spacing, a tolerance makes the spacing worse.** A spacing of 800 ns leaves no room for jitter on top of the margin. With a tolerance of 40 ns, about a third of cycles still have a load, and the rms error is 14.6 ns, against 10.4 ns with no tolerance. A spacing of 900 ns leaves enough room.
+- **A tolerance helps less after a driver's first run.** A later run is planned for the one reading before it, jitter and all, and the tolerance then keeps that error. Over 200 runs with a tolerance of 40 ns, the rms error was 10.2 ns, and not 7.1 ns. A new driver for each run avoids that, but starts from the rig's delays.
+- **A new driver reports no bad reading of a sequence that it found running.** Even if a laser gives no light, its polls say `:still_firing`, and after its stop, `:stopped`. It only reports faults once it has had a request accepted.
+- **A bad reading just before a takeover loses the drift that was being followed.** The new driver has no believable reading, so it plans for the rig's delays. If the first laser is at 700 ns, a run at 1,000 ns starts 440 ns apart, with an empty first frame. The log shows that, but a plain request has no log, and it may be that no poll reports a fault.
+- **The `Card` port can't wait or fail.** So a card on a network can't be driven directly, though blocking file calls work. A provider whose write is lost has to panic or carry on, even during a stop.
 
 ## What's proved
-The proofs go by *the driver's delays*, which are the lasers' delays as the rig gave them or as the sensor last measured them. The true ones may differ, after jitter, a sudden drift, a stray or ignored reading, or a restart with lasers that have cooled. The real spacing can then be off, and a flash can miss its frame if the difference is more than its margin. The same goes for a table that plays on while its correction is waiting, or after one was refused. The log trusts the sensor too, so a believable stray reading can give its pair a wrong result.
+The compiler proves the rules below for every rig and request. They rest on three things.
 
-The proofs assume that the card behaves as card.stet says, that its calls return, and that memory doesn't run out. "On the model" means that the real driver is proved against proved.stet's model of such a card. Other drivers may stop that card, or load anything into it, between this driver's calls. What's said of a request goes for `record` too.
+- **They go by the delays that the driver knows,** which are the rig's or the last that the sensor measured. The true ones may differ, after jitter, a sudden drift, or a stray or old reading. The real spacing is then off, and a flash misses its exposure if the difference is more than its margin. The same goes for a table that plays on while its correction is waiting, or after one was refused. The log trusts the sensor too.
+- **The card behaves as card.stet says.** The rules about pauses, stops and runs are proved by calling the real driver on a model of such a card. They cover any series of calls, however slow the bus is, and other drivers may stop or load the card between those calls.
+- **The card's calls return, and memory doesn't run out.**
 
-**Plans** (planner.stet)
-- In a preview's plan, the first flash is in the first exposure and the second flash in the second, each at least the margin from both ends. The exposures don't touch, and the spacing is within half a tick of the request.
-- Such a plan keeps every pump time, pulse length, exposure length and recovery time as it loops, and its pulses and exposures all end inside the cycle.
-- The plan for a request or a correction does all of that whenever any plan could. Otherwise it's at most a tick short of the margin, each flash is still at least 1 ns from its exposure's ends, and every other limit holds. A request's is only short if `preview` accepts it.
-- Planning always ends in a plan or a refusal, and never in a panic.
+### Your flashes land in their own exposures
+Every plan puts the first flash in the first exposure and the second flash in the second. The spacing is within half a tick of what you asked for. Each flash keeps the full margin if any plan could, and is otherwise at most a tick short of it, and still inside its exposure.
 
-**Refusals** (planner.stet, solver.stet)
-- A preview is only refused if no plan at all could keep the full margin and every other limit, with its spacing and period rounded to ticks. A period over the driver's limit of about 26.8 s counts as impossible. Close to a limit, rounding alone can rule one out.
-- A request is only refused if the same is true for the driver's delays, and either `preview` refuses it or no plan would do even a tick short of the margin.
-- A correction is only refused if no plan would do even a tick short of the margin. Every refusal is for the full margin.
-- A refusal names some limits that have to fit inside others, on any rig, and don't on yours. It may put up to 81 ns of the excess down to rounding edges to ticks.
-- It quotes each limit as you gave it, except that the spacing and the period are rounded, the shutters have the driver's delays, and a margin, a pulse or an interframe time of 0 is 1 ns. No amount is negative, so a spacing that rounds to below 0 is quoted as 0.
-- A refused request doesn't write, arm, disarm or stop the card, or clear its sensor. Nor does a poll, unless it reports a correction.
+The table plays exactly the plan's triggers. The driver only writes the bank that isn't playing, and only lets the card swap to it once the whole table is there. So every cycle plays one table.
 
-**Tables and swaps** (event_table.stet, loader.stet, proved.stet)
-- At every tick, the table's outputs are the plan's, each on its own line. Its waits are whole ticks and add up to the period.
-- The driver only writes the spare bank, after disarming the card, and arms it only once the whole table is there. So every cycle runs from one table.
-- Every table fits in a bank and every pause in a `u32`, so the driver can't panic partway through a load.
-- On the model, the pause at a swap lets every device recover from the plan that really played last, after any series of requests, polls, stops, new drivers and takeovers. Once one of this driver's own plans has played since it was made or taken over, no shorter pause would do, leaving aside any time that the card has sat idle.
+### Your devices are treated as the rig says
+Every plan keeps the rig's pump times, pulse lengths, exposure lengths and recovery times. The pause at a swap lets every device recover from the table that really played last, even after a stop or a takeover.
 
-**Stopping** (sequencer.stet, proved.stet)
-- On the model, once any driver's poll has said `:stopped`, the card plays nothing until another request is accepted, whatever polls, stops and refusals come between, from any drivers.
-- On the model, a stopped table ends with the cycle that had begun when the first stop returned, whatever any driver calls afterward. Only an accepted request has another table follow it.
-- A stop only calls the card's `stop`, so it leaves the sensor's reading alone.
-- A call that finds that another driver has stopped or loaded the card leaves this driver with no request, the rig's delays and no record of what has played, before it goes on. Such a poll loads nothing, logs nothing, keeps the log's entries, and says `:still_firing` or `:stopped`.
-- A request is in force until it's stopped, replaced or taken over, or a poll finds that its run has at most one pair left to end. With none in force, a poll loads nothing. It says `:stopped` if the card is idle and `:still_firing` if it isn't, unless it reports a bad reading.
-- After a stop ends a request, or a run reaches its last pair, polls go on reporting bad readings, up to and including the first poll that finds the card idle. That one gets the last cycle's reading. Later polls don't read the sensor, and nor do those after a takeover.
-- Once a driver's poll has said `:stopped`, its later polls report no fault in a reading from before then. That's the only exception to what's said here of reporting bad readings.
+### A refusal is true, and harmless
+Planning always ends in a plan or a refusal. A request is only refused if no plan could keep the full margin and every other limit, with its spacing and period rounded to ticks. A period of over about 26.8 s counts as impossible. If `preview` accepts the request, it's only refused if a tick less of margin wouldn't help, and the same goes for a correction.
 
-**Drift** (sensor.stet, sequencer.stet, proved.stet)
-- A reading is believed exactly when each laser gave light within its own `max_drift`, early or late, and in under about three days. The driver's delays then become that reading.
-- Until a driver has had a request accepted, since it was made or taken over, a request that finds the card idle ignores the old reading, and goes back to the rig's delays. On the model, the driver keeps those, and no poll reports a fault, until a cycle has ended. The driver's delays change in no other way.
-- Every request reads the sensor and plans for the driver's delays. It doesn't report a bad reading.
-- While a request is in force, every poll reads the sensor and reports a bad reading, even if a swap is waiting. The card only keeps its latest reading, so a bad one that no poll reads in time is never reported.
-- If the reading isn't bad and no swap is waiting, that poll says `:steady` when your tolerance covers the drift. That takes a tolerance above 0, a spacing within it, and the full margin for each flash.
-- If your tolerance doesn't cover it, the poll loads a correction or gives a refusal. It only says `:steady` if the correction would move no edge.
-- So whenever a poll says `:steady`, the spacing is within your tolerance or half a tick of the request, however slowly it drifted. Each flash is then inside its exposure, and at most a tick short of the margin.
-- A tolerance changes no plan, correction or refusal that the planner gives. An accepted request brings its own, and neither a refusal nor a correction changes it.
+The limits that a refusal names really do conflict, and no amount in it is negative. It may put up to 81 ns of the excess down to rounding. A refusal doesn't write to the card or stop it.
 
-**Runs** (pairs.stet, proofs/runs.stet)
+### A stop holds
+A stopped table ends with the cycle that had begun when the first stop returned, whatever any driver calls afterward. Once any driver's poll has said `:stopped`, the card plays nothing until another request is accepted.
 
-These hold on the model, after any series of calls, new drivers and takeovers, however many cycles end between two calls to the card. They rely on the card giving each reading with its own cycle's number.
-- A run never plays more pairs than its count. If no stop or accepted request has ended it, the card only goes idle once it has played them all.
-- Each pair that this driver's runs played is logged once, in order, with the right run and pair numbers. No other cycle is logged. When a poll returns, every pair that ended before it began has its entry. A takeover loses the pairs that weren't yet logged, and no others.
-- An entry's result is as in the table above. It goes by the plan that its pair played, and by what the first poll read after that pair ended and before the next cycle did. It's `:unmeasured` only if no poll got such a reading.
+### Drift and bad readings aren't missed by a poll
+While your request is in force, every poll reads the sensor. If the reading is bad, the poll reports it. Otherwise, unless a swap is waiting, it corrects the drift, says why it can't, or says `:steady`. When it says `:steady`, the spacing is within your tolerance or half a tick of the request, however slowly it drifted, and each flash is at most a tick short of the margin. It loads nothing for drift that your tolerance covers.
+
+After your stop, or at the end of a run, polls go on reporting bad readings until one has found the card idle. A reading that's replaced before any poll reads it is never reported.
+
+Two kinds of old reading are left out. A new driver neither plans for nor reports one that it found on an idle card. And once a driver's poll has said `:stopped`, it reports no fault from before then.
+
+### A run has its count, and its log is true
+A run never plays more pairs than its count, and only plays fewer if a stop or another request ends it. Each pair is logged once, in order, with the right run and pair numbers, and no other cycle is logged. When a poll returns, every pair that ended before it began has its entry. The one exception is a takeover, which loses the pairs that weren't yet logged.
+
+A pair's result comes from its own cycle's reading and the table that it played. It's only `:unmeasured` if no poll got that reading in time.
 
 ## What's only tested
-- The words in a refusal or a sensor fault, and which conflict a refusal picks. It needn't be the shortest.
-- That each trigger goes in the middle of its range, and that a cycle begins at its first edge. The solver's times are compared with a plain solver's.
-- The whole driver on the simulated bench, which plays the words that were written, with cycles ending between any two of the driver's calls. That's what shows a correction reaching the flashes at the next swap, and the last cycle's bad reading being reported when the card goes idle during a poll.
-- That a request that ends a run early, or follows a stop, takes effect when the running cycle ends, and that a pair's fault is the same one that the poll gave. recording.tests also races runs on the bench, and compares the whole log with the flashes and exposures that the bench saw.
-- That a stop in the middle of another driver's call isn't undone, and that a driver that's been taken over gives exactly a new driver's answers and tables. drivers.tests has several drivers share the bench.
-- The bench itself, and the demo. The advice on choosing a tolerance comes from a simulation with Gaussian jitter.
-
-Nothing has been run on real hardware.
+- The whole driver is tested on the bench, which plays the words that were written to it. That's what shows a correction reaching the flashes at the next swap, and a request taking effect when the running cycle ends.
+- It's only tested that the last cycle's bad reading is reported when the card goes idle during a poll, and that a pair's fault is the same one that the poll gave.
+- It's only tested that a stop in the middle of another driver's call isn't undone, and that a driver that's been taken over gives exactly a new driver's answers.
+- The words of a refusal or a fault are only tested. So is which conflict a refusal picks, and it needn't be the shortest.
+- It's only tested that each trigger goes in the middle of the range that its limits leave it.
+- The bench itself, the demo and the program on this page are only tested. The figures about jitter come from simulations.
 
 ## Speed
-A request, or a poll that has to plan for drift, takes the driver under 2 µs, apart from its calls to the card. If no plan keeps the full margin, a poll plans twice and a request up to three times, and they take that much longer. A poll that finds no drift, or only what its tolerance covers, takes about 12 ns, or about 30 ns if it logs a pair that's then taken. benchmark/main.stet measures that, and runs a million cycles at 10 kHz with both lasers drifting. One poll logs a million unpolled pairs in about 10 ms, and they take 32 MB until they're taken. test/longest_run.stet runs that.
+A request, or a poll that has to plan for drift, takes the driver under 2 µs, apart from its calls to the card. If no plan keeps the full margin, a poll plans twice and a request up to three times, and they take that much longer. A poll that has nothing to correct takes about 12 ns, or about 30 ns if it logs a pair that's then taken. benchmark/main.stet measures these.
+
+One poll logs a million unpolled pairs in about 10 ms, and they take 32 MB until they're taken. test/longest_run.stet records such a run.
