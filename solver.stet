@@ -110,6 +110,7 @@ inline fn earliest<n>(bounds: [Bound], anchor: Size, is_mirrored: Bool) -> [Int;
   // A chain without a loop has fewer than n bounds, so the nth pass only moves an event if there's
   // a contradiction.
   for pass in 0..n {
+    // The search only gets this far if the pass before moved an event.
     invariant last_pushed < n and pushed_in[last_pushed] == pass
 
     var has_moved = false
